@@ -1,0 +1,47 @@
+// The kinds of hook. A hook's seat is the point that its tool hangs from.
+import json { Json }
+import ../geometry/rect { Rect }
+import ./panel { Hole, pitch }
+
+pub type PegCount = Int where 1 <= it <= 2
+
+// A hook's pegs fill a block of holes, `across` by `down`. Its lip is in tenths of a millimeter.
+pub table Hook | label: Str    | across: PegCount | down: PegCount | lip: u8 {
+  peg          | "Angled peg"  | 1                | 2              | 60
+  j_hook       | "J hook"      | 1                | 2              | 130
+  heavy        | "Heavy hook"  | 2                | 2              | 250
+  ring         | "Ring holder" | 2                | 1              | 0
+}
+
+pub Hook is Json
+
+// How far a hook's wire reaches past the middle of a hole, and how far its seat is below the pegs.
+const wire = 40
+const drop = 100
+
+// Where the seat is, from the middle of the top left peg.
+pub fn Hook.seat_x(self) -> Int { (@across - 1) * pitch / 2 }
+pub fn Hook.seat_y(self) -> Int { (@down - 1) * pitch + drop }
+
+// The room that the hook itself takes, measured from its seat.
+pub fn Hook.body(self) -> Rect {
+  Rect { left: -@seat_x() - wire, top: -@seat_y() - wire, right: @seat_x() + wire, bottom: wire }
+}
+
+// The holes that the hook goes into, in reading order, if its top left peg is in `first`.
+pub fn Hook.pegs(self, first: Hole) -> List<Hole> {
+  right = Hole { column: first.column + 1, row: first.row }
+  below = Hole { column: first.column, row: first.row + 1 }
+  match self {
+    :peg | :j_hook => [first, below]
+    :heavy => [first, right, below, Hole { column: right.column, row: below.row }]
+    :ring => [first, right]
+  }
+}
+
+test "a hook has a peg for each hole of its block" {
+  hook = each(Hook.all)
+  pegs = hook.pegs(Hole { column: 4, row: 7 })
+  expect pegs.size == hook.across * hook.down and Set.of(pegs).size == pegs.size
+  expect pegs.all(peg => 4 <= peg.column < 4 + hook.across and 7 <= peg.row < 7 + hook.down)
+}

@@ -1,0 +1,53 @@
+// The bare sheet of pegboard. Its holes are an inch apart, and start half an inch from the edges.
+import json { Json }
+import ../geometry/point { Point, point }
+import ../geometry/rect { millimeters }
+
+// The distance between holes, in tenths of a millimeter.
+pub const pitch = 254
+
+pub type Columns = Int where 12 <= it <= 96, "A board is 12 to 96 inches wide."
+pub type Rows = Int where 12 <= it <= 48, "A board is 12 to 48 inches high."
+
+// A spot in the grid, counted from the top left corner. It may be off the panel.
+pub data Hole is Json { column: GridLine, row: GridLine }
+pub type GridLine = Int where -200 <= it <= 200
+
+// A blocked hole has a screw in it, or a batten behind it.
+pub data Panel is Json { columns: Columns, rows: Rows, blocked: List<Hole> = [] }
+
+// Whether there's really a hole here that a peg can go into.
+pub fn Panel.has_hole(self, hole: Hole) -> Bool {
+  0 <= hole.column < @columns and 0 <= hole.row < @rows and not @blocked.has(hole)
+}
+
+pub fn Panel.width(self) -> Int { @columns * pitch }
+pub fn Panel.height(self) -> Int { @rows * pitch }
+pub fn Panel.size(self) -> Point { point(millimeters(@width()), millimeters(@height())) }
+
+pub fn Hole.x(self) -> Int { @column * pitch + pitch / 2 }
+pub fn Hole.y(self) -> Int { @row * pitch + pitch / 2 }
+pub fn Hole.center(self) -> Point { point(millimeters(@x()), millimeters(@y())) }
+
+pub fn nearest_hole(spot: Point) -> Hole {
+  grid = spot / millimeters(pitch)
+  Hole {
+    column: grid.x.floor().to_int_clamped(-200, 200),
+    row: grid.y.floor().to_int_clamped(-200, 200),
+  }
+}
+
+// Rows have letters and columns have numbers, as in "C12".
+pub fn Hole.label(self) -> Text { "{row_label(@row)}{@column + 1}" }
+
+pub fn row_label(row: Int) -> Text {
+  require row >= 0
+
+  letter = "{Char(u8(65 + row % 26))}"
+  if row < 26 { letter } else { row_label(row / 26 - 1) + letter }
+}
+
+expect Hole { column: 11, row: 2 }.label() == "C12"
+expect [0, 25, 26, 47].map(row_label) == ["A", "Z", "AA", "AV"]
+expect Hole { column: 1, row: 0 }.center() == point(38.1, 12.7)
+expect nearest_hole(point(50.0, -1.0)) == Hole { column: 1, row: -1 }

@@ -1,0 +1,64 @@
+// A tool as it hangs at rest. Everything here is measured from the seat of its hook.
+import ../geometry/cover { cover }
+import ../geometry/point { Point }
+import ../geometry/rect { Rect }
+import ./design { Design, Flaw }
+
+// A hand lifts a tool a little higher than it has to. This is in tenths of a millimeter.
+pub const spare_lift = 50
+
+pub type Tool {
+  pub readonly design: Design,
+  // How far it has turned from the way it was drawn, clockwise in degrees.
+  pub readonly angle: F64,
+  // How far its balance point is below the seat, in millimeters.
+  pub readonly balance_depth: F64,
+  pub readonly swing_seconds: F64,
+  pub readonly cover: List<Rect>,
+  pub readonly bounds: Rect,
+  // How far it has to rise before it can be drawn away from the board.
+  pub readonly lift: Lift,
+}
+  claim every part in @cover { @bounds.encloses(part) }
+  // It rises clear of the hook's lip, and right out of a ring.
+  claim @lift >= @design.hook.lip + spare_lift
+  claim if @design.hook == :ring { @lift >= @bounds.bottom + spare_lift }
+
+pub type Lift = Int where 0 <= it <= 200_000
+
+pub fn Tool.new(design: Design) -> Tool fails Flaw {
+  claim if succeeds { identical(result.design, design) }
+
+  mass = design.checked_mass()
+  angle = mass.resting_angle(design.mark)
+  parts = cover(at_rest(design.outline, design.mark, angle))
+  bounds = bounds_of(parts)
+  to_clear = if design.hook == :ring { max(bounds.bottom, 0) } else { Int(design.hook.lip) }
+
+  Tool {
+    design,
+    angle,
+    balance_depth: mass.balance_point().distance_to(design.mark),
+    swing_seconds: mass.swing_period(design.mark),
+    cover: parts,
+    bounds,
+    lift: to_clear + spare_lift,
+  }
+}
+
+fn bounds_of(parts: [Rect]) -> Rect {
+  claim every part in parts { result.encloses(part) }
+
+  var bounds = parts.first() else panic("a checked outline has an area")
+  for part in parts { bounds = bounds.joined(part) }
+  bounds
+}
+
+fn at_rest(corners: [Point], mark: Point, angle: F64) -> List<Point> {
+  corners.map(corner => (corner - mark).rotated(angle))
+}
+
+// The outline at rest, followed by the cut-outs.
+pub fn Tool.silhouette(self) -> List<List<Point>> {
+  ([copy @design.outline] + @design.cutouts).map(ring => at_rest(ring, @design.mark, @angle))
+}
