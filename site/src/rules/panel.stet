@@ -32,8 +32,8 @@ pub fn Hole.center(self) -> Point { point(millimeters(@x()), millimeters(@y())) 
 pub fn nearest_hole(spot: Point) -> Hole {
   grid = spot / millimeters(pitch)
   Hole {
-    column: grid.x.floor().to_int_clamped(-200, 200),
-    row: grid.y.floor().to_int_clamped(-200, 200),
+    column: grid.x.floor().to_int_clamped(-150, 150),
+    row: grid.y.floor().to_int_clamped(-150, 150),
   }
 }
 

@@ -1,0 +1,133 @@
+// A panel with tools on it. Only this file can make or change one, so the rules always hold.
+import ./panel { Hole, Panel }
+import ./place { Place }
+
+pub type Board { pub readonly panel: Panel, pub readonly places: Map<Int, Place> }
+  // Every hook's pegs land on real holes, and no tool hangs over an edge.
+  claim every _, place in @places {
+    every peg in place.pegs() { @panel.has_hole(peg) }
+  }
+  claim every _, place in @places { place.is_within(@panel) }
+  // No two hooks share a hole.
+  claim every i, a in @places {
+    every j, b in @places {
+      i == j or every peg in a.pegs() { not b.pegs().has(peg) }
+    }
+  }
+  // Each tool can be lifted off while all the others stay put.
+  claim every i, a in @places {
+    every j, b in @places { i == j or not a.is_blocked_by(b) }
+  }
+
+// Why a tool can't go in a place. Each id is that of the other tool.
+pub type Refusal =
+  | no_hole(Hole)
+  | overhangs
+  | hole_taken(id: Int)
+  | crowds(id: Int)
+  | blocked_by(id: Int)
+  | would_block(id: Int)
+
+pub fn Board.new(panel: Panel) -> Board {
+  claim identical(result.panel, panel) and result.places.is_empty()
+
+  Board { panel, places: Map() }
+}
+
+// Whether the rules let the tool with this id hang here. Its present place is ignored.
+pub spec fn Board.allows(self, id: Int, place: Place) -> Bool {
+  (every peg in place.pegs() { @panel.has_hole(peg) })
+    and place.is_within(@panel)
+    and every other_id, other in @places { other_id == id or can_be_neighbors(place, other) }
+}
+
+spec fn can_be_neighbors(a: Place, b: Place) -> Bool {
+  (every peg in a.pegs() { not b.pegs().has(peg) })
+    and not a.is_blocked_by(b)
+    and not b.is_blocked_by(a)
+}
+
+// The first thing that's wrong with a place, if anything is.
+pub fn Board.refusal(self, id: Int, place: Place) -> Refusal? {
+  claim (result is none) == @allows(id, place)
+
+  if not place.is_within(@panel) { return :overhangs }
+  if place.pegs().first_where(peg => not @panel.has_hole(peg)) is some(peg) { return :no_hole(peg) }
+  for other_id, other in @places {
+    if other_id != id and conflict(place, other_id, other) is some(found) { return found }
+  }
+
+  none
+}
+
+pub fn conflict(place: Place, other_id: Int, other: Place) -> Refusal? {
+  claim (result is none) == can_be_neighbors(place, other)
+
+  if place.shares_hole_with(other) { return :hole_taken(other_id) }
+  if place.is_blocked_by(other) {
+    return if place.crowds(other) { :crowds(other_id) } else { :blocked_by(other_id) }
+  }
+
+  if other.is_blocked_by(place) { :would_block(other_id) } else { none }
+}
+
+// Hangs a new tool, or moves or replaces the one that has this id.
+pub fn Board.hang(edit self, id: Int, place: Place) fails Refusal {
+  claim succeeds == (old self).allows(id, place)
+  claim if fails { identical(self, old self) } else { identical(@places.get(id), some(place)) }
+  claim identical(@panel, old @panel)
+  claim every other_id: Int {
+    other_id == id or identical(@places.get(other_id), (old @places).get(other_id))
+  }
+
+  if @refusal(id, place) is some(found) { fail found }
+  @places[id] = place
+}
+
+pub fn Board.take_down(edit self, id: Int) {
+  claim not @places.has(id) and identical(@panel, old @panel)
+  claim every other_id: Int {
+    other_id == id or identical(@places.get(other_id), (old @places).get(other_id))
+  }
+
+  @places.retain((other_id, _) => other_id != id)
+}
+
+// Puts the same tools in the same places on another panel. Returns false if one wouldn't fit.
+pub fn Board.change_panel(edit self, panel: Panel) -> Bool {
+  claim result == every _, place in @places {
+    place.is_within(panel) and every peg in place.pegs() { panel.has_hole(peg) }
+  }
+
+  claim identical(@places, old @places)
+  claim identical(@panel, if result { panel } else { old @panel })
+
+  fits = @places.all(
+    (_, place) => place.is_within(panel) and place.pegs().all(peg => panel.has_hole(peg))
+  )
+  if fits { @panel = panel }
+  fits
+}
+
+pub fn Board.unused_id(self) -> Int {
+  claim not @places.has(result)
+
+  (@places.keys().max() else 0) + 1
+}
+
+// The harm that the rules are there to prevent: at no height of its lift does any point of a tool
+// come within 4 mm of another tool, or of another hook.
+pub proof fn lifting_knocks_nothing_down(
+  board: Board,
+  id: Int,
+  other_id: Int,
+  rise: Int,
+  x: Int,
+  y: Int,
+) {
+  require board.places.has(id) and board.places.has(other_id) and id != other_id
+  require 0 <= rise <= board.places[id].tool.lift and board.places[id].covers(x, y, rise)
+  claim every near_x in x - 40..=x + 40 {
+    every near_y in y - 40..=y + 40 { not board.places[other_id].occupies(near_x, near_y) }
+  }
+}

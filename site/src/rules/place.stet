@@ -1,0 +1,86 @@
+// A tool in a particular place, and what it means for one tool to be in another's way.
+import ../geometry/point { Point, point }
+import ../geometry/rect { Rect, millimeters }
+import ./panel { Hole, Panel }
+import ./tool { Lift, Tool }
+
+// A hand wobbles, so a tool's path keeps this many tenths of a millimeter from everything else.
+pub const clearance = 40
+
+// `hole` takes the top left peg of the tool's hook.
+pub data Place { tool: Frozen<Tool>, hole: Hole } where hole.column < 200 and hole.row < 200
+
+pub fn Place.pegs(self) -> List<Hole> { @tool.design.hook.pegs(@hole) }
+pub fn Place.seat_x(self) -> Int { @hole.x() + @tool.design.hook.seat_x() }
+pub fn Place.seat_y(self) -> Int { @hole.y() + @tool.design.hook.seat_y() }
+pub fn Place.seat(self) -> Point { point(millimeters(@seat_x()), millimeters(@seat_y())) }
+pub fn Place.middle(self) -> Point { @seat() + @tool.bounds.middle() }
+
+pub fn Place.is_within(self, panel: Panel) -> Bool {
+  0 <= @seat_x() + @tool.bounds.left
+    and @seat_x() + @tool.bounds.right <= panel.width()
+    and 0 <= @seat_y() + @tool.bounds.top
+    and @seat_y() + @tool.bounds.bottom <= panel.height()
+}
+
+pub fn Place.shares_hole_with(self, other: Place) -> Bool {
+  claim result == any peg in @pegs() { other.pegs().has(peg) }
+
+  // Hooks are small, so those that are far apart can't share a hole.
+  if (@hole.column - other.hole.column).abs() > 1 or (@hole.row - other.hole.row).abs() > 1 {
+    return false
+  }
+
+  @pegs().any(peg => other.pegs().has(peg))
+}
+
+// Whether lifting this tool off would bring it too near the other tool, or the other's hook.
+pub fn Place.is_blocked_by(self, other: Place) -> Bool { @would_hit(other, @tool.lift) }
+
+// Whether it's too near the other even at rest.
+pub fn Place.crowds(self, other: Place) -> Bool { @would_hit(other, 0) }
+
+fn Place.would_hit(self, other: Place, rise: Lift) -> Bool {
+  // The tests of bounds only save time.
+  claim result == any part in @tool.cover {
+    meets(part, rise, @offset_from(other), other.tool.design.hook.body())
+      or any still in other.tool.cover { meets(part, rise, @offset_from(other), still) }
+  }
+
+  offset = @offset_from(other)
+  hook = other.tool.design.hook.body()
+  if not meets(@tool.bounds, rise, offset, other.tool.bounds.joined(hook)) { return false }
+
+  @tool.cover.any(
+    part => meets(part, rise, offset, hook)
+      or (meets(part, rise, offset, other.tool.bounds)
+        and other.tool.cover.any(still => meets(part, rise, offset, still)))
+  )
+}
+
+// Where the moving tool's seat is, from the other's.
+data Offset { x: Int, y: Int }
+
+fn Place.offset_from(self, other: Place) -> Offset {
+  Offset { x: @seat_x() - other.seat_x(), y: @seat_y() - other.seat_y() }
+}
+
+// Whether a rectangle comes within the clearance of another, at any time while it rises.
+fn meets(moving: Rect, rise: Lift, offset: Offset, still: Rect) -> Bool {
+  offset.x + moving.left - clearance <= still.right
+    and offset.x + moving.right + clearance >= still.left
+    and offset.y + moving.top - rise - clearance <= still.bottom
+    and offset.y + moving.bottom + clearance >= still.top
+}
+
+// The rest of this file says the same point by point, for the claims.
+
+// Whether the tool covers a point of the board, once it has been raised by `rise`.
+pub spec fn Place.covers(self, x: Int, y: Int, rise: Int) -> Bool {
+  any part in @tool.cover { part.has(x - @seat_x(), y + rise - @seat_y()) }
+}
+
+// Whether a point of the board is taken by the tool at rest, or by its hook.
+pub spec fn Place.occupies(self, x: Int, y: Int) -> Bool {
+  @covers(x, y, 0) or @tool.design.hook.body().has(x - @seat_x(), y - @seat_y())
+}
