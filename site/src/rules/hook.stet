@@ -1,6 +1,7 @@
 // The kinds of hook. A hook's seat is the point that its tool hangs from.
 import json { Json }
-import ../geometry/rect { Rect }
+import ../geometry/point { Point, point }
+import ../geometry/rect { Rect, millimeters }
 import ./panel { Hole, pitch }
 
 pub type PegCount = Int where 1 <= it <= 2
@@ -22,6 +23,7 @@ const drop = 100
 // Where the seat is, from the middle of the top left peg.
 pub fn Hook.seat_x(self) -> Int { (@across - 1) * pitch / 2 }
 pub fn Hook.seat_y(self) -> Int { (@down - 1) * pitch + drop }
+pub fn Hook.seat(self) -> Point { point(millimeters(@seat_x()), millimeters(@seat_y())) }
 
 // The room that the hook itself takes, measured from its seat.
 pub fn Hook.body(self) -> Rect {

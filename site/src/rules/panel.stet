@@ -17,8 +17,10 @@ pub type GridLine = Int where -200 <= it <= 200
 pub data Panel is Json { columns: Columns, rows: Rows, blocked: List<Hole> = [] }
 
 // Whether there's really a hole here that a peg can go into.
-pub fn Panel.has_hole(self, hole: Hole) -> Bool {
-  0 <= hole.column < @columns and 0 <= hole.row < @rows and not @blocked.has(hole)
+pub fn Panel.has_hole(self, hole: Hole) -> Bool { @is_in_grid(hole) and not @blocked.has(hole) }
+
+pub fn Panel.is_in_grid(self, hole: Hole) -> Bool {
+  0 <= hole.column < @columns and 0 <= hole.row < @rows
 }
 
 pub fn Panel.width(self) -> Int { @columns * pitch }
