@@ -1,0 +1,87 @@
+// Keeping the tools for one job close together.
+import ../geometry/point { Point, point }
+import ./board { Board }
+import ./design { Job }
+import ./place { Place }
+import ./search
+import ./tool { Tool }
+
+// Two tools are close if the gap between their boxes is at most a hand's width, in millimeters.
+pub const hand_width = 100.0
+
+// The ids of a job's tools, in groups that are linked by closeness. The largest group is first.
+pub fn clusters(board: Board, job: Job) -> List<List<Int>> {
+  var found = List<List<Int>>()
+  for id in ids_for(board, job) {
+    var joined: List<Int> = [id]
+    var apart = List<List<Int>>()
+    for cluster in found {
+      is_close = cluster.any(other => gap(board.places[id], board.places[other]) <= hand_width)
+      if is_close { joined.extend(cluster) } else { apart.push(cluster) }
+    }
+
+    found = apart + [joined.sorted()]
+  }
+
+  found.sorted_by(cluster => (-cluster.size, cluster[0]))
+}
+
+pub fn ids_for(board: Board, job: Job) -> List<Int> {
+  board.places.keys().filter(id => board.places[id].tool.design.job == job).sorted()
+}
+
+// The tools that hang apart from the main group of their job.
+pub fn strays(board: Board) -> List<Int> {
+  var found = List<Int>()
+  for job in Job.all {
+    for rank, cluster in clusters(board, job) {
+      if rank > 0 { found.extend(cluster) }
+    }
+  }
+
+  found
+}
+
+fn gap(a: Place, b: Place) -> F64 {
+  between = a.middle() - b.middle()
+  reach = (a.tool.bounds.size() + b.tool.bounds.size()) / 2.0
+  point(max(between.x.abs() - reach.x, 0.0), max(between.y.abs() - reach.y, 0.0)).length()
+}
+
+// The allowed place that's nearest the rest of the tool's job. The first of a job gets open space.
+pub fn place_with_job(board: Board, id: Int, tool: Frozen<Tool>) -> Place? {
+  claim if result is some(found) { identical(found.tool, tool) and board.allows(id, found) }
+
+  var others = copy board
+  others.take_down(id)
+  middle = match clusters(others, tool.design.job).first() {
+    some(main) => middle_of(main.map(other => others.places[other].middle()))
+    none => roomiest_spot(others)
+  }
+
+  search.nearest_place(board, id, tool, search.hole_for_seat(tool, middle - tool.bounds.middle()))
+}
+
+fn middle_of(spots: [Point]) -> Point {
+  var total = Point {}
+  for spot in spots { total += spot }
+  total / F64(spots.size)
+}
+
+// Of a hundred spots, the one that's furthest from the tools and the edges.
+fn roomiest_spot(board: Board) -> Point {
+  size = board.panel.size()
+  spots = List.filled_by(100, i => {
+    point(size.x * (F64(i % 10) + 0.5), size.y * (F64(i / 10) + 0.5)) / 10.0
+  })
+
+  spots.max_by(spot => room_at(board, spot)) else Point {}
+}
+
+// An edge counts as twice as far as it is, since no neighbor will grow from there.
+fn room_at(board: Board, spot: Point) -> F64 {
+  rest = board.panel.size() - spot
+  var room = 2.0 * min(min(spot.x, rest.x), min(spot.y, rest.y))
+  for _, other in board.places { room = min(room, other.middle().distance_to(spot)) }
+  room
+}

@@ -1,0 +1,34 @@
+import ./board { at, bar, board_of }
+
+fn wheel_tool() -> Frozen<Tool> { bar(20, 100, job: :wheels) }
+
+test "a tool strays once it's more than a hand's width from its job" {
+  // Four holes leave a gap of 81.6 mm, and five leave 107.
+  expect strays(board_of([at(wheel_tool(), 2, 2), at(wheel_tool(), 6, 2)])) == []
+  expect strays(board_of([at(wheel_tool(), 2, 2), at(wheel_tool(), 7, 2)])) == [2]
+  expect strays(board_of([at(wheel_tool(), 2, 2), at(bar(20, 100), 20, 2)])) == []
+}
+
+test "a tool in between links two groups, and otherwise the smaller one strays" {
+  apart = [0, 1, 9, 10, 11].map(column => at(wheel_tool(), column, 2))
+  expect strays(board_of(apart)) == [1, 2]
+  expect clusters(board_of(apart + [at(wheel_tool(), 5, 2)]), :wheels) == [[1, 2, 3, 4, 5, 6]]
+}
+
+test "a new tool goes next to its job's main group" {
+  board = board_of([at(wheel_tool(), 1, 1), at(wheel_tool(), 20, 15), at(wheel_tool(), 22, 15)])
+  found = place_with_job(board, 4, wheel_tool())
+  expect found?.hole.column == 21 and found?.hole.row == 15
+}
+
+test "the first tool of a job keeps its distance from other jobs" {
+  board = board_of([at(wheel_tool(), 11, 9)])
+  found = place_with_job(board, 2, bar(20, 100)) else panic("there's room")
+  expect gap(found, board.places[1]) > hand_width
+}
+
+test "a stray can be brought back" {
+  var board = board_of([at(wheel_tool(), 20, 15), at(wheel_tool(), 1, 1)])
+  board.hang(2, place_with_job(board, 2, wheel_tool()) else panic("there's room"))
+  expect strays(board) == []
+}
