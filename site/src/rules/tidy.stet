@@ -1,0 +1,147 @@
+// Rearranges a whole board by job. The layouts here are only wishes: each tool then goes in the
+// allowed place that's nearest its wish, so no layout can break a rule.
+import ../geometry/point { Point, point }
+import ../geometry/rect { millimeters }
+import ../geometry/shelves
+import ./board { Board }
+import ./design { Job }
+import ./groups
+import ./panel { Panel, pitch }
+import ./search
+import ./tool { Tool }
+
+pub type Tools = Map<Int, Frozen<Tool>>
+
+// Where a tool's seat should be. With none, it goes beside the others for its job.
+data Wish { id: Int, seat: Point? }
+
+// One job's tools in rows, measured from the top left corner of them all.
+data Block { size: Point, seats: List<(Int, Point)> }
+
+// Hangs all of the tools on a bare panel, or gives none if no layout that it tries holds them.
+pub fn arrange(panel: Panel, tools: Tools) -> Board? {
+  claim if result is some(board) {
+    identical(board.panel, panel) and holds_exactly(board, tools)
+  }
+
+  var best: Board? = none
+  var fewest_strays = Int.max_value()
+  for wishes in layouts(panel, tools) {
+    board = settle(panel, tools, wishes) else continue
+    stray_count = groups.strays(board).size
+    if stray_count < fewest_strays { (best, fewest_strays) = (some(board), stray_count) }
+    if fewest_strays == 0 { break }
+  }
+
+  best
+}
+
+// The best-looking layouts come first.
+fn layouts(panel: Panel, tools: Tools) -> List<List<Wish>> {
+  block_widths.filter_map(width => in_blocks(panel, tools, width))
+    + [packed_by_job(tools), packed_by_size(tools)]
+}
+
+// A job stays within about the width of someone's shoulders, in millimeters.
+const block_widths = [460.0, 360.0, 310.0, 260.0, 210.0, 180.0, 155.0]
+
+pub spec fn holds_exactly(board: Board, tools: Tools) -> Bool {
+  every id: Int {
+    board.places.has(id) == tools.has(id)
+      and if tools.has(id) { identical(board.places[id].tool, tools[id]) }
+  }
+}
+
+pub fn tools_on(board: Board) -> Tools {
+  claim holds_exactly(board, result)
+
+  var tools = Tools()
+  for id, place in board.places { tools[id] = place.tool }
+  tools
+}
+
+fn settle(panel: Panel, tools: Tools, wishes: [Wish]) -> Board? {
+  claim if result is some(board) {
+    identical(board.panel, panel) and holds_exactly(board, tools)
+  }
+
+  var board = Board(panel)
+  for wish in wishes {
+    tool = tools[wish.id]
+    place = try match wish.seat {
+      some(seat) => search.nearest_place(board, wish.id, tool, search.hole_for_seat(tool, seat))
+      none => groups.place_with_job(board, wish.id, tool)
+    }
+
+    board.hang(wish.id, place) catch _ { panic("the search gives only allowed places") }
+  }
+
+  if not tools.all((id, _) => board.places.has(id)) { panic("every tool has a wish") }
+  board
+}
+
+// Makes a block for each job, and spreads those over the panel. Gives none if they're too tall.
+fn in_blocks(panel: Panel, tools: Tools, width: F64) -> List<Wish>? {
+  room = panel.size()
+  jobs = Job.all.filter(job => tools.any((_, tool) => tool.design.job == job))
+  blocks = jobs.map(job => block_for(job, tools, min(room.x, width)))
+  sizes = blocks.map(block => block.size)
+  rows = shelves.shelve(sizes, room.x)
+  if shelves.total_size(rows).y > room.y { return none }
+  corners = shelves.spread(sizes, rows, room)
+
+  var wishes = List<Wish>()
+  for i, block in blocks {
+    for (id, seat) in block.seats { wishes.push(Wish { id, seat: corners[i] + seat }) }
+  }
+
+  wishes
+}
+
+fn block_for(job: Job, tools: Tools, width: F64) -> Block {
+  ids = tallest_first(tools).filter(id => tools[id].design.job == job)
+  sizes = ids.map(id => room_for(tools[id]))
+  rows = shelves.shelve(sizes, width)
+  size = shelves.total_size(rows)
+  corners = shelves.spread(sizes, rows, size)
+  seats = List.filled_by(ids.size, i => {
+    tool = tools[ids[i]]
+    seat = point(sizes[i].x / 2.0 - tool.bounds.middle().x, headroom(tool))
+    (ids[i], corners[i] + seat)
+  })
+
+  Block { size, seats }
+}
+
+// The width is a whole number of holes, so that snapping keeps the spacing of a row.
+fn room_for(tool: Tool) -> Point {
+  step = millimeters(pitch)
+  width = ((tool.bounds.size().x + 12.0) / step).ceil() * step
+  point(width, headroom(tool) + millimeters(tool.bounds.bottom))
+}
+
+// The height above the seat that the hook takes, or the tool as it's lifted.
+fn headroom(tool: Tool) -> F64 {
+  millimeters(max(tool.lift - tool.bounds.top, -tool.design.hook.body().top))
+}
+
+// On a crowded board, each job starts as near the top left corner as it can, and huddles there.
+fn packed_by_job(tools: Tools) -> List<Wish> {
+  var wishes = List<Wish>()
+  for job in Job.all {
+    for rank, id in tallest_first(tools).filter(id => tools[id].design.job == job) {
+      wishes.push(Wish { id, seat: if rank == 0 { some(Point {}) } else { none } })
+    }
+  }
+
+  wishes
+}
+
+// The last resort ignores the jobs.
+fn packed_by_size(tools: Tools) -> List<Wish> {
+  tallest_first(tools).map(id => Wish { id, seat: Point {} })
+}
+
+fn tallest_first(tools: Tools) -> List<Int> {
+  tools.keys().sorted_by(id => (-room_for(tools[id]).y, id))
+}
