@@ -1,7 +1,38 @@
 @import "stet/look";
 
-/* The build works out the page's colors from this one. `stet doc PAGE-PARTS.look` has the other settings, and the classes. */
-@palette { color: #2a5bd7 }
-.thumbnail { width: 160px; height: 250px }
-.picture path { fill-rule: evenodd }
-.steel { fill: #bbb } .grip { fill: teal } .edge { fill: none; stroke: #222; stroke-width: .8 }
+/* Each view's own styles are in the .css file beside it. */
+@palette { color: #1f6f78; gray: warm }
+
+.job-flats { --job: #f6c244 }
+.job-wheels { --job: #55b7f0 }
+.job-drivetrain { --job: #f78c4d }
+.job-brakes { --job: #bf97f7 }
+.job-general { --job: #6dd39a }
+
+h1 { display: flex; align-items: center; gap: 0.5rem; font-size: 1.1rem }
+h2 { font-size: 1rem }
+
+.top {
+  display: flex;
+  flex-wrap: wrap;
+  align-items: center;
+  gap: 0.5rem 1.5rem;
+  padding: 0.55rem 1.25rem;
+  border-bottom: 1px solid var(--border);
+  background: var(--card);
+}
+
+.planner {
+  display: grid;
+  grid-template-columns: minmax(0, 1fr) 18.5rem;
+  align-items: start;
+  gap: 1.25rem;
+  padding: 0.75rem 1.25rem;
+}
+
+.bench { display: grid; grid-template-columns: minmax(0, 1fr); gap: 0.6rem }
+
+@media (max-width: 900px) {
+  .top { padding-inline: 0.75rem }
+  .planner { grid-template-columns: minmax(0, 1fr); padding-inline: 0.75rem }
+}

@@ -1,12 +1,19 @@
-import ./rules/catalog
-import ./rules/tool { Tool }
-import ./views/tool_picture { Thumbnail }
+import icons { Icon }
+import widgets/toasts
+import ./views/board_view { BoardView }
+import ./views/shelf { Shelf }
 
 view Page() {
-  <main class="row">
-    for design in catalog.designs key design.name {
-      tool = Tool(design) catch _ { continue }
-      <Thumbnail tool={Frozen.of(tool)}/>
-    }
-  </main>
+  <div class="app">
+    <header class="top">
+      <h1><Icon name={icons.wrench}/>"Hanging Tool Board"</h1>
+    </header>
+    <main class="planner">
+      <div class="bench">
+        <BoardView/>
+        <Shelf/>
+      </div>
+    </main>
+    <toasts.ToastList/>
+  </div>
 }

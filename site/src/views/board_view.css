@@ -1,0 +1,17 @@
+#board { display: block; width: 100%; user-select: none }
+.swing { animation: swing both; filter: drop-shadow(2px 4px 2px rgb(0 0 0 / 0.45)) }
+
+/* The animation lasts three of the tool's own periods, so each step is half a swing. */
+@keyframes swing {
+  0% { rotate: 7deg; animation-timing-function: ease-in-out }
+  16.7% { rotate: -4.4deg; animation-timing-function: ease-in-out }
+  33.3% { rotate: 2.6deg; animation-timing-function: ease-in-out }
+  50% { rotate: -1.5deg; animation-timing-function: ease-in-out }
+  66.7% { rotate: 0.8deg; animation-timing-function: ease-in-out }
+  83.3% { rotate: -0.3deg; animation-timing-function: ease-in-out }
+  100% { rotate: 0deg }
+}
+
+@media print, (prefers-reduced-motion: reduce) {
+  .swing { animation: none }
+}

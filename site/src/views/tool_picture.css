@@ -1,0 +1,5 @@
+.picture path { fill-rule: evenodd }
+.steel { fill: #c9d2d8 }
+.grip { fill: var(--job) }
+.edge { fill: none; stroke: #1a2328; stroke-width: 1px; vector-effect: non-scaling-stroke; stroke-linejoin: round }
+.thumbnail { display: block; width: 100%; height: 100% }
