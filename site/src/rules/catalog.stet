@@ -12,7 +12,7 @@ fn flats() -> List<Design> {
       job: :flats,
       hook: :j_hook,
       outline: line(
-        "-12,0,6 34,0,3 34,20,3 12,20 12,125 16,128,2 16,225,9 -16,225,9 -16,128,2 -12,125"
+        "-12,0,6 34,0,3 34,20,3 12,20 12,110 16,113,2 16,200,9 -16,200,9 -16,113,2 -12,110"
       ),
       mark: point(18.0, 20.0),
       grip: Grip { from: 56 },

@@ -1,17 +1,9 @@
-#board { display: block; width: 100%; user-select: none }
-.swing { animation: swing both; filter: drop-shadow(2px 4px 2px rgb(0 0 0 / 0.45)) }
+/* A tall board is kept narrow enough to fit the window. */
+.stage { width: min(100%, max(20rem, (100dvh - 20.5rem) * var(--aspect))); margin-inline: auto }
+.stage :global(.zoomable) { overflow: visible }
+.stage :global(.zoomable-buttons) { inset: calc(100% + 0.3rem) 0 auto auto }
+#board { display: block; width: 100%; user-select: none; touch-action: none }
+.open-holes { fill: none; stroke: #9ff3e4; stroke-width: 5; stroke-linecap: round; opacity: 0.75 }
 
-/* The animation lasts three of the tool's own periods, so each step is half a swing. */
-@keyframes swing {
-  0% { rotate: 7deg; animation-timing-function: ease-in-out }
-  16.7% { rotate: -4.4deg; animation-timing-function: ease-in-out }
-  33.3% { rotate: 2.6deg; animation-timing-function: ease-in-out }
-  50% { rotate: -1.5deg; animation-timing-function: ease-in-out }
-  66.7% { rotate: 0.8deg; animation-timing-function: ease-in-out }
-  83.3% { rotate: -0.3deg; animation-timing-function: ease-in-out }
-  100% { rotate: 0deg }
-}
-
-@media print, (prefers-reduced-motion: reduce) {
-  .swing { animation: none }
-}
+.hint { display: flex; align-items: center; gap: 0.4rem; min-height: 1.6rem; margin: 0; padding-right: 7rem; font-size: 0.9rem }
+.hint:has(.danger, .success) { font-weight: 600 }

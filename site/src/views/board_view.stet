@@ -1,37 +1,104 @@
-// The board, with its tools.
+// The board with its tools, and a line below it that says what a drop would do.
+import extra/zoomable { Zoomable }
+import ../geometry/point { Point, point }
+import ../rules/board as boards
 import ../rules/place { Place }
+import ../rules/wording
+import ../state/drag
 import ../state/workshop
-import ./hook_picture { HookTip, HookWire }
-import ./panel_picture { JobAreas, PanelPicture, view_box }
-import ./tool_picture { ToolPicture, pair }
+import ./hanging_tool { HangingTool }
+import ./lift_path { LiftPath }
+import ./panel_picture { JobAreas, PanelPicture, frame, view_box }
+import ./tool_picture { pair }
 
-pub view BoardView() {
-  <svg id="board" role="group" aria-label="Pegboard" viewBox={view_box(workshop.board.panel)}>
-    <PanelPicture panel={workshop.board.panel}/>
-    <JobAreas board={workshop.board}/>
-    for id in workshop.board.places.keys().sorted() {
-      <HangingTool place={workshop.board.places[id]}/>
-    }
-  </svg>
+live board = workshop.board
+live framed_size = @board.panel.size() + 2.0 * frame
+
+// A tool hears a press first, and then the board, which knows where it was.
+var pressed_id: Int? = none
+
+fn spot_of(event: PointerEvent) -> Point {
+  point(event.x, event.y) * (@framed_size.x / event.width) - frame
 }
 
-view HangingTool(place: Place) {
-  live tool = place.tool
+fn press(event: PointerEvent) {
+  pressed = @pressed_id.take()
+  if event.button != 0 { return }
+  if pressed is some(id) { drag.start(id, event.id, spot_of(event)) }
 
-  <g
-    class="tool"
-    aria-label="{@tool.design.name} at {place.hole.label()}"
-    transform="translate({pair(place.seat())})"
-  >
-    <HookWire hook={@tool.design.hook}/>
-    // A new key starts the swing again, whenever the tool has been moved or changed.
-    <g
-      class="swing"
-      key={"{pair(place.seat())} {@tool.angle}"}
-      style.animation-duration="{@tool.swing_seconds * 3.0}s"
-    >
-      <ToolPicture tool={@tool}/>
-    </g>
-    <HookTip hook={@tool.design.hook}/>
-  </g>
+  // Any other press is left to the frame, which pans and zooms.
+  if drag.is_holding { event.stop_propagation() } else { workshop.select(none) }
+}
+
+fn shown_place(id: Int) -> Place {
+  if drag.moving_id == id and drag.proposal is some(place) { place } else { @board.places[id] }
+}
+
+fn is_in_the_way(id: Int) -> Bool {
+  proposal = drag.proposal else return false
+  drag.moving_id != id and boards.conflict(proposal, id, @board.places[id]) is not none
+}
+
+pub view BoardView() {
+  <div class="stage" style.--aspect="{@framed_size.x / @framed_size.y}">
+    <Zoomable label="Board" most={4.0}>
+      <svg
+        id="board"
+        role="group"
+        aria-label="Pegboard"
+        viewBox={view_box(@board.panel)}
+        on.pointerdown={press(event)}
+        on.pointermove={drag.follow(event.id, spot_of(event))}
+        on.pointerup={drag.drop(event.id)}
+        on.pointercancel={drag.cancel()}
+      >
+        <PanelPicture panel={@board.panel}/>
+        <JobAreas board={@board}/>
+        <path
+          class="open-holes"
+          d={drag.open_holes.map(hole => "M{pair(hole.center())}h0").join("")}
+        />
+        <LiftPaths/>
+        for id in @board.places.keys().sorted() {
+          <HangingTool
+            id={id}
+            place={shown_place(id)}
+            is_in_the_way={is_in_the_way(id)}
+            on.press={@pressed_id = id}
+          />
+        }
+      </svg>
+    </Zoomable>
+  </div>
+  <Hint/>
+}
+
+// The selected tool shows its path, and so does any tool whose path it's dragged into.
+view LiftPaths() {
+  for id in @board.places.keys().sorted() {
+    place = shown_place(id)
+    if workshop.selected == id {
+      <LiftPath place={place} is_refused={drag.refusal is not none}/>
+    } else if drag.proposal is some(proposal) and place.is_blocked_by(proposal) {
+      <LiftPath place={place} is_refused={true}/>
+    }
+  }
+}
+
+view Hint() {
+  <p class="hint" role="status">
+    if drag.proposal is some(place) {
+      if drag.refusal is some(refusal) {
+        <span class="danger">{wording.reason(@board, place, refusal)}</span>
+      } else {
+        <span class="success">
+          "{place.tool.design.name} lifts off freely at {wording.holes(place)}."
+        </span>
+      }
+    } else if @board.places.is_empty() {
+      <span class="muted">"The board is empty. Add a tool from below."</span>
+    } else {
+      <span class="muted">"Drag a tool to new holes, or select it and use the arrow keys."</span>
+    }
+  </p>
 }

@@ -71,7 +71,7 @@ fn area_around(board: Board, ids: [Int]) -> Extent {
     place = board.places[id]
     taken = place.tool.bounds.joined(place.tool.design.hook.body())
     corner = place.seat() + taken.corner()
-    corners.extend([corner - 9.0, corner + taken.size() + point(9.0, 14.0)])
+    corners.extend([corner - 9.0, corner + taken.size() + 9.0])
   }
 
   limit = board.panel.size() - 2.0

@@ -1,0 +1,20 @@
+// The rules' answers, in a mechanic's words.
+import ./board { Board, Refusal }
+import ./place { Place }
+
+pub fn reason(board: Board, place: Place, refusal: Refusal) -> Text {
+  name = place.tool.design.name
+  match refusal {
+    :overhangs => "{name} would hang over the edge."
+    :no_hole(hole) if board.panel.is_in_grid(hole) => "Hole {hole.label()} is blocked."
+    :no_hole(_) => "A peg would miss the board."
+    :hole_taken(id) => "The hook for {name_of(board, id)} is in one of those holes."
+    :crowds(id) => "{name} would be too close to {name_of(board, id)}."
+    :blocked_by(id) => "Lifting {name} off would knock {name_of(board, id)}."
+    :would_block(id) => "{name_of(board, id)} could no longer be lifted off."
+  }
+}
+
+fn name_of(board: Board, id: Int) -> Text { board.places[id].tool.design.name }
+
+pub fn holes(place: Place) -> Text { place.pegs().map(peg => peg.label()).join(", ") }

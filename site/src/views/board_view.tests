@@ -1,0 +1,84 @@
+import test_tabs { BrowserTab, css, open_tab }
+
+with test_tabs
+
+// On the example board, the Torx driver hangs in a ring whose left peg is in F36.
+const torx = "Torx driver at F36, F37"
+
+// Moves the pointer to the Torx driver's handle, as it would be with that peg in another hole.
+fn reach(tab: BrowserTab, row: Char, column: Int) {
+  down = F64(Int(u32(row)) - 65)
+  tab.point_at(css("#board"), F64(column) * 25.4, down * 25.4 + 12.7)
+}
+
+fn pick_up_torx() -> BrowserTab {
+  tab = open_tab("/")
+  reach(tab, 'F', 36)
+  tab.pointer_down()
+  tab
+}
+
+fn hint(tab: BrowserTab) -> Text { tab.texts(css(".hint")).join("") }
+
+test "a dragged tool snaps to holes, and stays where it's dropped" {
+  tab = pick_up_torx()
+  reach(tab, 'S', 26)
+  expect hint(tab) == "Torx driver lifts off freely at S26, S27."
+  tab.pointer_up()
+  expect tab.attribute("Torx driver at S26, S27", "transform") == "translate(660.4,479.9)"
+  expect not tab.is_visible(css(".tool[aria-label='{torx}']"))
+}
+
+test "a place that fits at rest is refused if the lift would knock a neighbor" {
+  tab = pick_up_torx()
+  reach(tab, 'P', 24)
+  expect hint(tab) == "Lifting Torx driver off would knock Hacksaw."
+  expect tab.name_of(css(".in-the-way")).starts_with("Hacksaw")
+  expect tab.count(css(".lift-path.refused")) == 1
+  tab.pointer_up()
+  expect tab.is_visible(torx)
+  expect tab.is_visible("Not moved. Lifting Torx driver off would knock Hacksaw.")
+}
+
+test "the other refusals are explained too" {
+  tab = pick_up_torx()
+  reach(tab, 'W', 26)
+  expect hint(tab) == "Torx driver would hang over the edge."
+  reach(tab, 'B', 29)
+  expect hint(tab) == "The hook for Screwdriver is in one of those holes."
+}
+
+test "the lit holes are those where a drop is accepted" {
+  tab = pick_up_torx()
+  reach(tab, 'S', 26)
+  lit = tab.attribute(css(".open-holes"), "d") else ""
+  expect lit.contains("M647.7,469.9h0") and not lit.contains("M596.9,393.7h0")
+}
+
+test "an interrupted touch puts the tool back, and a second finger takes nothing" {
+  tab = open_tab("/")
+  tab.finger_down(css("#board"), 914.4, 139.7)
+  tab.finger_move(css("#board"), 660.4, 469.9)
+  tab.finger_down(css("#board"), 63.5, 150.0, finger: 2)
+  tab.finger_move(css("#board"), 63.5, 400.0, finger: 2)
+  tab.finger_up(finger: 2)
+  expect hint(tab) == "Torx driver lifts off freely at S26, S27."
+  tab.cancel_touch()
+  expect tab.is_visible(torx) and tab.is_visible("Pedal wrench at A3, B3")
+}
+
+test "the arrow keys move a tool, and say when it can go no further" {
+  tab = open_tab("/")
+  tab.press_in(torx, "down")
+  expect tab.is_focused("Torx driver at G36, G37")
+  tab.press_in("Pedal wrench at A3, B3", "up")
+  expect tab.is_visible("There's no free place further up.")
+}
+
+test "a key pressed during a drag ends the drag" {
+  tab = pick_up_torx()
+  reach(tab, 'S', 26)
+  tab.press("down")
+  tab.pointer_up()
+  expect tab.is_visible("Torx driver at G36, G37")
+}
