@@ -23,6 +23,8 @@ h2 { font-size: 1rem }
   background: var(--card);
 }
 
+.actions { --gap: 0.25rem; margin-inline-start: auto }
+
 .planner {
   display: grid;
   grid-template-columns: minmax(0, 1fr) 18.5rem;

@@ -53,6 +53,12 @@ pub fn Board.refusal(self, id: Int, place: Place) -> Refusal? {
 
   if not place.is_within(@panel) { return :overhangs }
   if place.pegs().first_where(peg => not @panel.has_hole(peg)) is some(peg) { return :no_hole(peg) }
+
+  // A hole that's taken is the plainest reason, so it comes before any other neighbor's.
+  for other_id, other in @places {
+    if other_id != id and place.shares_hole_with(other) { return :hole_taken(other_id) }
+  }
+
   for other_id, other in @places {
     if other_id != id and conflict(place, other_id, other) is some(found) { return found }
   }

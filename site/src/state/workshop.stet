@@ -1,14 +1,28 @@
 // The plan that's being worked on, and each way of changing it.
+import storage
+import extra/undo as undoing
 import widgets/toasts
 import ../rules/board { Board }
 import ../rules/groups
 import ../rules/place { Place }
 import ../rules/plan as plans { Plan }
+import ../rules/saving
 import ../rules/search { Direction }
 import ../rules/tool { Tool }
 import ../rules/wording
 
-pub var plan: Plan = plans.example()
+live stored = storage.slot(
+  "plan",
+  saving.save(plans.example()),
+  from_text: saving.read_checked,
+  on.outside_change: follow_other_tab(),
+)
+
+pub var plan: Plan = stored_plan()
+var history = undoing.History<Plan>.new(max_steps: 200)
+
+pub live can_undo = @history.can_undo()
+pub live can_redo = @history.can_redo()
 pub live board: Board = @plan.board
 pub live strays = groups.strays(@board)
 
@@ -20,7 +34,39 @@ pub live selected: Int? = if @chosen_id is some(id) and @board.places.has(id) { 
 pub fn select(id: Int?) { @chosen_id = id }
 
 // Every change to the plan goes through here.
-fn commit(changed: Plan) { @plan = changed }
+fn commit(changed: Plan) {
+  if changed == @plan { return }
+  @history.record(@plan)
+  @plan = changed
+  store()
+}
+
+pub fn undo() {
+  if @history.undo(edit @plan) { store() }
+}
+
+pub fn redo() {
+  if @history.redo(edit @plan) { store() }
+}
+
+fn store() { @stored.set(saving.save(@plan)) }
+
+fn stored_plan() -> Plan {
+  saving.restore(@stored.value) catch _ { panic("the slot holds only plans that keep the rules") }
+}
+
+// Undo would erase the other tab's work, and the tools may have new ids.
+fn follow_other_tab() {
+  @plan = stored_plan()
+  @history.clear()
+  select(none)
+}
+
+// Puts another plan in place of this one, as a step that can be undone.
+pub fn open(other: Plan) {
+  select(none)
+  commit(other)
+}
 
 fn commit_board(changed: Board) { commit(Plan { board: changed, benches: @plan.benches }) }
 

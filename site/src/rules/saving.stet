@@ -1,0 +1,51 @@
+// A plan as it's stored, and as it goes in a file. Reading one hangs every tool afresh, so that
+// text that has been edited by hand can't get past the rules.
+import json { Json }
+import ./board { Board }
+import ./design { Design }
+import ./panel { Hole, Panel }
+import ./place { Place }
+import ./plan { Benches, Plan }
+import ./tool { Tool }
+import ./wording
+
+pub data SavedPlan is Json { panel: Panel, benches: Benches, tools: List<SavedTool> }
+pub data SavedTool is Json { design: Design, hole: Hole }
+
+pub data Unusable { why: Text }
+
+pub fn save(plan: Plan) -> SavedPlan {
+  places = plan.board.places
+  tools = places.keys().sorted().map(id => {
+    SavedTool { design: places[id].tool.design, hole: places[id].hole }
+  })
+
+  SavedPlan { panel: plan.board.panel, benches: plan.benches, tools }
+}
+
+pub fn restore(saved: SavedPlan) -> Plan fails Unusable {
+  var board = Board(saved.panel)
+  for i, entry in saved.tools {
+    name = entry.design.name
+    tool = Tool(entry.design) catch flaw { fail Unusable { why: "{name}: {flaw.advice}" } }
+    if not saved.panel.is_in_grid(entry.hole) { fail Unusable { why: "{name} is off the board." } }
+    place = Place { tool: Frozen.of(tool), hole: entry.hole }
+    board.hang(i + 1, place) catch refusal {
+      fail Unusable { why: wording.reason(board, place, refusal) }
+    }
+  }
+
+  Plan { board, benches: saved.benches }
+}
+
+pub fn to_text(plan: Plan) -> Text { json.encode(save(plan)) }
+
+pub fn from_text(text: Str) -> Plan fails Unusable {
+  restore(json.try_decode<SavedPlan>(text)
+    else fail Unusable { why: "It isn't a tool board plan." })
+}
+
+// Gives none unless the text is a plan that keeps the rules.
+pub fn read_checked(text: Str) -> SavedPlan? {
+  save(from_text(text) catch _ { return none })
+}

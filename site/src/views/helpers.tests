@@ -1,0 +1,32 @@
+import test_tabs { BrowserTab, css, open_blank_tab }
+import ../rules/board { at, board_of, hung }
+import ../rules/design { Design, Job }
+import ../rules/hook { Hook }
+import ../rules/place { Place }
+import ../rules/plan { Plan }
+import ../rules/saving
+import ../rules/tool { bar_design }
+
+// A bar that's 20 by 100 mm. Columns and rows count from 0, so (2, 1) is hole B3.
+pub fn named(name: Str, column: Int, row: Int, hook: Hook = :peg, job: Job = :general) -> Place {
+  at(hung(Design { ..bar_design(20, 100, hook: hook, job: job), name }), column, row)
+}
+
+// A board that's 24 inches square, for two benches.
+pub fn plan_text(places: [Place]) -> Text {
+  saving.to_text(Plan { board: board_of(places), benches: 2 })
+}
+
+pub fn open_with(places: [Place]) -> BrowserTab {
+  tab = open_blank_tab()
+  tab.store(:local, "plan", plan_text(places))
+  tab.visit("/")
+  tab
+}
+
+// The name and holes of each tool that's drawn on the board.
+pub fn tools(tab: BrowserTab) -> List<Text> {
+  List.filled_by(tab.count(css("#board .tool")), i => {
+    tab.name_of(css("#board > :nth-child({i + 1} of .tool)"))
+  })
+}

@@ -1,0 +1,66 @@
+import test_tabs { css, open_blank_tab, open_tab }
+import ./helpers { named, open_with, plan_text, tools }
+
+with test_tabs
+
+test "a change is kept after a reload, and so is its undoing" {
+  tab = open_with([named("File", 2, 1)])
+  expect tab.is_disabled("Undo")
+  tab.press_in("File at B3, C3", "right")
+  tab.press("right")
+  tab.click("Undo")
+  tab.click("Undo")
+  expect tab.is_disabled("Undo")
+  tab.click("Redo")
+  tab.reload()
+  expect tools(tab) == ["File at B4, C4"]
+}
+
+test "two tabs work on one board, and neither can undo the other's change" {
+  first = open_with([named("File", 2, 1), named("Awl", 8, 1)])
+  second = open_tab("/")
+  first.press_in("File at B3, C3", "right")
+  second.press_in("Awl at B9, C9", "down")
+  expect tools(first) == ["File at B4, C4", "Awl at C9, D9"] and tools(second) == tools(first)
+  expect first.is_disabled("Undo") and second.is_enabled("Undo")
+}
+
+test "a stored plan that's damaged is set aside, and not overwritten" {
+  tab = open_blank_tab()
+  damaged = plan_text([named("File", 2, 1), named("Awl", 8, 1)]).replace(`"column":8`, `"column":2`)
+  tab.store(:local, "plan", damaged)
+  tab.visit("/")
+  expect tab.count(css(".tool")) == 20
+  tab.click("Add Tire lever")
+  expect tab.stored(:local, "plan.unread") == damaged
+}
+
+test "a downloaded plan opens in another browser" {
+  tab = open_with([named("File", 2, 1)])
+  tab.click("More")
+  tab.click("Download this plan")
+  other = open_tab("/", browser: "bench")
+  other.add_file("plan.json", "application/json", tab.downloads()[0].body)
+  other.type(css("header input[type=file]"), "plan.json")
+  expect tools(other) == ["File at B3, C3"]
+  other.click("Undo")
+  expect other.count(css(".tool")) == 20
+}
+
+test "a file that isn't a plan changes nothing" {
+  tab = open_with([named("File", 2, 1)])
+  tab.add_file("notes.json", "application/json", "hello".bytes)
+  tab.type(css("header input[type=file]"), "notes.json")
+  expect tab.is_visible("notes.json wasn't opened. It isn't a tool board plan.")
+  expect tools(tab) == ["File at B3, C3"]
+}
+
+test "the board can be cleared, and the example brought back" {
+  tab = open_with([named("File", 2, 1)])
+  tab.click("More")
+  tab.click("Clear the board")
+  expect tab.is_visible("The board is empty. Add a tool from below.")
+  tab.click("More")
+  tab.click("Go back to the example")
+  expect tab.count(css(".tool")) == 20
+}
