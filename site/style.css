@@ -9,6 +9,8 @@
 .job-brakes { --job: #bf97f7 }
 .job-general { --job: #6dd39a }
 
+.swatch { flex: none; width: 0.75rem; height: 0.75rem; border-radius: 50%; background: var(--job) }
+
 h1, h2, h3 { margin: 0 }
 h1 { display: flex; align-items: center; gap: 0.5rem; font-size: 1.1rem }
 h2 { font-size: 1rem }

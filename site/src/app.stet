@@ -2,6 +2,9 @@ import icons { Icon }
 import widgets/toasts
 import widgets/tooltips
 import ./views/board_view { BoardView }
+import ./state/workshop
+import ./views/inspector { Inspector }
+import ./views/overview { Overview }
 import ./views/plan_menu { PlanMenu }
 import ./views/shelf { Shelf }
 
@@ -16,6 +19,13 @@ view Page() {
         <BoardView/>
         <Shelf/>
       </div>
+      <aside class="card stack">
+        if workshop.selected is some(id) and workshop.board.places.get(id) is some(place) {
+          <Inspector key={id} id={id} place={place}/>
+        } else {
+          <Overview/>
+        }
+      </aside>
     </main>
     <toasts.ToastList/>
     <tooltips.Tooltips/>

@@ -18,3 +18,12 @@ pub fn reason(board: Board, place: Place, refusal: Refusal) -> Text {
 fn name_of(board: Board, id: Int) -> Text { board.places[id].tool.design.name }
 
 pub fn holes(place: Place) -> Text { place.pegs().map(peg => peg.label()).join(", ") }
+
+// How far a tool has swung from the way that it was drawn.
+pub fn swing(angle: F64) -> Text {
+  degrees = angle.round().to_int_clamped(-180, 180)
+  if degrees == 0 { return "None" }
+  "{degrees.abs()}° {if degrees > 0 { "clockwise" } else { "counterclockwise" }}"
+}
+
+expect [0.4, 12.6, -90.0].map(swing) == ["None", "13° clockwise", "90° counterclockwise"]

@@ -3,11 +3,13 @@ import storage
 import extra/undo as undoing
 import widgets/toasts
 import ../rules/board { Board }
+import ../rules/design { Design }
 import ../rules/groups
 import ../rules/place { Place }
 import ../rules/plan as plans { Plan }
 import ../rules/saving
 import ../rules/search { Direction }
+import ../rules/tidy
 import ../rules/tool { Tool }
 import ../rules/wording
 
@@ -101,4 +103,52 @@ pub fn step(id: Int, direction: Direction) {
   }
 
   hang(id, place)
+}
+
+pub fn remove(id: Int) {
+  var changed = copy @board
+  changed.take_down(id)
+  commit_board(changed)
+  select(none)
+}
+
+// Changes a tool's outline, hook, name or job. If it then doesn't fit where it was, it moves as
+// little as it can. Returns false if it fits nowhere, and leaves it as it was.
+pub fn replace_tool(id: Int, tool: Frozen<Tool>) -> ignorable Bool {
+  before = @board.places.get(id) else return add(tool)
+  place = search.nearest_place(@board, id, tool, before.hole) else {
+    toasts.show("There's no room for {tool.design.name} like that, so it wasn't changed.")
+    return false
+  }
+
+  if place.hole != before.hole {
+    toasts.show("{tool.design.name} moved to {wording.holes(place)}, where it lifts off freely.")
+  }
+
+  hang(id, place)
+}
+
+// For a change that leaves the outline and the mark alone, and so can't give the design a flaw.
+pub fn amend(id: Int, change: fn(edit Design)) {
+  var amended = copy (@board.places.get(id) else return).tool.design
+  change(edit amended)
+  replace_tool(id, Frozen.of(Tool(amended) catch _ { panic("its shape was checked before") }))
+}
+
+pub fn bring_to_job(id: Int) {
+  tool = (@board.places.get(id) else return).tool
+  hang(id, groups.place_with_job(@board, id, tool) else return)
+  if @strays.has(id) {
+    toasts.show("There's no room any nearer to its job. Try Tidy by job.")
+  }
+}
+
+pub fn tidy_by_job() {
+  tidied = tidy.arrange(@board.panel, tidy.tools_on(@board))
+  if tidied is some(found) and groups.strays(found).size <= @strays.size {
+    if found == @board { toasts.show("The board is already tidy.") }
+    commit_board(found)
+  } else {
+    toasts.show("No tidier layout was found, so nothing has moved.")
+  }
 }

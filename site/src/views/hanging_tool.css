@@ -1,11 +1,13 @@
-.tool { cursor: grab; outline: none; pointer-events: none }
+.tool { cursor: grab; outline: none; pointer-events: none; transition: transform 0.35s ease-in-out }
+.tool.held { transition-duration: 0.05s }
 
 /* A thin tool is easier to catch with some room around it. */
 .handle { fill: transparent; stroke: transparent; stroke-width: 14; pointer-events: all }
 
 .halo { fill: none; stroke: transparent; stroke-width: 4.5; stroke-linejoin: round }
 .tool:hover .halo { stroke: rgb(255 255 255 / 0.4) }
-.tool[aria-pressed="true"] .halo, .tool:focus-visible .halo { stroke: white }
+.tool[aria-pressed="true"] .halo { stroke: white }
+.tool:focus-visible .halo { stroke: white; stroke-width: 8 }
 .tool.in-the-way .halo { stroke: #ff5d5d; stroke-width: 7 }
 
 .swing { animation: swing both; filter: drop-shadow(2px 4px 2px rgb(0 0 0 / 0.45)) }
@@ -21,6 +23,17 @@
   100% { rotate: 0deg }
 }
 
+.stray circle { fill: #ffd966 }
+.stray path { stroke: #141b1f; stroke-width: 2.6; stroke-linecap: round }
+
+.lifting { animation: lift 2.4s ease-in-out }
+
+@keyframes lift {
+  28%, 72% { translate: 0 var(--lift); scale: 1 }
+  44%, 56% { translate: 0 var(--lift); scale: 1.14 }
+}
+
 @media print, (prefers-reduced-motion: reduce) {
+  .tool { transition: none }
   .swing { animation: none }
 }

@@ -1,10 +1,23 @@
 // One tool on the board, which can be pressed, focused and moved with the arrow keys.
+import ../geometry/rect { millimeters }
 import ../rules/place { Place }
 import ../rules/search { Direction }
 import ../rules/wording
+import ../state/drag
 import ../state/workshop
 import ./hook_picture { HookTip, HookWire }
-import ./tool_picture { ToolPicture, pair, path_of }
+import ./tool_picture { PlumbLine, ToolPicture, pair, path_of }
+
+var lifted_id: Int? = none
+
+// Acts out the lift: up off the hook, out from the board, and back.
+pub action show_lift(id: Int) {
+  restart if running
+
+  @lifted_id = id
+  await sleep(2400ms)
+  @lifted_id = none
+}
 
 table direction_of(key: Str) -> Direction? {
   "ArrowLeft"  => :left
@@ -33,13 +46,13 @@ pub view HangingTool(id: Int, place: Place, is_in_the_way: Bool, on.press) {
     id="tool-{id}"
     class="tool"
     class.in-the-way={is_in_the_way}
+    class.held={drag.moving_id == id}
     role="button"
     tabindex="0"
     aria-label="{@tool.design.name} at {wording.holes(place)}"
     aria-pressed={workshop.selected == id}
     transform="translate({pair(place.seat())})"
     on.pointerdown={on.press()}
-    on.focus={workshop.select(id)}
     on.keydown={press_key(event)}
   >
     <path class="handle" d={@outline}/>
@@ -50,9 +63,15 @@ pub view HangingTool(id: Int, place: Place, is_in_the_way: Bool, on.press) {
       key={"{pair(place.seat())} {@tool.angle}"}
       style.animation-duration="{@tool.swing_seconds * 3.0}s"
     >
-      <path class="halo" d={@outline}/>
-      <ToolPicture tool={@tool}/>
+      <g class.lifting={@lifted_id == id} style.--lift="{-millimeters(@tool.lift)}px">
+        <path class="halo" d={@outline}/>
+        <ToolPicture tool={@tool}/>
+        if workshop.selected == id { <PlumbLine depth={@tool.balance_depth} radius={6.0}/> }
+      </g>
     </g>
     <HookTip hook={@tool.design.hook}/>
+    if workshop.strays.has(id) {
+      <g class="stray" transform="translate(20,-26)"><circle r="10"/><path d="M0,-5V1M0,5v0"/></g>
+    }
   </g>
 }

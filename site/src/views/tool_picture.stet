@@ -40,3 +40,17 @@ pub view Thumbnail(tool: Frozen<Tool>) {
     <ToolPicture tool={tool}/>
   </svg>
 }
+
+// An engineer's sign for a balance point.
+pub view BalanceSign(at: Point, radius: F64) {
+  <g class="balance" transform="translate({pair(at)}) scale({radius})">
+    <circle r="1"/>
+    <path d="M0,0V-1A1,1 0 0 1 1,0ZM0,0V1A1,1 0 0 1 -1,0Z"/>
+  </g>
+}
+
+// A tool's balance point, on its plumb line below the hook.
+pub view PlumbLine(depth: F64, radius: F64) {
+  <path class="plumb" d="M0,0V{depth}"/>
+  <BalanceSign at={point(0.0, depth)} radius={radius}/>
+}

@@ -1,0 +1,66 @@
+// What's known about the selected tool, and what can be done with it.
+import icons { Icon }
+import ../geometry/rect { millimeters }
+import ../rules/design { Job }
+import ../rules/hook { Hook }
+import ../rules/place { Place }
+import ../rules/wording
+import ../state/workshop
+import ./hanging_tool
+import ./tool_picture { Thumbnail }
+
+fn rename(id: Int, typed: Str) {
+  if not typed.is_blank() { workshop.amend(id, it => it.name = typed.trim()) }
+}
+
+pub view Inspector(id: Int, place: Place) {
+  live tool = place.tool
+
+  <header>
+    <h2>{@tool.design.name}</h2>
+    <button class="ghost icon small" aria-label="Deselect" on.click={workshop.select(none)}>
+      <Icon name={icons.x}/>
+    </button>
+  </header>
+  <div class="summary">
+    <div class="portrait"><Thumbnail tool={@tool}/></div>
+    <dl class="facts">
+      <div><dt>"Holes"</dt><dd>{wording.holes(place)}</dd></div>
+      <div><dt>"Swing to rest"</dt><dd>{wording.swing(@tool.angle)}</dd></div>
+      <div>
+        <dt>"Balance point"</dt><dd>"{@tool.balance_depth.to_fixed(0)} mm below the hook"</dd>
+      </div>
+      <div><dt>"To take it off"</dt><dd>"Lift {millimeters(@tool.lift).to_fixed(0)} mm"</dd></div>
+    </dl>
+  </div>
+  <button on.click={hanging_tool.show_lift(id)}>
+    <Icon name={icons.arrow_up_from_line}/>"Show the lift"
+  </button>
+  if workshop.strays.has(id) {
+    <div class="apart">
+      <p>"It hangs apart from the other {@tool.design.job.label} tools."</p>
+      <button class="small" on.click={workshop.bring_to_job(id)}>"Move it to them"</button>
+    </div>
+  }
+  <label>
+    "Name" <input maxlength="40" value={@tool.design.name} on.change={rename(id, value)}/>
+  </label>
+  <div class="pair">
+    <label>
+      "Job"
+      <select value={@tool.design.job} on.change={workshop.amend(id, it => it.job = value)}>
+        for job in Job.all { <option value={job.name}>{job.label}</option> }
+      </select>
+    </label>
+    <label>
+      "Hook"
+      <select value={@tool.design.hook} on.change={workshop.amend(id, it => it.hook = value)}>
+        for hook in Hook.all { <option value={hook.name}>{hook.label}</option> }
+      </select>
+    </label>
+  </div>
+  <div class="pair">
+    <button on.click={workshop.add(@tool)}><Icon name={icons.copy_plus}/>"Duplicate"</button>
+    <button on.click={workshop.remove(id)}><Icon name={icons.trash_2}/>"Remove"</button>
+  </div>
+}

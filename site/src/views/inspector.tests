@@ -1,0 +1,86 @@
+import test_tabs { css, open_tab, wait }
+import ../rules/board { at, bar, hung }
+import ../rules/design { Design }
+import ../rules/tool { bar_design }
+import ../geometry/point { point }
+import ./helpers { named, open_with, tools }
+
+with test_tabs
+
+test "it gives the figures for a bar that hangs by a corner" {
+  // The balance point is 30 mm across and 40 mm down from the corner.
+  plate = Design { ..bar_design(60, 80, hook: :heavy), name: "Plate", mark: point(0.0, 0.0) }
+  tab = open_with([at(hung(plate), 4, 2)])
+  tab.click("Plate")
+  expect tab.texts(css(".facts dd"))
+    == ["C5, C6, D5, D6", "37° clockwise", "50 mm below the hook", "Lift 30 mm"]
+  expect tab.attribute(css("#board .picture"), "transform") == "rotate(36.87) translate(0,0)"
+  expect tab.attribute(css("#board .balance"), "transform") == "translate(0,50) scale(6)"
+  expect tab.attribute(css(".raised"), "transform") == "translate(0,-30)"
+}
+
+test "the lift is acted out once" {
+  tab = open_with([named("File", 2, 1)])
+  tab.click("File")
+  tab.click("Show the lift")
+  expect tab.count(css(".lifting")) == 1
+  wait(3s)
+  expect tab.count(css(".lifting")) == 0
+}
+
+test "a tool can be renamed, but not to nothing" {
+  tab = open_with([named("File", 2, 1)])
+  tab.click("File")
+  tab.type("Name", " Rasp ")
+  tab.press("enter")
+  tab.type("Name", "  ")
+  tab.press("enter")
+  expect tools(tab) == ["Rasp at B3, C3"] and tab.value("Name") == "Rasp"
+}
+
+test "a hook that needs a longer lift moves its tool out from under a neighbor" {
+  // The upper bar ends at 291 mm. A ring in row N is at 353 mm, and the lift from it is 75.
+  tab = open_with([at(bar(60, 40), 1, 8), at(bar(20, 70), 1, 13)])
+  tab.press_in("Bar at N2, O2", "enter")
+  tab.type("Hook", "Ring holder")
+  expect tab.is_visible("Bar moved to O2, O3, where it lifts off freely.")
+}
+
+test "a hook that fits nowhere leaves the tool as it was" {
+  tab = open_with([at(bar(20, 580, hook: :ring), 2, 0)])
+  tab.press_in("Bar at A3, A4", "enter")
+  tab.type("Hook", "J hook")
+  expect tab.is_visible("There's no room for Bar like that, so it wasn't changed.")
+  expect tools(tab) == ["Bar at A3, A4"] and tab.value("Hook") == "ring"
+}
+
+test "a duplicate hangs beside its original, and can be removed" {
+  tab = open_with([named("File", 0, 1)])
+  tab.click("File")
+  tab.click("Duplicate")
+  expect tools(tab) == ["File at B1, C1", "File at B2, C2"]
+  tab.click("Remove")
+  expect tools(tab) == ["File at B1, C1"] and tab.is_visible("1 tool on the board")
+}
+
+test "a tool that hangs apart from its job is pointed out, and can be moved back" {
+  tab = open_with([named("File", 0, 1), named("Awl", 20, 1), named("Lever", 9, 9, job: :flats)])
+  expect tab.texts(css(".jobs h3")) == ["Flats together", "General 1 apart"]
+  expect tab.count(css("#tool-2 .stray")) == 1 and tab.count(css("#board .stray")) == 1
+  tab.click("Awl")
+  tab.click("Move it to them")
+  expect tools(tab)[1] == "Awl at B2, C2"
+  tab.click("Deselect")
+  expect tab.texts(css(".jobs h3")) == ["Flats together", "General together"]
+}
+
+test "tidying gathers each job, and is one step to undo" {
+  tab = open_with([named("File", 0, 1), named("Awl", 20, 1), named("Lever", 9, 9, job: :flats)])
+  before = tools(tab)
+  tab.click("Tidy by job")
+  expect tab.texts(css(".jobs h3")) == ["Flats together", "General together"]
+  tab.click("Tidy by job")
+  expect tab.is_visible("The board is already tidy.")
+  tab.click("Undo")
+  expect tools(tab) == before
+}
