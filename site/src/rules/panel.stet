@@ -23,6 +23,19 @@ pub fn Panel.is_in_grid(self, hole: Hole) -> Bool {
   0 <= hole.column < @columns and 0 <= hole.row < @rows
 }
 
+pub fn Panel.with_hole_toggled(self, hole: Hole) -> Panel {
+  others = @blocked.filter(other => other != hole)
+  Panel { ..self, blocked: if @blocked.has(hole) { others } else { others + [hole] } }
+}
+
+pub fn Panel.resized(self, columns: Columns, rows: Rows) -> Panel {
+  Panel {
+    columns,
+    rows,
+    blocked: @blocked.filter(hole => hole.column < columns and hole.row < rows),
+  }
+}
+
 pub fn Panel.width(self) -> Int { @columns * pitch }
 pub fn Panel.height(self) -> Int { @rows * pitch }
 pub fn Panel.size(self) -> Point { point(millimeters(@width()), millimeters(@height())) }

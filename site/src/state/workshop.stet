@@ -5,6 +5,7 @@ import widgets/toasts
 import ../rules/board { Board }
 import ../rules/design { Design }
 import ../rules/groups
+import ../rules/panel { Columns, Hole, Rows }
 import ../rules/place { Place }
 import ../rules/plan as plans { Plan }
 import ../rules/saving
@@ -151,4 +152,31 @@ pub fn tidy_by_job() {
   } else {
     toasts.show("No tidier layout was found, so nothing has moved.")
   }
+}
+
+pub fn toggle_hole(hole: Hole) {
+  if not @board.panel.is_in_grid(hole) { return }
+  var changed = copy @board
+  if changed.change_panel(@board.panel.with_hole_toggled(hole)) {
+    commit_board(changed)
+  } else {
+    toasts.show("A hook is in {hole.label()}. Move its tool first.")
+  }
+}
+
+// The tools stay where they are if they can, and are otherwise rearranged.
+pub fn resize(columns: Columns, rows: Rows) -> Bool {
+  resized = @board.panel.resized(columns, rows)
+  var changed = copy @board
+  if not changed.change_panel(resized) {
+    changed = tidy.arrange(resized, tidy.tools_on(@board)) else {
+      toasts.show("No way was found to fit these tools on {columns} × {rows} inches.")
+      return false
+    }
+
+    toasts.show("The tools were rearranged to fit.")
+  }
+
+  commit_board(changed)
+  true
 }

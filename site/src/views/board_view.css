@@ -7,3 +7,7 @@
 
 .hint { display: flex; align-items: center; gap: 0.4rem; min-height: 1.6rem; margin: 0; padding-right: 7rem; font-size: 0.9rem }
 .hint:has(.danger, .success) { font-weight: 600 }
+
+/* The tools fade while holes are being blocked, so that the holes behind them show. */
+.blocking { cursor: crosshair }
+.blocking :global(.tool) { opacity: 0.35; cursor: inherit }

@@ -2,6 +2,7 @@
 import extra/zoomable { Zoomable }
 import ../geometry/point { Point, point }
 import ../rules/board as boards
+import ../rules/panel { nearest_hole }
 import ../rules/place { Place }
 import ../rules/wording
 import ../state/drag
@@ -10,6 +11,7 @@ import ./hanging_tool { HangingTool }
 import ./lift_path { LiftPath }
 import ./panel_picture { JobAreas, PanelPicture, frame, view_box }
 import ./tool_picture { pair }
+import ./toolbar
 
 live board = workshop.board
 live framed_size = @board.panel.size() + 2.0 * frame
@@ -24,6 +26,12 @@ fn spot_of(event: PointerEvent) -> Point {
 fn press(event: PointerEvent) {
   pressed = @pressed_id.take()
   if event.button != 0 { return }
+  if toolbar.is_blocking_holes {
+    workshop.toggle_hole(nearest_hole(spot_of(event)))
+    event.stop_propagation()
+    return
+  }
+
   if pressed is some(id) { drag.start(id, event.id, spot_of(event)) }
 
   // Any other press is left to the frame, which pans and zooms.
@@ -44,6 +52,7 @@ pub view BoardView() {
     <Zoomable label="Board" most={4.0}>
       <svg
         id="board"
+        class.blocking={toolbar.is_blocking_holes}
         role="group"
         aria-label="Pegboard"
         viewBox={view_box(@board.panel)}
@@ -81,6 +90,8 @@ view LiftPaths() {
       <LiftPath place={place} is_refused={drag.refusal is not none}/>
     } else if drag.proposal is some(proposal) and place.is_blocked_by(proposal) {
       <LiftPath place={place} is_refused={true}/>
+    } else if toolbar.shows_all_paths {
+      <LiftPath place={place}/>
     }
   }
 }
@@ -95,6 +106,8 @@ view Hint() {
           "{place.tool.design.name} lifts off freely at {wording.holes(place)}."
         </span>
       }
+    } else if toolbar.is_blocking_holes {
+      "Click a hole that has a screw in it or a batten behind it. Click again to free it."
     } else if @board.places.is_empty() {
       <span class="muted">"The board is empty. Add a tool from below."</span>
     } else {

@@ -1,4 +1,4 @@
-import test_tabs { BrowserTab, css, open_tab }
+import test_tabs { BrowserTab, css, open_tab, wait }
 
 with test_tabs
 
@@ -81,4 +81,23 @@ test "a key pressed during a drag ends the drag" {
   tab.press("down")
   tab.pointer_up()
   expect tab.is_visible("Torx driver at G36, G37")
+}
+
+test "Escape puts a dragged tool back" {
+  tab = pick_up_torx()
+  reach(tab, 'S', 26)
+  tab.press("escape")
+  tab.pointer_up()
+  expect tab.is_visible(torx) and tab.is_disabled("Undo")
+}
+
+test "dragging is as exact when the board is zoomed in" {
+  tab = open_tab("/")
+  tab.click("Zoom in")
+  wait(1s)
+  tab.point_at(css("#board"), 723.9, 200.0)
+  tab.pointer_down()
+  tab.point_at(css("#board"), 723.9, 250.8)
+  tab.pointer_up()
+  expect tab.is_visible("Screwdriver at C29, D29")
 }

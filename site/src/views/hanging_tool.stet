@@ -34,6 +34,8 @@ pub view HangingTool(id: Int, place: Place, is_in_the_way: Bool, on.press) {
   fn press_key(event: KeyEvent) {
     if event.key is "Enter" | " " {
       workshop.select(id)
+    } else if event.key is "Delete" | "Backspace" {
+      workshop.remove(id)
     } else {
       workshop.step(id, direction_of(event.key) else return)
     }

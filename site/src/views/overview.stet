@@ -1,5 +1,4 @@
 // The board as a whole, job by job. It's shown while no tool is selected.
-import icons { Icon }
 import ../rules/design { Job }
 import ../rules/groups
 import ../state/workshop
@@ -18,10 +17,6 @@ pub view Overview() {
       if not ids.is_empty() { <JobRow job={job} ids={ids}/> }
     }
   </ul>
-  <button disabled={@count == 0} on.click={workshop.tidy_by_job()}>
-    <Icon name={icons.wand_sparkles}/>
-    "Tidy by job"
-  </button>
 }
 
 view JobRow(job: Job, ids: List<Int>) {
