@@ -27,17 +27,19 @@ h2 { font-size: 1rem }
 
 .actions { --gap: 0.25rem; margin-inline-start: auto }
 
-.planner {
-  display: grid;
-  grid-template-columns: minmax(0, 1fr) 18.5rem;
-  align-items: start;
-  gap: 1.25rem;
-  padding: 0.75rem 1.25rem;
-}
-
-.bench { display: grid; grid-template-columns: minmax(0, 1fr); gap: 0.6rem }
+main { padding: 0.75rem 1.25rem }
+main > [role="tabpanel"] { margin: 0; padding: 0 }
+.printout { display: grid; grid-template-columns: minmax(0, 1fr); gap: 1.25rem; max-width: 72rem; margin-inline: auto }
 
 @media (max-width: 900px) {
-  .top { padding-inline: 0.75rem }
-  .planner { grid-template-columns: minmax(0, 1fr); padding-inline: 0.75rem }
+  .top, main { padding-inline: 0.75rem }
+}
+
+/* With these margins, the same sheets fit both A4 and Letter paper. */
+@page { margin: 10mm }
+
+@media print {
+  .top { display: none }
+  main { padding: 0 }
+  .printout { display: block }
 }

@@ -1,34 +1,49 @@
+// A pegboard planner. The rules are in rules/, the state in state/ and the drawing in views/.
 import icons { Icon }
+import widgets/tabs
 import widgets/toasts
 import widgets/tooltips
-import ./views/board_view { BoardView }
 import ./state/workshop
-import ./views/inspector { Inspector }
 import ./views/keys
-import ./views/overview { Overview }
 import ./views/plan_menu { PlanMenu }
-import ./views/shelf { Shelf }
-import ./views/toolbar { Toolbar }
+import ./views/planner { Planner }
+import ./views/printout { Printout }
+
+table Screen | label: Str {
+  board      | "Board"
+  printout   | "Printout"
+}
+
+var screen = Screen.board
+
+// A tool that's out of sight shouldn't stay selected, where Delete would remove it.
+fn show(chosen: Screen) {
+  workshop.select(none)
+  @screen = chosen
+}
 
 view Page() {
-  <div class="app" on.keydown={keys.press(event)}>
+  <div on.keydown={keys.press(event)}>
     <header class="top">
       <h1><Icon name={icons.wrench}/>"Hanging Tool Board"</h1>
+      <tabs.Tabs
+        id="screens"
+        aria-label="Screens"
+        items={Screen.all}
+        selected={@screen}
+        on.select={show(value)}
+      >
+        view label(item) { {item.label} }
+      </tabs.Tabs>
       <div class="row actions"><PlanMenu/></div>
     </header>
-    <main class="planner">
-      <div class="bench">
-        <Toolbar/>
-        <BoardView/>
-        <Shelf/>
-      </div>
-      <aside class="card stack">
-        if workshop.selected is some(id) and workshop.board.places.get(id) is some(place) {
-          <Inspector key={id} id={id} place={place}/>
-        } else {
-          <Overview/>
+    <main>
+      <tabs.Panel id="screens">
+        match @screen {
+          :board => <Planner/>
+          :printout => <div class="printout"><Printout/></div>
         }
-      </aside>
+      </tabs.Panel>
     </main>
     <toasts.ToastList/>
     <tooltips.Tooltips/>

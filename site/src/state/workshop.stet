@@ -7,7 +7,7 @@ import ../rules/design { Design }
 import ../rules/groups
 import ../rules/panel { Columns, Hole, Rows }
 import ../rules/place { Place }
-import ../rules/plan as plans { Plan }
+import ../rules/plan as plans { Benches, Plan }
 import ../rules/saving
 import ../rules/search { Direction }
 import ../rules/tidy
@@ -72,6 +72,8 @@ pub fn open(other: Plan) {
 }
 
 fn commit_board(changed: Board) { commit(Plan { board: changed, benches: @plan.benches }) }
+
+pub fn set_benches(benches: Benches) { commit(Plan { board: @board, benches }) }
 
 // Hangs a new tool with the others for its job. Returns false if there's no room.
 pub fn add(tool: Frozen<Tool>) -> ignorable Bool {

@@ -1,0 +1,24 @@
+// The screen on which the board is laid out.
+import ../state/workshop
+import ./board_view { BoardView }
+import ./inspector { Inspector }
+import ./overview { Overview }
+import ./shelf { Shelf }
+import ./toolbar { Toolbar }
+
+pub view Planner() {
+  <div class="planner">
+    <div class="bench">
+      <Toolbar/>
+      <BoardView/>
+      <Shelf/>
+    </div>
+    <aside class="card stack">
+      if workshop.selected is some(id) and workshop.board.places.get(id) is some(place) {
+        <Inspector key={id} id={id} place={place}/>
+      } else {
+        <Overview/>
+      }
+    </aside>
+  </div>
+}

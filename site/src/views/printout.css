@@ -1,0 +1,13 @@
+.benches { display: flex; align-items: center; gap: 0.6rem }
+.benches input { width: 5rem }
+
+.hook-list { display: grid; grid-template-columns: repeat(auto-fit, minmax(min(100%, 26rem), 1fr)); gap: 1.5rem 2.5rem }
+section { display: grid; grid-template-columns: minmax(0, 1fr); align-content: start; gap: 0.6rem }
+h2 { break-after: avoid }
+p { margin: 0 }
+
+@media print {
+  .controls { display: none }
+  .hook-list, section { display: block }
+  h2 { margin: 4mm 0 1mm }
+}
