@@ -4,6 +4,7 @@ import ../rules/plan { Benches }
 import ../state/workshop
 import ./board_map { BoardMap }
 import ./hook_tables { Fittings, Purchases }
+import ./silhouettes { Silhouettes }
 
 pub view Printout() {
   live panel = workshop.board.panel
@@ -46,4 +47,5 @@ pub view Printout() {
       <Fittings/>
     </section>
   </article>
+  <Silhouettes board={workshop.board}/>
 }

@@ -1,0 +1,121 @@
+// Lays the tools' silhouettes out at full size on sheets of paper.
+import ../geometry/point { Point, point }
+import ../geometry/rect { Rect }
+import ../geometry/shelves
+import ./board { Board }
+import ./hook_list
+import ./tool { Tool }
+
+// The part of a sheet that silhouettes go in, and the strip above each piece for its name. These
+// are in millimeters, and fit both A4 and Letter paper.
+pub const sheet_size = point(188.0, 240.0)
+pub const caption_height = 11.0
+const narrowest_piece = 40.0
+
+// These are in tenths of a millimeter.
+const widest_window = 1880
+const tallest_window = 2290
+const shortest_rest = 300
+const border = 50
+pub const overlap = 100
+
+// Part of a tool's silhouette. `window` is measured from the seat of its hook.
+pub data Piece { id: Int, window: Rect, number: Int, out_of: Int }
+
+pub data Sheet { pieces: List<(Piece, Point)> }
+
+data Stretch { from: Int, to: Int }
+
+// Cuts a length into as few stretches as will do, which overlap. The last is never a mere sliver.
+fn cut(from: Int, to: Int, longest: Int) -> List<Stretch> {
+  require from <= to and longest >= 1000
+  claim every part in result {
+    from <= part.from <= part.to <= to and part.to - part.from <= longest
+  }
+
+  claim every spot in from..=to { result.any(part => part.from <= spot <= part.to) }
+
+  var parts = List<Stretch>()
+  var start = from
+  while to - start > longest {
+    end = min(start + longest, to - shortest_rest)
+    parts.push(Stretch { from: start, to: end })
+    start = end - overlap
+  }
+
+  parts.push(Stretch { from: start, to })
+  parts
+}
+
+// The tool and its hook, with a little paper around them.
+pub fn paper_for(tool: Tool) -> Rect {
+  claim result.encloses(tool.bounds) and result.encloses(tool.design.hook.body())
+
+  taken = tool.bounds.joined(tool.design.hook.body())
+  Rect {
+    left: taken.left - border,
+    top: taken.top - border,
+    right: taken.right + border,
+    bottom: taken.bottom + border,
+  }
+}
+
+// Each window fits on a sheet, and together they leave nothing out.
+pub fn windows(paper: Rect) -> List<Rect> {
+  claim every window in result {
+    window.right - window.left <= 1880 and window.bottom - window.top <= 2290
+  }
+
+  claim every x in paper.left..=paper.right {
+    every y in paper.top..=paper.bottom {
+      any window in result { window.has(x, y) }
+    }
+  }
+
+  (rows, columns) =
+    (cut(paper.top, paper.bottom, tallest_window), cut(paper.left, paper.right, widest_window))
+  rows.flat_map(down => columns.map(across => {
+    Rect { left: across.from, top: down.from, right: across.to, bottom: down.to }
+  }))
+}
+
+fn pieces(board: Board) -> List<Piece> {
+  var found = List<Piece>()
+  for line in hook_list.fittings(board) {
+    parts = windows(paper_for(board.places[line.id].tool))
+    for i, window in parts {
+      found.push(Piece { id: line.id, window, number: i + 1, out_of: parts.size })
+    }
+  }
+
+  found
+}
+
+// The room that a piece takes on its sheet, with its caption.
+pub fn Piece.size(self) -> Point {
+  point(max(@window.size().x, narrowest_piece), @window.size().y + caption_height)
+}
+
+// Pieces go side by side in rows, and each row goes on the first sheet that has room for it.
+pub fn lay_out(board: Board) -> List<Sheet> {
+  all = pieces(board)
+  var sheets = List<Sheet>()
+  var heights = List<F64>()
+  for row in shelves.shelve(all.map(piece => piece.size()), sheet_size.x) {
+    page = heights.find_where(height => height + row.size.y <= sheet_size.y) else sheets.size
+    if page == sheets.size {
+      sheets.push(Sheet { pieces: [] })
+      heights.push(0.0)
+    }
+
+    var x = 0.0
+    for item in row.items {
+      sheets[page].pieces.push((all[item], point(x, heights[page])))
+      x += all[item].size().x
+    }
+
+    heights[page] += row.size.y
+  }
+
+  sheets
+}

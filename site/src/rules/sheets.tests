@@ -1,0 +1,29 @@
+import ./board { at, bar, board_of }
+import ./plan
+
+test "a long tool is cut into parts that overlap by 10 mm" {
+  expect cut(0, 2290, 2290) == [Stretch { from: 0, to: 2290 }]
+  expect cut(-500, 2500, 2290)
+    == [Stretch { from: -500, to: 1790 }, Stretch { from: 1690, to: 2500 }]
+  expect cut(0, 2291, 2290) == [Stretch { from: 0, to: 1991 }, Stretch { from: 1891, to: 2291 }]
+}
+
+test "each piece is on one sheet, inside its edges and clear of the others" {
+  board = each(plan.example().board, board_of([at(bar(400, 500), 10, 1), at(bar(20, 20), 0, 0)]))
+  sheets = lay_out(board)
+  placed = sheets.flat_map(sheet => sheet.pieces.map(((piece, _)) => piece))
+  expect placed.sorted_by(piece => (piece.id, piece.number))
+    == pieces(board).sorted_by(piece => (piece.id, piece.number))
+  expect Set.of(placed.map(piece => piece.id)).size == board.places.size
+
+  for sheet in sheets {
+    for i, (piece, low) in sheet.pieces {
+      high = low + piece.size()
+      expect low.x >= 0.0 and low.y >= 0.0 and high.x <= 188.0 and high.y <= 240.0
+      for (earlier, corner) in sheet.pieces[..i] {
+        end = corner + earlier.size()
+        expect end.x <= low.x or end.y <= low.y
+      }
+    }
+  }
+}
