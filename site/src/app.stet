@@ -1,13 +1,16 @@
 // A pegboard planner. The rules are in rules/, the state in state/ and the drawing in views/.
 import icons { Icon }
+import widgets/dialog
 import widgets/tabs
 import widgets/toasts
 import widgets/tooltips
+import ./state/tracer
 import ./state/workshop
 import ./views/keys
 import ./views/plan_menu { PlanMenu }
 import ./views/planner { Planner }
 import ./views/printout { Printout }
+import ./views/tracer_dialog { TracerDialog }
 
 table Screen | label: Str {
   board      | "Board"
@@ -45,6 +48,8 @@ view Page() {
         }
       </tabs.Panel>
     </main>
+    if tracer.is_open { <TracerDialog/> }
+    <dialog.ConfirmDialog/>
     <toasts.ToastList/>
     <tooltips.Tooltips/>
   </div>

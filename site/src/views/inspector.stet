@@ -5,6 +5,7 @@ import ../rules/design { Job }
 import ../rules/hook { Hook }
 import ../rules/place { Place }
 import ../rules/wording
+import ../state/tracer
 import ../state/workshop
 import ./hanging_tool
 import ./tool_picture { Thumbnail }
@@ -33,9 +34,10 @@ pub view Inspector(id: Int, place: Place) {
       <div><dt>"To take it off"</dt><dd>"Lift {millimeters(@tool.lift).to_fixed(0)} mm"</dd></div>
     </dl>
   </div>
-  <button on.click={hanging_tool.show_lift(id)}>
-    <Icon name={icons.arrow_up_from_line}/>"Show the lift"
-  </button>
+  <div class="pair">
+    <button on.click={hanging_tool.show_lift(id)}>"Show the lift"</button>
+    <button on.click={tracer.open(id)}>"Edit outline"</button>
+  </div>
   if workshop.strays.has(id) {
     <div class="apart">
       <p>"It hangs apart from the other {@tool.design.job.label} tools."</p>

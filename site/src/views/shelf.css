@@ -19,3 +19,6 @@
 
 .choice:hover { border-color: var(--primary) }
 .drawing { display: block; width: 3.6rem; height: 3.6rem }
+
+.own { border-color: var(--primary); border-style: dashed; color: var(--primary-text); font-weight: 600 }
+.own .drawing { display: grid; place-items: center; font-size: 1.7rem }

@@ -1,5 +1,7 @@
 // The tools that can be added with one click.
+import icons { Icon }
 import ../rules/plan
+import ../state/tracer
 import ../state/workshop
 import ./tool_picture { Thumbnail }
 
@@ -9,6 +11,10 @@ pub view Shelf() {
   <section class="shelf" aria-label="Add a tool">
     <h2>"Add a tool"</h2>
     <div class="choices">
+      <button class="plain choice own" on.click={tracer.open(none)}>
+        <span class="drawing"><Icon name={icons.pen_tool}/></span>
+        "Trace your own"
+      </button>
       for tool in @tools key tool.design.name {
         <button
           class="plain choice"

@@ -1,0 +1,152 @@
+// The tool that's being traced or edited. The board knows nothing of it until it's hung.
+import extra/undo as undoing
+import ../geometry/point { Point }
+import ../rules/design { Design, Flaw, Grip, Job }
+import ../rules/hook { Hook }
+import ../rules/tool { Tool }
+import ../rules/tracing as tracings { CornerId, Tracing }
+import ./workshop
+
+pub table Step | label: Str {
+  outline      | "1. Trace the outline"
+  mark         | "2. Mark where it hangs"
+}
+
+pub data Details { name: Text = "", job: Job = :general, hook: Hook = :peg }
+
+// The tool on the board that's being edited.
+data Original { id: Int, tool: Frozen<Tool> }
+
+// A press that's still down, and the tracing as it was before it. It becomes a drag once it has
+// gone further than `slack`, so that a shaky click on a corner doesn't move it.
+data Hold { pointer_id: Int, before: Tracing, start: Point, slack: F64 }
+
+pub var is_open = false
+pub var step = Step.outline
+pub var tracing: Tracing = Tracing {}
+pub var photo: File? = none
+pub var active_corner: CornerId? = none
+var original: Original? = none
+var hold: Hold? = none
+var history = undoing.History<Tracing>.new()
+
+pub live is_editing = @original is not none
+pub live is_holding = @hold is not none
+pub live can_undo = @history.can_undo()
+
+// A photo can be at any scale, so the grid says nothing about a tool that's traced from one.
+pub live needs_length = @photo is not none and not @tracing.is_measured
+
+// Opens the tracer on a tool that's on the board, or with none on a blank sheet.
+pub fn open(id: Int?) {
+  @original = original_of(id)
+  @tracing = if @original is some(found) { Tracing.of(found.tool.design) } else { Tracing {} }
+  @step = if @is_editing { :mark } else { :outline }
+  (@photo, @active_corner, @hold) = (none, none, none)
+  @history.clear()
+  @is_open = true
+}
+
+fn original_of(id: Int?) -> Original? {
+  found = try id
+  Original { id: found, tool: (try workshop.board.places.get(found)).tool }
+}
+
+pub fn close() { @is_open = false }
+pub fn set_photo(file: File) { @photo = file }
+
+pub fn first_details() -> Details {
+  drawn = (@original else return Details {}).tool.design
+  Details { name: drawn.name, job: drawn.job, hook: drawn.hook }
+}
+
+pub fn go_to(chosen: Step) {
+  change(it => it.close())
+  @step = chosen
+}
+
+pub fn press(pointer_id: Int, spot: Point, reach: F64) {
+  if @is_holding { return }
+  @hold = Hold { pointer_id, before: @tracing, start: spot, slack: reach / 2.0 }
+  match @step {
+    :outline => @active_corner = @tracing.press(spot, reach)
+    :mark => @tracing.mark = spot
+  }
+}
+
+pub fn follow(pointer_id: Int, spot: Point) {
+  edit held = @hold else return
+  if held.pointer_id != pointer_id or spot.distance_to(held.start) < held.slack { return }
+  held.slack = 0.0
+  match @step {
+    :outline => @tracing.move_corner(@active_corner else return, spot)
+    :mark => @tracing.mark = spot
+  }
+}
+
+// A press and all of its dragging are one step to undo.
+pub fn release(pointer_id: Int) {
+  if @hold?.pointer_id != pointer_id { return }
+  before = (@hold.take() else return).before
+  if before != @tracing { @history.record(before) }
+  if @tracing.has_outline() and not before.has_outline() { go_to(:mark) }
+}
+
+pub fn cancel_press() {
+  @tracing = (@hold.take() else return).before
+  @active_corner = none
+}
+
+pub fn remove_corner() {
+  corner = @active_corner else return
+  change(it => it.remove_corner(corner))
+}
+
+pub fn set_length(length: F64) { change(it => it.set_length(length)) }
+
+fn change(make_change: fn(edit Tracing)) {
+  (@hold, @active_corner) = (none, none)
+  @history.change(edit @tracing, it => make_change(edit it))
+}
+
+pub fn undo() {
+  (@hold, @active_corner) = (none, none)
+  @history.undo(edit @tracing)
+  if @tracing.is_open or not @tracing.has_outline() { @step = :outline }
+}
+
+// How far the tracing has got.
+pub type Progress = no_outline | no_length | flawed(Flaw) | no_mark | ready(Frozen<Tool>)
+
+pub fn progress(details: Details) -> Progress {
+  if not @tracing.has_outline() or @tracing.is_open { return :no_outline }
+  if @needs_length { return :no_length }
+  mark = @tracing.mark else {
+    _ = design.weigh(@tracing.outline(), @tracing.cutouts()) catch flaw { return :flawed(flaw) }
+    return :no_mark
+  }
+
+  drawn = Design {
+    name: if details.name.is_blank() { "Traced tool" } else { details.name.trim() },
+    job: details.job,
+    hook: details.hook,
+    outline: @tracing.outline(),
+    cutouts: @tracing.cutouts(),
+    mark,
+    grip: @original?.tool.design.grip else Grip {},
+  }
+
+  :ready(Frozen.of(Tool(drawn) catch flaw { return :flawed(flaw) }))
+}
+
+// The tracer stays open if there's no room, so that the work isn't lost. If another tab has changed
+// the tool that was being edited, its id may now be another's, so this one is added as a new tool.
+pub fn hang(tool: Frozen<Tool>) {
+  is_hung = match @original {
+    some(edited) if workshop.board.places.get(edited.id)?.tool == edited.tool =>
+      workshop.replace_tool(edited.id, tool)
+    else => workshop.add(tool)
+  }
+
+  if is_hung { close() }
+}

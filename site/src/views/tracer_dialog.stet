@@ -1,0 +1,167 @@
+// The dialog in which a tool is traced, or its outline and mark are changed.
+import icons { Icon }
+import uploads
+import widgets/dialog
+import widgets/toasts
+import ../rules/design { Job }
+import ../rules/hook { Hook }
+import ../rules/wording
+import ../state/tracer { Progress, Step }
+import ./swing_preview { SwingPreview }
+import ./tracing_sheet { TracingSheet }
+
+type Length = Int where 20 <= it <= 800, "A tool has to be 20 to 800 mm long."
+
+action leave() {
+  skip if running
+
+  is_sure = not tracer.can_undo
+    or await dialog.confirm(
+      "Discard this tracing?",
+      accept: "Discard",
+      decline: "Keep it",
+      is_destructive: true,
+    )
+  if is_sure { tracer.close() }
+}
+
+fn choose_photo(files: [File]) {
+  file = files.first() else return
+  if Files.content_type(file).starts_with("image/") {
+    tracer.set_photo(file)
+  } else {
+    toasts.show("{Files.name(file)} isn't a picture.")
+  }
+}
+
+fn advice(progress: Progress) -> Text {
+  match progress {
+    :no_outline if tracer.tracing.is_open =>
+      "Keep going round, and click the yellow corner to finish."
+    :no_outline => "Click round the tool's edge, or add a photo to trace. Each square is 10 mm."
+    :no_length => "Measure the real tool between its furthest points, and enter its length."
+    :flawed(flaw) => flaw.advice
+    _ if tracer.step == :outline =>
+      "Drag a corner, click an edge to add one, or click inside to trace a cut-out."
+    :no_mark => "Click the spot that the hook holds."
+    :ready(_) => "Drag the red mark, and watch the tool find its angle."
+  }
+}
+
+pub view TracerDialog() {
+  var details = tracer.first_details()
+  live progress = tracer.progress(@details)
+  live title = if tracer.is_editing { "Edit the outline" } else { "Trace a tool" }
+
+  <dialog.AlertDialog
+    class="tracer"
+    aria-label={@title}
+    on.close={leave()}
+    on.keydown={press_key(event)}
+  >
+    <h2>{@title}</h2>
+    <div class="layout">
+      <div class="drawing">
+        <DrawingTools/>
+        <TracingSheet on.files={choose_photo(value)}/>
+        <div class="below">
+          <p class="advice" role="status" class.danger={@progress is :flawed(_)}>
+            {advice(@progress)}
+          </p>
+          <LengthField/>
+        </div>
+      </div>
+      <form on.submit={if @progress is :ready(tool) { tracer.hang(tool) }}>
+        <Preview progress={@progress}/>
+        <label>
+          "Name" <input maxlength="40" placeholder="Traced tool" value={edit @details.name}/>
+        </label>
+        <div class="pair">
+          <label>
+            "Job"
+            <select value={edit @details.job}>
+              for job in Job.all { <option value={job.name}>{job.label}</option> }
+            </select>
+          </label>
+          <label>
+            "Hook"
+            <select value={edit @details.hook}>
+              for hook in Hook.all { <option value={hook.name}>{hook.label}</option> }
+            </select>
+          </label>
+        </div>
+        <footer>
+          <button type="button" on.click={leave()}>"Cancel"</button>
+          <button class="primary" disabled={@progress is not :ready(_)}>"Hang it"</button>
+        </footer>
+      </form>
+    </div>
+  </dialog.AlertDialog>
+}
+
+fn press_key(event: KeyEvent) {
+  if event.in_text_field { return }
+  if event.key == "z" and (event.ctrl or event.meta) { tracer.undo() }
+  if event.key is "Delete" | "Backspace" { tracer.remove_corner() }
+}
+
+view DrawingTools() {
+  <div class="row tools">
+    <div class="segmented">
+      for step in Step.all {
+        <button
+          class="small"
+          aria-pressed={tracer.step == step}
+          disabled={step == :mark and tracer.tracing.outline().size < 3}
+          on.click={tracer.go_to(step)}
+        >
+          {step.label}
+        </button>
+      }
+    </div>
+    <uploads.FileButton
+      class="ghost small end"
+      accept="image/*"
+      multiple={false}
+      on.files={choose_photo(value)}
+    >
+      <Icon name={icons.image}/>
+      "Photo"
+    </uploads.FileButton>
+    <button
+      class="ghost small"
+      disabled={tracer.active_corner is none}
+      on.click={tracer.remove_corner()}
+    >
+      "Remove corner"
+    </button>
+    <button class="ghost small" disabled={not tracer.can_undo} on.click={tracer.undo()}>
+      "Step back"
+    </button>
+  </div>
+}
+
+view LengthField() {
+  live traced = Length.of(tracer.tracing.length().round().to_int_clamped())
+
+  <label class="length">
+    "Length in mm"
+    <input
+      inputmode="numeric"
+      disabled={not tracer.tracing.has_outline()}
+      value={if tracer.needs_length { none } else { @traced }}
+      on.change={if value is some(length) { tracer.set_length(F64(length)) }}
+    />
+  </label>
+}
+
+view Preview(progress: Progress) {
+  <figure class="preview">
+    if progress is :ready(tool) {
+      <div><SwingPreview tool={tool} is_still={tracer.is_holding}/></div>
+      <figcaption>"Swing to rest: {wording.swing(tool.angle)}"</figcaption>
+    } else {
+      <p>"It will swing here, once it has an outline and a spot to hang by."</p>
+    }
+  </figure>
+}

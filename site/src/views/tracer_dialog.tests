@@ -1,0 +1,130 @@
+import test_tabs { BrowserTab, css, open_tab }
+import ../rules/board { at, bar }
+import ./helpers { named, open_with, tools }
+
+with test_tabs
+
+fn click_sheet(tab: BrowserTab, spots: [(Int, Int)]) {
+  for (x, y) in spots {
+    tab.point_at(css("#tracing"), F64(x), F64(y))
+    tab.pointer_down()
+    tab.pointer_up()
+  }
+}
+
+// A plate that's 160 by 120 mm, and so 200 from corner to corner. It balances at (180, 160).
+const plate = [(100, 100), (260, 100), (260, 220), (100, 220), (100, 100)]
+
+fn open_tracer() -> BrowserTab {
+  tab = open_with([])
+  tab.click("Trace your own")
+  tab
+}
+
+fn shown_advice(tab: BrowserTab) -> Text { tab.texts(css(".advice")).join("") }
+
+test "a traced tool is measured, swings to rest, and goes on the board" {
+  tab = open_tracer()
+  click_sheet(tab, plate)
+  expect tab.value("Length in mm") == "200" and tab.is_disabled("Hang it")
+  expect shown_advice(tab) == "Click the spot that the hook holds."
+
+  // The balance point is then 60 mm across and 45 mm down.
+  click_sheet(tab, [(120, 115)])
+  expect tab.is_visible("Swing to rest: 53° clockwise")
+  tab.type("Name", "Chainring gauge")
+  tab.type("Job", "Drivetrain")
+  tab.type("Hook", "J hook")
+  tab.click("Hang it")
+  expect tools(tab).size == 1 and tools(tab)[0].starts_with("Chainring gauge at")
+  expect tab.texts(css(".facts dd"))[1..] == ["53° clockwise", "75 mm below the hook", "Lift 18 mm"]
+  expect tab.value("Job") == "drivetrain"
+}
+
+test "a tangled outline and a bad mark are explained, and can be taken back" {
+  tab = open_tracer()
+  click_sheet(tab, [(100, 100), (260, 220), (260, 100), (100, 220), (100, 100)])
+  expect shown_advice(tab).starts_with("The lines cross each other.")
+  for _ in 0..4 { tab.click("Step back") }
+  click_sheet(tab, plate[1..] + [(20, 20)])
+  expect shown_advice(tab).starts_with("A hook there wouldn't touch the tool.")
+  click_sheet(tab, [(180, 160)])
+  expect shown_advice(tab).starts_with("That's the balance point") and tab.is_disabled("Hang it")
+}
+
+test "a tool that's traced from a photo has to be measured" {
+  tab = open_tracer()
+  tab.add_file("notes.txt", "text/plain", "hello".bytes)
+  tab.add_file("tool.svg", "image/svg+xml", `<svg xmlns="http://www.w3.org/2000/svg"/>`.bytes)
+  tab.drop_files(css(".drop-zone"), ["notes.txt"])
+  expect tab.is_visible("notes.txt isn't a picture.")
+  tab.drop_files(css(".drop-zone"), ["tool.svg"])
+  click_sheet(tab, plate + [(120, 115)])
+  expect tab.is_disabled("Hang it") and tab.value("Length in mm") == ""
+  tab.type("Length in mm", "80")
+  tab.press("enter")
+  tab.click("Hang it")
+  expect tab.texts(css(".facts dd"))[2] == "30 mm below the hook"
+}
+
+test "a corner can be dragged or removed, and an interrupted drag is forgotten" {
+  tab = open_tracer()
+  click_sheet(tab, plate)
+  tab.click("1. Trace the outline")
+  tab.finger_down(css("#tracing"), 260.0, 220.0)
+  tab.finger_move(css("#tracing"), 340.0, 280.0)
+  expect tab.value("Length in mm") == "300"
+  tab.cancel_touch()
+  expect tab.value("Length in mm") == "200"
+  tab.point_at(css("#tracing"), 262.0, 222.0)
+  tab.pointer_down()
+  tab.point_at(css("#tracing"), 263.0, 222.0)
+  tab.pointer_up()
+  expect tab.value("Length in mm") == "200"
+  tab.click("Remove corner")
+  expect tab.count(css(".corner")) == 3
+}
+
+test "leaving asks first, and the next tracing starts afresh" {
+  tab = open_tracer()
+  click_sheet(tab, plate[..2])
+  tab.press("escape")
+  tab.click("Keep it")
+  expect tab.count(css(".corner")) == 2
+  tab.click("Cancel")
+  tab.click("Discard")
+  tab.click("Trace your own")
+  expect tab.count(css(".corner")) == 0 and tab.is_disabled("Step back")
+}
+
+test "moving a tool's mark changes that tool, as one step to undo" {
+  tab = open_with([named("File", 6, 3)])
+  tab.click("File")
+  tab.click("Edit outline")
+  expect tab.value(css("dialog input[maxlength]")) == "File"
+  click_sheet(tab, [(0, 40)])
+  tab.click("Hang it")
+  expect tools(tab) == ["File at D7, E7"] and tab.texts(css(".facts dd"))[1] == "45° clockwise"
+  tab.click("Undo")
+  expect tab.texts(css(".facts dd"))[1] == "None"
+}
+
+test "a tool that's too large for the board isn't lost" {
+  tab = open_tracer()
+  click_sheet(tab, plate + [(120, 115)])
+  tab.type("Length in mm", "800")
+  tab.press("enter")
+  tab.click("Hang it")
+  expect tab.is_visible("There's no room for Traced tool. Tidy the board, or make it larger.")
+  expect tab.is_enabled("Hang it")
+}
+
+test "an edit never lands on another tool, though another tab has removed the first" {
+  tab = open_with([named("File", 6, 3), at(bar(30, 60), 12, 3)])
+  tab.click("File")
+  tab.click("Edit outline")
+  other = open_tab("/")
+  other.press_in("File at D7, E7", "delete")
+  tab.click("Hang it")
+  expect tools(tab).size == 2 and tools(tab)[0] == "Bar at D13, E13"
+}
