@@ -13,3 +13,19 @@ test "a click on the shelf hangs another tool" {
   tab.click("Add Tire lever")
   expect tab.count(css(".tool[aria-label^='Tire lever at']")) == 2
 }
+
+test "both screens and the tracer fit a phone" {
+  tab = open_tab("/")
+  tab.resize(390, 800)
+  expect not tab.overflows_horizontally(css("html"))
+  tab.click("Trace your own")
+  expect not tab.overflows_horizontally(css("dialog.tracer"))
+  tab.click("Cancel")
+  tab.click("Printout")
+  expect not tab.overflows_horizontally(css("html"))
+}
+
+test "the page survives random use" {
+  set_time_limit(120s)
+  open_tab("/").run_random_steps(80)
+}
