@@ -29,10 +29,16 @@ h2 { font-size: 1rem }
 
 main { padding: 0.75rem 1.25rem }
 main > [role="tabpanel"] { margin: 0; padding: 0 }
+.printout :is(th, td) { white-space: normal; overflow-wrap: break-word }
 .printout { display: grid; grid-template-columns: minmax(0, 1fr); gap: 1.25rem; max-width: 72rem; margin-inline: auto }
 
 @media (max-width: 900px) {
   .top, main { padding-inline: 0.75rem }
+}
+
+@media screen and (max-width: 560px) {
+  .top { row-gap: 0 }
+  h1 { flex-basis: 100% }
 }
 
 /* With these margins, the same sheets fit both A4 and Letter paper. */
@@ -41,5 +47,6 @@ main > [role="tabpanel"] { margin: 0; padding: 0 }
 @media print {
   .top { display: none }
   main { padding: 0 }
-  .printout { display: block }
+  .printout { display: block; font-size: 10pt }
+  .printout :is(th, td) { height: auto; padding-block: 0.8mm }
 }

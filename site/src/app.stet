@@ -4,6 +4,7 @@ import widgets/dialog
 import widgets/tabs
 import widgets/toasts
 import widgets/tooltips
+import ./state/drag
 import ./state/tracer
 import ./state/workshop
 import ./views/keys
@@ -21,8 +22,17 @@ var screen = Screen.board
 
 // A tool that's out of sight shouldn't stay selected, where Delete would remove it.
 fn show(chosen: Screen) {
+  drag.cancel()
   workshop.select(none)
   @screen = chosen
+}
+
+// The browser's own Print command gets the printout too.
+task show_printout_to_print {
+  loop {
+    await Window.wait_for(["beforeprint"])
+    show(:printout)
+  }
 }
 
 view Page() {

@@ -29,3 +29,9 @@ test "the page survives random use" {
   set_time_limit(120s)
   open_tab("/").run_random_steps(80)
 }
+
+test "the browser's Print command prints the printout, from either screen" {
+  tab = open_tab("/")
+  tab.set_printing(true)
+  expect tab.count(css(".paper")) == 10 and tab.count(css("#board")) == 0
+}

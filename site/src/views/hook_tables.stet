@@ -36,7 +36,7 @@ pub view Fittings() {
   var query = one_page
   live columns = [
     column("holes", "Holes", sortable: false),
-    column("tool", "Tool", cell_class: "wrap"),
+    column("tool", "Tool"),
     column("job", "Job"),
     column("hook", "Hook"),
   ]

@@ -1,27 +1,39 @@
-// The keyboard's shortcuts. A focused tool hears the arrow keys itself.
+// The keyboard's shortcuts.
 import widgets/shortcuts { Command }
+import ../rules/search { Direction }
 import ../state/drag
 import ../state/workshop
 import ./toolbar
 
-type Shortcut = undo | redo | remove | back_out
+type Shortcut = undo | redo | step(Direction) | remove | back_out
 
 const commands: List<Command<Shortcut>> = [
   Command { id: :undo, label: "Undo", keys: "mod+z" },
   Command { id: :redo, label: "Redo", keys: "mod+shift+z" },
   Command { id: :redo, label: "Redo", keys: "mod+y" },
-  Command { id: :remove, label: "Remove the selected tool", keys: "delete" },
-  Command { id: :remove, label: "Remove the selected tool", keys: "backspace" },
   Command { id: :back_out, label: "Cancel", keys: "escape" },
 ]
+
+// With no tool selected, these keys are left to the browser.
+const tool_commands: List<Command<Shortcut>> = [
+  Command { id: :step(:left), label: "Move left", keys: "left" },
+  Command { id: :step(:right), label: "Move right", keys: "right" },
+  Command { id: :step(:up), label: "Move up", keys: "up" },
+  Command { id: :step(:down), label: "Move down", keys: "down" },
+  Command { id: :remove, label: "Remove", keys: "delete" },
+  Command { id: :remove, label: "Remove", keys: "backspace" },
+]
+
+live available = if workshop.selected is none { commands } else { commands + tool_commands }
 
 var listener = shortcuts.Listener()
 
 pub fn press(event: KeyEvent) {
-  shortcut = @listener.press(event, commands) else return
+  shortcut = @listener.press(event, @available) else return
   match shortcut {
     :undo => workshop.undo()
     :redo => workshop.redo()
+    :step(direction) => workshop.step(workshop.selected else return, direction)
     :remove => workshop.remove(workshop.selected else return)
     :back_out => back_out()
   }

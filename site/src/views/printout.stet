@@ -26,9 +26,9 @@ pub view Printout() {
         on.change={workshop.set_benches(value)}
       />
     </label>
-    <button class="ghost end" on.click={hook_tables.download_csv()}>
+    <button class="ghost end" aria-label="Hook list as CSV" on.click={hook_tables.download_csv()}>
       <Icon name={icons.download}/>
-      "Hook list as CSV"
+      "CSV"
     </button>
     <button class="primary" on.click={Window.print()}><Icon name={icons.printer}/>"Print"</button>
   </div>

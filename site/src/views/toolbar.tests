@@ -67,3 +67,13 @@ test "Delete removes the selected tool, but not while its name is being typed" {
   tab.press("ctrl+z")
   expect tools(tab) == ["File at B3, C3", "Awl at B5, C5"]
 }
+
+test "the arrow keys move a tool that has just been added, unless a field has them" {
+  tab = open_with([named("File", 0, 1)])
+  tab.click("File")
+  tab.click("Duplicate")
+  tab.press("right")
+  tab.press_in("Job", "up")
+  tab.press_in("Name", "left")
+  expect tools(tab) == ["File at B1, C1", "File at B3, C3"]
+}

@@ -31,5 +31,8 @@ form { display: flex; flex-direction: column; gap: 0.7rem }
 .preview figcaption { align-self: end; margin-bottom: 0.4rem; color: inherit }
 
 @media (max-width: 760px) {
+  .tracer { padding: 0.75rem }
   .layout { grid-template-columns: minmax(0, 1fr) }
+  .below { flex-direction: column; align-items: start; gap: 0.4rem }
+  .advice { min-height: 2.8rem }
 }
