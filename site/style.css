@@ -48,5 +48,5 @@ main > [role="tabpanel"] { margin: 0; padding: 0 }
   .top { display: none }
   main { padding: 0 }
   .printout { display: block; font-size: 10pt }
-  .printout :is(th, td) { height: auto; padding-block: 0.8mm }
+  .printout :is(th, td) { height: auto; padding-block: 0.8mm; overflow-wrap: anywhere }
 }

@@ -9,5 +9,8 @@ p { margin: 0 }
 @media print {
   .controls { display: none }
   .hook-list, section { display: block }
+
+  /* If anything stuck out past the margin, the browser would shrink the silhouettes to fit it. */
+  .hook-list { overflow-x: clip }
   h2 { margin: 4mm 0 1mm }
 }

@@ -32,3 +32,10 @@ test "a long tool comes in two parts, with a line at which to join them" {
   expect tab.count(css(".join[d='M-999,179.6H999']")) == 2
   expect tab.is_visible("Full-size silhouettes, on 1 sheet")
 }
+
+test "nothing is wider than an A4 sheet, since a browser would shrink every page to fit it" {
+  tab = open_with([named("W".repeat(40), 2, 1, hook: :heavy)])
+  tab.resize(718, 1000)
+  tab.set_printing(true)
+  expect not tab.overflows_horizontally(css("html"))
+}
