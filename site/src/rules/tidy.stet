@@ -33,22 +33,29 @@ pub fn arrange(panel: Panel, tools: Tools) -> Board? {
     if fewest_strays == 0 { break }
   }
 
-  best
+  if best is none { settle(panel, tools, packed_by_size(tools)) } else { best }
 }
 
 // The best-looking layouts come first.
 fn layouts(panel: Panel, tools: Tools) -> List<List<Wish>> {
-  block_widths.filter_map(width => in_blocks(panel, tools, width))
-    + [packed_by_job(tools), packed_by_size(tools)]
+  block_widths.filter_map(width => in_blocks(panel, tools, width)) + [packed_by_job(tools)]
 }
 
-// A job stays within about the width of someone's shoulders, in millimeters.
-const block_widths = [460.0, 360.0, 310.0, 260.0, 210.0, 180.0, 155.0]
+// If it can, a job stays within about the width of someone's shoulders. These are in millimeters.
+const block_widths = [460.0, 360.0, 310.0, 260.0, 210.0, 180.0, 155.0, 610.0, 810.0, 1210.0]
 
 pub spec fn holds_exactly(board: Board, tools: Tools) -> Bool {
   every id: Int {
     board.places.has(id) == tools.has(id)
       and if tools.has(id) { identical(board.places[id].tool, tools[id]) }
+  }
+}
+
+spec fn holds_only(board: Board, tools: Tools) -> Bool {
+  every id: Int {
+    if board.places.has(id) {
+      tools.has(id) and identical(board.places[id].tool, tools[id])
+    }
   }
 }
 
@@ -67,17 +74,38 @@ fn settle(panel: Panel, tools: Tools, wishes: [Wish]) -> Board? {
 
   var board = Board(panel)
   for wish in wishes {
-    tool = tools[wish.id]
-    place = try match wish.seat {
-      some(seat) => search.nearest_place(board, wish.id, tool, search.hole_for_seat(tool, seat))
-      none => groups.place_with_job(board, wish.id, tool)
-    }
+    invariant identical(board.panel, panel) and holds_only(board, tools)
 
-    board.hang(wish.id, place) catch _ { panic("the search gives only allowed places") }
+    if not grant(edit board, wish, tools) { return none }
+  }
+
+  // An early tool may have taken a nook that the rest of its job couldn't follow it into.
+  for id in groups.strays(board) {
+    invariant identical(board.panel, panel) and holds_only(board, tools)
+
+    _ = grant(edit board, Wish { id, seat: none }, tools)
   }
 
   if not tools.all((id, _) => board.places.has(id)) { panic("every tool has a wish") }
   board
+}
+
+// Returns false if the tool fits nowhere.
+fn grant(edit board: Board, wish: Wish, tools: Tools) -> Bool {
+  claim identical(board.panel, old board.panel)
+  claim if holds_only(old board, tools) { holds_only(board, tools) }
+
+  tool = tools[wish.id]
+  found = match wish.seat {
+    some(seat) => search.nearest_place(board, wish.id, tool, search.hole_for_seat(tool, seat))
+    none => groups.place_with_job(board, wish.id, tool)
+  }
+
+  board.hang(wish.id, found else return false) catch _ {
+    panic("the search gives only allowed places")
+  }
+
+  true
 }
 
 // Makes a block for each job, and spreads those over the panel. Gives none if they're too tall.

@@ -29,3 +29,9 @@ test "a job's tools hang in a level row" {
 }
 
 expect arrange(Panel { columns: 12, rows: 12 }, Tools())?.places.size == 0
+
+test "a hundred tools on the largest board are kept together too" {
+  tools = numbered(List.filled_by(100, i => hung(catalog.designs[i % 20])))
+  board = arrange(Panel { columns: 96, rows: 48 }, tools) else panic("there's room")
+  expect groups.strays(board) == []
+}
