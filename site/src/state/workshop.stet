@@ -58,6 +58,12 @@ fn stored_plan() -> Plan {
   saving.restore(@stored.value) catch _ { panic("the slot holds only plans that keep the rules") }
 }
 
+task report_damage {
+  run while @stored.is_unreadable
+
+  toasts.show("The saved plan couldn't be read, so this is the example board.", kind: :warning)
+}
+
 // Undo would erase the other tab's work, and the tools may have new ids.
 fn follow_other_tab() {
   @plan = stored_plan()

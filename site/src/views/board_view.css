@@ -1,6 +1,13 @@
 /* A tall board is kept narrow enough to fit the window. */
-.stage { width: min(100%, max(20rem, (100dvh - 20.5rem) * var(--aspect))); margin-inline: auto }
-.stage :global(.zoomable) { overflow: visible }
+.stage :global(.zoomable) {
+  position: static;
+  width: min(100%, max(20rem, (100dvh - 19.5rem) * var(--aspect)));
+  margin-inline: auto;
+  overflow: visible;
+}
+
+/* The zoom buttons go at the end of the hint's line, where they cover no holes. */
+.stage { position: relative }
 .stage :global(.zoomable-buttons) { inset: calc(100% + 0.3rem) 0 auto auto }
 #board { display: block; width: 100%; user-select: none; touch-action: none }
 .open-holes { fill: none; stroke: #9ff3e4; stroke-width: 5; stroke-linecap: round; opacity: 0.75 }

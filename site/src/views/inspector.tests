@@ -23,7 +23,7 @@ test "the lift is acted out once" {
   tab = open_with([named("File", 2, 1)])
   tab.click("File")
   tab.click("Show the lift")
-  expect tab.count(css(".lifting")) == 1
+  expect tab.attribute(css(".lifting"), "style")?.contains("-11px") == true
   wait(3s)
   expect tab.count(css(".lifting")) == 0
 }

@@ -57,7 +57,7 @@ pub view PlanMenu() {
     multiple={false}
     on.files={for file in value { open_file(file) }}
   >
-    "Open"
+    "Open plan"
   </uploads.FileButton>
   <menus.Menu class="ghost icon" aria-label="More">
     view label() { <Icon name={icons.ellipsis}/> }

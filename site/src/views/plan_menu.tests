@@ -31,6 +31,7 @@ test "a stored plan that's damaged is set aside, and not overwritten" {
   tab.store(:local, "plan", damaged)
   tab.visit("/")
   expect tab.count(css(".tool")) == 20
+  expect tab.is_visible("The saved plan couldn't be read, so this is the example board.")
   tab.click("Add Tire lever")
   expect tab.stored(:local, "plan.unread") == damaged
 }

@@ -14,7 +14,7 @@ pub view Toolbar() {
 
   <div class="row toolbar">
     <button
-      class="small"
+      class="primary small"
       disabled={workshop.board.places.is_empty()}
       on.click={workshop.tidy_by_job()}
     >
