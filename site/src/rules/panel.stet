@@ -66,3 +66,8 @@ expect Hole { column: 11, row: 2 }.label() == "C12"
 expect [0, 25, 26, 47].map(row_label) == ["A", "Z", "AA", "AV"]
 expect Hole { column: 1, row: 0 }.center() == point(38.1, 12.7)
 expect nearest_hole(point(50.0, -1.0)) == Hole { column: 1, row: -1 }
+
+test "a smaller panel keeps the blocked holes that are still on it" {
+  (near, far) = (Hole { column: 11, row: 11 }, Hole { column: 12, row: 3 })
+  expect Panel { columns: 24, rows: 24, blocked: [near, far] }.resized(12, 12).blocked == [near]
+}

@@ -40,6 +40,15 @@ test "a place that fits at rest is refused if the lift would knock a neighbor" {
   expect tab.is_visible("Not moved. Lifting Torx driver off would knock Hacksaw.")
 }
 
+test "a tool can't be put in the path of another, and that path is shown" {
+  tab = open_tab("/")
+  tab.point_at(css("#board"), 419.1, 403.0)
+  tab.pointer_down()
+  tab.point_at(css("#board"), 901.7, 47.4)
+  expect hint(tab) == "Torx driver could no longer be lifted off."
+  expect tab.name_of(css(".in-the-way")) == torx and tab.count(css(".lift-path.refused")) == 2
+}
+
 test "the other refusals are explained too" {
   tab = pick_up_torx()
   reach(tab, 'W', 26)

@@ -1,5 +1,8 @@
 import test_tabs { css }
-import ../rules/board { at, bar }
+import ../geometry/point { point }
+import ../rules/board { at, bar, hung }
+import ../rules/design { Design }
+import ../rules/tool { bar_design }
 import ./helpers { named, open_with }
 
 with test_tabs
@@ -22,6 +25,15 @@ test "on paper, a silhouette and its peg holes are at full size" {
   expect (pegs[1].y - pegs[0].y).is_near(96.0, 0.4)
   expect ((shape.y - pegs[1].y - pegs[1].height / 2.0) / pixels_a_millimeter).is_near(10.0, 0.1)
   expect tab.texts(css(".piece text")) == ["File", "B3, C3"]
+}
+
+test "the sheets and the map show a tool as it hangs, and not as it was drawn" {
+  tab = open_with([at(hung(Design { ..bar_design(100, 20), mark: point(10.0, 10.0) }), 2, 1)])
+  tab.click("Printout")
+  hanging = "M10,-10 10,90 -10,90 -10,-10Z"
+  expect tab.attribute(css(".paper .shape"), "d") == hanging
+  expect tab.attribute(css(".map .shape"), "d") == hanging
+  expect tab.attribute(css(".map g"), "transform") == "translate(63.5,73.5)"
 }
 
 test "a long tool comes in two parts, with a line at which to join them" {

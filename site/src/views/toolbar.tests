@@ -24,6 +24,15 @@ test "every lift path can be shown at once" {
   expect tab.count(css(".lift-path")) == 2
 }
 
+test "a lift path is the tool, its lift and 4 mm all round" {
+  tab = open_with([named("File", 2, 1, hook: :heavy)])
+  tab.click("Lift paths")
+  (path, sheet) = (tab.bounding_box(css(".swept")), tab.bounding_box(css("#board .sheet")))
+  scale = 609.6 / sheet.width
+  expect (path.width * scale).is_near(28.0, 0.3) and (path.height * scale).is_near(138.0, 0.3)
+  expect ((path.y - sheet.y) * scale).is_near(73.5 - 34.0, 0.3)
+}
+
 test "a blocked hole takes no peg, and a hole with a peg can't be blocked" {
   tab = open_with([named("File", 2, 1)])
   tab.click("Block holes")
