@@ -74,6 +74,7 @@ fn settle(panel: Panel, tools: Tools, wishes: [Wish]) -> Board? {
 
   var board = Board(panel)
   for wish in wishes {
+    // Whatever is on the board so far came from `tools`, unchanged.
     invariant identical(board.panel, panel) and holds_only(board, tools)
 
     if not grant(edit board, wish, tools) { return none }
