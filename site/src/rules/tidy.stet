@@ -38,6 +38,8 @@ pub fn arrange(panel: Panel, tools: Tools) -> Board? {
 
 // The best-looking layouts come first.
 fn layouts(panel: Panel, tools: Tools) -> List<List<Wish>> {
+  claim every wishes in result { is_for_all(wishes, tools) }
+
   block_widths.filter_map(width => in_blocks(panel, tools, width)) + [packed_by_job(tools)]
 }
 
@@ -59,6 +61,13 @@ spec fn holds_only(board: Board, tools: Tools) -> Bool {
   }
 }
 
+// Every tool has a wish, so none can be left behind.
+spec fn is_for_all(wishes: [Wish], tools: Tools) -> Bool {
+  every id: Int {
+    if tools.has(id) { wishes.any(wish => wish.id == id) }
+  }
+}
+
 pub fn tools_on(board: Board) -> Tools {
   claim holds_exactly(board, result)
 
@@ -68,26 +77,27 @@ pub fn tools_on(board: Board) -> Tools {
 }
 
 fn settle(panel: Panel, tools: Tools, wishes: [Wish]) -> Board? {
+  proved require is_for_all(wishes, tools)
   claim if result is some(board) {
     identical(board.panel, panel) and holds_exactly(board, tools)
   }
 
   var board = Board(panel)
-  for wish in wishes {
+  for done, wish in wishes {
     // Whatever is on the board so far came from `tools`, unchanged.
     invariant identical(board.panel, panel) and holds_only(board, tools)
+    invariant every granted in wishes[..done] { board.places.has(granted.id) }
 
     if not grant(edit board, wish, tools) { return none }
   }
 
   // An early tool may have taken a nook that the rest of its job couldn't follow it into.
   for id in groups.strays(board) {
-    invariant identical(board.panel, panel) and holds_only(board, tools)
+    invariant identical(board.panel, panel) and holds_exactly(board, tools)
 
     _ = grant(edit board, Wish { id, seat: none }, tools)
   }
 
-  if not tools.all((id, _) => board.places.has(id)) { panic("every tool has a wish") }
   board
 }
 
@@ -95,6 +105,10 @@ fn settle(panel: Panel, tools: Tools, wishes: [Wish]) -> Board? {
 fn grant(edit board: Board, wish: Wish, tools: Tools) -> Bool {
   claim identical(board.panel, old board.panel)
   claim if holds_only(old board, tools) { holds_only(board, tools) }
+  claim if result { board.places.has(wish.id) }
+  claim every id: Int {
+    if (old board).places.has(id) { board.places.has(id) }
+  }
 
   tool = tools[wish.id]
   found = match wish.seat {
@@ -111,6 +125,8 @@ fn grant(edit board: Board, wish: Wish, tools: Tools) -> Bool {
 
 // Makes a block for each job, and spreads those over the panel. Gives none if they're too tall.
 fn in_blocks(panel: Panel, tools: Tools, width: F64) -> List<Wish>? {
+  claim if result is some(wishes) { is_for_all(wishes, tools) }
+
   room = panel.size()
   jobs = Job.all.filter(job => tools.any((_, tool) => tool.design.job == job))
   blocks = jobs.map(job => block_for(job, tools, min(room.x, width)))
@@ -121,13 +137,21 @@ fn in_blocks(panel: Panel, tools: Tools, width: F64) -> List<Wish>? {
 
   var wishes = List<Wish>()
   for i, block in blocks {
-    for (id, seat) in block.seats { wishes.push(Wish { id, seat: corners[i] + seat }) }
+    invariant every earlier in blocks[..i] {
+      every seat in earlier.seats { wishes.any(wish => wish.id == seat.0) }
+    }
+
+    wishes.append(block.seats.map(((id, seat)) => Wish { id, seat: corners[i] + seat }))
   }
 
   wishes
 }
 
 fn block_for(job: Job, tools: Tools, width: F64) -> Block {
+  claim every id, tool in tools {
+    if tool.design.job == job { result.seats.any(seat => seat.0 == id) }
+  }
+
   ids = tallest_first(tools).filter(id => tools[id].design.job == job)
   sizes = ids.map(id => room_for(tools[id]))
   rows = shelves.shelve(sizes, width)
@@ -156,11 +180,19 @@ fn headroom(tool: Tool) -> F64 {
 
 // On a crowded board, each job starts as near the top left corner as it can, and huddles there.
 fn packed_by_job(tools: Tools) -> List<Wish> {
+  claim is_for_all(result, tools)
+
   var wishes = List<Wish>()
-  for job in Job.all {
-    for rank, id in tallest_first(tools).filter(id => tools[id].design.job == job) {
-      wishes.push(Wish { id, seat: if rank == 0 { some(Point {}) } else { none } })
+  for done, job in Job.all {
+    invariant every id, tool in tools {
+      if Int(tool.design.job) < done { wishes.any(wish => wish.id == id) }
     }
+
+    ids = tallest_first(tools).filter(id => tools[id].design.job == job)
+    wishes.append(ids.map(id => Wish {
+      id,
+      seat: if id == ids[0] { some(Point {}) } else { none },
+    }))
   }
 
   wishes
@@ -168,9 +200,13 @@ fn packed_by_job(tools: Tools) -> List<Wish> {
 
 // The last resort ignores the jobs.
 fn packed_by_size(tools: Tools) -> List<Wish> {
+  claim is_for_all(result, tools)
+
   tallest_first(tools).map(id => Wish { id, seat: Point {} })
 }
 
 fn tallest_first(tools: Tools) -> List<Int> {
+  claim every id: Int { result.has(id) == tools.has(id) }
+
   tools.keys().sorted_by(id => (-room_for(tools[id]).y, id))
 }
