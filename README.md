@@ -41,7 +41,7 @@ The rules see each tool as thin rectangles that cover its outline, and the proof
 - A place is accepted exactly when those rules allow it. Hanging or removing one tool moves no other, and a refusal changes nothing.
 - The search for a place finds an allowed one whenever there is one, and none is nearer to the hole that it was aimed at.
 - The hook list has exactly one line for each tool, with its name, job, hook and holes. Each kind of hook is bought as many times as it's on the board, for each bench.
-- Tidying loses no tool, adds none and changes none.
+- Tidying and resizing lose no tool, add none and change none, and each hole that's still on the board stays blocked or free. Blocking or freeing one hole changes no other.
 - The parts that a silhouette is cut into are at most 188 by 229 mm, and leave none of it out.
 
 ## What's only tested

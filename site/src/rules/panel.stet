@@ -17,22 +17,44 @@ pub type GridLine = Int where -200 <= it <= 200
 pub data Panel is Json { columns: Columns, rows: Rows, blocked: List<Hole> = [] }
 
 // Whether there's really a hole here that a peg can go into.
-pub fn Panel.has_hole(self, hole: Hole) -> Bool { @is_in_grid(hole) and not @blocked.has(hole) }
+pub fn Panel.has_hole(self, hole: Hole) -> Bool {
+  // The board's claims lean on this function, so it has one of its own.
+  claim result
+    == (0 < hole.x() < @width()
+      and 0 < hole.y() < @height()
+      and every other in @blocked { other != hole })
+
+  @is_in_grid(hole) and not @blocked.has(hole)
+}
 
 pub fn Panel.is_in_grid(self, hole: Hole) -> Bool {
   0 <= hole.column < @columns and 0 <= hole.row < @rows
 }
 
 pub fn Panel.with_hole_toggled(self, hole: Hole) -> Panel {
+  claim result.columns == @columns and result.rows == @rows
+  claim every other: Hole {
+    result.blocked.has(other) == (@blocked.has(other) != (other == hole))
+  }
+
   others = @blocked.filter(other => other != hole)
   Panel { ..self, blocked: if @blocked.has(hole) { others } else { others + [hole] } }
 }
 
 pub fn Panel.resized(self, columns: Columns, rows: Rows) -> Panel {
+  claim result.is_resized(self, columns, rows)
+
   Panel {
     columns,
     rows,
     blocked: @blocked.filter(hole => hole.column < columns and hole.row < rows),
+  }
+}
+
+// It has the new size, and each of its holes is blocked just if it was before.
+pub spec fn Panel.is_resized(self, before: Panel, columns: Columns, rows: Rows) -> Bool {
+  @columns == columns and @rows == rows and every hole: Hole {
+    if @is_in_grid(hole) { @blocked.has(hole) == before.blocked.has(hole) }
   }
 }
 

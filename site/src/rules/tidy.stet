@@ -6,7 +6,7 @@ import ../geometry/shelves
 import ./board { Board }
 import ./design { Job }
 import ./groups
-import ./panel { Panel, pitch }
+import ./panel { Columns, Panel, Rows, pitch }
 import ./search
 import ./tool { Tool }
 
@@ -17,6 +17,35 @@ data Wish { id: Int, seat: Point? }
 
 // One job's tools in rows, measured from the top left corner of them all.
 data Block { size: Point, seats: List<(Int, Point)> }
+
+// The same tools on the same panel, laid out afresh. Gives none if no layout is as tidy as this
+// one.
+pub fn tidied(board: Board) -> Board? {
+  claim if result is some(found) {
+    identical(found.panel, board.panel) and has_tools_of(found, board)
+  }
+
+  found = try arrange(board.panel, tools_on(board))
+  if groups.strays(found).size <= groups.strays(board).size { found } else { none }
+}
+
+// The tools stay where they are if they can, and are otherwise rearranged.
+pub fn resized(board: Board, columns: Columns, rows: Rows) -> Board? {
+  claim if result is some(found) {
+    found.panel.is_resized(board.panel, columns, rows) and has_tools_of(found, board)
+  }
+
+  panel = board.panel.resized(columns, rows)
+  var changed = copy board
+  if changed.change_panel(panel) { changed } else { arrange(panel, tools_on(board)) }
+}
+
+spec fn has_tools_of(board: Board, before: Board) -> Bool {
+  every id: Int {
+    board.places.has(id) == before.places.has(id)
+      and if before.places.has(id) { identical(board.places[id].tool, before.places[id].tool) }
+  }
+}
 
 // Hangs all of the tools on a bare panel, or gives none if no layout that it tries holds them.
 pub fn arrange(panel: Panel, tools: Tools) -> Board? {
@@ -68,7 +97,7 @@ spec fn is_for_all(wishes: [Wish], tools: Tools) -> Bool {
   }
 }
 
-pub fn tools_on(board: Board) -> Tools {
+fn tools_on(board: Board) -> Tools {
   claim holds_exactly(board, result)
 
   var tools = Tools()

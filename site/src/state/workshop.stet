@@ -153,8 +153,7 @@ pub fn bring_to_job(id: Int) {
 }
 
 pub fn tidy_by_job() {
-  tidied = tidy.arrange(@board.panel, tidy.tools_on(@board))
-  if tidied is some(found) and groups.strays(found).size <= @strays.size {
+  if tidy.tidied(@board) is some(found) {
     if found == @board { toasts.show("The board is already tidy.") }
     commit_board(found)
   } else {
@@ -172,19 +171,14 @@ pub fn toggle_hole(hole: Hole) {
   }
 }
 
-// The tools stay where they are if they can, and are otherwise rearranged.
+// Returns false if the tools don't fit.
 pub fn resize(columns: Columns, rows: Rows) -> Bool {
-  resized = @board.panel.resized(columns, rows)
-  var changed = copy @board
-  if not changed.change_panel(resized) {
-    changed = tidy.arrange(resized, tidy.tools_on(@board)) else {
-      toasts.show("No way was found to fit these tools on {columns} × {rows} inches.")
-      return false
-    }
-
-    toasts.show("The tools were rearranged to fit.")
+  changed = tidy.resized(@board, columns, rows) else {
+    toasts.show("No way was found to fit these tools on {columns} × {rows} inches.")
+    return false
   }
 
+  if changed.places != @board.places { toasts.show("The tools were rearranged to fit.") }
   commit_board(changed)
   true
 }

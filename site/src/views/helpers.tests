@@ -2,6 +2,7 @@ import test_tabs { BrowserTab, css, open_blank_tab }
 import ../rules/board { at, board_of, hung }
 import ../rules/design { Design, Job }
 import ../rules/hook { Hook }
+import ../rules/panel { Hole, Panel }
 import ../rules/place { Place }
 import ../rules/plan { Plan }
 import ../rules/saving
@@ -13,15 +14,21 @@ pub fn named(name: Str, column: Int, row: Int, hook: Hook = :peg, job: Job = :ge
 }
 
 // A board that's 24 inches square, for two benches.
-pub fn plan_text(places: [Place]) -> Text {
-  saving.to_text(Plan { board: board_of(places), benches: 2 })
+pub fn plan_text(places: [Place], blocked: [Hole] = []) -> Text {
+  var board = board_of(places)
+  if not board.change_panel(Panel { ..board.panel, blocked }) { panic("a blocked hole has a peg") }
+  saving.to_text(Plan { board, benches: 2 })
 }
 
-pub fn open_with(places: [Place]) -> BrowserTab {
+pub fn open_with(places: [Place], blocked: [Hole] = []) -> BrowserTab {
   tab = open_blank_tab()
-  tab.store(:local, "plan", plan_text(places))
+  tab.store(:local, "plan", plan_text(places, blocked: blocked))
   tab.visit("/")
   tab
+}
+
+pub fn stored_plan(tab: BrowserTab) -> Plan {
+  saving.from_text(tab.stored(:local, "plan") else "") catch problem { panic("{problem.why}") }
 }
 
 // The name and holes of each tool that's drawn on the board.

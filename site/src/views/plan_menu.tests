@@ -1,5 +1,6 @@
 import test_tabs { css, open_blank_tab, open_tab }
-import ./helpers { named, open_with, plan_text, tools }
+import ../rules/panel { Hole }
+import ./helpers { named, open_with, plan_text, stored_plan, tools }
 
 with test_tabs
 
@@ -64,4 +65,13 @@ test "the board can be cleared, and the example brought back" {
   tab.click("More")
   tab.click("Go back to the example")
   expect tab.count(css(".tool")) == 20
+}
+
+test "no other change frees a blocked hole, or forgets how many benches there are" {
+  blocked = [Hole { column: 23, row: 0 }, Hole { column: 1, row: 20 }]
+  tab = open_with([named("File", 2, 1)], blocked: blocked)
+  steps = each(["Add Tire lever"], ["File", "Remove"], ["More", "Clear the board"])
+  for step in steps { tab.click(step) }
+  expect tab.is_enabled("Undo")
+  expect stored_plan(tab).board.panel.blocked == blocked and stored_plan(tab).benches == 2
 }

@@ -1,6 +1,7 @@
 import test_tabs { BrowserTab, css }
 import ../rules/board { at, bar }
-import ./helpers { named, open_with, tools }
+import ../rules/panel { Hole, Panel }
+import ./helpers { named, open_with, stored_plan, tools }
 
 with test_tabs
 
@@ -58,6 +59,34 @@ test "resizing rearranges the tools that would fall off" {
   tab = open_with([named("File", 2, 1), named("Awl", 20, 1)])
   resize(tab, "12", "12")
   expect tab.is_visible("The tools were rearranged to fit.") and tools(tab).size == 2
+}
+
+// Every hole of the 24-inch board but those in columns 16 and 23, in reading order.
+fn all_but_two_columns() -> List<Hole> {
+  List
+    .filled_by(24 * 24, i => Hole { column: i % 24, row: i / 24 })
+    .filter(hole => hole.column != 15 and hole.column != 22)
+}
+
+test "tidying keeps every blocked hole, and puts no peg in one" {
+  blocked = all_but_two_columns()
+  tab = open_with([named("File", 15, 0), named("Awl", 22, 18)], blocked: blocked)
+  tab.click("Tidy by job")
+  expect tab.is_enabled("Undo") and tab.count(css(".screw")) == 22 * 24
+  board = stored_plan(tab).board
+  expect board.panel == Panel { columns: 24, rows: 24, blocked }
+  expect board.places.values().map(place => place.hole.column) == [15, 15]
+}
+
+test "so does resizing, whether or not it has to move a tool" {
+  (columns, rows, expected) = each((30, 26, [15, 22]), (20, 16, [15, 15]))
+  tab = open_with([named("File", 15, 0), named("Awl", 22, 18)], blocked: all_but_two_columns())
+  resize(tab, "{columns}", "{rows}")
+  expect tab.is_visible("The tools were rearranged to fit.") == (columns == 20)
+  board = stored_plan(tab).board
+  expect board.panel.blocked
+    == all_but_two_columns().filter(hole => hole.column < columns and hole.row < rows)
+  expect board.places.values().map(place => place.hole.column) == expected
 }
 
 test "a size that's too small for the tools, or out of range, changes nothing" {
