@@ -4,11 +4,22 @@ import ./point { Point, point }
 // `items` are positions in the list of sizes.
 pub data Shelf { items: List<Size>, size: Point }
 
+pub spec fn is_shelved(shelves: [Shelf], item: Size) -> Bool {
+  shelves.any(shelf => shelf.items.has(item))
+}
+
 // Takes the tallest first, and puts each on the first shelf that has room for it. A box that's too
 // wide for any shelf gets one to itself.
 pub fn shelve(sizes: [Point], width: F64) -> List<Shelf> {
+  claim every item in 0..sizes.size { is_shelved(result, item) }
+
   var shelves = List<Shelf>()
-  for item in List.filled_by(sizes.size, i => Size(i)).sorted_by(i => -sizes[i].y) {
+  items = List.filled_by(sizes.size, i => Size(i))
+  prove every item in 0..sizes.size { items[item] == item and items.has(item) }
+  tallest_first = items.sorted_by(i => -sizes[i].y)
+  for done, item in tallest_first {
+    invariant every earlier in tallest_first[..done] { is_shelved(shelves, earlier) }
+
     size = sizes[item]
     if shelves.find_where(shelf => shelf.size.x + size.x <= width) is some(found) {
       shelves[found].items.push(item)

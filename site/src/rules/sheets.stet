@@ -34,6 +34,7 @@ fn cut(from: Int, to: Int, longest: Int) -> List<Stretch> {
   }
 
   claim every spot in from..=to { result.any(part => part.from <= spot <= part.to) }
+  claim every i in 1..result.size { result[i].from == result[i - 1].to - overlap }
 
   var parts = List<Stretch>()
   var start = from
@@ -79,9 +80,31 @@ pub fn windows(paper: Rect) -> List<Rect> {
   }))
 }
 
+// A point of the tool that has this id, measured from its seat.
+spec data Spot { id: Int, x: Int, y: Int }
+
+// Whether it's within the bounds of a tool on the board, or of its hook.
+spec fn is_to_print(board: Board, spot: Spot) -> Bool {
+  board.places.get(spot.id) is some(place)
+    and (place.tool.bounds.has(spot.x, spot.y) or place.tool.design.hook.body().has(spot.x, spot.y))
+}
+
+spec fn Piece.shows(self, spot: Spot) -> Bool { @id == spot.id and @window.has(spot.x, spot.y) }
+
 fn pieces(board: Board) -> List<Piece> {
+  claim every spot: Spot {
+    if is_to_print(board, spot) { result.any(piece => piece.shows(spot)) }
+  }
+
   var found = List<Piece>()
-  for line in hook_list.fittings(board) {
+  lines = hook_list.fittings(board)
+  for done, line in lines {
+    invariant every spot: Spot {
+      if is_to_print(board, spot) and lines[..done].any(earlier => earlier.id == spot.id) {
+        found.any(piece => piece.shows(spot))
+      }
+    }
+
     parts = windows(paper_for(board.places[line.id].tool))
     for i, window in parts {
       found.push(Piece { id: line.id, window, number: i + 1, out_of: parts.size })
@@ -96,12 +119,28 @@ pub fn Piece.size(self) -> Point {
   point(max(@window.size().x, narrowest_piece), @window.size().y + caption_height)
 }
 
+spec fn is_laid_out(sheets: [Sheet], piece: Piece) -> Bool {
+  sheets.any(sheet => sheet.pieces.any(placed => placed.0 == piece))
+}
+
 // Pieces go side by side in rows, and each row goes on the first sheet that has room for it.
 pub fn lay_out(board: Board) -> List<Sheet> {
+  // No part of any tool or hook is left off the sheets.
+  claim every spot: Spot {
+    if is_to_print(board, spot) {
+      result.any(sheet => sheet.pieces.any(placed => placed.0.shows(spot)))
+    }
+  }
+
   all = pieces(board)
   var sheets = List<Sheet>()
   var heights = List<F64>()
-  for row in shelves.shelve(all.map(piece => piece.size()), sheet_size.x) {
+  rows = shelves.shelve(all.map(piece => piece.size()), sheet_size.x)
+  for done, row in rows {
+    invariant every item in 0..all.size {
+      if shelves.is_shelved(rows[..done], item) { is_laid_out(sheets, all[item]) }
+    }
+
     page = heights.find_where(height => height + row.size.y <= sheet_size.y) else sheets.size
     if page == sheets.size {
       sheets.push(Sheet { pieces: [] })
@@ -109,7 +148,13 @@ pub fn lay_out(board: Board) -> List<Sheet> {
     }
 
     var x = 0.0
-    for item in row.items {
+    for rank, item in row.items {
+      invariant every earlier in 0..all.size {
+        if shelves.is_shelved(rows[..done], earlier) or row.items[..rank].has(earlier) {
+          is_laid_out(sheets, all[earlier])
+        }
+      }
+
       sheets[page].pieces.push((all[item], point(x, heights[page])))
       x += all[item].size().x
     }

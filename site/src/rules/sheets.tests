@@ -1,4 +1,5 @@
 import ./board { at, bar, board_of }
+import ./hook { Hook }
 import ./plan
 
 test "a long tool is cut into parts that overlap by 10 mm" {
@@ -9,7 +10,25 @@ test "a long tool is cut into parts that overlap by 10 mm" {
 }
 
 test "each piece is on one sheet, inside its edges and clear of the others" {
-  board = each(plan.example().board, board_of([at(bar(400, 500), 10, 1), at(bar(20, 20), 0, 0)]))
+  expect_fair_layout(each(plan.example().board, board_of([
+    at(bar(400, 500), 10, 1), at(bar(20, 20), 0, 0),
+  ])))
+}
+
+type Width = Int where 5 <= it <= 450
+type Length = Int where 20 <= it <= 500
+type Bars = List<(Width, Length, Hook)> where it.size <= 10
+
+test "and so it is for tools of any size" (bars: Bars) {
+  places = List.filled_by(bars.size, i => {
+    (width, length, hook) = bars[i]
+    at(bar(width, length, hook: if i < 5 { hook } else { :heavy }), 9 + i % 5 * 19, i / 5 * 25)
+  })
+
+  expect_fair_layout(board_of(places, columns: 96, rows: 48))
+}
+
+fn expect_fair_layout(board: Board) {
   sheets = lay_out(board)
   placed = sheets.flat_map(sheet => sheet.pieces.map(((piece, _)) => piece))
   expect placed.sorted_by(piece => (piece.id, piece.number))
