@@ -1,5 +1,5 @@
-import test_tabs { BrowserTab, css }
-import ./helpers { named, open_with }
+import test_tabs { BrowserTab, css, open_tab }
+import ./helpers { named, open_with, tools }
 
 with test_tabs
 
@@ -62,6 +62,42 @@ test "the list downloads, with no cell that a spreadsheet would run" {
   text = tab.downloads()[0].text()
   expect text.lines().size == 5 and text.contains("'=Lever")
   expect text.lines()[4].replace(`"`, "") == "M21, M22,Awl,General,Ring holder"
+}
+
+test "the download has every line of the list, each with its own job and hook" {
+  tab = open_with([
+    named("Mallet", 10, 8, hook: :heavy, job: :brakes),
+    named(`Whip, 1/8"`, 11, 1, hook: :j_hook, job: :drivetrain),
+    named("Démonte-pneu", 2, 1, job: :flats),
+    named("Awl", 20, 12, hook: :ring),
+    named("Key", 3, 16, job: :wheels),
+  ])
+
+  tab.click("Printout")
+  tab.click("Hook list as CSV")
+  expect tab.downloads()[0].body.starts_with("\u{feff}")
+  expect tab.downloads()[0].text().lines() == [
+    "Holes,Tool,Job,Hook",
+    `"B3, C3",Démonte-pneu,Flats,Angled peg`,
+    `"B12, C12","Whip, 1/8""",Drivetrain,J hook`,
+    `"I11, I12, J11, J12",Mallet,Brakes,Heavy hook`,
+    `"M21, M22",Awl,General,Ring holder`,
+    `"Q4, R4",Key,Wheels,Angled peg`,
+  ]
+}
+
+test "the list, the download and the board agree, down to tools that are alike" {
+  tab = open_tab("/")
+  for _ in 0..2 { tab.click("Add Tire lever") }
+  on_board = tools(tab)
+  tab.click("Printout")
+  tab.click("Hook list as CSV")
+
+  cells = [1, 2, 3, 4].map(n => tab.texts(css("#fittings tbody tr > :nth-child({n})")))
+  (holes, names, jobs, hooks) = (cells[0], cells[1], cells[2], cells[3])
+  expect List.filled_by(holes.size, i => "{names[i]} at {holes[i]}").sorted() == on_board.sorted()
+  expect tab.downloads()[0].text().lines()[1..].map(line => Text(line))
+    == List.filled_by(22, i => "\"{holes[i]}\",{names[i]},{jobs[i]},{hooks[i]}")
 }
 
 test "an empty board has nothing to print" {
