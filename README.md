@@ -42,6 +42,7 @@ The rules see each tool as thin rectangles that cover its outline, and the proof
 - The search for a place finds an allowed one whenever there is one, and none is nearer to the hole that it was aimed at.
 - The hook list has exactly one line for each tool, with its name, job, hook and holes. Each kind of hook is bought as many times as it's on the board, for each bench.
 - Tidying and resizing lose no tool, add none and change none, and each hole that's still on the board stays blocked or free. Blocking or freeing one hole changes no other.
+- A traced tool has exactly the outline, cut-outs and mark that were traced, and entering its length scales all three alike.
 - The parts that a silhouette is cut into are at most 188 by 229 mm, and every point of every tool and hook is in a part that's on some sheet.
 
 ## What's only tested
@@ -49,7 +50,7 @@ The rules see each tool as thin rectangles that cover its outline, and the proof
 - The balance point and the angle, and that the rectangles really cover the outline. The lift rule is also compared with a slow model that lifts the true outlines.
 - Which holes each kind of hook takes, and where its seat is.
 - Keeping jobs together. Tidy tries several layouts, and can miss one that would fit a very full board.
-- Tracing, saving, undo, where each part goes on its sheet, and all that's drawn or printed, including the hook list's tables and the silhouettes' scale.
+- What each press does while tracing, saving, undo, where each part goes on its sheet, and all that's drawn or printed, including the hook list's tables and the silhouettes' scale.
 
 ## The code
 

@@ -22,6 +22,14 @@ test "a bar that's drawn on its side swings down" {
   expect tool.bounds.size().distance_to(point(20.0, 100.0)) < 0.3
 }
 
+test "a cut-out on one side tips a tool the other way" {
+  // That leaves 6,400 mm², which balances at (45, 40). The mark is 5 mm right of that, and 40
+  // above.
+  tool = Tool(Design { ..bar_design(100, 80), cutouts: [box(50, 20, 90, 60)] })
+  expect tool.angle.is_near(-7.125, 0.001) and tool.balance_depth.is_near(40.311, 0.001)
+  expect tool.silhouette()[1][0].distance_to(point(2.481, 19.846)) < 0.001
+}
+
 test "the lift is the hook's lip, or all that's below a ring, and 5 mm more" {
   expect Tool(bar_design(20, 100, hook: :peg)).lift == 110
   expect Tool(bar_design(20, 100, hook: :j_hook)).lift == 180

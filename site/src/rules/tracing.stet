@@ -1,7 +1,8 @@
 // An outline that's being traced, corner by corner. All of it is in millimeters.
 import ../geometry/point { Point, point }
 import ../geometry/polygon
-import ./design { Design }
+import ./design { Design, Grip, Job }
+import ./hook { Hook }
 
 pub data CornerId { ring: Size, index: Size }
 
@@ -19,6 +20,8 @@ pub data Tracing {
 }
 
 pub fn Tracing.of(drawn: Design) -> Tracing {
+  claim result.is_drawing_of(drawn)
+
   extent = polygon.extent(drawn.outline)
   width = max(extent.size().x, extent.size().y / 0.75) * 1.25
   Tracing {
@@ -28,6 +31,23 @@ pub fn Tracing.of(drawn: Design) -> Tracing {
     sheet_width: width,
     is_measured: true,
   }
+}
+
+// The tool that has been traced, once it has an outline and a mark.
+pub fn Tracing.design(self, name: Str, job: Job, hook: Hook, grip: Grip) -> Design? {
+  claim (result is none) == (@rings.is_empty() or @is_open or @mark is none)
+  claim if result is some(drawn) { @is_drawing_of(drawn) }
+
+  if @rings.is_empty() or @is_open { return none }
+  Design { name, job, hook, outline: @outline(), cutouts: @cutouts(), mark: try @mark, grip }
+}
+
+// Both have the same outline, cut-outs and mark, which are all that a tool's balance depends on.
+pub spec fn Tracing.is_drawing_of(self, drawn: Design) -> Bool {
+  @rings.size == 1 + drawn.cutouts.size
+    and identical(@rings[0], drawn.outline)
+    and (every i, cutout in drawn.cutouts { identical(@rings[i + 1], cutout) })
+    and identical(@mark, some(drawn.mark))
 }
 
 pub fn Tracing.sheet_size(self) -> Point { point(@sheet_width, @sheet_width * 0.75) }
@@ -92,6 +112,13 @@ pub fn Tracing.remove_corner(edit self, corner: CornerId) {
 
 // Scales the sheet along with the drawing, so that it stays over the photo that it was traced from.
 pub fn Tracing.set_length(edit self, length: F64) {
+  // The cut-outs and the mark grow by just as much as the outline.
+  claim if old @length() < 1.0 {
+    identical(self, old self)
+  } else {
+    @is_scaled(old self, length / old @length())
+  }
+
   if @length() < 1.0 { return }
   factor = length / @length()
   @rings = @rings.map(ring => ring.map(corner => corner * factor))
@@ -99,6 +126,15 @@ pub fn Tracing.set_length(edit self, length: F64) {
   @sheet_corner = @sheet_corner * factor
   @sheet_width *= factor
   @is_measured = true
+}
+
+pub spec fn Tracing.is_scaled(self, before: Tracing, factor: F64) -> Bool {
+  identical(@mark, before.mark.map(mark => mark * factor))
+    and @rings.size == before.rings.size
+    and every i, ring in before.rings {
+      @rings[i].size == ring.size
+        and every j, corner in ring { identical(@rings[i][j], corner * factor) }
+    }
 }
 
 fn Tracing.corner_near(self, spot: Point, reach: F64) -> CornerId? {

@@ -1,7 +1,7 @@
 // The tool that's being traced or edited. The board knows nothing of it until it's hung.
 import extra/undo as undoing
 import ../geometry/point { Point }
-import ../rules/design { Design, Flaw, Grip, Job }
+import ../rules/design { Flaw, Grip, Job }
 import ../rules/hook { Hook }
 import ../rules/tool { Tool }
 import ../rules/tracing as tracings { CornerId, Tracing }
@@ -121,19 +121,11 @@ pub type Progress = no_outline | no_length | flawed(Flaw) | no_mark | ready(Froz
 pub fn progress(details: Details) -> Progress {
   if not @tracing.has_outline() or @tracing.is_open { return :no_outline }
   if @needs_length { return :no_length }
-  mark = @tracing.mark else {
+  name = if details.name.is_blank() { "Traced tool" } else { details.name.trim() }
+  grip = @original?.tool.design.grip else Grip {}
+  drawn = @tracing.design(name, details.job, details.hook, grip) else {
     _ = design.weigh(@tracing.outline(), @tracing.cutouts()) catch flaw { return :flawed(flaw) }
     return :no_mark
-  }
-
-  drawn = Design {
-    name: if details.name.is_blank() { "Traced tool" } else { details.name.trim() },
-    job: details.job,
-    hook: details.hook,
-    outline: @tracing.outline(),
-    cutouts: @tracing.cutouts(),
-    mark,
-    grip: @original?.tool.design.grip else Grip {},
   }
 
   :ready(Frozen.of(Tool(drawn) catch flaw { return :flawed(flaw) }))

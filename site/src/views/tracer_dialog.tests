@@ -1,6 +1,8 @@
 import test_tabs { BrowserTab, css, open_tab }
-import ../rules/board { at, bar }
-import ./helpers { named, open_with, tools }
+import ../rules/board { at, bar, hung }
+import ../rules/catalog
+import ../rules/design { Design }
+import ./helpers { named, open_with, stored_plan, tools }
 
 with test_tabs
 
@@ -39,6 +41,36 @@ test "a traced tool is measured, swings to rest, and goes on the board" {
   expect tools(tab).size == 1 and tools(tab)[0].starts_with("Chainring gauge at")
   expect tab.texts(css(".facts dd"))[1..] == ["53° clockwise", "75 mm below the hook", "Lift 18 mm"]
   expect tab.value("Job") == "drivetrain"
+}
+
+test "a cut-out shifts the balance, and keeps its place when the tool is measured" {
+  tab = open_tracer()
+  click_sheet(tab, plate + [(180, 115)])
+  expect tab.is_visible("Swing to rest: None")
+
+  // This takes 2,400 of the 19,200 mm², 40 mm right of the middle, so the balance goes 5.7 mm left.
+  tab.click("1. Trace the outline")
+  click_sheet(tab, [(200, 130), (240, 130), (240, 190), (200, 190), (200, 130)])
+  expect tab.is_visible("Swing to rest: 7° counterclockwise")
+  expect tab.attribute(css("#tracing .arm"), "d") == "M180,115 174.3,160"
+
+  tab.type("Length in mm", "300")
+  tab.press("enter")
+  tab.click("Hang it")
+  expect tab.texts(css(".facts dd"))[1..3] == ["7° counterclockwise", "68 mm below the hook"]
+  expect tab.attribute(css("#board .steel"), "d")
+    == "M150,150 390,150 390,330 150,330ZM300,195 360,195 360,285 300,285Z"
+}
+
+test "a tool that's opened in the tracer and only renamed keeps all the rest" {
+  scissors = catalog.designs.first_where(it => it.cutouts.size == 2) else panic("there's one")
+  tab = open_with([at(hung(scissors), 6, 3)])
+  tab.click("Scissors")
+  tab.click("Edit outline")
+  tab.type(css("dialog input[maxlength]"), "Shears")
+  tab.click("Hang it")
+  expect stored_plan(tab).board.places.values()
+    == [at(hung(Design { ..scissors, name: "Shears" }), 6, 3)]
 }
 
 test "a tangled outline and a bad mark are explained, and can be taken back" {
