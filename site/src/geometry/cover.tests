@@ -52,6 +52,15 @@ test "every point of the border is covered" (arms: List<u8>, turn: u8) {
   }
 }
 
+// The claims say what's inside in the way that `contains` does, so this checks that way itself.
+test "counting crossings agrees with adding up angles" (arms: List<u8>, turn: u8, x: i8, y: i8) {
+  outline = star(arms, turn)
+  spot = point(11.0 + F64(x) / 4.0, F64(y) / 4.0 - 7.0)
+  if polygon.edges(outline).all(side => side.distance_to(spot) > 0.001) {
+    expect polygon.contains(outline, spot) == winds_around(outline, spot)
+  }
+}
+
 test "the inside is covered, and nothing that's far outside" (arms: List<u8>, turn: u8) {
   outline = star(arms, turn)
   (rects, sides) = (cover(outline), polygon.edges(outline))

@@ -1,6 +1,8 @@
 // A polygon is a list of its corners, in either direction. The last one joins the first.
 import ./point { Point, point }
 
+part proofs/polygon
+
 pub data Edge { from: Point, to: Point }
 
 // The smallest upright box around some points.
@@ -9,7 +11,19 @@ pub data Extent { low: Point, high: Point }
 pub fn Extent.size(self) -> Point { @high - @low }
 pub fn Extent.middle(self) -> Point { (@low + @high) / 2.0 }
 
+// Whether a point is within ten meters of the origin each way, which is as far as the rules
+// measure.
+pub fn is_in_range(spot: Point) -> Bool {
+  -10_000.0 <= spot.x <= 10_000.0 and -10_000.0 <= spot.y <= 10_000.0
+}
+
 pub fn extent(points: [Point]) -> Extent {
+  claim if points.all(is_in_range) {
+    is_in_range(result.low)
+      and is_in_range(result.high)
+      and every corner in points { result.low.x <= corner.x <= result.high.x }
+  }
+
   var low = points.first() else Point {}
   var high = low
   for corner in points {
@@ -21,6 +35,8 @@ pub fn extent(points: [Point]) -> Extent {
 }
 
 pub fn edges(corners: [Point]) -> List<Edge> {
+  claim identical(result[..], border(corners))
+
   List.filled_by(corners.size, i => Edge { from: corners[i], to: corners[(i + 1) % corners.size] })
 }
 
@@ -37,12 +53,18 @@ pub fn span(points: [Point]) -> F64 {
 // The y of each place where the upright line at x crosses the polygon, from the top down. The line
 // is inside between the first and the second, between the third and the fourth, and so on.
 pub fn crossings(sides: [Edge], x: F64) -> List<F64> {
+  claim every y: F64 {
+    result.count(found => found < y) == sides.count(side => side.is_above(x, y))
+  }
+
   var found = sides.filter(side => (side.from.x <= x) != (side.to.x <= x)).map(side => side.y_at(x))
   found.sort()
   found
 }
 
 pub fn contains(corners: [Point], spot: Point) -> Bool {
+  claim result == is_inside(border(corners), spot.x, spot.y)
+
   crossings(edges(corners), spot.x).count(y => y < spot.y) % 2 == 1
 }
 
@@ -75,7 +97,7 @@ fn Edge.separates(self, other: Edge) -> Bool {
 fn Edge.touches(self, spot: Point) -> Bool { @distance_to(spot) < hair }
 
 // Anything smaller than this is an error of rounding.
-const hair = 0.000001
+pub const hair = 0.000001
 
 // Whether the polygon's border never crosses or touches itself.
 pub fn is_simple(corners: [Point]) -> Bool {
@@ -92,4 +114,46 @@ pub fn is_simple(corners: [Point]) -> Bool {
 pub fn borders_meet(a: [Point], b: [Point]) -> Bool {
   others = edges(b)
   edges(a).any(side => others.any(other => side.meets(other)))
+}
+
+// The rest of this file says which points are part of a polygon, for the claims.
+
+// Whether a spot is inside the polygon, or on its border.
+pub spec fn has(corners: [Point], spot: Point) -> Bool {
+  is_inside(border(corners), spot.x, spot.y)
+    or any side in border(corners) { side.passes(spot.y, spot.x - hair, spot.x + hair) }
+}
+
+pub spec fn border(corners: [Point]) -> [Edge] {
+  range_list(0, corners.size).map(i => {
+    Edge { from: corners[i], to: corners[if i + 1 == corners.size { 0 } else { i + 1 }] }
+  })
+}
+
+// A walk straight up from inside crosses the border an odd number of times.
+pub spec fn is_inside(sides: [Edge], x: F64, y: F64) -> Bool {
+  sides.count(side => side.is_above(x, y)) % 2 == 1
+}
+
+pub spec fn Edge.is_above(self, x: F64, y: F64) -> Bool {
+  (@from.x <= x) != (@to.x <= x) and @y_at(x) < y
+}
+
+// Whether the edge is at the height y somewhere from `left` to `right`. Rounding can leave `y_at` a
+// little short of the edge's last corner, so that gap counts too.
+pub spec fn Edge.passes(self, y: F64, left: F64, right: F64) -> Bool {
+  (start, end) = (max(left, min(@from.x, @to.x)), min(right, max(@from.x, @to.x)))
+  if not (start <= end) { return false }
+  if @from.x == @to.x { return is_between(y, @from.y, @to.y) }
+  is_between(y, @y_at(start), @y_at(end))
+    or (left <= @to.x <= right and is_between(y, @y_at(@to.x), @to.y))
+}
+
+pub spec fn is_between(y: F64, a: F64, b: F64) -> Bool { a <= y <= b or b <= y <= a }
+
+// The claims lean on `y_at`, so this says by itself that it gives points of the edge's line.
+pub proof fn y_at_is_on_the_line(side: Edge, x: F64) {
+  require is_in_range(side.from) and is_in_range(side.to) and -10_000.0 <= x <= 10_000.0
+  require is_between(x, side.from.x, side.to.x) and (side.to.x - side.from.x).abs() >= 1.0e-20
+  claim (side.to - side.from).cross(point(x, side.y_at(x)) - side.from).abs() <= hair
 }
