@@ -36,6 +36,13 @@ test "a box is cut into strips" {
   ]
 }
 
+test "an upright edge is covered, even if rounding puts it just outside the strips" {
+  // Ten times this is exactly 9.0, though it's less than 0.9.
+  x = 0.8999999999999999
+  expect cover([point(x, 0.0), point(x, 5.0), point(x, 9.0)])
+    == [Rect { left: 9, top: 0, right: 10, bottom: 90 }]
+}
+
 test "the gap in a C stays free" {
   letter = corners([(0, 0), (30, 0), (30, 10), (10, 10), (10, 20), (30, 20), (30, 30), (0, 30)])
   expect is_covered(cover(letter), point(20.0, 5.0))

@@ -53,11 +53,25 @@ pub fn span(points: [Point]) -> F64 {
 // The y of each place where the upright line at x crosses the polygon, from the top down. The line
 // is inside between the first and the second, between the third and the fourth, and so on.
 pub fn crossings(sides: [Edge], x: F64) -> List<F64> {
+  claim if is_closed(sides) {
+    every i in 1..result.size { result[i - 1] <= result[i] }
+  }
+
   claim every y: F64 {
     result.count(found => found < y) == sides.count(side => side.is_above(x, y))
   }
 
+  prove every side in sides {
+    if is_closed(sides) and side.spans(x) { not side.y_at(x).is_nan() }
+  } by {
+    keeps_order(side, x, x)
+  }
+
   var found = sides.filter(side => (side.from.x <= x) != (side.to.x <= x)).map(side => side.y_at(x))
+  prove if is_closed(sides) {
+    every y in found { not y.is_nan() }
+  }
+
   found.sort()
   found
 }

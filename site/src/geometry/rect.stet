@@ -10,6 +10,15 @@ pub data Rect { left: Tenths, top: Tenths, right: Tenths, bottom: Tenths }
 
 pub spec fn Rect.has(self, x: Int, y: Int) -> Bool { @left <= x <= @right and @top <= y <= @bottom }
 
+// The same for a point in millimeters. A thousandth of one is allowed for the rounding of floats.
+pub spec fn Rect.holds(self, spot: Point) -> Bool { @holds_x(spot.x) and @holds_y(spot.y) }
+
+pub spec fn Rect.holds_x(self, x: F64) -> Bool {
+  F64(@left) - 0.01 <= x * 10.0 <= F64(@right) + 0.01
+}
+
+pub spec fn Rect.holds_y(self, y: F64) -> Bool { F64(@top) <= y * 10.0 <= F64(@bottom) }
+
 pub fn Rect.encloses(self, other: Rect) -> Bool {
   @left <= other.left and other.right <= @right and @top <= other.top and other.bottom <= @bottom
 }

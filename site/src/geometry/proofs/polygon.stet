@@ -12,6 +12,10 @@ pub spec fn Edge.is_in_range(self) -> Bool { is_in_range(@from) and is_in_range(
 
 pub spec fn Edge.spans(self, x: F64) -> Bool { @from.x != @to.x and is_between(x, @from.x, @to.x) }
 
+pub spec fn Edge.is_within(self, low: F64, high: F64) -> Bool {
+  low <= @from.x <= high and low <= @to.x <= high
+}
+
 // Each edge ends where the next one starts.
 pub spec fn is_closed(sides: [Edge]) -> Bool {
   opaque
@@ -28,7 +32,7 @@ pub proof fn border_is_closed(corners: [Point]) {
 
 // What's in a strip is in any wider one.
 pub proof fn reaches_wider(sides: [Edge], y: F64, left: F64, start: F64, end: F64, right: F64) {
-  require is_closed(sides) and left <= start <= end <= right and y == y
+  require is_closed(sides) and left <= start <= end <= right and not y.is_nan()
   require reaches(sides, y, start, end)
   claim reaches(sides, y, left, right)
 
@@ -58,7 +62,7 @@ pub proof fn reaches_a_half(sides: [Edge], y: F64, left: F64, middle: F64, right
 
 // A level walk that meets no edge ends inside just if it starts inside.
 proof fn stays_inside(sides: [Edge], y: F64, left: F64, right: F64) {
-  require is_closed(sides) and left <= right and y == y
+  require is_closed(sides) and left <= right and not y.is_nan()
   require every side in sides { not side.passes(y, left, right) }
   claim is_inside(sides, left, y) == is_inside(sides, right, y)
 
@@ -76,7 +80,7 @@ spec fn is_overhead(corner: Point, y: F64, left: F64, right: F64) -> Bool {
 // Going along the border, each edge that enters or leaves the space above the walk is above just
 // one of the walk's ends. The border comes back to where it started, so there's an even number.
 proof fn counts_along(sides: [Edge], done: Size, y: F64, left: F64, right: F64) {
-  require is_closed(sides) and 1 <= done <= sides.size and left <= right and y == y
+  require is_closed(sides) and 1 <= done <= sides.size and left <= right and not y.is_nan()
   require every side in sides { not side.passes(y, left, right) }
   claim (sides[..done].count(side => side.is_above(left, y)) % 2
       == sides[..done].count(side => side.is_above(right, y)) % 2)
@@ -88,7 +92,10 @@ proof fn counts_along(sides: [Edge], done: Size, y: F64, left: F64, right: F64) 
 }
 
 proof fn is_above_one_end(side: Edge, y: F64, left: F64, right: F64) {
-  require side.is_in_range() and left <= right and y == y and not side.passes(y, left, right)
+  require side.is_in_range()
+    and left <= right
+    and not y.is_nan()
+    and not side.passes(y, left, right)
   claim (side.is_above(left, y) == side.is_above(right, y))
     == (is_overhead(side.from, y, left, right) == is_overhead(side.to, y, left, right))
 
@@ -115,6 +122,23 @@ proof fn passes_wider(side: Edge, y: F64, left: F64, start: F64, end: F64, right
     keeps_order(side, max(left, low), max(start, low))
     keeps_order(side, max(start, low), min(end, high))
     keeps_order(side, min(end, high), min(right, high))
+  }
+}
+
+// A strip needn't be any wider than the polygon.
+pub proof fn passes_within(side: Edge, y: F64, left: F64, right: F64, low: F64, high: F64) {
+  require side.is_in_range() and side.is_within(low, high) and side.passes(y, left, right)
+  claim not y.is_nan()
+    and max(left, low) <= min(right, high)
+    and side.passes(y, max(left, low), min(right, high))
+
+  (first, last) = (min(side.from.x, side.to.x), max(side.from.x, side.to.x))
+  prove identical(max(max(left, low), first), max(left, first)) or max(left, first) == 0.0
+  if side.from.x != side.to.x {
+    keeps_order(side, max(left, first), max(max(left, low), first))
+    keeps_order(side, max(max(left, low), first), max(left, first))
+    keeps_order(side, min(right, last), min(min(right, high), last))
+    keeps_order(side, min(min(right, high), last), min(right, last))
   }
 }
 
