@@ -35,7 +35,7 @@ The plan is kept in the browser, and can be downloaded and opened elsewhere. A p
 
 ## What's proved
 
-The rules see each tool as thin rectangles that cover its outline, and the proofs are about those.
+The rules see each tool as thin rectangles. Those are proved to cover every point of its outline as it hangs, inside it or on its border, so the rules hold of the outline itself.
 
 - Rules 1 to 3 hold for every board, however it was made, changed or loaded. Point by point, no part of a tool comes within 4 mm of another tool or hook at any height of its lift, and that lift clears its own hook's lip or ring.
 - A place is accepted exactly when those rules allow it. Hanging or removing one tool moves no other, and a refusal changes nothing.
@@ -47,7 +47,7 @@ The rules see each tool as thin rectangles that cover its outline, and the proof
 
 ## What's only tested
 
-- The balance point and the angle, and that the rectangles really cover the outline. The lift rule is also compared with a slow model that lifts the true outlines.
+- The balance point and the angle, and that the rectangles are no larger than they need be. The lift rule is also compared with a slow model that lifts the true outlines.
 - Which holes each kind of hook takes, and where its seat is.
 - Keeping jobs together. Tidy tries several layouts, and can miss one that would fit a very full board.
 - What each press does while tracing, saving, undo, where each part goes on its sheet, and all that's drawn or printed, including the hook list's tables and the silhouettes' scale.

@@ -1,6 +1,9 @@
 // A panel with tools on it. Only this file can make or change one, so the rules always hold.
+import ../geometry/point { Point, point }
+import ../geometry/polygon
+import ../geometry/rect { millimeters }
 import ./panel { Hole, Panel }
-import ./place { Place }
+import ./place { Place, are_apart }
 
 pub type Board { pub readonly panel: Panel, pub readonly places: Map<Int, Place> }
   // Every hook's pegs land on real holes, and no tool hangs over an edge.
@@ -136,4 +139,36 @@ pub proof fn lifting_knocks_nothing_down(
   claim every near_x in x - 40..=x + 40 {
     every near_y in y - 40..=y + 40 { not board.places[other_id].occupies(near_x, near_y) }
   }
+}
+
+// The same of the true outlines, in millimeters. `spot` is any point of the lifted tool, and
+// `other` is any point of another tool or its hook. Each is measured from its own seat.
+pub proof fn outlines_keep_apart(
+  board: Board,
+  id: Int,
+  other_id: Int,
+  rise: F64,
+  spot: Point,
+  other: Point,
+) {
+  require board.places.has(id) and board.places.has(other_id) and id != other_id
+  require 0.0 <= rise <= millimeters(board.places[id].tool.lift)
+  require polygon.has(board.places[id].tool.outline(), spot)
+  require polygon.has(board.places[other_id].tool.outline(), other)
+    or board.places[other_id].tool.design.hook.body().holds(other)
+  claim are_apart(
+    board.places[id].seat() + spot - point(0.0, rise),
+    board.places[other_id].seat() + other,
+  )
+
+  board.places[id].keeps_apart(board.places[other_id], rise, spot, other)
+}
+
+// No point of a true outline is over an edge, by more than a hundredth of a millimeter's rounding.
+pub proof fn outlines_stay_on_the_board(board: Board, id: Int, spot: Point) {
+  require board.places.has(id) and polygon.has(board.places[id].tool.outline(), spot)
+  claim -0.01 <= (board.places[id].seat() + spot).x <= board.panel.size().x + 0.01
+  claim -0.01 <= (board.places[id].seat() + spot).y <= board.panel.size().y + 0.01
+
+  prove board.places[id].tool.bounds.holds(spot)
 }

@@ -1,8 +1,11 @@
 // A tool in a particular place, and what it means for one tool to be in another's way.
 import ../geometry/point { Point, point }
-import ../geometry/rect { Rect, millimeters }
+import ../geometry/polygon
+import ../geometry/rect { Rect, Tenths, millimeters }
 import ./panel { Hole, Panel }
 import ./tool { Lift, Tool }
+
+part proofs/place
 
 // A hand wobbles, so a tool's path keeps this many tenths of a millimeter from everything else.
 pub const clearance = 40
@@ -83,4 +86,9 @@ pub spec fn Place.covers(self, x: Int, y: Int, rise: Int) -> Bool {
 // Whether a point of the board is taken by the tool at rest, or by its hook.
 pub spec fn Place.occupies(self, x: Int, y: Int) -> Bool {
   @covers(x, y, 0) or @tool.design.hook.body().has(x - @seat_x(), y - @seat_y())
+}
+
+// More than 4 mm apart, either across or down.
+pub spec fn are_apart(a: Point, b: Point) -> Bool {
+  (a.x - b.x).abs() > 4.0 or (a.y - b.y).abs() > 4.0
 }

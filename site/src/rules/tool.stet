@@ -1,5 +1,5 @@
 // A tool as it hangs at rest. Everything here is measured from the seat of its hook.
-import ../geometry/cover { cover }
+import ../geometry/cover { cover, covers }
 import ../geometry/point { Point }
 import ../geometry/rect { Rect }
 import ./design { Design, Flaw }
@@ -19,6 +19,8 @@ pub type Tool {
   // How far it has to rise before it can be drawn away from the board.
   pub readonly lift: Lift,
 }
+  // The rules see only the cover, which takes in the whole outline as it hangs.
+  claim covers(@cover, hanging(@design.outline, @design.mark, @angle))
   claim every part in @cover { @bounds.encloses(part) }
   // It rises clear of the hook's lip, and right out of a ring.
   claim @lift >= @design.hook.lip + spare_lift
@@ -55,10 +57,25 @@ fn bounds_of(parts: [Rect]) -> Rect {
 }
 
 fn at_rest(corners: [Point], mark: Point, angle: F64) -> List<Point> {
+  claim identical(result[..], hanging(corners, mark, angle))
+
   corners.map(corner => (corner - mark).rotated(angle))
 }
 
 // The outline at rest, followed by the cut-outs.
 pub fn Tool.silhouette(self) -> List<List<Point>> {
+  // What's drawn is the very outline that the rules are about.
+  claim result.size == 1 + @design.cutouts.size and identical(result[0][..], @outline())
+  claim every i, cutout in @design.cutouts {
+    identical(result[i + 1][..], hanging(cutout, @design.mark, @angle))
+  }
+
   ([copy @design.outline] + @design.cutouts).map(ring => at_rest(ring, @design.mark, @angle))
+}
+
+pub spec fn Tool.outline(self) -> [Point] { hanging(@design.outline, @design.mark, @angle) }
+
+// The corners as they are once the mark is on the seat, and they've swung about it.
+pub spec fn hanging(corners: [Point], mark: Point, angle: F64) -> [Point] {
+  corners.map(corner => (corner - mark).rotated(angle))
 }

@@ -1,0 +1,67 @@
+// From the rule, which is about rectangles in whole tenths, to the true outlines in millimeters.
+part of place
+
+// What the rule says of the rectangles is true of every point that they cover.
+pub proof fn Place.keeps_apart(self, other: Place, rise: F64, spot: Point, other_spot: Point) {
+  require not @is_blocked_by(other) and 0.0 <= rise <= millimeters(@tool.lift)
+  require polygon.has(@tool.outline(), spot)
+  require polygon.has(other.tool.outline(), other_spot)
+    or other.tool.design.hook.body().holds(other_spot)
+  claim are_apart(@seat() + spot - point(0.0, rise), other.seat() + other_spot)
+
+  if @tool.cover.first_where(part => part.holds(spot)) is some(part) {
+    still =
+      other.tool.cover.first_where(it => it.holds(other_spot)) else other.tool.design.hook.body()
+    prove still.holds(other_spot) and not meets(part, @tool.lift, @offset_from(other), still)
+    points_keep_apart(self, other, part, still, rise, spot, other_spot)
+  }
+}
+
+proof fn points_keep_apart(
+  place: Place,
+  other: Place,
+  part: Rect,
+  still: Rect,
+  rise: F64,
+  spot: Point,
+  other_spot: Point,
+) {
+  require not meets(part, place.tool.lift, place.offset_from(other), still)
+  require 0.0 <= rise <= millimeters(place.tool.lift)
+    and part.holds(spot)
+    and still.holds(other_spot)
+  claim are_apart(place.seat() + spot - point(0.0, rise), other.seat() + other_spot)
+
+  (x, y, other_x, other_y) = (place.seat_x(), place.seat_y(), other.seat_x(), other.seat_y())
+  prove -60_000 <= x <= 60_000 and -60_000 <= y <= 60_000
+  prove -60_000 <= other_x <= 60_000 and -60_000 <= other_y <= 60_000
+  lies_between(x, part.left, part.right, 0, spot.x, 0.0)
+  lies_between(y, part.top, part.bottom, place.tool.lift, spot.y, rise)
+  lies_between(other_x, still.left, still.right, 0, other_spot.x, 0.0)
+  lies_between(other_y, still.top, still.bottom, 0, other_spot.y, 0.0)
+  (here, there) = (place.seat() + spot - point(0.0, rise), other.seat() + other_spot)
+  stays_beyond(x + part.right, other_x + still.left, here.x, there.x)
+  stays_beyond(other_x + still.right, x + part.left, there.x, here.x)
+  stays_beyond(y + part.bottom, other_y + still.top, here.y, there.y)
+  stays_beyond(other_y + still.bottom, y + part.top - place.tool.lift, there.y, here.y)
+}
+
+// One coordinate of a rising point on the board, against those of its rectangle.
+proof fn lies_between(seat: Int, low: Tenths, high: Tenths, lift: Lift, at: F64, rise: F64) {
+  require -60_000 <= seat <= 60_000 and F64(low) - 0.01 <= at * 10.0 <= F64(high) + 0.01
+  require 0.0 <= rise <= millimeters(lift)
+  claim F64(seat + low - lift) - 0.1
+    <= (millimeters(seat) + at - rise) * 10.0
+    <= F64(seat + high) + 0.1
+  claim -50_000.0 <= millimeters(seat) + at - rise <= 50_000.0
+
+  prove -10_001.0 <= at <= 10_001.0
+}
+
+// The rule leaves more than the clearance, so a whole tenth is spare for rounding.
+proof fn stays_beyond(end: Int, start: Int, a: F64, b: F64) {
+  require -400_000 <= end <= 400_000 and -400_000 <= start <= 400_000
+  require -50_000.0 <= a <= 50_000.0 and -50_000.0 <= b <= 50_000.0
+  require a * 10.0 <= F64(end) + 0.1 and F64(start) - 0.1 <= b * 10.0
+  claim if end + 40 < start { b - a > 4.0 and a - b < -4.0 }
+}
