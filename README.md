@@ -42,6 +42,7 @@ The rules see each tool as thin rectangles. Those are proved to cover every poin
 - The search for a place finds an allowed one whenever there is one, and none is nearer to the hole that it was aimed at.
 - The hook list has exactly one line for each tool, with its name, job, hook and holes. Each kind of hook is bought as many times as it's on the board, for each bench.
 - Tidying and resizing lose no tool, add none and change none, and each hole that's still on the board stays blocked or free. Blocking or freeing one hole changes no other.
+- Saving and opening keep the board's size, its blocked holes, the number of benches and every tool's design and hole. Writing that as JSON and reading it back is only tested.
 - A traced tool has exactly the outline, cut-outs and mark that were traced, and entering its length scales all three alike.
 - The parts that a silhouette is cut into are at most 188 by 229 mm, and every point of every tool and hook is in a part that's on some sheet.
 

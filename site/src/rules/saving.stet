@@ -12,9 +12,19 @@ import ./wording
 pub data SavedPlan is Json { panel: Panel, benches: Benches, tools: List<SavedTool> }
 pub data SavedTool is Json { design: Design, hole: Hole }
 
+pub spec fn SavedTool.is_of(self, place: Place) -> Bool {
+  identical(@design, place.tool.design) and @hole == place.hole
+}
+
 pub data Unusable { why: Text }
 
 pub fn save(plan: Plan) -> SavedPlan {
+  claim identical(result.panel, plan.board.panel) and result.benches == plan.benches
+  claim result.tools.size == plan.board.places.size
+  claim every i, id in plan.board.places.keys().sorted() {
+    result.tools[i].is_of(plan.board.places[id])
+  }
+
   places = plan.board.places
   tools = places.keys().sorted().map(id => {
     SavedTool { design: places[id].tool.design, hole: places[id].hole }
@@ -24,8 +34,17 @@ pub fn save(plan: Plan) -> SavedPlan {
 }
 
 pub fn restore(saved: SavedPlan) -> Plan fails Unusable {
+  // A plan is opened whole or not at all.
+  claim if succeeds {
+    identical(result.board.panel, saved.panel)
+      and result.benches == saved.benches
+      and has_just(result.board, saved.tools)
+  }
+
   var board = Board(saved.panel)
   for i, entry in saved.tools {
+    invariant identical(board.panel, saved.panel) and has_just(board, saved.tools[..i])
+
     name = entry.design.name
     tool = Tool(entry.design) catch flaw { fail Unusable { why: "{name}: {flaw.advice}" } }
     if not saved.panel.is_in_grid(entry.hole) { fail Unusable { why: "{name} is off the board." } }
@@ -36,6 +55,17 @@ pub fn restore(saved: SavedPlan) -> Plan fails Unusable {
   }
 
   Plan { board, benches: saved.benches }
+}
+
+// The board has these tools, numbered from 1, and no others.
+pub spec fn has_just(board: Board, tools: [SavedTool]) -> Bool {
+  every id: Int {
+    if board.places.get(id) is some(place) {
+      1 <= id <= tools.size and tools[id - 1].is_of(place)
+    } else {
+      not (1 <= id <= tools.size)
+    }
+  }
 }
 
 pub fn to_text(plan: Plan) -> Text { json.encode(save(plan)) }

@@ -1,6 +1,24 @@
+import ../geometry/polygon { box }
+import ./board { at, board_of, hung }
 import ./plan { example }
+import ./tool { bar_design }
 
 test "a plan reads back the same" { expect from_text(to_text(example())) == example() }
+
+test "so does one with the largest board, the most benches and a hundred tools with cut-outs" {
+  slots = List.filled_by(4, i => box(5, 10 + 20 * i, 15, 20 + 20 * i))
+  places = List.filled_by(100, i => {
+    at(
+      hung(Design { ..bar_design(20, 100), name: "Gauge {i}", cutouts: slots }),
+      95 - i % 20,
+      i / 20 * 10,
+    )
+  })
+
+  var board = board_of(places, columns: 96, rows: 48)
+  expect board.change_panel(board.panel.with_hole_toggled(Hole { column: 95, row: 47 }))
+  expect from_text(to_text(Plan { board, benches: 99 })) == Plan { board, benches: 99 }
+}
 
 test "a plan that breaks a rule is refused, with the reason" {
   var saved = save(example())

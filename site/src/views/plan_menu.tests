@@ -38,13 +38,13 @@ test "a stored plan that's damaged is set aside, and not overwritten" {
 }
 
 test "a downloaded plan opens in another browser" {
-  tab = open_with([named("File", 2, 1)])
+  tab = open_with([named("File", 2, 1)], blocked: [Hole { column: 20, row: 21 }])
   tab.click("More")
   tab.click("Download this plan")
   other = open_tab("/", browser: "bench")
   other.add_file("plan.json", "application/json", tab.downloads()[0].body)
   other.type(css("header input[type=file]"), "plan.json")
-  expect tools(other) == ["File at B3, C3"]
+  expect tools(other) == ["File at B3, C3"] and stored_plan(other) == stored_plan(tab)
   other.click("Undo")
   expect other.count(css(".tool")) == 20
 }
