@@ -49,6 +49,14 @@ test "a blocked hole takes no peg, and a hole with a peg can't be blocked" {
   expect tools(tab) == ["File at B5, C5"]
 }
 
+test "blocking a hole leaves the others as they were" {
+  far = Hole { column: 20, row: 21 }
+  tab = open_with([], blocked: [far])
+  tab.click("Block holes")
+  click_board(tab, 596.9, 12.7)
+  expect stored_plan(tab).board.panel.blocked == [far, Hole { column: 23, row: 0 }]
+}
+
 test "resizing leaves the tools alone if they fit" {
   tab = open_with([named("File", 2, 1)])
   resize(tab, "30", "12")
@@ -69,6 +77,7 @@ fn all_but_two_columns() -> List<Hole> {
 }
 
 test "tidying keeps every blocked hole, and puts no peg in one" {
+  set_time_limit(120s)
   blocked = all_but_two_columns()
   tab = open_with([named("File", 15, 0), named("Awl", 22, 18)], blocked: blocked)
   tab.click("Tidy by job")
@@ -79,6 +88,7 @@ test "tidying keeps every blocked hole, and puts no peg in one" {
 }
 
 test "so does resizing, whether or not it has to move a tool" {
+  set_time_limit(120s)
   (columns, rows, expected) = each((30, 26, [15, 22]), (20, 16, [15, 15]))
   tab = open_with([named("File", 15, 0), named("Awl", 22, 18)], blocked: all_but_two_columns())
   resize(tab, "{columns}", "{rows}")

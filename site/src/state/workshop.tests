@@ -1,0 +1,129 @@
+// Makes changes through the page, and compares the saved plan with a plain list of designs. The
+// board's claims would still hold if a change lost a tool, a cut-out or a blocked hole.
+import random
+import test_tabs { BrowserTab, css }
+import ../rules/board { at, hung }
+import ../rules/catalog
+import ../rules/design { Job }
+import ../rules/hook { Hook }
+import ../views/helpers { open_with }
+
+with test_tabs
+
+// A step's u8 picks one of the tools on the board.
+type Step =
+  | add
+  | duplicate(u8)
+  | remove(u8)
+  | move_down(u8)
+  | rename(u8)
+  | set_job(u8, Job)
+  | set_hook(u8, Hook)
+  | set_benches(Benches)
+  | tidy
+  | reload
+
+data Model { designs: List<Design>, benches: Benches }
+
+const screws = [Hole { column: 23, row: 0 }, Hole { column: 1, row: 20 }]
+
+fn from_catalog(name: Str) -> Design {
+  catalog.designs.first_where(it => it.name == name) else panic("it's in the catalog")
+}
+
+// Selects a tool, and returns its position in the model. With no tool left, it adds one first.
+fn pick(tab: BrowserTab, edit model: Model, choice: u8) -> Size {
+  if model.designs.is_empty() { take_step(tab, edit model, :add) }
+  index = Int(choice) % model.designs.size
+  tab.press_in(css("#board > :nth-child({index + 1} of .tool)"), "enter")
+  index
+}
+
+fn take_step(tab: BrowserTab, edit model: Model, step: Step) {
+  match step {
+    :add => {
+      tab.click("Add Tire lever")
+      model.designs.push(from_catalog("Tire lever"))
+    }
+    :duplicate(choice) => {
+      index = pick(tab, edit model, choice)
+      tab.click("Duplicate")
+      model.designs.push(model.designs[index])
+    }
+    :remove(choice) => {
+      index = pick(tab, edit model, choice)
+      tab.click("Remove")
+      _ = model.designs.remove(index)
+    }
+    :move_down(choice) => {
+      _ = pick(tab, edit model, choice)
+      tab.press("down")
+    }
+    :rename(choice) => {
+      index = pick(tab, edit model, choice)
+      tab.type("Name", "Tool {choice}")
+      tab.press("enter")
+      model.designs[index].name = "Tool {choice}"
+    }
+    :set_job(choice, job) => {
+      index = pick(tab, edit model, choice)
+      tab.type("Job", job.label)
+      model.designs[index].job = job
+    }
+    :set_hook(choice, hook) => {
+      index = pick(tab, edit model, choice)
+      tab.type("Hook", hook.label)
+      model.designs[index].hook = hook
+    }
+    :set_benches(benches) => {
+      tab.click("Printout")
+      if not model.designs.is_empty() {
+        tab.type("Benches", "{benches}")
+        tab.press("enter")
+        model.benches = benches
+      }
+
+      tab.click("Board")
+    }
+    :tidy => if not model.designs.is_empty() { tab.click("Tidy by job") }
+    :reload => tab.reload()
+  }
+}
+
+fn expect_to_follow_the_model(steps: [Step]) {
+  (scissors, wrench) = (from_catalog("Scissors"), from_catalog("Spoke wrench"))
+  tab = open_with([at(hung(scissors), 4, 1), at(hung(wrench), 18, 1)], blocked: screws)
+  var model = Model { designs: [scissors, wrench], benches: 2 }
+  for step in steps {
+    take_step(tab, edit model, step)
+    saved = saving.save(helpers.stored_plan(tab))
+    expect saved.tools.map(entry => entry.design) == model.designs
+    expect saved.benches == model.benches and saved.panel.blocked == screws
+    expect tab.count(css("#board .tool")) == model.designs.size
+  }
+}
+
+const every_kind: List<Step> = [
+  :set_benches(99),
+  :duplicate(0),
+  :remove(0),
+  :add,
+  :rename(1),
+  :set_job(1, :brakes),
+  :set_hook(1, :heavy),
+  :move_down(0),
+  :tidy,
+  :reload,
+  :remove(1),
+  :duplicate(0),
+]
+
+test "each kind of change alters only what it's meant to" { expect_to_follow_the_model(every_kind) }
+
+test "and so it does in other orders" {
+  set_time_limit(120s)
+  var rng = random.new(each(1, 2, 3, 4, 5, 6))
+  var steps = copy every_kind
+  rng.shuffle(edit steps)
+  expect_to_follow_the_model(steps)
+}
