@@ -32,12 +32,30 @@ pub fn Hook.body(self) -> Rect {
 
 // The holes that the hook goes into, in reading order, if its top left peg is in `first`.
 pub fn Hook.pegs(self, first: Hole) -> List<Hole> {
+  claim result.size == @across * @down
+  claim every hole: Hole {
+    result.has(hole)
+      == (0 <= hole.column - first.column < @across and 0 <= hole.row - first.row < @down)
+  }
+
   right = Hole { column: first.column + 1, row: first.row }
   below = Hole { column: first.column, row: first.row + 1 }
   match self {
     :peg | :j_hook => [first, below]
     :heavy => [first, right, below, Hole { column: right.column, row: below.row }]
     :ring => [first, right]
+  }
+}
+
+// The lift rule keeps tools clear of `body`, so that has to reach 4 mm past the seat and each peg.
+pub proof fn body_takes_in_the_wire(hook: Hook, first: Hole, x: Int, y: Int) {
+  require first.column < 200 and first.row < 200 and -40 <= x <= 40 and -40 <= y <= 40
+  claim hook.body().has(x, y)
+  claim if hook.pegs(first) returns pegs {
+    every peg in pegs {
+      hook.body()
+        .has(peg.x() - first.x() - hook.seat_x() + x, peg.y() - first.y() - hook.seat_y() + y)
+    }
   }
 }
 
