@@ -18,6 +18,17 @@ test "a cut-out pushes the balance point away" {
   expect is_at(found.balance_point(), (2000.0 * 50.0 - 200.0 * 80.0) / 1800.0, 10.0)
 }
 
+test "every cut-out counts, whichever way it was traced" {
+  cutouts = [box(70, 5, 90, 15), box(10, 2, 20, 7).reversed(), box(40, 8, 50, 18)]
+  found = mass(box(0, 0, 100, 20), cutouts)
+  expect found.area == 1650.0
+  expect is_at(
+    found.balance_point(),
+    (2000.0 * 50.0 - 200.0 * 80.0 - 50.0 * 15.0 - 100.0 * 45.0) / 1650.0,
+    (2000.0 * 10.0 - 200.0 * 10.0 - 50.0 * 4.5 - 100.0 * 13.0) / 1650.0,
+  )
+}
+
 test "a square turns until the corner that it hangs by is on top" {
   square = mass(box(0, 0, 40, 40), [])
   expect square.resting_angle(point(20.0, 0.0)).is_near(0.0, 0.001)

@@ -37,9 +37,11 @@ test "a measured length scales the outline, the mark and the sheet alike" {
   expect tracing.mark == point(125.0, 25.0) and tracing.sheet_width == 1000.0
 }
 
-test "it scales each cut-out too" {
+test "it scales each cut-out too, and the sheet's corner" {
   var tracing = Tracing { rings: [box(0, 0, 60, 80), box(10, 10, 20, 30), box(30, 50, 50, 70)] }
+  tracing.sheet_corner = point(-20.0, -8.0)
   tracing.set_length(50.0)
+  expect tracing.sheet_corner == point(-10.0, -4.0)
   expect tracing.rings == [box(0, 0, 30, 40), box(5, 5, 10, 15), box(15, 25, 25, 35)]
 }
 
