@@ -27,6 +27,10 @@ pub fn open_with(places: [Place], blocked: [Hole] = []) -> BrowserTab {
   tab
 }
 
+pub fn shown(tab: BrowserTab, selector: Str, name: Str) -> Text {
+  tab.attribute(css(selector), name) else panic("{selector} has no {name}")
+}
+
 pub fn stored_plan(tab: BrowserTab) -> Plan {
   saving.from_text(tab.stored(:local, "plan") else "") catch problem { panic("{problem.why}") }
 }

@@ -1,5 +1,8 @@
 import test_tabs { BrowserTab, css, open_tab }
-import ./helpers { named, open_with, tools }
+import ../rules/board { at, bar, board_of }
+import ../rules/plan { Plan }
+import ../rules/saving
+import ./helpers { named, open_with, shown, tools }
 
 with test_tabs
 
@@ -54,6 +57,41 @@ test "a long list isn't cut off, even once it's sorted" {
   tab.click("Printout")
   tab.click("Tool")
   expect tab.count(css("#fittings tbody tr")) == 72
+  expect tab.texts(css("#purchases tbody tr")) == ["Angled peg 72 144"]
+  expect tab.count(css(".piece")) == 72
+  tab.click("Hook list as CSV")
+  expect tab.downloads()[0].text().lines().size == 73
+}
+
+test "the far corner of the largest board has one name, on the board, the map and the list" {
+  tab = open_with([])
+  board = board_of([at(bar(20, 20, hook: :ring), 94, 46)], columns: 96, rows: 48)
+  tab.store(:local, "plan", saving.to_text(Plan { board, benches: 1 }))
+
+  // That's 94.5 inches across and 46.5 down. The rulers start with the 96 columns.
+  (column, row) = ("#board text.ruler:nth-of-type(95)", "#board text.ruler:nth-of-type({96 + 47})")
+  expect tab.texts(css(column)) == ["95"] and shown(tab, column, "x") == "2400.3"
+  expect tab.texts(css(row)) == ["AU"] and shown(tab, row, "y") == "1181.1"
+
+  tab.click("Printout")
+  expect tab.is_visible("96 × 48 inches, with 1 tool.")
+  expect tab.texts(css("#fittings tbody tr")) == ["AU95, AU96 Bar General Ring holder"]
+  expect tab.texts(css(".map text")) == ["AU95"]
+  expect shown(tab, ".map text", "x") == "2400.3" and shown(tab, ".map text", "y") == "1172.1"
+  expect ["width", "height"].map(name => shown(tab, ".map .sheet", name)) == ["2438.4", "1219.2"]
+}
+
+test "every sheet is printed, however many there are" {
+  // A plate has four parts that each fill a sheet's width and most of its height.
+  tab = open_with([])
+  plates = List.filled_by(6, i => at(bar(350, 390), 7 + 15 * i, 0))
+  tab.store(:local, "plan", saving.to_text(Plan {
+    board: board_of(plates, columns: 96),
+    benches: 1,
+  }))
+
+  tab.click("Printout")
+  expect tab.count(css(".paper")) == 24 and tab.count(css(".piece")) == 24
 }
 
 test "the list downloads, with no cell that a spreadsheet would run" {

@@ -5,7 +5,7 @@ import ../rules/board { at, bar, hung }
 import ../rules/design { Design }
 import ../rules/hook { Hook }
 import ../rules/tool { bar_design }
-import ./helpers { named, open_with }
+import ./helpers { named, open_with, shown }
 
 with test_tabs
 
@@ -27,6 +27,11 @@ test "on paper, a silhouette and its peg holes are at full size" {
   expect (pegs[1].y - pegs[0].y).is_near(96.0, 0.4)
   expect ((shape.y - pegs[1].y - pegs[1].height / 2.0) / pixels_a_millimeter).is_near(10.0, 0.1)
   expect tab.texts(css(".piece text")) == ["File", "B3, C3"]
+
+  // The cross is at the seat, which is the middle of the bar's top edge.
+  seat = tab.bounding_box(css(".seat"))
+  expect (seat.x + seat.width / 2.0).is_near(shape.x + shape.width / 2.0, 0.4)
+  expect (seat.y + seat.height / 2.0).is_near(shape.y, 0.4)
 }
 
 test "the sheets and the map show a tool as it hangs, and not as it was drawn" {
@@ -67,10 +72,6 @@ fn printed_pieces(tab: BrowserTab) -> List<Text> {
   }
 
   found.sorted_by(piece => tab.texts(css("{piece} .name")))
-}
-
-fn shown(tab: BrowserTab, selector: Str, name: Str) -> Text {
-  tab.attribute(css(selector), name) else panic("{selector} has no {name}")
 }
 
 test "each part of a large tool shows its own stretch, with the same join lines as its neighbors" {
@@ -121,6 +122,15 @@ test "on paper, each part is at full size and shifted by just what the parts bef
     expect ((shape.x - trim.x) / pixels_a_millimeter).is_near(lefts[i % 2], 0.1)
     expect ((shape.y - trim.y) / pixels_a_millimeter).is_near(tops[i / 2], 0.1)
   }
+}
+
+test "a part doesn't spill over its caption" {
+  tab = open_plate()
+  tab.set_printing(true)
+
+  // This step fails if something else is drawn on top.
+  for piece in printed_pieces(tab) { tab.point_at(css("{piece} .name"), 30.0, 6.0) }
+  expect tab.count(css(".piece")) == 6
 }
 
 // The middle of each peg from the seat, in millimeters.

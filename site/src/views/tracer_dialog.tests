@@ -30,6 +30,7 @@ test "a traced tool is measured, swings to rest, and goes on the board" {
   click_sheet(tab, plate)
   expect tab.value("Length in mm") == "200" and tab.is_disabled("Hang it")
   expect shown_advice(tab) == "Click the spot that the hook holds."
+  expect ["width", "height"].all(name => tab.attribute(css("#squares"), name) == "10")
 
   // The balance point is then 60 mm across and 45 mm down.
   click_sheet(tab, [(120, 115)])
