@@ -25,6 +25,13 @@ pub fn tidied(board: Board) -> Board? {
     identical(found.panel, board.panel) and has_tools_of(found, board)
   }
 
+  // It never leaves more tools apart from their jobs than there were.
+  claim if result is some(found)
+      and groups.strays(board) returns before
+      and groups.strays(found) returns after {
+    after.size <= before.size
+  }
+
   found = try arrange(board.panel, tools_on(board))
   if groups.strays(found).size <= groups.strays(board).size { found } else { none }
 }
