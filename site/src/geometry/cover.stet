@@ -39,7 +39,8 @@ pub fn cover(corners: [Point]) -> List<Rect> {
   var rects = List<Rect>()
   while strip.right < last {
     // Each point of the polygon is covered by now, or else it's further to the right.
-    invariant strip.right <= last and if strip.right < last { is_near(strip.to, strip.right) }
+    invariant strip.right <= last
+      and if strip.right < last { is_not_left_of(strip.to, strip.right) }
     invariant every spot: Point {
       if polygon.has(corners, spot) {
         rects.any(rect => rect.holds(spot))
@@ -101,13 +102,7 @@ fn paired(heights: [F64]) -> List<Span> {
   }
 
   var spans = List<Span>()
-  for i in 0..heights.size by 2 {
-    invariant every y: F64 {
-      if heights[..i].count(height => height < y) % 2 == 1 { spans.any(span => span.has(y)) }
-    }
-
-    spans.push(Span { top: heights[i], bottom: heights[i + 1] })
-  }
+  for i in 0..heights.size by 2 { spans.push(Span { top: heights[i], bottom: heights[i + 1] }) }
 
   spans
 }

@@ -15,7 +15,6 @@ pub fn shelve(sizes: [Point], width: F64) -> List<Shelf> {
 
   var shelves = List<Shelf>()
   items = List.filled_by(sizes.size, i => Size(i))
-  prove every item in 0..sizes.size { items[item] == item and items.has(item) }
   tallest_first = items.sorted_by(i => -sizes[i].y)
   for done, item in tallest_first {
     invariant every earlier in tallest_first[..done] { is_shelved(shelves, earlier) }

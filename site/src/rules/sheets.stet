@@ -137,10 +137,6 @@ pub fn lay_out(board: Board) -> List<Sheet> {
   var heights = List<F64>()
   rows = shelves.shelve(all.map(piece => piece.size()), sheet_size.x)
   for done, row in rows {
-    invariant every item in 0..all.size {
-      if shelves.is_shelved(rows[..done], item) { is_laid_out(sheets, all[item]) }
-    }
-
     page = heights.find_where(height => height + row.size.y <= sheet_size.y) else sheets.size
     if page == sheets.size {
       sheets.push(Sheet { pieces: [] })

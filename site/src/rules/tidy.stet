@@ -129,6 +129,7 @@ fn settle(panel: Panel, tools: Tools, wishes: [Wish]) -> Board? {
 
   // An early tool may have taken a nook that the rest of its job couldn't follow it into.
   for id in groups.strays(board) {
+    // Every tool is on the board by now, and one that can't be moved stays where it is.
     invariant identical(board.panel, panel) and holds_exactly(board, tools)
 
     _ = grant(edit board, Wish { id, seat: none }, tools)

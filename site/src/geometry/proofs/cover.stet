@@ -9,7 +9,7 @@ spec fn is_ahead(sides: [Edge], spot: Point, from: F64, end: F64) -> Bool {
 }
 
 // Rounding aside, this many millimeters are no less than this many tenths.
-spec fn is_near(length: F64, tenths: Tenths) -> Bool {
+spec fn is_not_left_of(length: F64, tenths: Tenths) -> Bool {
   -10_001.0 <= length <= 10_001.0 and F64(tenths) - 0.001 <= length * 10.0
 }
 
@@ -22,6 +22,7 @@ spec fn covers_strip(rects: [Rect], sides: [Edge], strip: Strip) -> Bool {
   }
 }
 
+// Before the first strip, all of the polygon is still ahead.
 proof fn starts_ahead(corners: [Point], sides: [Edge], extent: Extent) {
   require corners.all(polygon.is_in_range) and identical(sides, polygon.border(corners))
   require every corner in corners { extent.low.x <= corner.x <= extent.high.x }
@@ -31,14 +32,12 @@ proof fn starts_ahead(corners: [Point], sides: [Edge], extent: Extent) {
   } by {
     spot_starts_ahead(sides, spot, extent.low.x, extent.high.x)
   }
-
-  polygon.border_is_closed(corners)
-  prove every side in sides { side.is_within(extent.low.x, extent.high.x) }
 }
 
+// After a strip, what was ahead is either in its rectangles or still ahead.
 proof fn is_here_or_ahead(sides: [Edge], strip: Strip, rects: [Rect], end: F64) {
   require polygon.is_closed(sides) and covers_strip(rects, sides, strip)
-  require is_near(strip.from, strip.left)
+  require is_not_left_of(strip.from, strip.left)
   require -10_001.0 <= strip.to <= 10_001.0 and strip.to * 10.0 <= F64(strip.right) + 0.001
   claim every spot: Point {
     if is_ahead(sides, spot, strip.from, end) {
@@ -62,7 +61,6 @@ proof fn spot_starts_ahead(sides: [Edge], spot: Point, low: F64, high: F64) {
   (left, right) = (max(spot.x - polygon.hair, low), min(spot.x + polygon.hair, high))
   if polygon.is_inside(sides, spot.x, spot.y) {
     prove any side in sides { side.is_above(spot.x, spot.y) }
-    prove left <= spot.x <= right
     polygon.reaches_wider(sides, spot.y, left, spot.x, spot.x, right)
   } else if sides.first_where(
     side => side.passes(spot.y, spot.x - polygon.hair, spot.x + polygon.hair)
@@ -88,6 +86,7 @@ proof fn spot_is_here_or_ahead(sides: [Edge], spot: Point, from: F64, to: F64, e
     if polygon.reaches(sides, spot.y, left, to) {
       polygon.reaches_wider(sides, spot.y, from, left, to, to)
     } else {
+      // It's in the half that's past this strip.
       polygon.reaches_wider(sides, spot.y, max(spot.x - polygon.hair, to), to, right, right)
     }
   }

@@ -25,11 +25,6 @@ pub spec fn is_closed(sides: [Edge]) -> Bool {
   }
 }
 
-pub proof fn border_is_closed(corners: [Point]) {
-  require corners.all(is_in_range)
-  claim is_closed(border(corners))
-}
-
 // What's in a strip is in any wider one.
 pub proof fn reaches_wider(sides: [Edge], y: F64, left: F64, start: F64, end: F64, right: F64) {
   require is_closed(sides) and left <= start <= end <= right and not y.is_nan()
@@ -66,10 +61,7 @@ proof fn stays_inside(sides: [Edge], y: F64, left: F64, right: F64) {
   require every side in sides { not side.passes(y, left, right) }
   claim is_inside(sides, left, y) == is_inside(sides, right, y)
 
-  if sides.size > 0 {
-    counts_along(sides, sides.size, y, left, right)
-    prove identical(sides[..sides.size], sides)
-  }
+  if sides.size > 0 { counts_along(sides, sides.size, y, left, right) }
 }
 
 // The corners that are straight above such a walk.
@@ -133,6 +125,8 @@ pub proof fn passes_within(side: Edge, y: F64, left: F64, right: F64, low: F64, 
     and side.passes(y, max(left, low), min(right, high))
 
   (first, last) = (min(side.from.x, side.to.x), max(side.from.x, side.to.x))
+
+  // Zero and negative zero are equal without being identical, and the steps below allow for that.
   prove identical(max(max(left, low), first), max(left, first)) or max(left, first) == 0.0
   if side.from.x != side.to.x {
     keeps_order(side, max(left, first), max(max(left, low), first))
@@ -151,8 +145,6 @@ proof fn passes_a_half(side: Edge, y: F64, left: F64, middle: F64, right: F64) {
     if low <= middle <= high {
       keeps_order(side, max(left, low), max(middle, low))
       keeps_order(side, max(middle, low), min(middle, high))
-      keeps_order(side, min(middle, high), max(middle, low))
-      keeps_order(side, min(middle, high), min(right, high))
     }
   }
 }

@@ -12,6 +12,8 @@ pub proof fn Place.keeps_apart(self, other: Place, rise: F64, spot: Point, other
   if @tool.cover.first_where(part => part.holds(spot)) is some(part) {
     still =
       other.tool.cover.first_where(it => it.holds(other_spot)) else other.tool.design.hook.body()
+
+    // Each point has a rectangle, and the rule has kept those two apart.
     prove still.holds(other_spot) and not meets(part, @tool.lift, @offset_from(other), still)
     points_keep_apart(self, other, part, still, rise, spot, other_spot)
   }
