@@ -35,26 +35,37 @@ The plan is kept in the browser, and can be downloaded and opened elsewhere. A p
 
 ## What's proved
 
-The rules see each tool as thin rectangles. Those are proved to cover every point of its outline as it hangs, inside it or on its border, so the rules hold of the outline itself.
+The rules see each tool as thin rectangles. Those are proved to cover every point of its outline as it hangs, inside it or on its border, so rules 2 and 3 hold of the outline itself.
 
-- Rules 1 to 3 hold for every board, however it was made, changed or loaded. Point by point, no part of a tool comes within 4 mm of another tool or hook at any height of its lift, and that lift clears its own hook's lip or ring.
-- A place is accepted exactly when those rules allow it. Hanging or removing one tool moves no other, and a refusal changes nothing.
+- Rules 1 to 3 hold for every board, however it was made, changed or loaded. No point of a tool's outline comes within 4 mm of another outline or hook at any height of its lift, and that lift clears its own hook's lip or ring. No point is over an edge, allowing 0.01 mm for rounding.
+- A hook's pegs fill its block of holes, and the room that's kept for it reaches 4 mm past each peg's middle and its seat.
+- A place is accepted exactly when the rules allow it for those rectangles. Hanging or removing one tool moves no other, and a refusal changes nothing.
 - The search for a place finds an allowed one whenever there is one, and none is nearer to the hole that it was aimed at.
 - The hook list has exactly one line for each tool, with its name, job, hook and holes. Each kind of hook is bought as many times as it's on the board, for each bench.
-- Tidying and resizing lose no tool, add none and change none, and each hole that's still on the board stays blocked or free. Blocking or freeing one hole changes no other.
-- Saving and opening keep the board's size, its blocked holes, the number of benches and every tool's design and hole. Writing that as JSON and reading it back is only tested.
-- A traced tool has exactly the outline, cut-outs and mark that were traced, and entering its length scales all three alike.
-- The parts that a silhouette is cut into are at most 188 by 229 mm, and every point of every tool and hook is in a part that's on some sheet.
+- Tidying and resizing lose no tool, add none and change none, and each hole that's still on the board stays blocked or free. Tidying never leaves more tools with a warning than there were. Blocking or freeing one hole changes no other.
+- Saving and opening keep the board's size, its blocked holes, the number of benches and every tool's design and hole.
+- A traced tool has exactly the outline, cut-outs and mark that are on the tracing sheet, and entering its length scales all three alike.
+- A silhouette is the outline that the rules are about, with all of its cut-outs. Its parts are at most 188 by 229 mm, and every point of every tool and hook is in a part that's on some sheet.
+
+The proofs stop at the functions in geometry/ and rules/. None says that the page calls them with the right values, or draws what they return. They also say nothing of a step that panics, which the page abandons with the plan unchanged.
 
 ## What's only tested
 
-- The balance point and the angle, and that the rectangles are no larger than they need be. The lift rule is also compared with a slow model that lifts the true outlines.
-- Which holes each kind of hook takes, and where its seat is.
-- Keeping jobs together. Tidy tries several layouts, and can miss one that would fit a very full board.
-- What each press does while tracing, saving, undo, where each part goes on its sheet, and all that's drawn or printed, including the hook list's tables and the silhouettes' scale.
+- The balance point, the angle and the turning of an outline to that angle. The catalog's tools are compared with a slow count of their points, traced three ways up.
+- That the rectangles are no more than 2.2 mm too large, so that a place isn't refused for nothing. The lift rule is also compared with a slow model that lifts the true outlines.
+- Each hook's size, lip and seat.
+- Keeping jobs together, and that tidying or resizing finds a layout at all. Tidy tries several, and can miss one that would fit a very full board.
+- That each button changes only what it should. The saved plan is compared with a plain model after each kind of change.
+- Writing and reading a plan's JSON, that a good plan is never refused, undo, and what each press does while tracing.
+- Where each part goes on its sheet, and all that's drawn, printed or downloaded. The tests read back the hook list's tables and CSV, the map, and each part's window, cut-outs, pegs and join lines, and measure the silhouettes in Chromium's print layout. Nothing tests where a printer breaks the pages.
+
+## What's checked as it runs
+
+- A design's shape, such as its size and that its lines don't cross, is checked whenever it's traced or opened. Those checks are tested.
+- That an outline is within ten meters of its hook is checked each time that it's covered. The limit of 800 mm keeps any tool far short of that.
 
 ## The code
 
-In site/src, geometry/ and rules/ have no state or views, and hold all of the claims. Start at rules/board.stet. state/ has the plan, the drag and the tracer, and views/ draws them.
+In site/src, geometry/ and rules/ have no state or views, and hold all of the claims. Start at rules/board.stet. The longer proofs are in a proofs/ folder beside their code. state/ has the plan, the drag and the tracer, and views/ draws them.
 
 The page uses Stet's look, data table, zoomable frame, undo, uploads, icons, dialogs, toasts, tabs, menus, tooltips and shortcuts. It leaves out the combobox, since five jobs and four hooks fit plain selects, and the panes, since the side panel needs only one width. The tracing sheet isn't zoomable, because every press on it places a corner or the mark.
