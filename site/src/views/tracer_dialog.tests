@@ -85,6 +85,23 @@ test "a tangled outline and a bad mark are explained, and can be taken back" {
   expect shown_advice(tab).starts_with("That's the balance point") and tab.is_disabled("Hang it")
 }
 
+// A frame that's 160 by 260 mm, with an opening of 130 by 165 near its top.
+fn trace_frame() -> BrowserTab {
+  tab = open_tracer()
+  click_sheet(tab, [(100, 20), (260, 20), (260, 280), (100, 280), (100, 20)])
+  tab.click("1. Trace the outline")
+  click_sheet(tab, [(115, 35), (245, 35), (245, 200), (115, 200), (115, 35)])
+  tab.click("2. Mark where it hangs")
+  tab
+}
+
+test "a hook can't hold a frame by the middle of its opening" {
+  tab = trace_frame()
+  click_sheet(tab, [(180, 110)])
+  expect shown_advice(tab).starts_with("A hook there wouldn't touch the tool.")
+  expect tab.is_disabled("Hang it")
+}
+
 test "a tool that's traced from a photo has to be measured" {
   tab = open_tracer()
   tab.add_file("notes.txt", "text/plain", "hello".bytes)
