@@ -102,6 +102,26 @@ test "a hook can't hold a frame by the middle of its opening" {
   expect tab.is_disabled("Hang it")
 }
 
+// How far a spot is from the frame's metal, on whichever side of it.
+fn gap_to_frame(x: Int, y: Int) -> F64 {
+  outside = F64(max(0, max(100 - x, x - 260))).hypot(F64(max(0, max(20 - y, y - 280))))
+  in_opening = max(0, min(min(x - 115, 245 - x), min(y - 35, 200 - y)))
+  max(outside, F64(in_opening))
+}
+
+test "a mark is accepted just when it's within 15 mm of the metal" {
+  set_time_limit(120s)
+  tab = trace_frame()
+  tab.point_at(css("#tracing"), 180.0, 280.0)
+  tab.pointer_down()
+  for x in [83, 87, 108, 128, 132, 200, 232, 277] {
+    for y in [3, 7, 48, 52, 183, 187, 240] {
+      tab.point_at(css("#tracing"), F64(x), F64(y))
+      expect tab.is_enabled("Hang it") == (gap_to_frame(x, y) <= 15.0)
+    }
+  }
+}
+
 test "a tool that's traced from a photo has to be measured" {
   tab = open_tracer()
   tab.add_file("notes.txt", "text/plain", "hello".bytes)
