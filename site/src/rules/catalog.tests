@@ -41,3 +41,5 @@ test "as it's printed, each tool balances straight below its hook, however it wa
 }
 
 expect Set.of(designs.map(design => design.name)).size == designs.size
+
+expect designs.all(design => design.is_held())

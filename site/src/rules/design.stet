@@ -47,7 +47,7 @@ pub table Flaw     | advice: Str {
   tangled          | "The lines cross each other. Move or remove a corner to untangle them."
   stray_cutout     | "Each cut-out has to be inside the outline, and apart from the others."
   too_thin         | "This outline is too thin to have a balance point."
-  mark_in_the_air  | "A hook there wouldn't touch the tool. Mark a spot on it, or in a hole."
+  mark_in_the_air  | "A hook there wouldn't touch the tool. Mark a spot on it, or by an edge."
   mark_at_balance  | "That's the balance point, where the tool would spin. Mark a spot further off."
 }
 
@@ -76,11 +76,26 @@ pub fn weigh(outline: [Point], cutouts: [List<Point>]) -> Mass fails Flaw {
 // Checks the whole design, and weighs it.
 pub fn Design.checked_mass(self) -> Mass fails Flaw {
   mass = weigh(@outline, @cutouts)
-  is_held = polygon.contains(@outline, @mark)
-    or polygon.edges(@outline).any(side => side.distance_to(@mark) <= hook_reach)
-  if not is_held { fail Flaw.mark_in_the_air }
+
+  // A saved plan may have a mark in the middle of a cut-out, and it still has to open.
+  if not is_within_reach(@mark, @outline, []) { fail Flaw.mark_in_the_air }
   if mass.balance_point().distance_to(@mark) < least_arm { fail Flaw.mark_at_balance }
   mass
+}
+
+// Whether a hook at the mark would touch the metal, which the tracer asks of every tool.
+pub fn Design.is_held(self) -> Bool { is_within_reach(@mark, @outline, @cutouts) }
+
+fn is_within_reach(mark: Point, outline: [Point], cutouts: [List<Point>]) -> Bool {
+  if cutouts.first_where(cutout => polygon.contains(cutout, mark)) is some(cutout) {
+    return is_near_border(mark, cutout)
+  }
+
+  polygon.contains(outline, mark) or is_near_border(mark, outline)
+}
+
+fn is_near_border(mark: Point, ring: [Point]) -> Bool {
+  polygon.edges(ring).any(side => side.distance_to(mark) <= hook_reach)
 }
 
 // Far from the origin, rounding would spoil the balance point.

@@ -1,3 +1,4 @@
+import ../geometry/point { point }
 import ../geometry/polygon { box }
 import ./board { at, board_of, hung }
 import ./plan { example }
@@ -28,6 +29,17 @@ test "a plan that breaks a rule is refused, with the reason" {
   expect restore(saved) fails Unusable { why: "Pressure gauge is off the board." }
   saved.tools[0].design.outline = []
   expect read_checked(json.encode(saved)) is none
+}
+
+test "a saved tool that's marked in the middle of a cut-out doesn't cost the whole plan" {
+  frame = Design {
+    ..bar_design(160, 260),
+    cutouts: [box(15, 15, 145, 180)],
+    mark: point(80.0, 90.0),
+  }
+
+  plan = Plan { board: board_of([at(hung(frame), 8, 8)]), benches: 1 }
+  expect not frame.is_held() and from_text(to_text(plan)) == plan
 }
 
 expect from_text("[1, 2]") fails Unusable { why: "It isn't a tool board plan." }

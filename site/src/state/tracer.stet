@@ -128,7 +128,8 @@ pub fn progress(details: Details) -> Progress {
     return :no_mark
   }
 
-  :ready(Frozen.of(Tool(drawn) catch flaw { return :flawed(flaw) }))
+  tool = Tool(drawn) catch flaw { return :flawed(flaw) }
+  if drawn.is_held() { :ready(Frozen.of(tool)) } else { :flawed(:mark_in_the_air) }
 }
 
 // The tracer stays open if there's no room, so that the work isn't lost. If another tab has changed
