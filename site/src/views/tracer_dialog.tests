@@ -137,6 +137,14 @@ test "a tool that's traced from a photo has to be measured" {
   expect tab.texts(css(".facts dd"))[2] == "30 mm below the hook"
 }
 
+test "a tool isn't hung at its old size when its length couldn't be read" {
+  tab = open_tracer()
+  click_sheet(tab, plate + [(120, 115)])
+  tab.type("Length in mm", "152.5")
+  tab.click("Hang it")
+  expect stored_plan(tab).board.places.is_empty() and tab.value("Length in mm") == "152.5"
+}
+
 test "a corner can be dragged or removed, and an interrupted drag is forgotten" {
   tab = open_tracer()
   click_sheet(tab, plate)
