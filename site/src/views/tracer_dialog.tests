@@ -1,4 +1,5 @@
 import test_tabs { BrowserTab, css, open_tab }
+import ../geometry/polygon
 import ../rules/board { at, bar, hung }
 import ../rules/catalog
 import ../rules/design { Design }
@@ -143,6 +144,30 @@ test "a tool isn't hung at its old size when its length couldn't be read" {
   tab.type("Length in mm", "152.5")
   tab.click("Hang it")
   expect stored_plan(tab).board.places.is_empty() and tab.value("Length in mm") == "152.5"
+}
+
+test "whatever is typed, a tool is hung at that length or not at all" {
+  set_time_limit(120s)
+  (typed, expected) = each(
+    ("20", some(20.0)),
+    (" 350 ", some(350.0)),
+    ("19", none),
+    ("900", none),
+    ("-100", none),
+    ("100 mm", none),
+    ("6in", none),
+  )
+
+  tab = open_with([at(bar(60, 80), 6, 3)])
+  tab.click("Bar")
+  tab.click("Edit outline")
+  tab.type("Length in mm", typed)
+  if each(false, true) { tab.press("enter") }
+  tab.click("Hang it")
+
+  outline = stored_plan(tab).board.places[1].tool.design.outline
+  expect polygon.span(outline).is_near(expected else 100.0, 0.001)
+  expect tab.is_visible(css("dialog.tracer")) == (expected is none)
 }
 
 test "a corner can be dragged or removed, and an interrupted drag is forgotten" {
