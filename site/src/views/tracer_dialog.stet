@@ -71,7 +71,7 @@ pub view TracerDialog() {
           <LengthField/>
         </div>
       </div>
-      <form on.submit={if @progress is :ready(tool) { tracer.hang(tool) }}>
+      <form id="tool-details" on.submit={if @progress is :ready(tool) { tracer.hang(tool) }}>
         <Preview progress={@progress}/>
         <label>
           "Name" <input maxlength="40" placeholder="Traced tool" value={edit @details.name}/>
@@ -141,16 +141,22 @@ view DrawingTools() {
   </div>
 }
 
+// It belongs to the form, so that an entry that can't be read stops the tool from being hung. Enter
+// only applies the length, and the browser reports that same change again when the focus leaves.
 view LengthField() {
   live traced = Length.of(tracer.tracing.length().round().to_int_clamped())
+  live shown = if tracer.needs_length { none } else { @traced }
 
   <label class="length">
     "Length in mm"
     <input
+      id="tool-length"
+      form="tool-details"
       inputmode="numeric"
       disabled={not tracer.tracing.has_outline()}
-      value={if tracer.needs_length { none } else { @traced }}
-      on.change={if value is some(length) { tracer.set_length(F64(length)) }}
+      value={@shown}
+      on.change={if value is some(length) and length != @shown { tracer.set_length(F64(length)) }}
+      on.keydown.enter.prevent={Window.report_change("tool-length")}
     />
   </label>
 }

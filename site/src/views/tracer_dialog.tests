@@ -170,6 +170,19 @@ test "whatever is typed, a tool is hung at that length or not at all" {
   expect tab.is_visible(css("dialog.tracer")) == (expected is none)
 }
 
+test "a length that's entered is one step to take back" {
+  tab = open_tracer()
+  click_sheet(tab, [(100, 100), (261, 103), (250, 217), (100, 100), (120, 110)])
+
+  // Rounding makes some of these come out a hair off, so applying one twice would be a second step.
+  for length in 70..80 {
+    tab.type("Length in mm", "{length}")
+    tab.press("enter")
+    tab.click("Step back")
+    expect tab.value("Length in mm") == "190" and stored_plan(tab).board.places.is_empty()
+  }
+}
+
 test "a corner can be dragged or removed, and an interrupted drag is forgotten" {
   tab = open_tracer()
   click_sheet(tab, plate)
