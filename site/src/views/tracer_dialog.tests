@@ -138,6 +138,21 @@ test "a tool that's traced from a photo has to be measured" {
   expect tab.texts(css(".facts dd"))[2] == "30 mm below the hook"
 }
 
+fn add_photo(tab: BrowserTab, name: Str) {
+  tab.add_file(name, "image/svg+xml", `<svg xmlns="http://www.w3.org/2000/svg"/>`.bytes)
+  tab.drop_files(css(".drop-zone"), [name])
+}
+
+test "a second photo doesn't take on the scale of the first" {
+  tab = open_tracer()
+  add_photo(tab, "blurred.svg")
+  click_sheet(tab, plate + [(120, 115)])
+  tab.type("Length in mm", "80")
+  tab.press("enter")
+  add_photo(tab, "closer.svg")
+  expect tab.is_disabled("Hang it") and tab.value("Length in mm") == ""
+}
+
 test "a tool isn't hung at its old size when its length couldn't be read" {
   tab = open_tracer()
   click_sheet(tab, plate + [(120, 115)])
