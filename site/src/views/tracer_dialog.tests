@@ -153,6 +153,33 @@ test "a second photo doesn't take on the scale of the first" {
   expect tab.is_disabled("Hang it") and tab.value("Length in mm") == ""
 }
 
+type Scaling = photo | measure | step_back
+
+test "in any order, a tool over a photo can be hung only if it was measured over that photo" {
+  set_time_limit(120s)
+  tab = open_with([named("File", 6, 3)])
+  tab.click("File")
+  tab.click("Edit outline")
+
+  // The steps that haven't been taken back.
+  var done = List<Scaling>()
+  for i in 0..3 {
+    step = each(Scaling.all)
+    match step {
+      :photo => add_photo(tab, "{i}.svg")
+      :measure => {
+        tab.type("Length in mm", "{150 + i}")
+        tab.press("enter")
+      }
+      :step_back => if not done.is_empty() { tab.click("Step back") }
+    }
+
+    if step == :step_back { _ = done.pop() } else { done.push(step) }
+    expect tab.is_disabled("Hang it") == (done.last() == :photo)
+    expect tab.is_visible("Your photo of the tool") == done.has(:photo)
+  }
+}
+
 test "a tool isn't hung at its old size when its length couldn't be read" {
   tab = open_tracer()
   click_sheet(tab, plate + [(120, 115)])
