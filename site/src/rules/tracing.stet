@@ -15,8 +15,9 @@ pub data Tracing {
   // The part of the plane that's on show. It's three quarters as high as it's wide.
   sheet_corner: Point = Point {},
   sheet_width: F64 = 400.0,
-  // Whether the scale comes from a real tool, and not just from the sheet's grid.
-  is_measured: Bool = false,
+  photo: File? = none,
+  // A photo can be at any scale, so this is true from when one is added until a length is entered.
+  needs_length: Bool = false,
 }
 
 pub fn Tracing.of(drawn: Design) -> Tracing {
@@ -29,7 +30,6 @@ pub fn Tracing.of(drawn: Design) -> Tracing {
     mark: drawn.mark,
     sheet_corner: extent.middle() - point(width, width * 0.75) / 2.0,
     sheet_width: width,
-    is_measured: true,
   }
 }
 
@@ -110,6 +110,8 @@ pub fn Tracing.remove_corner(edit self, corner: CornerId) {
   }
 }
 
+pub fn Tracing.set_photo(edit self, photo: File) { (@photo, @needs_length) = (some(photo), true) }
+
 // Scales the sheet along with the drawing, so that it stays over the photo that it was traced from.
 pub fn Tracing.set_length(edit self, length: F64) {
   // The cut-outs and the mark grow by just as much as the outline.
@@ -125,7 +127,7 @@ pub fn Tracing.set_length(edit self, length: F64) {
   @mark = @mark.map(mark => mark * factor)
   @sheet_corner = @sheet_corner * factor
   @sheet_width *= factor
-  @is_measured = true
+  @needs_length = false
 }
 
 pub spec fn Tracing.is_scaled(self, before: Tracing, factor: F64) -> Bool {

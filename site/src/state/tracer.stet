@@ -24,7 +24,6 @@ data Hold { pointer_id: Int, before: Tracing, start: Point, slack: F64 }
 pub var is_open = false
 pub var step = Step.outline
 pub var tracing: Tracing = Tracing {}
-pub var photo: File? = none
 pub var active_corner: CornerId? = none
 var original: Original? = none
 var hold: Hold? = none
@@ -33,16 +32,14 @@ var history = undoing.History<Tracing>.new()
 pub live is_editing = @original is not none
 pub live is_holding = @hold is not none
 pub live can_undo = @history.can_undo()
-
-// A photo can be at any scale, so the grid says nothing about a tool that's traced from one.
-pub live needs_length = @photo is not none and not @tracing.is_measured
+pub live needs_length = @tracing.needs_length
 
 // Opens the tracer on a tool that's on the board, or with none on a blank sheet.
 pub fn open(id: Int?) {
   @original = original_of(id)
   @tracing = if @original is some(found) { Tracing.of(found.tool.design) } else { Tracing {} }
   @step = if @is_editing { :mark } else { :outline }
-  (@photo, @active_corner, @hold) = (none, none, none)
+  (@active_corner, @hold) = (none, none)
   @history.clear()
   @is_open = true
 }
@@ -53,7 +50,6 @@ fn original_of(id: Int?) -> Original? {
 }
 
 pub fn close() { @is_open = false }
-pub fn set_photo(file: File) { @photo = file }
 
 pub fn first_details() -> Details {
   drawn = (@original else return Details {}).tool.design
@@ -103,6 +99,7 @@ pub fn remove_corner() {
 }
 
 pub fn set_length(length: F64) { change(it => it.set_length(length)) }
+pub fn set_photo(file: File) { change(it => it.set_photo(file)) }
 
 fn change(make_change: fn(edit Tracing)) {
   (@hold, @active_corner) = (none, none)

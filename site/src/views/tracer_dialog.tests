@@ -176,7 +176,7 @@ test "in any order, a tool over a photo can be hung only if it was measured over
 
     if step == :step_back { _ = done.pop() } else { done.push(step) }
     expect tab.is_disabled("Hang it") == (done.last() == :photo)
-    expect tab.is_visible("Your photo of the tool") == done.has(:photo)
+    expect tab.is_visible(css(".drop-zone img")) == done.has(:photo)
   }
 }
 

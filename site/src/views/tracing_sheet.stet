@@ -38,7 +38,7 @@ fn press(event: PointerEvent) {
 
 pub view TracingSheet(on.files: List<File>) {
   <uploads.DropZone class="sheet" on.files={on.files(value)}>
-    if tracer.photo is some(photo) { <img file={photo} alt="Your photo of the tool"/> }
+    if @tracing.photo is some(photo) { <img file={photo} alt="Your photo of the tool"/> }
     <svg
       id="tracing"
       role="img"
