@@ -277,6 +277,24 @@ test "a tool that's too large for the board isn't lost" {
   expect tab.is_enabled("Hang it")
 }
 
+test "it can be put aside while the board is made larger, and then hung" {
+  tab = open_tracer()
+  click_sheet(tab, plate + [(120, 115)])
+  tab.type("Length in mm", "800")
+  tab.type("Name", "Stand")
+  tab.click("Hang it")
+  tab.click("Put aside")
+  tab.click("24 × 24 in")
+  tab.type("Width in inches", "48")
+  tab.type("Height in inches", "48")
+  tab.click("Resize")
+  tab.click("Finish your tracing")
+  tab.click("Hang it")
+  expect tools(tab).size == 1 and tools(tab)[0].starts_with("Stand at")
+  expect tab.texts(css(".facts dd"))[2] == "300 mm below the hook"
+  expect tab.is_visible("Trace your own")
+}
+
 test "an edit never lands on another tool, though another tab has removed the first" {
   tab = open_with([named("File", 6, 3), at(bar(30, 60), 12, 3)])
   tab.click("File")
