@@ -295,6 +295,32 @@ test "it can be put aside while the board is made larger, and then hung" {
   expect tab.is_visible("Trace your own")
 }
 
+test "nothing that's done on the board loses an edit that's put aside" {
+  set_time_limit(120s)
+  tab = open_with([named("File", 6, 3), named("Awl", 20, 3)])
+  tab.click("File")
+  tab.click("Edit outline")
+  tab.type(css("dialog input[maxlength]"), "Rasp")
+  tab.type("Length in mm", "300")
+  tab.click("Put aside")
+
+  (steps, expected) = each(
+    (["Tidy by job"], ["Rasp", "Awl"]),
+    (["Add Hammer", "Undo"], ["Rasp", "Awl"]),
+    (["Printout", "Board"], ["Rasp", "Awl"]),
+    (["Remove"], ["Awl", "Rasp"]),
+    (["More", "Clear the board", "Add Hammer"], ["Hammer", "Rasp"]),
+    (["Deselect", "Awl", "Edit outline", "Put aside"], ["Rasp", "Awl"]),
+  )
+
+  for step in steps { tab.click(step) }
+  tab.click("Finish your tracing")
+  expect tab.value("Length in mm") == "300"
+  tab.click("Hang it")
+  names = stored_plan(tab).board.places.values().map(place => place.tool.design.name)
+  expect names.join(" ") == expected.join(" ")
+}
+
 test "an edit never lands on another tool, though another tab has removed the first" {
   tab = open_with([named("File", 6, 3), at(bar(30, 60), 12, 3)])
   tab.click("File")
