@@ -1,5 +1,6 @@
 // The tool that's being traced or edited. The board knows nothing of it until it's hung.
 import extra/undo as undoing
+import widgets/toasts
 import ../geometry/point { Point }
 import ../rules/design { Flaw, Grip, Job }
 import ../rules/hook { Hook }
@@ -21,7 +22,11 @@ data Original { id: Int, tool: Frozen<Tool> }
 // gone further than `slack`, so that a shaky click on a corner doesn't move it.
 data Hold { pointer_id: Int, before: Tracing, start: Point, slack: F64 }
 
-pub var is_open = false
+// The tracer is modal, so a tracing has to be put aside while room is made for it on the board.
+type Presence = closed | open | put_aside
+
+var presence = Presence.closed
+pub var details = Details {}
 pub var step = Step.outline
 pub var tracing: Tracing = Tracing {}
 pub var active_corner: CornerId? = none
@@ -29,19 +34,32 @@ var original: Original? = none
 var hold: Hold? = none
 var history = undoing.History<Tracing>.new()
 
+pub live is_open = @presence == :open
+pub live is_put_aside = @presence == :put_aside
 pub live is_editing = @original is not none
 pub live is_holding = @hold is not none
 pub live can_undo = @history.can_undo()
 pub live needs_length = @tracing.needs_length
 
-// Opens the tracer on a tool that's on the board, or with none on a blank sheet.
+// Opens the tracer on a tool that's on the board, or with none on a blank sheet. A tracing that was
+// put aside comes back instead.
 pub fn open(id: Int?) {
+  if not @is_put_aside {
+    start(id)
+  } else if id is not none {
+    toasts.show("This is the tracing that you put aside. Hang it or discard it first.")
+  }
+
+  @presence = :open
+}
+
+fn start(id: Int?) {
   @original = original_of(id)
+  @details = first_details()
   @tracing = if @original is some(found) { Tracing.of(found.tool.design) } else { Tracing {} }
   @step = if @is_editing { :mark } else { :outline }
   (@active_corner, @hold) = (none, none)
   @history.clear()
-  @is_open = true
 }
 
 fn original_of(id: Int?) -> Original? {
@@ -49,9 +67,18 @@ fn original_of(id: Int?) -> Original? {
   Original { id: found, tool: (try workshop.board.places.get(found)).tool }
 }
 
-pub fn close() { @is_open = false }
+pub fn close() { @presence = :closed }
 
-pub fn first_details() -> Details {
+pub fn put_aside() {
+  cancel_press()
+  @presence = :put_aside
+}
+
+pub fn set_name(name: Str) { @details.name = name }
+pub fn set_job(job: Job) { @details.job = job }
+pub fn set_hook(hook: Hook) { @details.hook = hook }
+
+fn first_details() -> Details {
   drawn = (@original else return Details {}).tool.design
   Details { name: drawn.name, job: drawn.job, hook: drawn.hook }
 }
@@ -115,12 +142,12 @@ pub fn undo() {
 // How far the tracing has got.
 pub type Progress = no_outline | no_length | flawed(Flaw) | no_mark | ready(Frozen<Tool>)
 
-pub fn progress(details: Details) -> Progress {
+pub fn progress() -> Progress {
   if not @tracing.has_outline() or @tracing.is_open { return :no_outline }
   if @needs_length { return :no_length }
-  name = if details.name.is_blank() { "Traced tool" } else { details.name.trim() }
+  name = if @details.name.is_blank() { "Traced tool" } else { @details.name.trim() }
   grip = @original?.tool.design.grip else Grip {}
-  drawn = @tracing.design(name, details.job, details.hook, grip) else {
+  drawn = @tracing.design(name, @details.job, @details.hook, grip) else {
     _ = design.weigh(@tracing.outline(), @tracing.cutouts()) catch flaw { return :flawed(flaw) }
     return :no_mark
   }
@@ -129,8 +156,8 @@ pub fn progress(details: Details) -> Progress {
   if drawn.is_held() { :ready(Frozen.of(tool)) } else { :flawed(:mark_in_the_air) }
 }
 
-// The tracer stays open if there's no room, so that the work isn't lost. If another tab has changed
-// the tool that was being edited, its id may now be another's, so this one is added as a new tool.
+// The tracer stays open if there's no room, so that the work isn't lost. If the tool that was being
+// edited has changed or gone, its id may now be another's, so this one is added as a new tool.
 pub fn hang(tool: Frozen<Tool>) {
   is_hung = match @original {
     some(edited) if workshop.board.places.get(edited.id)?.tool == edited.tool =>

@@ -13,7 +13,7 @@ pub view Shelf() {
     <div class="choices">
       <button class="plain choice own" on.click={tracer.open(none)}>
         <span class="drawing"><Icon name={icons.pen_tool}/></span>
-        "Trace your own"
+        if tracer.is_put_aside { "Finish your tracing" } else { "Trace your own" }
       </button>
       for tool in @tools key tool.design.name {
         <button

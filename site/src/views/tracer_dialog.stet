@@ -49,8 +49,7 @@ fn advice(progress: Progress) -> Text {
 }
 
 pub view TracerDialog() {
-  var details = tracer.first_details()
-  live progress = tracer.progress(@details)
+  live progress = tracer.progress()
   live title = if tracer.is_editing { "Edit the outline" } else { "Trace a tool" }
 
   <dialog.AlertDialog
@@ -74,24 +73,31 @@ pub view TracerDialog() {
       <form id="tool-details" on.submit={if @progress is :ready(tool) { tracer.hang(tool) }}>
         <Preview progress={@progress}/>
         <label>
-          "Name" <input maxlength="40" placeholder="Traced tool" value={edit @details.name}/>
+          "Name"
+          <input
+            maxlength="40"
+            placeholder="Traced tool"
+            value={tracer.details.name}
+            on.input={tracer.set_name(value)}
+          />
         </label>
         <div class="pair">
           <label>
             "Job"
-            <select value={edit @details.job}>
+            <select value={tracer.details.job} on.change={tracer.set_job(value)}>
               for job in Job.all { <option value={job.name}>{job.label}</option> }
             </select>
           </label>
           <label>
             "Hook"
-            <select value={edit @details.hook}>
+            <select value={tracer.details.hook} on.change={tracer.set_hook(value)}>
               for hook in Hook.all { <option value={hook.name}>{hook.label}</option> }
             </select>
           </label>
         </div>
         <footer>
           <button type="button" on.click={leave()}>"Cancel"</button>
+          <button type="button" on.click={tracer.put_aside()}>"Put aside"</button>
           <button class="primary" disabled={@progress is not :ready(_)}>"Hang it"</button>
         </footer>
       </form>

@@ -140,7 +140,7 @@ test "a tool that's traced from a photo has to be measured" {
 
 fn add_photo(tab: BrowserTab, name: Str) {
   tab.add_file(name, "image/svg+xml", `<svg xmlns="http://www.w3.org/2000/svg"/>`.bytes)
-  tab.drop_files(css(".drop-zone"), [name])
+  tab.type(css("dialog input[type=file]"), name)
 }
 
 test "a second photo doesn't take on the scale of the first" {
