@@ -37,6 +37,14 @@ test "a stored plan that's damaged is set aside, and not overwritten" {
   expect tab.stored(:local, "plan.unread") == damaged
 }
 
+test "the browser asks before a reload takes a change that couldn't be saved" {
+  tab = open_with([named("File", 2, 1)])
+  tab.set_storage_full(true)
+  tab.click("Add Hammer")
+  tab.reload()
+  expect tab.browser_messages() == ["Leave site?"]
+}
+
 test "a downloaded plan opens in another browser" {
   tab = open_with([named("File", 2, 1)], blocked: [Hole { column: 20, row: 21 }])
   tab.click("More")

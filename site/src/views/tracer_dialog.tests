@@ -255,6 +255,13 @@ test "leaving asks first, and the next tracing starts afresh" {
   expect tab.count(css(".corner")) == 0 and tab.is_disabled("Step back")
 }
 
+test "the browser asks before a reload takes a tracing" {
+  tab = open_tracer()
+  click_sheet(tab, plate)
+  tab.reload()
+  expect tab.browser_messages() == ["Leave site?"]
+}
+
 test "moving a tool's mark changes that tool, as one step to undo" {
   tab = open_with([named("File", 6, 3)])
   tab.click("File")
