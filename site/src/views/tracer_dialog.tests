@@ -262,6 +262,48 @@ test "the browser asks before a reload takes a tracing" {
   expect tab.browser_messages() == ["Leave site?"]
 }
 
+type Work = nothing | name | job | hook | length | photo
+type WayOut = cancel | escape | reload | reload_later
+
+test "every way out of the tracer asks first, just when something would be lost" {
+  set_time_limit(120s)
+  (work, way_out) = (each(Work.all), each(WayOut.all))
+  tab = open_with([named("File", 6, 3)])
+  tab.click("File")
+  tab.click("Edit outline")
+  match work {
+    :nothing => {}
+    :name => tab.type(css("dialog input[maxlength]"), "Rasp")
+    :job => tab.type(css("dialog .pair > :first-child select"), "Brakes")
+    :hook => tab.type(css("dialog .pair > :last-child select"), "J hook")
+    :length => {
+      tab.type("Length in mm", "300")
+      tab.press("enter")
+    }
+    :photo => add_photo(tab, "file.svg")
+  }
+
+  if way_out == :reload_later { tab.click("Put aside") }
+  match way_out {
+    :cancel => tab.click("Cancel")
+    :escape => tab.press("escape")
+    :reload | :reload_later => tab.reload()
+  }
+
+  has_asked = tab.is_visible("Discard this tracing?") or tab.browser_messages() == ["Leave site?"]
+  expect has_asked == (work != :nothing)
+}
+
+test "and nothing is asked once the tracing has been hung or discarded" {
+  tab = open_with([named("File", 6, 3)])
+  tab.click("File")
+  tab.click("Edit outline")
+  tab.type("Length in mm", "300")
+  for step in each(["Hang it"], ["Cancel", "Discard"]) { tab.click(step) }
+  tab.reload()
+  expect tab.browser_messages() == []
+}
+
 test "moving a tool's mark changes that tool, as one step to undo" {
   tab = open_with([named("File", 6, 3)])
   tab.click("File")
