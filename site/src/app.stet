@@ -1,5 +1,6 @@
 // A pegboard planner. The rules are in rules/, the state in state/ and the drawing in views/.
 import icons { Icon }
+import router
 import widgets/dialog
 import widgets/tabs
 import widgets/toasts
@@ -33,6 +34,12 @@ task show_printout_to_print {
     await Window.wait_for(["beforeprint"])
     show(:printout)
   }
+}
+
+task keep_unsaved_work {
+  run while tracer.has_work or workshop.is_unsaved
+
+  await router.ask_before_leaving("Leave, and lose what hasn't been saved?")
 }
 
 view Page() {

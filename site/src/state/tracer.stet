@@ -41,6 +41,9 @@ pub live is_holding = @hold is not none
 pub live can_undo = @history.can_undo()
 pub live needs_length = @tracing.needs_length
 
+// Whether closing the tracer, or the page, would lose anything.
+pub live has_work = @presence != :closed and (@can_undo or @details != first_details())
+
 // Opens the tracer on a tool that's on the board, or with none on a blank sheet. A tracing that was
 // put aside comes back instead.
 pub fn open(id: Int?) {

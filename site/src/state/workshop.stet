@@ -26,6 +26,7 @@ var history = undoing.History<Plan>.new(max_steps: 200)
 
 pub live can_undo = @history.can_undo()
 pub live can_redo = @history.can_redo()
+pub live is_unsaved = @stored.has_failed
 pub live board: Board = @plan.board
 pub live strays = groups.strays(@board)
 

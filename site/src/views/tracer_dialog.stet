@@ -15,7 +15,7 @@ type Length = Int where 20 <= it <= 800, "A tool has to be 20 to 800 mm long."
 action leave() {
   skip if running
 
-  is_sure = not tracer.can_undo
+  is_sure = not tracer.has_work
     or await dialog.confirm(
       "Discard this tracing?",
       accept: "Discard",
