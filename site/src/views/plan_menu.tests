@@ -1,4 +1,4 @@
-import test_tabs { css, open_blank_tab, open_tab }
+import test_tabs { BrowserTab, css, open_blank_tab, open_tab }
 import ../rules/panel { Hole }
 import ./helpers { named, open_with, plan_text, stored_plan, tools }
 
@@ -24,6 +24,20 @@ test "two tabs work on one board, and neither can undo the other's change" {
   second.press_in("Awl at B9, C9", "down")
   expect tools(first) == ["File at B4, C4", "Awl at C9, D9"] and tools(second) == tools(first)
   expect first.is_disabled("Undo") and second.is_enabled("Undo")
+}
+
+// A tab that's frozen, or in the back/forward cache, doesn't hear another tab's save.
+fn miss_a_save(tab: BrowserTab) -> Text {
+  newer = plan_text([named("File", 2, 1), named("Traced gauge", 8, 1)])
+  tab.store(:local, "plan", newer, is_heard: false)
+  newer
+}
+
+test "a tab that was asleep doesn't erase what another tab has added" {
+  tab = open_with([named("File", 2, 1)])
+  newer = miss_a_save(tab)
+  tab.press_in("File at B3, C3", "down")
+  expect tab.stored(:local, "plan") == newer
 }
 
 test "a stored plan that's damaged is set aside, and not overwritten" {
