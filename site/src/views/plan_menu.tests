@@ -40,6 +40,51 @@ test "a tab that was asleep doesn't erase what another tab has added" {
   expect tab.stored(:local, "plan") == newer
 }
 
+test "whatever that tab does, it keeps the newer plan, shows it and says so" {
+  set_time_limit(120s)
+  tab = open_with([named("File", 2, 1)])
+  for step in ["Add Tire lever", "Add Hammer", "Undo", "File"] { tab.click(step) }
+  newer = miss_a_save(tab)
+
+  steps = each(
+    ["Undo"],
+    ["Redo"],
+    ["Remove"],
+    ["Duplicate"],
+    ["Add Hammer"],
+    ["Tidy by job"],
+    ["More", "Clear the board"],
+    ["More", "Go back to the example"],
+  )
+
+  for step in steps { tab.click(step) }
+  expect tab.stored(:local, "plan") == newer
+  expect tools(tab) == ["File at B3, C3", "Traced gauge at B9, C9"]
+  expect tab.is_visible("Another tab had changed the plan, so that wasn't done. Here it is now.")
+  expect not tab.screen().contains("Undo brings back")
+  expect tab.is_disabled("Undo") and tab.is_disabled("Redo")
+}
+
+test "a tracing that meets the newer plan stays open, and can then be hung" {
+  tab = open_with([named("File", 2, 1)])
+  tab.click("File")
+  tab.click("Edit outline")
+  tab.type(css("dialog input[maxlength]"), "Rasp")
+  _ = miss_a_save(tab)
+  for _ in 0..2 { tab.click("Hang it") }
+  expect tools(tab) == ["Rasp at B3, C3", "Traced gauge at B9, C9"]
+}
+
+test "changes add up while the storage is full, and are all saved once it isn't" {
+  tab = open_with([named("File", 2, 1)])
+  tab.set_storage_full(true)
+  for _ in 0..2 { tab.click("Add Tire lever") }
+  tab.set_storage_full(false)
+  tab.click("Add Tire lever")
+  tab.reload()
+  expect tools(tab).size == 4 and tab.browser_messages() == []
+}
+
 test "a stored plan that's damaged is set aside, and not overwritten" {
   tab = open_blank_tab()
   damaged = plan_text([named("File", 2, 1), named("Awl", 8, 1)]).replace(`"column":8`, `"column":2`)
