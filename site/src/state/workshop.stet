@@ -37,9 +37,9 @@ pub live selected: Int? = if @chosen_id is some(id) and @board.places.has(id) { 
 
 pub fn select(id: Int?) { @chosen_id = id }
 
-// Every change to the plan goes through here.
-fn commit(changed: Plan) {
-  if changed == @plan { return }
+// Every change to the plan goes through here. Returns false if another tab's change came first.
+fn commit(changed: Plan) -> ignorable Bool {
+  if changed == @plan { return true }
   @history.record(@plan)
   @plan = changed
   store()
@@ -53,7 +53,22 @@ pub fn redo() {
   if @history.redo(edit @plan) { store() }
 }
 
-fn store() { @stored.set(saving.save(@plan)) }
+// A tab that was frozen may have missed another's save. It then takes that plan, and returns false.
+fn store() -> ignorable Bool {
+  (seen, changed) = (copy @stored.value, saving.save(@plan))
+  is_stored = @stored.change(newest => {
+    is_seen = newest == seen
+    if is_seen { newest = changed }
+    is_seen
+  })
+
+  if not is_stored {
+    follow_other_tab()
+    toasts.show("Another tab had changed the plan, so that wasn't done. Here it is now.")
+  }
+
+  is_stored
+}
 
 fn stored_plan() -> Plan {
   saving.restore(@stored.value) catch _ { panic("the slot holds only plans that keep the rules") }
@@ -73,12 +88,14 @@ fn follow_other_tab() {
 }
 
 // Puts another plan in place of this one, as a step that can be undone.
-pub fn open(other: Plan) {
+pub fn open(other: Plan) -> Bool {
   select(none)
   commit(other)
 }
 
-fn commit_board(changed: Board) { commit(Plan { board: changed, benches: @plan.benches }) }
+fn commit_board(changed: Board) -> ignorable Bool {
+  commit(Plan { board: changed, benches: @plan.benches })
+}
 
 pub fn set_benches(benches: Benches) { commit(Plan { board: @board, benches }) }
 
@@ -101,7 +118,7 @@ pub fn hang(id: Int, place: Place) -> ignorable Bool {
     return false
   }
 
-  commit_board(changed)
+  if not commit_board(changed) { return false }
   select(id)
   true
 }
@@ -131,11 +148,13 @@ pub fn replace_tool(id: Int, tool: Frozen<Tool>) -> ignorable Bool {
     return false
   }
 
-  if place.hole != before.hole {
+  is_moved = place.hole != before.hole
+  if not hang(id, place) { return false }
+  if is_moved {
     toasts.show("{tool.design.name} moved to {wording.holes(place)}, where it lifts off freely.")
   }
 
-  hang(id, place)
+  true
 }
 
 // For a change that leaves the outline and the mark alone, and so can't give the design a flaw.
@@ -147,8 +166,7 @@ pub fn amend(id: Int, change: fn(edit Design)) {
 
 pub fn bring_to_job(id: Int) {
   tool = (@board.places.get(id) else return).tool
-  hang(id, groups.place_with_job(@board, id, tool) else return)
-  if @strays.has(id) {
+  if hang(id, groups.place_with_job(@board, id, tool) else return) and @strays.has(id) {
     toasts.show("There's no room any nearer to its job. Try Tidy by job.")
   }
 }
@@ -172,14 +190,15 @@ pub fn toggle_hole(hole: Hole) {
   }
 }
 
-// Returns false if the tools don't fit.
+// Returns false if the size wasn't changed.
 pub fn resize(columns: Columns, rows: Rows) -> Bool {
   changed = tidy.resized(@board, columns, rows) else {
     toasts.show("No way was found to fit these tools on {columns} × {rows} inches.")
     return false
   }
 
-  if changed.places != @board.places { toasts.show("The tools were rearranged to fit.") }
-  commit_board(changed)
+  is_rearranged = changed.places != @board.places
+  if not commit_board(changed) { return false }
+  if is_rearranged { toasts.show("The tools were rearranged to fit.") }
   true
 }

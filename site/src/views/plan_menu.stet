@@ -23,8 +23,7 @@ action open_file(file: File) {
 }
 
 fn replace_plan(other: Plan, news: Str) {
-  workshop.open(other)
-  toasts.show("{news} Undo brings back what you had.")
+  if workshop.open(other) { toasts.show("{news} Undo brings back what you had.") }
 }
 
 fn clear_board() {
