@@ -32,3 +32,16 @@ test "a stray can be brought back" {
   board.hang(2, place_with_job(board, 2, wheel_tool()) else panic("there's room"))
   expect strays(board) == []
 }
+
+// A row of wheel tools along the top, with a row of other tools under it.
+fn two_rows(first: Int, count: Int) -> List<Place> {
+  (wheel, other) = (wheel_tool(), bar(20, 100))
+  List.filled_by(count, i => at(wheel, first + i, 0))
+    + List.filled_by(count, i => at(other, first + i, 6))
+}
+
+test "a tool goes at the end of its job's long row, and not under another job's" {
+  var board = board_of(two_rows(0, 30), columns: 48)
+  board.hang(61, place_with_job(board, 61, wheel_tool()) else panic("there's room"))
+  expect strays(board) == []
+}
