@@ -45,3 +45,23 @@ test "a tool goes at the end of its job's long row, and not under another job's"
   board.hang(61, place_with_job(board, 61, wheel_tool()) else panic("there's room"))
   expect strays(board) == []
 }
+
+type Column = Int where 0 <= it < 36
+type Count = Int where 1 <= it <= 36
+
+test "it joins its job whenever any hole would let it" (first: Column, count: Count, width: Width) {
+  board = board_of(two_rows(first, min(count, 36 - first)), columns: 36, rows: 18)
+  (id, tool) = (board.unused_id(), bar(width, 60, job: :wheels))
+  found = place_with_job(board, id, tool) else panic("there's room")
+  expect joins_its_job(board, id, found)
+    == search.open_holes(board, id, tool)
+      .any(hole => joins_its_job(board, id, Place { tool, hole }))
+}
+
+type Width = Int where 5 <= it <= 120
+
+fn joins_its_job(board: Board, id: Int, place: Place) -> Bool {
+  var changed = copy board
+  changed.hang(id, place) catch _ { panic("the place is allowed") }
+  not strays(changed).has(id)
+}
