@@ -2,6 +2,7 @@
 import ../geometry/point { Point, point }
 import ./board { Board }
 import ./design { Job }
+import ./panel { Hole }
 import ./place { Place }
 import ./search
 import ./tool { Tool }
@@ -48,18 +49,44 @@ fn gap(a: Place, b: Place) -> F64 {
   point(max(between.x.abs() - reach.x, 0.0), max(between.y.abs() - reach.y, 0.0)).length()
 }
 
-// The allowed place that's nearest the rest of the tool's job. The first of a job gets open space.
+// An allowed place with the rest of the tool's job. The first of a job gets open space.
 pub fn place_with_job(board: Board, id: Int, tool: Frozen<Tool>) -> Place? {
   claim if result is some(found) { identical(found.tool, tool) and board.allows(id, found) }
 
-  var others = copy board
-  others.take_down(id)
-  middle = match clusters(others, tool.design.job).first() {
-    some(main) => middle_of(main.map(other => others.places[other].middle()))
-    none => roomiest_spot(others)
+  // "There's no room" is said only when it's true.
+  claim every hole: Hole {
+    if board.panel.is_in_grid(hole) and board.allows(id, Place { tool, hole }) {
+      result is not none
+    }
   }
 
-  search.nearest_place(board, id, tool, search.hole_for_seat(tool, middle - tool.bounds.middle()))
+  var others = copy board
+  others.take_down(id)
+  main = (clusters(others, tool.design.job).first() else []).map(other => others.places[other])
+  middle = if main.is_empty() {
+    roomiest_spot(others)
+  } else {
+    middle_of(main.map(it => it.middle()))
+  }
+
+  nearest = try search.nearest_place(
+    board,
+    id,
+    tool,
+    search.hole_for_seat(tool, middle - tool.bounds.middle()),
+  )
+
+  // The place that's nearest the middle of a long group can be beyond another job's tools.
+  if main.is_empty() or is_beside(nearest, main) { return nearest }
+  search.open_holes(board, id, tool)
+      .map(hole => Place { tool, hole })
+      .filter(place => is_beside(place, main))
+      .min_by(place => place.middle().distance_to(middle))
+    else nearest
+}
+
+fn is_beside(place: Place, group: [Place]) -> Bool {
+  group.any(other => gap(place, other) <= hand_width)
 }
 
 fn middle_of(spots: [Point]) -> Point {

@@ -22,6 +22,10 @@ fn grid(panel: Panel) -> List<Hole> {
 
 // The holes that could take the top left peg of this tool's hook.
 pub fn open_holes(board: Board, id: Int, tool: Frozen<Tool>) -> List<Hole> {
+  claim every hole: Hole {
+    result.has(hole) == (board.panel.is_in_grid(hole) and board.allows(id, Place { tool, hole }))
+  }
+
   grid(board.panel).filter(hole => board.refusal(id, Place { tool, hole }) is none)
 }
 
