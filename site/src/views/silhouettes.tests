@@ -133,6 +133,24 @@ test "a part doesn't spill over its caption" {
   expect tab.count(css(".piece")) == 6
 }
 
+// Prints a bar that comes in two narrow parts.
+fn print_long_bar(name: Str) -> BrowserTab {
+  tab = open_with([at(hung(Design { ..bar_design(20, 300), name }), 2, 1)])
+  tab.set_printing(true)
+  tab
+}
+
+fn has_whole_captions(tab: BrowserTab) -> Bool {
+  printed_pieces(tab).all(piece => {
+    (trim, name) = (tab.bounding_box(css("{piece} .trim")), tab.bounding_box(css("{piece} .name")))
+    name.x + name.width <= trim.x + trim.width
+  })
+}
+
+test "a name in capitals doesn't push a part's number off its caption" {
+  expect has_whole_captions(print_long_bar("BOTTOM BRACKET WRENCH"))
+}
+
 // The middle of each peg from the seat, in millimeters.
 table pegs_by_hand(hook: Hook) -> Str {
   :peg or :j_hook => "0,-35.4 0,-10"
