@@ -151,6 +151,15 @@ test "a name in capitals doesn't push a part's number off its caption" {
   expect has_whole_captions(print_long_bar("BOTTOM BRACKET WRENCH"))
 }
 
+test "in any letters, a caption fits and keeps as much of the name" {
+  set_time_limit(120s)
+  (letter, count) = (each("W", "Ж", "工"), each(9, 18, 40))
+  tab = print_long_bar(letter.repeat(count))
+  kept = if count <= 18 { letter.repeat(count) } else { "{letter.repeat(17)}…" }
+  expect tab.texts(css(".piece .name")).sorted() == ["{kept} (1/2)", "{kept} (2/2)"]
+  expect has_whole_captions(tab)
+}
+
 // The middle of each peg from the seat, in millimeters.
 table pegs_by_hand(hook: Hook) -> Str {
   :peg or :j_hook => "0,-35.4 0,-10"
