@@ -41,12 +41,19 @@ view PiecePicture(place: Place, piece: Piece, corner: Point) {
   live window = piece.window
   live size = @window.size()
   live part = if piece.out_of > 1 { " ({piece.number}/{piece.out_of})" } else { "" }
+  live caption = shortened(place.tool.design.name, piece.size().x - 10.0) + @part
 
   <g class="piece" transform="translate({pair(corner)})">
     <rect class="trim" width={piece.size().x} height={piece.size().y}/>
     <svg width={piece.size().x} height={caption_height}>
-      <text class="name" x="1.5" y="4.5">
-        "{shortened(place.tool.design.name, piece.size().x - 10.0)}{@part}"
+      <text
+        class="name"
+        x="1.5"
+        y="4.5"
+        textLength={fixed_width(@caption, piece.size().x - 3.0)}
+        lengthAdjust="spacingAndGlyphs"
+      >
+        {@caption}
       </text>
       <text x="1.5" y="8.5">{wording.holes(place)}</text>
     </svg>
@@ -68,10 +75,19 @@ view PiecePicture(place: Place, piece: Piece, corner: Point) {
   </g>
 }
 
-// A letter of a caption is about 1.6 mm wide.
+// The width of a caption's letters, in millimeters.
+const usual_letter = 1.6
+const widest_letter = 4.0
+
 fn shortened(name: Str, room: F64) -> Text {
-  fits = (room / 1.6).to_int_clamped(1, 200)
-  if name.char_count() <= fits { name } else { "{name.first_bytes(fits - 1)}…" }
+  fits = (room / usual_letter).to_int_clamped(1, 200)
+  if name.char_count() <= fits { name } else { "{name.first_chars(fits - 1)}…" }
+}
+
+// A caption that wide letters could make too long is drawn as wide as the usual ones would be.
+fn fixed_width(caption: Str, room: F64) -> F64? {
+  letters = F64(caption.char_count())
+  if letters * widest_letter > room { min(letters * usual_letter, room) } else { none }
 }
 
 // A line down the middle of each overlap, which is in the same place on both of its parts.
