@@ -81,6 +81,17 @@ test "the far corner of the largest board has one name, on the board, the map an
   expect ["width", "height"].map(name => shown(tab, ".map .sheet", name)) == ["2438.4", "1219.2"]
 }
 
+fn has_clear_map_labels(tab: BrowserTab) -> Bool {
+  boxes = tab.bounding_boxes(css(".map text"))
+  every i in 0..boxes.size { not boxes[..i].any(other => other.overlaps(boxes[i])) }
+}
+
+test "on the map, hooks that are side by side don't hide each other's labels" {
+  tab = open_with([named("File", 11, 1), named("Awl", 12, 1)])
+  tab.click("Printout")
+  expect has_clear_map_labels(tab)
+}
+
 test "every sheet is printed, however many there are" {
   // A plate has four parts that each fill a sheet's width and most of its height.
   tab = open_with([])
