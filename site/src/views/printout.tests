@@ -92,6 +92,17 @@ test "on the map, hooks that are side by side don't hide each other's labels" {
   expect has_clear_map_labels(tab)
 }
 
+test "nor do they at any spacing, with labels of any length" {
+  set_time_limit(120s)
+  (first, row) = each((0, 0), (10, 22), (10, 44))
+  places = [0, 1, 2, 4, 6, 9, 13].map(column => at(bar(10, 20), first + column, row))
+  tab = open_with([])
+  board = board_of(places, rows: 48)
+  tab.store(:local, "plan", saving.to_text(Plan { board, benches: 1 }))
+  tab.click("Printout")
+  expect tab.count(css(".map text")) == 7 and has_clear_map_labels(tab)
+}
+
 test "every sheet is printed, however many there are" {
   // A plate has four parts that each fill a sheet's width and most of its height.
   tab = open_with([])
