@@ -4,7 +4,6 @@
 .shape { fill: var(--job); fill-opacity: 0.55; fill-rule: evenodd; stroke: #222; stroke-width: 1.2 }
 
 text {
-  font-size: 19px;
   font-weight: 700;
   text-anchor: middle;
   stroke: white;

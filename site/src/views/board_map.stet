@@ -1,8 +1,13 @@
 // The whole board in outline, with each hook's first hole named, for whoever puts the hooks up.
+import ../geometry/rect { millimeters }
 import ../rules/board { Board }
+import ../rules/panel { Hole }
 import ./hook_picture { peg_spots }
+import ./lettering { fitted_width }
 import ./panel_picture { view_box }
 import ./tool_picture { pair, path_of }
+
+const label_size = 19.0
 
 pub view BoardMap(board: Board) {
   live size = board.panel.size()
@@ -23,7 +28,22 @@ pub view BoardMap(board: Board) {
       </g>
     }
     for _, place in board.places {
-      <text x={place.hole.center().x} y={place.hole.center().y - 9.0}>{place.hole.label()}</text>
+      <text
+        x={place.hole.center().x}
+        y={place.hole.center().y - 9.0}
+        style.font-size="{label_size}px"
+        textLength={label_width(board, place.hole)}
+        lengthAdjust="spacingAndGlyphs"
+      >
+        {place.hole.label()}
+      </text>
     }
   </svg>
+}
+
+// A label mustn't reach that of the next hook in its row.
+fn label_width(board: Board, hole: Hole) -> F64? {
+  others = board.places.values().map(place => place.hole)
+  gaps = others.filter(it => it.row == hole.row and it != hole).map(it => (it.x() - hole.x()).abs())
+  fitted_width(hole.label(), label_size, millimeters(try gaps.min()) - 4.0)
 }

@@ -3,7 +3,7 @@
 .paper { display: block; width: 100%; padding: 4%; background: white; box-shadow: 0 1px 5px rgb(0 0 0 / 0.25) }
 
 text { fill: black; font-size: 2.8px }
-.name { font-size: 3px; font-weight: 700 }
+.name { font-weight: 700 }
 .trim { fill: none; stroke: #bbb; stroke-width: 0.2 }
 .shape { fill: #e2e2e2; fill-rule: evenodd; stroke: black; stroke-width: 0.4; stroke-linejoin: round }
 .peg { fill: white; stroke: black; stroke-width: 0.4 }

@@ -6,7 +6,10 @@ import ../rules/place { Place }
 import ../rules/sheets { Piece, Sheet, caption_height, overlap }
 import ../rules/wording
 import ./hook_picture { peg_spots }
+import ./lettering { fitted_width, shortened }
 import ./tool_picture { pair, path_of }
+
+const name_size = 3.0
 
 pub view Silhouettes(board: Board) {
   live all = sheets.lay_out(board)
@@ -41,7 +44,7 @@ view PiecePicture(place: Place, piece: Piece, corner: Point) {
   live window = piece.window
   live size = @window.size()
   live part = if piece.out_of > 1 { " ({piece.number}/{piece.out_of})" } else { "" }
-  live caption = shortened(place.tool.design.name, piece.size().x - 10.0) + @part
+  live caption = shortened(place.tool.design.name, name_size, piece.size().x - 10.0) + @part
 
   <g class="piece" transform="translate({pair(corner)})">
     <rect class="trim" width={piece.size().x} height={piece.size().y}/>
@@ -50,7 +53,8 @@ view PiecePicture(place: Place, piece: Piece, corner: Point) {
         class="name"
         x="1.5"
         y="4.5"
-        textLength={fixed_width(@caption, piece.size().x - 3.0)}
+        style.font-size="{name_size}px"
+        textLength={fitted_width(@caption, name_size, piece.size().x - 3.0)}
         lengthAdjust="spacingAndGlyphs"
       >
         {@caption}
@@ -73,21 +77,6 @@ view PiecePicture(place: Place, piece: Piece, corner: Point) {
       <path class="join" d={joins(@window, sheets.paper_for(place.tool))}/>
     </svg>
   </g>
-}
-
-// The width of a caption's letters, in millimeters.
-const usual_letter = 1.6
-const widest_letter = 4.0
-
-fn shortened(name: Str, room: F64) -> Text {
-  fits = (room / usual_letter).to_int_clamped(1, 200)
-  if name.char_count() <= fits { name } else { "{name.first_chars(fits - 1)}…" }
-}
-
-// A caption that wide letters could make too long is drawn as wide as the usual ones would be.
-fn fixed_width(caption: Str, room: F64) -> F64? {
-  letters = F64(caption.char_count())
-  if letters * widest_letter > room { min(letters * usual_letter, room) } else { none }
 }
 
 // A line down the middle of each overlap, which is in the same place on both of its parts.
