@@ -30,6 +30,27 @@ test "the page survives random use" {
   open_tab("/").run_random_steps(80)
 }
 
+test "the browser's Print command prints the plan and not the tracer, which is kept" {
+  tab = open_tab("/")
+  tab.click("Trace your own")
+  tab.type(css("dialog input[maxlength]"), "Gauge")
+  tab.set_printing(true)
+  expect tab.is_visible(css(".paper")) and not tab.is_visible(css("dialog.tracer"))
+  tab.set_printing(false)
+  tab.click("Board")
+  tab.click("Finish your tracing")
+  expect tab.value(css("dialog input[maxlength]")) == "Gauge"
+}
+
+test "Ctrl+P prints a name that has just been typed" {
+  tab = open_tab("/")
+  tab.click("Hammer")
+  tab.type("Name", "Mallet")
+  tab.press(each("ctrl+p", "meta+p"))
+  tab.set_printing(true)
+  expect tab.has_text(css("#fittings"), "Mallet")
+}
+
 test "the browser's Print command prints the printout, from either screen" {
   tab = open_tab("/")
   tab.set_printing(true)
