@@ -28,10 +28,11 @@ fn show(chosen: Screen) {
   @screen = chosen
 }
 
-// The browser's own Print command gets the printout too.
+// The browser's own Print command gets the printout too. An open dialog would be printed instead.
 task show_printout_to_print {
   loop {
     await Window.wait_for(["beforeprint"])
+    if tracer.is_open { tracer.put_aside() }
     show(:printout)
   }
 }
