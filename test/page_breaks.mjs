@@ -1,0 +1,79 @@
+#!/usr/bin/env node
+// Prints the example to PDF in Chromium, since a page test can't split a printout into pages.
+// Each sheet of silhouettes has to take exactly one upright page, whatever paper is asked for.
+import assert from "node:assert/strict";
+import { spawn } from "node:child_process";
+import { once } from "node:events";
+import fs from "node:fs";
+import http from "node:http";
+import os from "node:os";
+import path from "node:path";
+import { setTimeout as sleep } from "node:timers/promises";
+
+const papers = {
+  "Letter": { paperWidth: 8.5, paperHeight: 11 },
+  "A4": { paperWidth: 8.27, paperHeight: 11.69 },
+  "Letter on its side": { paperWidth: 8.5, paperHeight: 11, landscape: true },
+  "A4 on its side": { paperWidth: 8.27, paperHeight: 11.69, landscape: true },
+};
+
+const types = { ".html": "text/html", ".js": "text/javascript", ".css": "text/css" };
+const server = http.createServer((request, response) => {
+  const file = path.join(process.env.SITE, request.url === "/" ? "index.html" : request.url);
+  fs.readFile(file, (error, body) => {
+    response.writeHead(error ? 404 : 200, { "content-type": types[path.extname(file)] ?? "" });
+    response.end(body);
+  });
+});
+await once(server.listen(0, "127.0.0.1"), "listening");
+
+// It only loads this site, and Chromium's sandbox won't start in many containers.
+const profile = fs.mkdtempSync(path.join(os.tmpdir(), "page-breaks-"));
+const chromium = spawn(
+  process.env.CHROME_PATH ?? "chromium",
+  ["--headless", "--no-sandbox", "--remote-debugging-pipe", `--user-data-dir=${profile}`],
+  { stdio: ["ignore", "ignore", "ignore", "pipe", "pipe"] },
+);
+process.on("exit", () => chromium.kill());
+setTimeout(() => assert.fail("Chromium took over two minutes."), 120_000).unref();
+
+// Chromium's DevTools protocol is JSON, with a zero byte after each message.
+const waiting = [];
+let unread = "";
+chromium.stdio[4].on("data", bytes => {
+  const messages = (unread + bytes).split("\0");
+  unread = messages.pop();
+  for (const reply of messages.map(text => JSON.parse(text))) waiting[reply.id]?.(reply);
+});
+
+async function send(method, params, sessionId) {
+  const reply = await new Promise(resolve => {
+    const id = waiting.push(resolve) - 1;
+    chromium.stdio[3].write(JSON.stringify({ id, method, params, sessionId }) + "\0");
+  });
+  assert.ifError(reply.error);
+  return reply.result;
+}
+
+const url = `http://127.0.0.1:${server.address().port}/`;
+const { targetId } = await send("Target.createTarget", { url: "about:blank" });
+const { sessionId } = await send("Target.attachToTarget", { targetId, flatten: true });
+await send("Page.navigate", { url }, sessionId);
+
+async function count(selector) {
+  const expression = `document.querySelectorAll("${selector}").length`;
+  return (await send("Runtime.evaluate", { expression }, sessionId)).result.value;
+}
+
+while (!(await count(".tool"))) await sleep(100);
+
+// The map and the example's hook list take two pages.
+for (const [name, paper] of Object.entries(papers)) {
+  const pdf = atob((await send("Page.printToPDF", paper, sessionId)).data);
+  assert.equal(await count(".paper"), 10);
+  assert.equal(pdf.match(/\/Type \/Page\b/g).length, 2 + 10, `the number of pages on ${name}`);
+}
+
+await Promise.all([once(chromium, "exit"), send("Browser.close")]);
+fs.rmSync(profile, { recursive: true, force: true, maxRetries: 5 });
+server.close();
