@@ -41,8 +41,8 @@ main > [role="tabpanel"] { margin: 0; padding: 0 }
   h1 { flex-basis: 100% }
 }
 
-/* With these margins, the same sheets fit both A4 and Letter paper. */
-@page { margin: 10mm }
+/* Upright and with these margins, the same sheets fit both A4 and Letter paper. */
+@page { size: portrait; margin: 10mm }
 
 @media print {
   .top { display: none }
