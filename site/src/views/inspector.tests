@@ -1,6 +1,7 @@
 import test_tabs { css, open_tab, wait }
 import ../rules/board { at, bar, hung }
 import ../rules/design { Design }
+import ../rules/panel { Hole }
 import ../rules/tool { bar_design }
 import ../geometry/point { point }
 import ./helpers { named, open_with, tools }
@@ -52,6 +53,19 @@ test "a hook that fits nowhere leaves the tool as it was" {
   tab.type("Hook", "J hook")
   expect tab.is_visible("There's no room for Bar like that, so it wasn't changed.")
   expect tools(tab) == ["Bar at A3, A4"] and tab.value("Hook") == "ring"
+}
+
+test "the keyboard can reach a place that's in no straight line, and learn why one is refused" {
+  free = [(2, 1), (2, 2), (9, 9), (9, 10)].map(((column, row)) => Hole { column, row })
+  grid = List.filled_by(24 * 24, i => Hole { column: i % 24, row: i / 24 })
+  tab = open_with([named("File", 2, 1)], blocked: grid.filter(hole => not free.has(hole)))
+  tab.press_in("File at B3, C3", "enter")
+  tab.type("Move to hole", "K10")
+  tab.press("enter")
+  expect tab.is_visible("Not moved. Hole L10 is blocked.")
+  tab.type("Move to hole", "J10")
+  tab.press("enter")
+  expect tools(tab) == ["File at J10, K10"]
 }
 
 test "a duplicate hangs beside its original, and can be removed" {

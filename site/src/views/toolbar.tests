@@ -57,6 +57,19 @@ test "blocking a hole leaves the others as they were" {
   expect stored_plan(tab).board.panel.blocked == [far, Hole { column: 23, row: 0 }]
 }
 
+test "a hole can be blocked and freed with only a keyboard" {
+  tab = open_with([named("File", 2, 1)])
+  tab.press_in("Block holes", "enter")
+  for typed in ["A24", "C3", " x1 ", "B5", "b5", "Y1", "5B"] {
+    tab.type("Hole to block or free", typed)
+    tab.press("enter")
+  }
+
+  expect stored_plan(tab).board.panel.blocked
+    == [Hole { column: 23, row: 0 }, Hole { column: 0, row: 23 }]
+  expect tab.is_visible("This board has no hole 5B. Its holes run from A1 to X24.")
+}
+
 test "resizing leaves the tools alone if they fit" {
   tab = open_with([named("File", 2, 1)])
   resize(tab, "30", "12")
