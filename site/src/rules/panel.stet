@@ -77,6 +77,21 @@ pub fn nearest_hole(spot: Point) -> Hole {
 // Rows have letters and columns have numbers, as in "C12".
 pub fn Hole.label(self) -> Text { "{row_label(@row)}{@column + 1}" }
 
+// The hole that has this label, in capitals or not.
+pub fn Panel.hole_named(self, typed: Str) -> Hole? {
+  claim if result is some(hole) { @is_in_grid(hole) }
+
+  wanted = typed.trim().upper_ascii()
+  for row in 0..@rows {
+    for column in 0..@columns {
+      hole = Hole { column, row }
+      if hole.label() == wanted { return hole }
+    }
+  }
+
+  none
+}
+
 pub fn row_label(row: Int) -> Text {
   require row >= 0
 
@@ -88,6 +103,16 @@ expect Hole { column: 11, row: 2 }.label() == "C12"
 expect [0, 25, 26, 47].map(row_label) == ["A", "Z", "AA", "AV"]
 expect Hole { column: 1, row: 0 }.center() == point(38.1, 12.7)
 expect nearest_hole(point(50.0, -1.0)) == Hole { column: 1, row: -1 }
+
+test "every row and column of the largest panel is found by its label" {
+  panel = Panel { columns: 96, rows: 48 }
+  for column in 0..96 {
+    hole = Hole { column, row: column / 2 }
+    expect panel.hole_named(hole.label()) == hole
+  }
+
+  expect ["", "A0", "A97", "AW1"].all(typed => panel.hole_named(typed) is none)
+}
 
 test "a smaller panel keeps the blocked holes that are still on it" {
   (near, far) = (Hole { column: 11, row: 11 }, Hole { column: 12, row: 3 })

@@ -8,6 +8,7 @@ import ../rules/wording
 import ../state/tracer
 import ../state/workshop
 import ./hanging_tool
+import ./hole_form { HoleForm }
 import ./tool_picture { Thumbnail }
 
 fn rename(id: Int, typed: Str) {
@@ -67,6 +68,11 @@ pub view Inspector(id: Int, place: Place) {
       </select>
     </label>
   </div>
+  <HoleForm
+    label="Move to hole"
+    button="Move"
+    on.choose={workshop.hang(id, Place { tool: @tool, hole: value })}
+  />
   <div class="pair">
     <button on.click={workshop.add(@tool)}><Icon name={icons.copy_plus}/>"Duplicate"</button>
     <button on.click={workshop.remove(id)}><Icon name={icons.trash_2}/>"Remove"</button>

@@ -3,6 +3,7 @@ import icons { Icon }
 import widgets/menus
 import ../rules/panel { Columns, Rows }
 import ../state/workshop
+import ./hole_form { HoleForm }
 
 pub var shows_all_paths = false
 pub var is_blocking_holes = false
@@ -44,6 +45,13 @@ pub view Toolbar() {
       }
       <SizeForm/>
     </menus.Popover>
+    if @is_blocking_holes {
+      <HoleForm
+        label="Hole to block or free"
+        button="Apply"
+        on.choose={workshop.toggle_hole(value)}
+      />
+    }
   </div>
 }
 
