@@ -243,6 +243,29 @@ test "a corner can be dragged or removed, and an interrupted drag is forgotten" 
   expect tab.count(css(".corner")) == 3
 }
 
+// Takes the keyboard's pen across and down by whole squares.
+fn move_pen(tab: BrowserTab, across: Int, down: Int) {
+  for _ in 0..across.abs() {
+    tab.press(if across > 0 { "right" } else { "left" })
+  }
+
+  for _ in 0..down.abs() {
+    tab.press(if down > 0 { "down" } else { "up" })
+  }
+}
+
+test "a tool can be traced and marked with only a keyboard" {
+  tab = open_tracer()
+  tab.focus(css("#tracing"))
+  for (across, down) in [(0, 0), (6, 0), (0, 8), (-6, 0), (0, -8), (0, 0)] {
+    move_pen(tab, across, down)
+    tab.press("enter")
+  }
+
+  tab.press_in("Hang it", "enter")
+  expect tab.texts(css(".facts dd"))[1..3] == ["37° clockwise", "50 mm below the hook"]
+}
+
 test "leaving asks first, and the next tracing starts afresh" {
   tab = open_tracer()
   click_sheet(tab, plate[..2])
