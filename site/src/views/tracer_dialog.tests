@@ -266,6 +266,60 @@ test "a tool can be traced and marked with only a keyboard" {
   expect tab.texts(css(".facts dd"))[1..3] == ["37° clockwise", "50 mm below the hook"]
 }
 
+// Presses at one spot and lets go at another. The pen starts in the middle of the sheet.
+fn stroke_with_keys(tab: BrowserTab, edit pen: (Int, Int), from: (Int, Int), to: (Int, Int)) {
+  tab.focus(css("#tracing"))
+  move_pen(tab, (from.0 - pen.0) / 10, (from.1 - pen.1) / 10)
+  tab.key_down("space")
+  tab.key_repeat("space")
+  move_pen(tab, (to.0 - from.0) / 10, (to.1 - from.1) / 10)
+  tab.key_up("space")
+  pen = to
+}
+
+fn stroke_with_mouse(tab: BrowserTab, from: (Int, Int), to: (Int, Int)) {
+  tab.point_at(css("#tracing"), F64(from.0), F64(from.1))
+  tab.pointer_down()
+  tab.point_at(css("#tracing"), F64(to.0), F64(to.1))
+  tab.pointer_up()
+}
+
+test "each kind of press and drag does the same by keyboard as by mouse" {
+  set_time_limit(120s)
+
+  // These trace an outline, drag its mark, add a corner, drag another and trace a cut-out.
+  clicks = [(200, 150), (260, 150), (260, 210), (200, 210), (200, 150)].map(spot => (spot, spot))
+  mark = ((200, 150), (210, 160))
+  reshaping = [((230, 150), (230, 140)), ((260, 210), (270, 220))]
+  cutout = [(220, 170), (240, 170), (240, 190), (220, 170)].map(spot => (spot, spot))
+
+  by_keys = each(false, true)
+  tab = open_tracer()
+  var pen = (200, 150)
+  for i, (from, to) in clicks + [mark] + reshaping + cutout {
+    if i == clicks.size + 1 { tab.press_in("1. Trace the outline", "enter") }
+    if by_keys {
+      stroke_with_keys(tab, edit pen, from, to)
+    } else {
+      stroke_with_mouse(tab, from, to)
+    }
+  }
+
+  expect tab.attribute(css("#tracing .shape"), "d")
+    == "M200,150 230,140 260,150 270,220 200,210ZM220,170 240,170 240,190Z"
+  expect tab.attribute(css("#tracing .arm"), "d")?.starts_with("M210,160 ") == true
+}
+
+test "the pen takes small steps with Shift, stays on the sheet and lets go when the focus leaves" {
+  tab = open_tracer()
+  tab.focus(css("#tracing"))
+  move_pen(tab, -22, 17)
+  tab.press("shift+right")
+  tab.key_down("space")
+  tab.focus("Cancel")
+  expect tab.attribute(css("#tracing .line"), "points") == "1,300" and tab.is_enabled("Step back")
+}
+
 test "leaving asks first, and the next tracing starts afresh" {
   tab = open_tracer()
   click_sheet(tab, plate[..2])
