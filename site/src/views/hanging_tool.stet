@@ -19,7 +19,7 @@ pub action show_lift(id: Int) {
   @lifted_id = none
 }
 
-table direction_of(key: Str) -> Direction? {
+pub table direction_of(key: Str) -> Direction? {
   "ArrowLeft"  => :left
   "ArrowRight" => :right
   "ArrowUp"    => :up

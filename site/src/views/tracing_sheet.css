@@ -11,3 +11,10 @@ svg { position: relative; display: block; width: 100%; cursor: crosshair; touch-
 .corner.start { fill: #f6c244; cursor: pointer }
 .arm { stroke: #141b1f; stroke-width: 1px; stroke-dasharray: 4 3 }
 .mark { fill: #e2542b; stroke: white }
+
+/* The pen and its help show only to someone who's using the keyboard. */
+svg:focus-visible { outline-offset: -2px }
+.pen, #pen-help { visibility: hidden; pointer-events: none }
+svg:focus-visible .pen, svg:focus-visible + #pen-help { visibility: visible }
+.pen { stroke: #141b1f; stroke-width: 1.5px; vector-effect: non-scaling-stroke }
+#pen-help { position: absolute; inset: auto 0 0; margin: 0.3rem; color: #141b1f; font-size: 0.8rem; text-align: center }

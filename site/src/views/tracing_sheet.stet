@@ -4,6 +4,7 @@ import ../geometry/point { Point, point }
 import ../rules/design
 import ../rules/tracing as tracings { CornerId }
 import ../state/tracer
+import ./hanging_tool { direction_of }
 import ./tool_picture { BalanceSign, pair, path_of }
 
 live tracing = tracer.tracing
@@ -36,18 +37,47 @@ fn press(event: PointerEvent) {
   }
 }
 
+// The keyboard has a pen, which is one more pointer. Its steps divide the sheet into 400 by 300,
+// so they're millimeters until the sheet is scaled.
+const pen_id = -2
+const steps_across = 400.0
+const pen_reach = 4.0
+
 pub view TracingSheet(on.files: List<File>) {
+  var pen = point(200.0, 150.0)
+  live pen_step = @size.x / steps_across
+  live pen_spot = @corner + @pen * @pen_step
+
+  fn press_key(event: KeyEvent) {
+    if is_pen_key(event) {
+      if not event.repeat { tracer.press(pen_id, @pen_spot, pen_reach * @pen_step) }
+    } else {
+      direction = direction_of(event.key) else return
+      steps = if event.shift { 1.0 } else { 10.0 }
+      moved = @pen + point(F64(direction.columns), F64(direction.rows)) * steps
+      @pen = point(moved.x.clamp(0.0, steps_across), moved.y.clamp(0.0, steps_across * 0.75))
+      tracer.follow(pen_id, @pen_spot)
+    }
+
+    event.prevent_default()
+  }
+
   <uploads.DropZone class="sheet" on.files={on.files(value)}>
     if @tracing.photo is some(photo) { <img file={photo} alt="Your photo of the tool"/> }
     <svg
       id="tracing"
-      role="img"
+      role="application"
+      tabindex="0"
       aria-label="Tracing sheet"
+      aria-describedby="pen-help"
       viewBox="{@corner.x} {@corner.y} {@size.x} {@size.y}"
       on.pointerdown={press(event)}
       on.pointermove={tracer.follow(event.id, spot_of(event))}
       on.pointerup={tracer.release(event.id)}
       on.pointercancel={tracer.cancel_press()}
+      on.keydown={press_key(event)}
+      on.keyup={if is_pen_key(event) { tracer.release(pen_id) }}
+      on.blur={tracer.release(pen_id)}
     >
       if not tracer.needs_length { <Grid/> }
       <path class="shape" d={path_of(@closed_rings)}/>
@@ -62,9 +92,19 @@ pub view TracingSheet(on.files: List<File>) {
       if @tracing.mark is some(mark) {
         <circle class="mark" cx={mark.x} cy={mark.y} r={@handle * 1.4}/>
       }
+      <path
+        class="pen"
+        d="M-2,0H2M0,-2V2"
+        transform="translate({pair(@pen_spot)}) scale({@handle})"
+      />
     </svg>
+    <p id="pen-help">
+      "The arrow keys move the pen, finely with Shift. Space clicks, and drags while it's held."
+    </p>
   </uploads.DropZone>
 }
+
+fn is_pen_key(event: KeyEvent) -> Bool { event.key is " " | "Enter" }
 
 view Grid() {
   <defs>
