@@ -84,6 +84,12 @@ test "the arrow keys move a tool, and say when it can go no further" {
   expect tab.is_visible("There's no free place further up.")
 }
 
+test "an arrow with Alt, Ctrl or Command is the browser's, and moves nothing" {
+  tab = open_tab("/")
+  tab.press_in(torx, "{each("alt", "ctrl", "meta")}+{each("left", "down")}")
+  expect tab.is_disabled("Undo")
+}
+
 test "a key pressed during a drag ends the drag" {
   tab = pick_up_torx()
   reach(tab, 'S', 26)
