@@ -1,11 +1,11 @@
 // One tool on the board, which can be pressed, focused and moved with the arrow keys.
 import ../geometry/rect { millimeters }
 import ../rules/place { Place }
-import ../rules/search { Direction }
 import ../rules/wording
 import ../state/drag
 import ../state/workshop
 import ./hook_picture { HookTip, HookWire }
+import ./keys
 import ./tool_picture { PlumbLine, ToolPicture, pair, path_of }
 
 var lifted_id: Int? = none
@@ -19,14 +19,6 @@ pub action show_lift(id: Int) {
   @lifted_id = none
 }
 
-pub table direction_of(key: Str) -> Direction? {
-  "ArrowLeft"  => :left
-  "ArrowRight" => :right
-  "ArrowUp"    => :up
-  "ArrowDown"  => :down
-  else         => none
-}
-
 pub view HangingTool(id: Int, place: Place, is_in_the_way: Bool, on.press) {
   live tool = place.tool
   live outline = path_of(@tool.silhouette()[..1])
@@ -37,7 +29,7 @@ pub view HangingTool(id: Int, place: Place, is_in_the_way: Bool, on.press) {
     } else if event.key is "Delete" | "Backspace" {
       workshop.remove(id)
     } else {
-      workshop.step(id, direction_of(event.key) else return)
+      workshop.step(id, keys.arrow_of(event) else return)
     }
 
     event.prevent_default()

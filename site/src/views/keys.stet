@@ -48,3 +48,16 @@ fn back_out() {
     workshop.select(none)
   }
 }
+
+// For an element that takes the arrows itself. With Alt, Ctrl or Command, they're the browser's.
+pub fn arrow_of(event: KeyEvent) -> Direction? {
+  if event.alt or event.ctrl or event.meta { none } else { direction_of(event.key) }
+}
+
+table direction_of(key: Str) -> Direction? {
+  "ArrowLeft"  => :left
+  "ArrowRight" => :right
+  "ArrowUp"    => :up
+  "ArrowDown"  => :down
+  else         => none
+}

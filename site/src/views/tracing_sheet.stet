@@ -4,7 +4,7 @@ import ../geometry/point { Point, point }
 import ../rules/design
 import ../rules/tracing as tracings { CornerId }
 import ../state/tracer
-import ./hanging_tool { direction_of }
+import ./keys
 import ./tool_picture { BalanceSign, pair, path_of }
 
 live tracing = tracer.tracing
@@ -52,7 +52,7 @@ pub view TracingSheet(on.files: List<File>) {
     if is_pen_key(event) {
       if not event.repeat { tracer.press(pen_id, @pen_spot, pen_reach * @pen_step) }
     } else {
-      direction = direction_of(event.key) else return
+      direction = keys.arrow_of(event) else return
       steps = if event.shift { 1.0 } else { 10.0 }
       moved = @pen + point(F64(direction.columns), F64(direction.rows)) * steps
       @pen = point(moved.x.clamp(0.0, steps_across), moved.y.clamp(0.0, steps_across * 0.75))
