@@ -63,36 +63,25 @@ pub fn place_with_job(board: Board, id: Int, tool: Frozen<Tool>) -> Place? {
   var others = copy board
   others.take_down(id)
   main = (clusters(others, tool.design.job).first() else []).map(other => others.places[other])
-  middle = if main.is_empty() {
-    roomiest_spot(others)
-  } else {
-    middle_of(main.map(it => it.middle()))
-  }
-
-  nearest = try search.nearest_place(
-    board,
-    id,
-    tool,
-    search.hole_for_seat(tool, middle - tool.bounds.middle()),
-  )
+  middle = if main.is_empty() { roomiest_spot(others) } else { middle_of(main) }
+  wanted = search.hole_for_seat(tool, middle - tool.bounds.middle())
+  nearest = try search.nearest_place(board, id, tool, wanted)
+  if main.is_empty() or is_beside(nearest, main) { return nearest }
 
   // The place that's nearest the middle of a long group can be beyond another job's tools.
-  if main.is_empty() or is_beside(nearest, main) { return nearest }
-  search.open_holes(board, id, tool)
-      .map(hole => Place { tool, hole })
-      .filter(place => is_beside(place, main))
-      .min_by(place => place.middle().distance_to(middle))
-    else nearest
+  allowed = search.open_holes(board, id, tool).map(hole => Place { tool, hole })
+  beside = allowed.filter(place => is_beside(place, main))
+  beside.min_by(place => place.middle().distance_to(middle)) else nearest
 }
 
 fn is_beside(place: Place, group: [Place]) -> Bool {
   group.any(other => gap(place, other) <= hand_width)
 }
 
-fn middle_of(spots: [Point]) -> Point {
+fn middle_of(group: [Place]) -> Point {
   var total = Point {}
-  for spot in spots { total += spot }
-  total / F64(spots.size)
+  for place in group { total += place.middle() }
+  total / F64(group.size)
 }
 
 // Of a hundred spots, the one that's furthest from the tools and the edges.
