@@ -5,18 +5,27 @@ A pegboard planner for a bike repair shop. Each tool hangs at its natural angle,
 It's one web page with no server. It's written in Stet, whose pages are experimental, and it has been tried only in Chromium.
 
     stet run --watch    # serves it at http://127.0.0.1:8080, and needs Node 22.15 or later
-    stet test           # runs the tests
+    stet test --scripts # runs the tests
     stet prove          # proves the claims
     stet release        # writes the site to site/dist
 
+## Questions for the owner
+
+1. **Should the page check that a hook can bear a tool where it's marked?** The mark is taken to be a free pivot, and only has to be within 15 mm of the metal. So a mark just above a tool, or at the bottom of a large opening, is accepted, though the real tool would fall or drop until its rim met the hook. The lift rule is then about the wrong place. The alternative is to let the tool slide until it rests on the hook, which would move some saved tools.
+2. **Is there a shelf above the boards?** A lift may go past the top edge: a 200 mm tool in a ring in row A rises 182 mm above it. The alternative is a setting for the headroom.
+3. **Should a tool's balance point be adjustable?** It's that of an evenly thick shape, so a hammer or a plastic handle may hang at another angle and take other room. The alternative is to let the mechanic balance the real tool and mark that spot.
+4. **Should a plan that breaks a rule open without the tools at fault?** It's refused whole. If it's the browser's own copy, the example shows instead, and the old text is kept under the key `plan.unread`, where only the browser's developer tools can reach it.
+
 ## Using it
 
-- **Add a tool** from the shelf, or **trace your own** by clicking round it, over a photo if you like. Mark where it hangs, and it swings to rest. It goes next to the other tools for its job.
-- **Drag** a tool, or select it and use the arrow keys. The holes where it fits light up, and a place that's refused says why. Escape cancels a drag, Delete removes the tool, and Ctrl+Z undoes.
+- **Add a tool** from the shelf, or **trace your own** by clicking round it, over a photo if you like. Mark where it hangs, and it swings to rest. It goes next to the other tools for its job. If there's no room, **Put aside** keeps the tracing on the shelf while you make some.
+- **Drag** a tool, or select it and use the arrow keys or type a hole, such as C12. The holes where it fits light up, and a place that's refused says why. Escape cancels a drag, Delete removes the tool, and Ctrl+Z undoes.
 - **Tidy by job** lays the whole board out afresh. **Block holes** marks those that have a screw in them or a batten behind. The button beside it sets the board's size.
 - **Printout** has a map, the hooks to buy for all the benches, where each hook goes, and the silhouettes. Print at 100% on A4 or Letter, and check the ruler on a sheet.
 
-The plan is kept in the browser, and can be downloaded and opened elsewhere. A photo isn't kept. Tracing and blocking holes need a mouse or a finger.
+The plan is kept in the browser, and can be downloaded and opened elsewhere. A browser that crashes can lose the last minute. Undo, a photo and an unfinished tracing last only until the page is closed, and the browser asks before it leaves a tracing or a plan that couldn't be saved. A change in a tab that has missed another tab's save isn't made, and the newer plan is shown.
+
+A keyboard is enough. On the tracing sheet the arrow keys move a pen, and Space clicks or drags. A hole to block can be typed.
 
 ## The rules that it keeps
 
@@ -29,6 +38,8 @@ The plan is kept in the browser, and can be downloaded and opened elsewhere. A p
 
 - **Lifting off** is straight up and then straight out. A tool rises by its hook's lip and 5 mm more, and from a ring holder by all that hangs below the ring and 5 mm more. That may take it above the board's top edge, so leave room under any shelf.
 - **The balance point** is that of a flat shape that's equally thick all over, less its cut-outs. A tool with a heavy head may really hang at a somewhat different angle. The mark is taken to be a free pivot, and the page doesn't judge whether a hook suits a tool.
+- **The mark** has to be on the metal or within 15 mm of it. A plan that's opened may also have one in the middle of a cut-out, which has to be moved if that outline is edited.
+- **A photo has no scale,** so each new one needs the tool's length, in whole millimeters.
 - **Sizes.** Holes are an inch apart. The four hooks and the twenty tools have typical sizes, and not any maker's, so compare them with yours. Nothing can hang inside another tool's cut-out.
 - **Keeping a job together** is a help and not a rule. A tool that's more than 100 mm from its job's main group is allowed, but gets a warning and a button that brings it back.
 - **A plan that breaks a rule,** as one edited by hand might, is refused whole.
@@ -40,7 +51,7 @@ The rules see each tool as thin rectangles. Those are proved to cover every poin
 - Rules 1 to 3 hold for every board, however it was made, changed or loaded. No point of a tool's outline comes within 4 mm of another outline or hook at any height of its lift, and that lift clears its own hook's lip or ring. No point is over an edge, allowing 0.01 mm for rounding.
 - A hook's pegs fill its block of holes, and the room that's kept for it reaches 4 mm past each peg's middle and its seat.
 - A place is accepted exactly when the rules allow it for those rectangles. Hanging or removing one tool moves no other, and a refusal changes nothing.
-- The search for a place finds an allowed one whenever there is one, and none is nearer to the hole that it was aimed at.
+- The search for a place finds an allowed one whenever there is one, and none is nearer to the hole that it was aimed at. So a new tool lacks room only if no hole allows it. The list of holes to light up has exactly the allowed ones.
 - The hook list has exactly one line for each tool, with its name, job, hook and holes. Each kind of hook is bought as many times as it's on the board, for each bench.
 - Tidying and resizing lose no tool, add none and change none, and each hole that's still on the board stays blocked or free. Tidying never leaves more tools with a warning than there were. Blocking or freeing one hole changes no other.
 - Saving and opening keep the board's size, its blocked holes, the number of benches and every tool's design and hole.
@@ -54,10 +65,12 @@ The proofs stop at the functions in geometry/ and rules/. None says that the pag
 - The balance point, the angle and the turning of an outline to that angle. The catalog's tools are compared with a slow count of their points, traced three ways up.
 - That the rectangles are no more than 2.2 mm too large, so that a place isn't refused for nothing. The lift rule is also compared with a slow model that lifts the true outlines.
 - Each hook's size, lip and seat.
-- Keeping jobs together, and that tidying or resizing finds a layout at all. Tidy tries several, and can miss one that would fit a very full board.
+- Keeping jobs together, which is compared with trying every hole, and that tidying or resizing finds a layout at all. Tidy tries several, and can miss one that would fit a very full board.
 - That each button changes only what it should. The saved plan is compared with a plain model after each kind of change.
-- Writing and reading a plan's JSON, that a good plan is never refused, undo, and what each press does while tracing.
-- Where each part goes on its sheet, and all that's drawn, printed or downloaded. The tests read back the hook list's tables and CSV, the map, and each part's window, cut-outs, pegs and join lines, and measure the silhouettes in Chromium's print layout. Nothing tests where a printer breaks the pages.
+- Writing and reading a plan's JSON, that a good plan is never refused, undo, and what each press or key does while tracing.
+- That work isn't lost: the questions before leaving, a tracing that's put aside, full storage and a tab that has missed a save.
+- That the mark is near the metal, and that a tool has the length that was typed.
+- Where each part goes on its sheet, and all that's drawn, printed or downloaded. The tests read back the hook list's tables and CSV, the map, and each part's window, cut-outs, pegs and join lines, and measure the silhouettes, captions and labels in Chromium's print layout. test/page_breaks.mjs prints the example to PDF on A4 and Letter, and counts one page for each sheet.
 
 ## What's checked as it runs
 
