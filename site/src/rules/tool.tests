@@ -9,6 +9,16 @@ pub fn bar_design(width: Int, length: Int, hook: Hook = :peg, job: Job = :genera
   Design { name: "Bar", job, hook, outline: box(0, 0, width, length), mark }
 }
 
+// A frame that's 100 by 250 mm. Its opening is 60 by 80, and starts `opening_top` down.
+pub fn frame_design(mark_x: Int, mark_y: Int, opening_top: Int = 10) -> Design {
+  Design {
+    ..bar_design(100, 250),
+    name: "Frame",
+    cutouts: [box(20, opening_top, 80, opening_top + 80)],
+    mark: point(F64(mark_x), F64(mark_y)),
+  }
+}
+
 fn flaw_of(design: Design) -> Flaw? {
   _ = Tool(design) catch flaw { return flaw }
   none

@@ -1,8 +1,10 @@
 import test_tabs { BrowserTab, css, open_tab }
+import ../geometry/point { point }
 import ../geometry/polygon
 import ../rules/board { at, bar, hung }
 import ../rules/catalog
 import ../rules/design { Design }
+import ../rules/tool { bar_design, frame_design }
 import ./helpers { named, open_with, stored_plan, tools }
 
 with test_tabs
@@ -101,6 +103,64 @@ test "a hook can't hold a frame by the middle of its opening" {
   click_sheet(tab, [(180, 110)])
   expect shown_advice(tab).starts_with("A hook there wouldn't touch the tool.")
   expect tab.is_disabled("Hang it")
+}
+
+const drop_advice = "The tool would drop. Put the mark just under the edge that rests on the hook."
+
+fn open_in_tracer(drawn: Design) -> BrowserTab {
+  tab = open_with([at(hung(drawn), 10, 10)])
+  tab.click(drawn.name)
+  tab.click("Edit outline")
+  tab
+}
+
+fn bar_marked(x: Int, y: Int) -> Design {
+  Design { ..bar_design(20, 200), mark: point(F64(x), F64(y)) }
+}
+
+test "a tool is hung only if its mark is on the metal, or up to 8 mm under it" {
+  set_time_limit(120s)
+  (drawn, holds) = each(
+    (frame_design(50, 17), true),
+    (frame_design(50, 19), false),
+    (frame_design(50, 85), false),
+    (frame_design(23, 14), true),
+    (frame_design(23, 50), false),
+    (bar_marked(10, 10), true),
+    (bar_marked(10, 0), true),
+    (bar_marked(10, -1), false),
+    (bar_marked(10, -10), false),
+    (bar_marked(23, 20), false),
+    (frame_design(50, 235, opening_top: 160), true),
+    (frame_design(50, 165, opening_top: 160), false),
+  )
+
+  tab = open_in_tracer(drawn)
+  expect tab.is_enabled("Hang it") == holds and (shown_advice(tab) == drop_advice) == not holds
+
+  // Enter in a field is another way to hang it. Either way, the mark stays where it was put.
+  tab.type(css("dialog input[maxlength]"), "Edited")
+  tab.press("enter")
+  expect stored_plan(tab).board.places[1].tool.design
+    == if holds { Design { ..drawn, name: "Edited" } } else { drawn }
+}
+
+test "a longer length widens the gap above the mark, which then has to be moved" {
+  tab = open_tracer()
+  click_sheet(tab, [(100, 20), (200, 20), (200, 270), (100, 270), (100, 20)])
+  tab.click("1. Trace the outline")
+  click_sheet(tab, [(120, 30), (180, 30), (180, 110), (120, 110), (120, 30)])
+  tab.click("2. Mark where it hangs")
+  click_sheet(tab, [(150, 37)])
+  expect tab.is_enabled("Hang it")
+
+  // That's twice the size, so the gap goes from 7 mm to 14.
+  tab.type("Length in mm", "538")
+  tab.press("enter")
+  expect tab.is_disabled("Hang it") and shown_advice(tab) == drop_advice
+  click_sheet(tab, [(300, 65)])
+  tab.click("Hang it")
+  expect tools(tab).size == 1
 }
 
 // How far a spot is from the frame's metal, on whichever side of it.
