@@ -134,8 +134,11 @@ pub fn borders_meet(a: [Point], b: [Point]) -> Bool {
 
 // Whether a spot is inside the polygon, or on its border.
 pub spec fn has(corners: [Point], spot: Point) -> Bool {
-  is_inside(border(corners), spot.x, spot.y)
-    or any side in border(corners) { side.passes(spot.y, spot.x - hair, spot.x + hair) }
+  is_inside(border(corners), spot.x, spot.y) or is_on_border(corners, spot)
+}
+
+pub spec fn is_on_border(corners: [Point], spot: Point) -> Bool {
+  any side in border(corners) { side.passes(spot.y, spot.x - hair, spot.x + hair) }
 }
 
 pub spec fn border(corners: [Point]) -> [Edge] {

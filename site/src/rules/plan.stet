@@ -10,10 +10,16 @@ pub type Benches = Int where 1 <= it <= 99, "There can be 1 to 99 benches."
 
 pub data Plan { board: Board, benches: Benches }
 
-pub fn catalog_tools() -> List<Frozen<Tool>> { catalog.designs.map(catalog_tool) }
+pub fn catalog_tools() -> List<Frozen<Tool>> {
+  claim every tool in result { tool.is_held }
+
+  catalog.designs.map(catalog_tool)
+}
 
 fn catalog_tool(design: Design) -> Frozen<Tool> {
-  Frozen.of(Tool(design) catch _ { panic("the catalog is tested") })
+  tool = Tool(design) catch _ { panic("the catalog is tested") }
+  if not tool.is_held { panic("the catalog's marks are tested") }
+  Frozen.of(tool)
 }
 
 // What a first visit shows: a standard sheet with a screw near each corner, and the whole catalog.

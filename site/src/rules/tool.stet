@@ -1,6 +1,7 @@
 // A tool as it hangs at rest. Everything here is measured from the seat of its hook.
 import ../geometry/cover { cover, covers }
-import ../geometry/point { Point }
+import ../geometry/point { Point, point }
+import ../geometry/polygon { border, hair, is_inside, is_on_border }
 import ../geometry/rect { Rect }
 import ./design { Design, Flaw }
 
@@ -18,6 +19,8 @@ pub type Tool {
   pub readonly bounds: Rect,
   // How far it has to rise before it can be drawn away from the board.
   pub readonly lift: Lift,
+  // Whether its mark holds. If not, the real tool would drop from where it's shown.
+  pub readonly is_held: Bool,
 }
   // The rules see only the cover, which takes in the whole outline as it hangs.
   claim covers(@cover, hanging(@design.outline, @design.mark, @angle))
@@ -25,8 +28,12 @@ pub type Tool {
   // It rises clear of the hook's lip, and right out of a ring.
   claim @lift >= @design.hook.lip + spare_lift
   claim if @design.hook == :ring { @lift >= @bounds.bottom + spare_lift }
+  claim @is_held == mark_holds(@design, @angle)
 
 pub type Lift = Int where 0 <= it <= 200_000
+
+// The tracer hangs only these. A plan that's opened may have others.
+pub data Held { tool: Frozen<Tool> } where tool.is_held
 
 pub fn Tool.new(design: Design) -> Tool fails Flaw {
   claim if succeeds { identical(result.design, design) }
@@ -45,6 +52,7 @@ pub fn Tool.new(design: Design) -> Tool fails Flaw {
     cover: parts,
     bounds,
     lift: to_clear + spare_lift,
+    is_held: design.is_held(),
   }
 }
 
@@ -78,4 +86,21 @@ pub spec fn Tool.outline(self) -> [Point] { hanging(@design.outline, @design.mar
 // The corners as they are once the mark is on the seat, and they've swung about it.
 pub spec fn hanging(corners: [Point], mark: Point, angle: F64) -> [Point] {
   corners.map(corner => (corner - mark).rotated(angle))
+}
+
+// There's metal at the seat, or up to 8 mm straight above it. A hair is allowed for rounding.
+spec fn mark_holds(design: Design, angle: F64) -> Bool {
+  opaque
+  any y: F64 { -8.0 - hair <= y <= hair and is_metal(design, angle, y) }
+}
+
+// Whether the hanging tool has metal, its border included, on the seat's plumb line at this y.
+spec fn is_metal(design: Design, angle: F64, y: F64) -> Bool {
+  outline = hanging(design.outline, design.mark, angle)
+  is_on_border(outline, point(0.0, y))
+    or design.cutouts.any(ring => is_on_border(hanging(ring, design.mark, angle), point(0.0, y)))
+    or (is_inside(border(outline), 0.0, y)
+      and design.cutouts.all(
+        ring => not is_inside(border(hanging(ring, design.mark, angle)), 0.0, y)
+      ))
 }

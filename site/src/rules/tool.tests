@@ -1,3 +1,6 @@
+import random
+import ../geometry/balance
+import ../geometry/cover { winds_around }
 import ../geometry/point { point }
 import ../geometry/polygon { box, corners }
 import ./design { Job }
@@ -72,6 +75,63 @@ test "the mark has to touch the tool, away from its balance point" {
   expect flaw_of(Design { ..bar, mark: point(20.0, -15.0) }) is none
   expect flaw_of(Design { ..bar, mark: point(20.0, -16.0) }) == :mark_in_the_air
   expect flaw_of(Design { ..bar, mark: point(21.0, 51.0) }) == :mark_at_balance
+}
+
+// Walks from the mark away from the balance point, a twentieth of a millimeter at a time, and gives
+// how far it is to the metal. It works on the tool as drawn, and never turns it.
+pub fn walk_to_metal(design: Design) -> F64 {
+  arm = design.mark - balance.mass(design.outline, design.cutouts).balance_point()
+  for step in 0..=200 {
+    distance = F64(step) / 20.0
+    spot = design.mark + arm * (distance / arm.length())
+    is_cut_out = design.cutouts.any(ring => winds_around(ring, spot))
+    if winds_around(design.outline, spot) and not is_cut_out { return distance }
+  }
+
+  F64.infinity()
+}
+
+// The same tool, drawn at another angle and somewhere else on the sheet.
+fn redrawn(design: Design, turn: F64) -> Design {
+  shift = point(310.7, -45.3)
+  Design {
+    ..design,
+    outline: design.outline.map(corner => corner.rotated(turn) + shift),
+    cutouts: design.cutouts.map(ring => ring.map(corner => corner.rotated(turn) + shift)),
+    mark: design.mark.rotated(turn) + shift,
+  }
+}
+
+// A plate with a crook in its side, a tall opening and a slot under a rim that's 1 mm thick.
+const odd_plate = Design {
+  ..bar_design(1, 1),
+  outline: corners([(0, 0), (90, 0), (90, 20), (60, 25), (60, 50), (90, 45), (90, 90), (0, 90)]),
+  cutouts: [box(10, 8, 30, 60), box(40, 77, 80, 89)],
+}
+
+test "a mark holds just if a walk straight up meets metal within 8 mm" (turn: u8, hook: Hook) {
+  var rng = random.new(turn)
+  for _ in 0..20 {
+    mark = point(rng.float(), rng.float()) * 110.0 - point(10.0, 10.0)
+    design = redrawn(Design { ..odd_plate, hook, mark }, F64(turn) * 1.5)
+    tool = Tool(design) catch _ { continue }
+    gap = walk_to_metal(design)
+
+    // The walk's last step can't tell which side of 8 mm the metal began.
+    if gap != 8.05 { expect tool.is_held == (gap <= 8.0) }
+  }
+}
+
+test "a mark on the border, or just 8 mm under it, holds however the tool was drawn" {
+  for turn in 0..360 by 5 {
+    for (x, y) in [(50, 0), (0, 0), (100, 70), (20, 50), (50, 90), (80, 90), (50, 18)] {
+      expect Tool(redrawn(frame_design(x, y), F64(turn))).is_held
+    }
+
+    for mark in [point(50.0, -0.001), point(50.0, 18.001), point(100.001, 70.0)] {
+      expect not Tool(redrawn(Design { ..frame_design(0, 0), mark }, F64(turn))).is_held
+    }
+  }
 }
 
 test "any scribble is either hung or refused" (pairs: List<(i8, i8)>, mark_x: i8) {

@@ -4,7 +4,7 @@ import widgets/toasts
 import ../geometry/point { Point }
 import ../rules/design { Flaw, Grip, Job }
 import ../rules/hook { Hook }
-import ../rules/tool { Tool }
+import ../rules/tool { Held, Tool }
 import ../rules/tracing as tracings { CornerId, Tracing }
 import ./workshop
 
@@ -143,7 +143,7 @@ pub fn undo() {
 }
 
 // How far the tracing has got.
-pub type Progress = no_outline | no_length | flawed(Flaw) | no_mark | ready(Frozen<Tool>)
+pub type Progress = no_outline | no_length | flawed(Flaw) | no_mark | ready(Held)
 
 pub fn progress() -> Progress {
   if not @tracing.has_outline() or @tracing.is_open { return :no_outline }
@@ -156,16 +156,16 @@ pub fn progress() -> Progress {
   }
 
   tool = Tool(drawn) catch flaw { return :flawed(flaw) }
-  if drawn.is_held() { :ready(Frozen.of(tool)) } else { :flawed(:mark_in_the_air) }
+  if tool.is_held { :ready(Held { tool: Frozen.of(tool) }) } else { :flawed(:mark_in_the_air) }
 }
 
 // The tracer stays open if there's no room, so that the work isn't lost. If the tool that was being
 // edited has changed or gone, its id may now be another's, so this one is added as a new tool.
-pub fn hang(tool: Frozen<Tool>) {
+pub fn hang(held: Held) {
   is_hung = match @original {
     some(edited) if workshop.board.places.get(edited.id)?.tool == edited.tool =>
-      workshop.replace_tool(edited.id, tool)
-    else => workshop.add(tool)
+      workshop.replace_tool(edited.id, held.tool)
+    else => workshop.add(held.tool)
   }
 
   if is_hung { close() }

@@ -70,7 +70,7 @@ pub view TracerDialog() {
           <LengthField/>
         </div>
       </div>
-      <form id="tool-details" on.submit={if @progress is :ready(tool) { tracer.hang(tool) }}>
+      <form id="tool-details" on.submit={if @progress is :ready(held) { tracer.hang(held) }}>
         <Preview progress={@progress}/>
         <label>
           "Name"
@@ -169,9 +169,9 @@ view LengthField() {
 
 view Preview(progress: Progress) {
   <figure class="preview">
-    if progress is :ready(tool) {
-      <div><SwingPreview tool={tool} is_still={tracer.is_holding}/></div>
-      <figcaption>"Swing to rest: {wording.swing(tool.angle)}"</figcaption>
+    if progress is :ready(held) {
+      <div><SwingPreview tool={held.tool} is_still={tracer.is_holding}/></div>
+      <figcaption>"Swing to rest: {wording.swing(held.tool.angle)}"</figcaption>
     } else {
       <p>"It will swing here, once it has an outline and a spot to hang by."</p>
     }
