@@ -11,10 +11,7 @@ It's one web page with no server. It's written in Stet, whose pages are experime
 
 ## Questions for the owner
 
-1. **Should the page check that a hook can bear a tool where it's marked?** The mark is taken to be a free pivot, and only has to be within 15 mm of the metal. So a mark just above a tool, or at the bottom of a large opening, is accepted, though the real tool would fall or drop until its rim met the hook. The lift rule is then about the wrong place. The alternative is to let the tool slide until it rests on the hook, which would move some saved tools.
-2. **Is there a shelf above the boards?** A lift may go past the top edge: a 200 mm tool in a ring in row A rises 182 mm above it. The alternative is a setting for the headroom.
-3. **Should a tool's balance point be adjustable?** It's that of an evenly thick shape, so a hammer or a plastic handle may hang at another angle and take other room. The alternative is to let the mechanic balance the real tool and mark that spot.
-4. **Should a plan that breaks a rule open without the tools at fault?** It's refused whole. If it's the browser's own copy, the example shows instead, and the old text is kept under the key `plan.unread`, where only the browser's developer tools can reach it.
+1. **Should a plan that breaks a rule open without the tools at fault?** It's refused whole. If it's the browser's own copy, the example shows instead, and the old text is kept under the key `plan.unread`, where only the browser's developer tools can reach it.
 
 ## Using it
 
@@ -33,12 +30,14 @@ A keyboard is enough. On the tracing sheet the arrow keys move a pen, and Space 
 2. Every peg lands on a hole that's on the board and isn't blocked, and no tool hangs over an edge.
 3. Every tool can be lifted off while the others stay put, with 4 mm to spare from each other tool and hook.
 4. The hook list matches the board exactly.
+5. No tool is hung from the tracer, or picked from the shelf, unless its mark **holds**. It holds if it's on the metal, its border included, or if there's metal straight above it within 8 mm as the tool hangs. That's the same for every hook, and the page never moves a mark.
 
 ## What the brief left open
 
-- **Lifting off** is straight up and then straight out. A tool rises by its hook's lip and 5 mm more, and from a ring holder by all that hangs below the ring and 5 mm more. That may take it above the board's top edge, so leave room under any shelf.
-- **The balance point** is that of a flat shape that's equally thick all over, less its cut-outs. A tool with a heavy head may really hang at a somewhat different angle. The mark is taken to be a free pivot, and the page doesn't judge whether a hook suits a tool.
-- **The mark** has to be on the metal or within 15 mm of it. A plan that's opened may also have one in the middle of a cut-out, which has to be moved if that outline is edited.
+- **Lifting off** is straight up and then straight out. A tool rises by its hook's lip and 5 mm more, and from a ring holder by all that hangs below the ring and 5 mm more. That may take it above the board's top edge, where the wall is taken to be clear.
+- **The balance point** is that of a flat shape that's equally thick all over, less its cut-outs, and it can't be adjusted. A tool with a heavy head may really hang at a somewhat different angle. The mark is taken to be a free pivot, and the page doesn't judge whether a hook suits a tool.
+- **A mark that holds** has its limits. The tool may still settle a few millimeters, a mark on the metal is taken on trust, and the page doesn't judge whether a tool could slip off sideways. A mark within 3 mm of the balance point is refused too, since the tool would spin.
+- **A mark that doesn't hold** can come only from a saved plan, which opens with nothing moved if the mark is inside the outline or within 15 mm of it. The mark has to be moved before that tool can be hung from the tracer.
 - **A photo has no scale,** so each new one needs the tool's length, in whole millimeters.
 - **Sizes.** Holes are an inch apart. The four hooks and the twenty tools have typical sizes, and not any maker's, so compare them with yours. Nothing can hang inside another tool's cut-out.
 - **Keeping a job together** is a help and not a rule. A tool that's more than 100 mm from its job's main group is allowed, but gets a warning and a button that brings it back.
@@ -49,6 +48,7 @@ A keyboard is enough. On the tracing sheet the arrow keys move a pen, and Space 
 The rules see each tool as thin rectangles. Those are proved to cover every point of its outline as it hangs, inside it or on its border, so rules 2 and 3 hold of the outline itself.
 
 - Rules 1 to 3 hold for every board, however it was made, changed or loaded. No point of a tool's outline comes within 4 mm of another outline or hook at any height of its lift, and that lift clears its own hook's lip or ring. No point is over an edge, allowing 0.01 mm for rounding.
+- A mark is found to hold exactly when the tool, as it's turned, has metal at its hook or up to 8 mm straight above it. A millionth of a millimeter is allowed for rounding.
 - A hook's pegs fill its block of holes, and the room that's kept for it reaches 4 mm past each peg's middle and its seat.
 - A place is accepted exactly when the rules allow it for those rectangles. Hanging or removing one tool moves no other, and a refusal changes nothing.
 - The search for a place finds an allowed one whenever there is one, and none is nearer to the hole that it was aimed at. So a new tool lacks room only if no hole allows it. The list of holes to light up has exactly the allowed ones.
@@ -69,13 +69,14 @@ The proofs stop at the functions in geometry/ and rules/. None says that the pag
 - That each button changes only what it should. The saved plan is compared with a plain model after each kind of change.
 - Writing and reading a plan's JSON, that a good plan is never refused, undo, and what each press or key does while tracing.
 - That work isn't lost: the questions before leaving, a tracing that's put aside, full storage and a tab that has missed a save.
-- That the mark is near the metal, and that a tool has the length that was typed.
+- That "straight above" is the line from the balance point through the mark, which is compared with a walk along that line. That a tool has the length that was typed.
 - Where each part goes on its sheet, and all that's drawn, printed or downloaded. The tests read back the hook list's tables and CSV, the map, and each part's window, cut-outs, pegs and join lines, and measure the silhouettes, captions and labels in Chromium's print layout. test/page_breaks.mjs prints the example to PDF on A4 and Letter, and counts one page for each sheet.
 
 ## What's checked as it runs
 
 - A design's shape, such as its size and that its lines don't cross, is checked whenever it's traced or opened. Those checks are tested.
-- That an outline is within ten meters of its hook is checked each time that it's covered. The limit of 800 mm keeps any tool far short of that.
+- Rule 5 is checked for each tool on the shelf as the page opens, and for a tracing before it can be hung. All twenty tools are tested to pass.
+- That an outline and its cut-outs are within ten meters of their hook is checked each time that a tool is made. The limit of 800 mm keeps any tool far short of that.
 
 ## The code
 

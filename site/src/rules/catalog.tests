@@ -1,7 +1,7 @@
 import ../geometry/cover { winds_around }
 import ../geometry/polygon
 import ../geometry/point { Point }
-import ./tool { Tool }
+import ./tool { Tool, walk_to_metal }
 
 test "every tool in the catalog can be hung, and none hangs upside down" {
   for design in designs {
@@ -42,4 +42,8 @@ test "as it's printed, each tool balances straight below its hook, however it wa
 
 expect Set.of(designs.map(design => design.name)).size == designs.size
 
-expect designs.all(design => design.is_held())
+test "every tool in the catalog holds, and the Hacksaw has the largest gap" {
+  expect designs.size == 20 and designs.all(design => Tool(design).is_held)
+  widest = designs.max_by(walk_to_metal) else panic("there are twenty")
+  expect widest.name == "Hacksaw" and walk_to_metal(widest).is_near(5.9, 0.1)
+}

@@ -36,8 +36,9 @@ pub const most_corners = 500
 const least_area = 50.0
 const least_arm = 3.0
 
-// A hook can hold a tool by a hole or a crook, so the mark may be a little way off the metal.
-const hook_reach = 15.0
+// A saved plan's mark may be anywhere inside its outline, or this far outside, even if it doesn't
+// hold.
+const furthest_mark = 15.0
 
 // Why a design can't be hung.
 pub table Flaw     | advice: Str {
@@ -47,7 +48,7 @@ pub table Flaw     | advice: Str {
   tangled          | "The lines cross each other. Move or remove a corner to untangle them."
   stray_cutout     | "Each cut-out has to be inside the outline, and apart from the others."
   too_thin         | "This outline is too thin to have a balance point."
-  mark_in_the_air  | "A hook there wouldn't touch the tool. Mark a spot on it, or by an edge."
+  mark_in_the_air  | "The tool would drop. Put the mark just under the edge that rests on the hook."
   mark_at_balance  | "That's the balance point, where the tool would spin. Mark a spot further off."
 }
 
@@ -76,26 +77,14 @@ pub fn weigh(outline: [Point], cutouts: [List<Point>]) -> Mass fails Flaw {
 // Checks the whole design, and weighs it.
 pub fn Design.checked_mass(self) -> Mass fails Flaw {
   mass = weigh(@outline, @cutouts)
-
-  // A saved plan may have a mark in the middle of a cut-out, and it still has to open.
-  if not is_within_reach(@mark, @outline, []) { fail Flaw.mark_in_the_air }
+  if not is_near(@mark, @outline) { fail Flaw.mark_in_the_air }
   if mass.balance_point().distance_to(@mark) < least_arm { fail Flaw.mark_at_balance }
   mass
 }
 
-// Whether a hook at the mark would touch the metal, which the tracer asks of every tool.
-pub fn Design.is_held(self) -> Bool { is_within_reach(@mark, @outline, @cutouts) }
-
-fn is_within_reach(mark: Point, outline: [Point], cutouts: [List<Point>]) -> Bool {
-  if cutouts.first_where(cutout => polygon.contains(cutout, mark)) is some(cutout) {
-    return is_near_border(mark, cutout)
-  }
-
-  polygon.contains(outline, mark) or is_near_border(mark, outline)
-}
-
-fn is_near_border(mark: Point, ring: [Point]) -> Bool {
-  polygon.edges(ring).any(side => side.distance_to(mark) <= hook_reach)
+fn is_near(mark: Point, outline: [Point]) -> Bool {
+  polygon.contains(outline, mark)
+    or polygon.edges(outline).any(side => side.distance_to(mark) <= furthest_mark)
 }
 
 // Far from the origin, rounding would spoil the balance point.

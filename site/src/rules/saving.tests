@@ -39,7 +39,7 @@ test "a saved tool that's marked in the middle of a cut-out doesn't cost the who
   }
 
   plan = Plan { board: board_of([at(hung(frame), 8, 8)]), benches: 1 }
-  expect not frame.is_held() and from_text(to_text(plan)) == plan
+  expect not hung(frame).is_held and from_text(to_text(plan)) == plan
 }
 
 expect from_text("[1, 2]") fails Unusable { why: "It isn't a tool board plan." }

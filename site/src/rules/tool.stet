@@ -1,5 +1,6 @@
 // A tool as it hangs at rest. Everything here is measured from the seat of its hook.
 import ../geometry/cover { cover, covers }
+import ../geometry/plumb
 import ../geometry/point { Point, point }
 import ../geometry/polygon { border, hair, is_inside, is_on_border }
 import ../geometry/rect { Rect }
@@ -7,6 +8,9 @@ import ./design { Design, Flaw }
 
 // A hand lifts a tool a little higher than it has to. This is in tenths of a millimeter.
 pub const spare_lift = 50
+
+// A tool may settle this many millimeters before it rests on its hook.
+const most_settling = 8.0
 
 pub type Tool {
   pub readonly design: Design,
@@ -52,8 +56,31 @@ pub fn Tool.new(design: Design) -> Tool fails Flaw {
     cover: parts,
     bounds,
     lift: to_clear + spare_lift,
-    is_held: design.is_held(),
+    is_held: has_metal_to_rest_on(design, angle),
   }
+}
+
+// Going up from the seat, metal either is there from the start, or begins at a border.
+fn has_metal_to_rest_on(design: Design, angle: F64) -> Bool {
+  claim result == mark_holds(design, angle)
+
+  outline = at_rest(design.outline, design.mark, angle)
+  cutouts = design.cutouts.map(ring => at_rest(ring, design.mark, angle))
+  top = -most_settling - hair
+  prove every i, ring in design.cutouts {
+    identical(cutouts[i][..], hanging(ring, design.mark, angle))
+  }
+
+  if plumb.meets_border(outline, top, hair) { return true }
+  if cutouts.any(ring => plumb.meets_border(ring, top, hair)) { return true }
+  is_on_metal = polygon.contains(outline, Point {})
+    and not cutouts.any(ring => polygon.contains(ring, Point {}))
+  prove is_on_metal == is_metal(design, angle, 0.0)
+  prove every y: F64 {
+    if top <= y <= hair { is_on_metal == is_metal(design, angle, y) }
+  }
+
+  is_on_metal
 }
 
 fn bounds_of(parts: [Rect]) -> Rect {

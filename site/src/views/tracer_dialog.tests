@@ -1,10 +1,10 @@
 import test_tabs { BrowserTab, css, open_tab }
 import ../geometry/point { point }
-import ../geometry/polygon
+import ../geometry/polygon { box }
 import ../rules/board { at, bar, hung }
 import ../rules/catalog
 import ../rules/design { Design }
-import ../rules/tool { bar_design, frame_design }
+import ../rules/tool { bar_design, frame_design, walk_to_metal }
 import ./helpers { named, open_with, stored_plan, tools }
 
 with test_tabs
@@ -83,7 +83,7 @@ test "a tangled outline and a bad mark are explained, and can be taken back" {
   expect shown_advice(tab).starts_with("The lines cross each other.")
   for _ in 0..4 { tab.click("Step back") }
   click_sheet(tab, plate[1..] + [(20, 20)])
-  expect shown_advice(tab).starts_with("A hook there wouldn't touch the tool.")
+  expect shown_advice(tab) == drop_advice
   click_sheet(tab, [(180, 160)])
   expect shown_advice(tab).starts_with("That's the balance point") and tab.is_disabled("Hang it")
 }
@@ -101,7 +101,7 @@ fn trace_frame() -> BrowserTab {
 test "a hook can't hold a frame by the middle of its opening" {
   tab = trace_frame()
   click_sheet(tab, [(180, 110)])
-  expect shown_advice(tab).starts_with("A hook there wouldn't touch the tool.")
+  expect shown_advice(tab) == drop_advice
   expect tab.is_disabled("Hang it")
 }
 
@@ -163,22 +163,22 @@ test "a longer length widens the gap above the mark, which then has to be moved"
   expect tools(tab).size == 1
 }
 
-// How far a spot is from the frame's metal, on whichever side of it.
-fn gap_to_frame(x: Int, y: Int) -> F64 {
-  outside = F64(max(0, max(100 - x, x - 260))).hypot(F64(max(0, max(20 - y, y - 280))))
-  in_opening = max(0, min(min(x - 115, 245 - x), min(y - 35, 200 - y)))
-  max(outside, F64(in_opening))
-}
-
-test "a mark is accepted just when it's within 15 mm of the metal" {
+test "as the mark is dragged about, it's accepted just when it holds" {
   set_time_limit(120s)
+  frame = Design {
+    ..bar_design(1, 1),
+    outline: box(100, 20, 260, 280),
+    cutouts: [box(115, 35, 245, 200)],
+  }
+
   tab = trace_frame()
   tab.point_at(css("#tracing"), 180.0, 280.0)
   tab.pointer_down()
-  for x in [83, 87, 108, 128, 132, 200, 232, 277] {
-    for y in [3, 7, 48, 52, 183, 187, 240] {
+  for x in [83, 87, 108, 117, 128, 132, 200, 232, 277] {
+    for y in [3, 7, 41, 48, 52, 183, 187, 240] {
       tab.point_at(css("#tracing"), F64(x), F64(y))
-      expect tab.is_enabled("Hang it") == (gap_to_frame(x, y) <= 15.0)
+      gap = walk_to_metal(Design { ..frame, mark: point(F64(x), F64(y)) })
+      expect tab.is_enabled("Hang it") == (gap <= 8.0)
     }
   }
 }
