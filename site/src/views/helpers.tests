@@ -41,3 +41,21 @@ pub fn tools(tab: BrowserTab) -> List<Text> {
     tab.name_of(css("#board > :nth-child({i + 1} of .tool)"))
   })
 }
+
+// Those of them that have the warning that they would drop.
+pub fn would_drop(tab: BrowserTab) -> List<Text> {
+  var found = List<Text>()
+  for i, label in tools(tab) {
+    if tab.is_visible(css("#board > :nth-child({i + 1} of .tool) .drops")) { found.push(label) }
+  }
+
+  found
+}
+
+// The tools that the printout warns of. It then goes back to the board.
+pub fn printed_drops(tab: BrowserTab) -> List<Text> {
+  tab.click("Printout")
+  found = tab.texts(css(".dropping li"))
+  tab.click("Board")
+  found
+}

@@ -1,10 +1,13 @@
-import test_tabs { css, open_tab, wait }
-import ../rules/board { at, bar, hung }
+import test_tabs { BrowserTab, css, open_blank_tab, open_tab, wait }
+import ../rules/board { at, bar, board_of, hung }
+import ../rules/catalog
 import ../rules/design { Design }
 import ../rules/panel { Hole }
-import ../rules/tool { bar_design }
+import ../rules/plan { Plan }
+import ../rules/saving
+import ../rules/tool { bar_design, frame_design }
 import ../geometry/point { point }
-import ./helpers { named, open_with, tools }
+import ./helpers { named, open_with, printed_drops, tools, would_drop }
 
 with test_tabs
 
@@ -97,4 +100,52 @@ test "tidying gathers each job, and is one step to undo" {
   expect tab.is_visible("The board is already tidy.")
   tab.click("Undo")
   expect tools(tab) == before
+}
+
+fn open_frame_over_lever(mark_y: Int) -> BrowserTab {
+  lever = catalog.designs.first_where(it => it.name == "Tire lever") else panic("there's one")
+  board = board_of([at(hung(frame_design(50, mark_y)), 9, 4), at(hung(lever), 9, 13)], columns: 48)
+  tab = open_blank_tab()
+  tab.store(:local, "plan", saving.to_text(Plan { board, benches: 1 }))
+  tab.visit("/")
+  tab
+}
+
+const drop_warning = "It would drop from here. Choose Edit outline, and put the mark just under the edge that rests on the hook."
+
+test "a saved tool that would drop stays where it was, and is pointed out" {
+  tab = open_frame_over_lever(each(85, 50))
+  expect tools(tab) == ["Frame at E10, F10", "Tire lever at N10, O10"]
+  expect would_drop(tab) == ["Frame at E10, F10"] and printed_drops(tab) == would_drop(tab)
+  tab.click("Frame")
+  expect tab.is_visible(drop_warning)
+  tab.press_in("Tire lever at N10, O10", "enter")
+  expect not tab.is_visible(drop_warning)
+}
+
+test "the warning ends once the mark holds, and Undo brings it back" {
+  tab = open_frame_over_lever(85)
+  tab.click("Frame")
+  tab.click("Edit outline")
+  tab.point_at(css("#tracing"), 50.0, 17.0)
+  tab.pointer_down()
+  tab.pointer_up()
+  tab.click("Hang it")
+  expect would_drop(tab) == [] and not tab.is_visible(drop_warning) and printed_drops(tab) == []
+  tab.click("Undo")
+  expect would_drop(tab) == ["Frame at E10, F10"] and printed_drops(tab) == would_drop(tab)
+}
+
+test "a tool can have both warnings, and neither hides the other" {
+  tab = open_with([named("File", 0, 1), at(hung(frame_design(50, 85)), 18, 6)])
+  (drops, stray) = (css("#tool-2 .drops"), css("#tool-2 .stray"))
+  expect not tab.bounding_box(drops).overlaps(tab.bounding_box(stray))
+  tab.click("Frame")
+  expect tab.is_visible(drop_warning)
+    and tab.is_visible("It hangs apart from the other General tools.")
+}
+
+test "the example has no tool that would drop" {
+  tab = open_tab("/")
+  expect would_drop(tab) == [] and printed_drops(tab) == []
 }

@@ -1,7 +1,8 @@
 import test_tabs { BrowserTab, css, open_tab }
-import ../rules/board { at, bar, board_of }
+import ../rules/board { at, bar, board_of, hung }
 import ../rules/plan { Plan }
 import ../rules/saving
+import ../rules/tool { frame_design }
 import ./helpers { named, open_with, shown, tools }
 
 with test_tabs
@@ -164,4 +165,12 @@ test "an empty board has nothing to print" {
   tab = open_with([])
   tab.click("Printout")
   expect tab.is_visible("There's nothing to print until the board has a tool on it.")
+}
+
+test "on paper, the tools that would drop are named before anything else" {
+  frame = hung(frame_design(50, 85))
+  tab = open_with([at(frame, 15, 9), named("File", 2, 1), at(frame, 9, 4)])
+  tab.set_printing(true)
+  expect tab.texts(css(".dropping li")) == ["Frame at E10, F10", "Frame at J16, K16"]
+  expect tab.bounding_box(css(".dropping")).y < tab.bounding_box(css(".map")).y
 }
