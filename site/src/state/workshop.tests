@@ -6,7 +6,8 @@ import ../rules/board { at, hung }
 import ../rules/catalog
 import ../rules/design { Job }
 import ../rules/hook { Hook }
-import ../views/helpers { open_with }
+import ../rules/tool { frame_design, walk_to_metal }
+import ../views/helpers { open_with, printed_drops, tools, would_drop }
 
 with test_tabs
 
@@ -90,16 +91,26 @@ fn take_step(tab: BrowserTab, edit model: Model, step: Step) {
   }
 }
 
-fn expect_to_follow_the_model(steps: [Step]) {
-  (scissors, wrench) = (from_catalog("Scissors"), from_catalog("Spoke wrench"))
-  tab = open_with([at(hung(scissors), 4, 1), at(hung(wrench), 18, 1)], blocked: screws)
-  var model = Model { designs: [scissors, wrench], benches: 2 }
+fn expect_to_follow_the_model(first: Design, steps: [Step]) {
+  wrench = from_catalog("Spoke wrench")
+  tab = open_with([at(hung(first), 4, 3), at(hung(wrench), 18, 1)], blocked: screws)
+  var model = Model { designs: [first, wrench], benches: 2 }
   for step in steps {
     take_step(tab, edit model, step)
     saved = saving.save(helpers.stored_plan(tab))
     expect saved.tools.map(entry => entry.design) == model.designs
     expect saved.benches == model.benches and saved.panel.blocked == screws
     expect tab.count(css("#board .tool")) == model.designs.size
+
+    // The warning is on just the tools that have no metal to rest on.
+    labels = tools(tab)
+    var dropping = List<Text>()
+    for i, drawn in model.designs {
+      if walk_to_metal(drawn) > 8.0 { dropping.push(labels[i]) }
+    }
+
+    expect would_drop(tab) == dropping
+    if not dropping.is_empty() { expect printed_drops(tab).sorted() == dropping.sorted() }
   }
 }
 
@@ -118,12 +129,24 @@ const every_kind: List<Step> = [
   :duplicate(0),
 ]
 
-test "each kind of change alters only what it's meant to" { expect_to_follow_the_model(every_kind) }
+test "each kind of change alters only what it's meant to" {
+  set_time_limit(120s)
+  expect_to_follow_the_model(each(from_catalog("Scissors"), frame_design(50, 85)), every_kind)
+}
 
 test "and so it does in other orders" {
   set_time_limit(120s)
   var rng = random.new(each(1, 2, 3, 4, 5, 6))
   var steps = copy every_kind
   rng.shuffle(edit steps)
-  expect_to_follow_the_model(steps)
+  expect_to_follow_the_model(from_catalog("Scissors"), steps)
+}
+
+test "in any order, a tool that would drop keeps its warning, and so do its copies" {
+  set_time_limit(120s)
+  var rng = random.new(each(1, 2, 3))
+  var steps = copy every_kind
+  rng.shuffle(edit steps)
+  copies: List<Step> = [:duplicate(0), :remove(1), :duplicate(0)]
+  expect_to_follow_the_model(frame_design(50, 50), copies + steps)
 }
