@@ -31,16 +31,17 @@ A keyboard is enough. On the tracing sheet the arrow keys move a pen, and Space 
 3. Every tool can be lifted off while the others stay put, with 4 mm to spare from each other tool and hook.
 4. The hook list matches the board exactly.
 5. No tool is hung from the tracer, or picked from the shelf, unless its mark **holds**. It holds if it's on the metal, its border included, or if there's metal straight above it within 8 mm as the tool hangs. That's the same for every hook, and the page never moves a mark.
+6. A tool on the board has the warning that it would drop exactly when its mark doesn't hold. That's a red triangle on the board, a sentence when it's selected, and its name and holes at the top of the printout.
 
 ## What the brief left open
 
 - **Lifting off** is straight up and then straight out. A tool rises by its hook's lip and 5 mm more, and from a ring holder by all that hangs below the ring and 5 mm more. That may take it above the board's top edge, where the wall is taken to be clear.
 - **The balance point** is that of a flat shape that's equally thick all over, less its cut-outs, and it can't be adjusted. A tool with a heavy head may really hang at a somewhat different angle. The mark is taken to be a free pivot, and the page doesn't judge whether a hook suits a tool.
 - **A mark that holds** has its limits. The tool may still settle a few millimeters, a mark on the metal is taken on trust, and the page doesn't judge whether a tool could slip off sideways. A mark within 3 mm of the balance point is refused too, since the tool would spin.
-- **A mark that doesn't hold** can come only from a saved plan, which opens with nothing moved if the mark is inside the outline or within 15 mm of it. The mark has to be moved before that tool can be hung from the tracer.
+- **A mark that doesn't hold** can come only from a saved plan, which opens with nothing moved if the mark is inside the outline or within 15 mm of it. Rules 1 to 3 take that tool to hang where it's shown. It can be moved, changed, copied and tidied, but the tracer won't hang it until its mark holds.
 - **A photo has no scale,** so each new one needs the tool's length, in whole millimeters.
 - **Sizes.** Holes are an inch apart. The four hooks and the twenty tools have typical sizes, and not any maker's, so compare them with yours. Nothing can hang inside another tool's cut-out.
-- **Keeping a job together** is a help and not a rule. A tool that's more than 100 mm from its job's main group is allowed, but gets a warning and a button that brings it back.
+- **Keeping a job together** is a help and not a rule. A tool that's more than 100 mm from its job's main group is allowed, but gets a round yellow warning and a button that brings it back.
 - **A plan that breaks a rule,** as one edited by hand might, is refused whole.
 
 ## What's proved
@@ -52,8 +53,8 @@ The rules see each tool as thin rectangles. Those are proved to cover every poin
 - A hook's pegs fill its block of holes, and the room that's kept for it reaches 4 mm past each peg's middle and its seat.
 - A place is accepted exactly when the rules allow it for those rectangles. Hanging or removing one tool moves no other, and a refusal changes nothing.
 - The search for a place finds an allowed one whenever there is one, and none is nearer to the hole that it was aimed at. So a new tool lacks room only if no hole allows it. The list of holes to light up has exactly the allowed ones.
-- The hook list has exactly one line for each tool, with its name, job, hook and holes. Each kind of hook is bought as many times as it's on the board, for each bench.
-- Tidying and resizing lose no tool, add none and change none, and each hole that's still on the board stays blocked or free. Tidying never leaves more tools with a warning than there were. Blocking or freeing one hole changes no other.
+- The hook list has exactly one line for each tool, with its name, job, hook and holes. Each kind of hook is bought as many times as it's on the board, for each bench. The list of tools that would drop has exactly those whose marks don't hold, with their names and holes.
+- Tidying and resizing lose no tool, add none and change none, and each hole that's still on the board stays blocked or free. Tidying never leaves more tools apart from their jobs than there were. Blocking or freeing one hole changes no other.
 - Saving and opening keep the board's size, its blocked holes, the number of benches and every tool's design and hole.
 - A traced tool has exactly the outline, cut-outs and mark that are on the tracing sheet, and entering its length scales all three alike.
 - A silhouette is the outline that the rules are about, with all of its cut-outs. Its parts are at most 188 by 229 mm, and every point of every tool and hook is in a part that's on some sheet.
@@ -66,7 +67,7 @@ The proofs stop at the functions in geometry/ and rules/. None says that the pag
 - That the rectangles are no more than 2.2 mm too large, so that a place isn't refused for nothing. The lift rule is also compared with a slow model that lifts the true outlines.
 - Each hook's size, lip and seat.
 - Keeping jobs together, which is compared with trying every hole, and that tidying or resizing finds a layout at all. Tidy tries several, and can miss one that would fit a very full board.
-- That each button changes only what it should. The saved plan is compared with a plain model after each kind of change.
+- That each button changes only what it should. The saved plan is compared with a plain model after each kind of change, and so are the warnings that a tool would drop.
 - Writing and reading a plan's JSON, that a good plan is never refused, undo, and what each press or key does while tracing.
 - That work isn't lost: the questions before leaving, a tracing that's put aside, full storage and a tab that has missed a save.
 - That "straight above" is the line from the balance point through the mark, which is compared with a walk along that line. That a tool has the length that was typed.

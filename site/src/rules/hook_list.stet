@@ -36,6 +36,21 @@ pub fn fittings(board: Board) -> List<Fitting> {
   lines
 }
 
+// The lines for the tools that would drop, in the same order.
+pub fn dropping(board: Board) -> List<Fitting> {
+  claim every id, place in board.places {
+    result.count(line => line.id == id) == if place.tool.is_held { 0 } else { 1 }
+  }
+
+  claim every line in result {
+    board.places.get(line.id) is some(place)
+      and line.tool == place.tool.design.name
+      and line.holes == place.pegs()
+  }
+
+  fittings(board).filter(line => not board.places[line.id].tool.is_held)
+}
+
 // How many of one kind of hook to buy.
 pub data Purchase { hook: Hook, per_board: Int, total: Int }
 

@@ -2,7 +2,7 @@ import ../geometry/point { point }
 import ../geometry/polygon { box }
 import ./board { at, board_of, hung }
 import ./plan { example }
-import ./tool { bar_design }
+import ./tool { bar_design, frame_design }
 
 test "a plan reads back the same" { expect from_text(to_text(example())) == example() }
 
@@ -40,6 +40,13 @@ test "a saved tool that's marked in the middle of a cut-out doesn't cost the who
 
   plan = Plan { board: board_of([at(hung(frame), 8, 8)]), benches: 1 }
   expect not hung(frame).is_held and from_text(to_text(plan)) == plan
+}
+
+test "a tool that would drop still has to be clear of the others where it's shown" {
+  lever = SavedTool { ..save(example()).tools[2], hole: Hole { column: 9, row: 13 } }
+  frame = SavedTool { design: frame_design(50, 50), hole: Hole { column: 9, row: 4 } }
+  saved = SavedPlan { panel: Panel { columns: 48, rows: 24 }, benches: 1, tools: [frame, lever] }
+  expect restore(saved) fails Unusable { why: "Frame could no longer be lifted off." }
 }
 
 expect from_text("[1, 2]") fails Unusable { why: "It isn't a tool board plan." }

@@ -26,6 +26,10 @@
 .stray circle { fill: #ffd966 }
 .stray path { stroke: #141b1f; stroke-width: 2.6; stroke-linecap: round }
 
+/* This warning differs in shape and place as well as in color. */
+.drops path { fill: none; stroke: white; stroke-width: 2.4; stroke-linecap: round; stroke-linejoin: round }
+.drops .sign { fill: #d92d20; stroke-width: 1.5 }
+
 .lifting { animation: lift 2.4s ease-in-out }
 
 @keyframes lift {

@@ -11,3 +11,4 @@ h2 { min-width: 0; font-size: 1.1rem; overflow-wrap: anywhere }
 .pair select { width: 100%; min-width: 0 }
 .apart { padding: 0.6rem; border-radius: var(--radius); background: rgb(246 194 68 / 0.2); font-size: 0.875rem }
 .apart p { margin: 0 0 0.4rem }
+.alert { margin: 0; font-size: 0.875rem }

@@ -44,6 +44,12 @@ pub view Inspector(id: Int, place: Place) {
     <button on.click={hanging_tool.show_lift(id)}>"Show the lift"</button>
     <button on.click={tracer.open(id)}>"Edit outline"</button>
   </div>
+  if not @tool.is_held {
+    <p class="alert danger">
+      "It would drop from here. Choose Edit outline, and put the mark just under the edge that rests "
+      "on the hook."
+    </p>
+  }
   if workshop.strays.has(id) {
     <div class="apart">
       <p>"It hangs apart from the other {@tool.design.job.label} tools."</p>

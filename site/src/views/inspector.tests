@@ -102,9 +102,10 @@ test "tidying gathers each job, and is one step to undo" {
   expect tools(tab) == before
 }
 
-fn open_frame_over_lever(mark_y: Int) -> BrowserTab {
+fn open_frame_over_lever(mark_y: Int, lever_row: Int) -> BrowserTab {
   lever = catalog.designs.first_where(it => it.name == "Tire lever") else panic("there's one")
-  board = board_of([at(hung(frame_design(50, mark_y)), 9, 4), at(hung(lever), 9, 13)], columns: 48)
+  board =
+    board_of([at(hung(frame_design(50, mark_y)), 9, 4), at(hung(lever), 9, lever_row)], columns: 48)
   tab = open_blank_tab()
   tab.store(:local, "plan", saving.to_text(Plan { board, benches: 1 }))
   tab.visit("/")
@@ -114,17 +115,20 @@ fn open_frame_over_lever(mark_y: Int) -> BrowserTab {
 const drop_warning = "It would drop from here. Choose Edit outline, and put the mark just under the edge that rests on the hook."
 
 test "a saved tool that would drop stays where it was, and is pointed out" {
-  tab = open_frame_over_lever(each(85, 50))
-  expect tools(tab) == ["Frame at E10, F10", "Tire lever at N10, O10"]
+  // With the higher mark the frame hangs lower, where it would cover a hook at N10.
+  (mark_y, row, lever) =
+    each((85, 13, "Tire lever at N10, O10"), (50, 14, "Tire lever at O10, P10"))
+  tab = open_frame_over_lever(mark_y, row)
+  expect tools(tab) == ["Frame at E10, F10", Text(lever)]
   expect would_drop(tab) == ["Frame at E10, F10"] and printed_drops(tab) == would_drop(tab)
   tab.click("Frame")
   expect tab.is_visible(drop_warning)
-  tab.press_in("Tire lever at N10, O10", "enter")
+  tab.press_in(lever, "enter")
   expect not tab.is_visible(drop_warning)
 }
 
 test "the warning ends once the mark holds, and Undo brings it back" {
-  tab = open_frame_over_lever(85)
+  tab = open_frame_over_lever(85, 13)
   tab.click("Frame")
   tab.click("Edit outline")
   tab.point_at(css("#tracing"), 50.0, 17.0)

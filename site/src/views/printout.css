@@ -6,6 +6,10 @@ section { display: grid; grid-template-columns: minmax(0, 1fr); align-content: s
 h2 { break-after: avoid }
 p { margin: 0 }
 
+.dropping { padding: 0.6rem 0.9rem; border: 2px solid #d92d20; border-radius: var(--radius) }
+.dropping ul { display: flex; flex-wrap: wrap; column-gap: 2em; margin: 0.3rem 0 0; padding-inline-start: 1.2em }
+.dropping li { margin: 0; font-weight: 600; overflow-wrap: anywhere }
+
 @media print {
   .controls { display: none }
   .hook-list, section { display: block }
@@ -13,4 +17,5 @@ p { margin: 0 }
   /* If anything stuck out past the margin, the browser would shrink the silhouettes to fit it. */
   .hook-list { overflow-x: clip }
   h2 { margin: 4mm 0 1mm }
+  .dropping h2 { margin-top: 0 }
 }

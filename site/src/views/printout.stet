@@ -1,5 +1,6 @@
 // All that goes to the printer.
 import icons { Icon }
+import ../rules/hook_list
 import ../rules/plan { Benches }
 import ../state/workshop
 import ./board_map { BoardMap }
@@ -32,6 +33,7 @@ pub view Printout() {
     </button>
     <button class="primary" on.click={Window.print()}><Icon name={icons.printer}/>"Print"</button>
   </div>
+  <Dropping/>
   <article class="hook-list">
     <section>
       <h2>"The board"</h2>
@@ -48,4 +50,22 @@ pub view Printout() {
     </section>
   </article>
   <Silhouettes board={workshop.board}/>
+}
+
+// It comes first and is set close, so that even a long list is on the first page.
+view Dropping() {
+  live lines = hook_list.dropping(workshop.board)
+
+  if @lines.is_empty() { return }
+  <div class="dropping">
+    <h2>"{Int(@lines.size).with_noun("tool")} would drop"</h2>
+    <p>
+      "Don't put these up from this printout. Move each one's mark in the planner, and print again."
+    </p>
+    <ul>
+      for line in @lines key line.id {
+        <li>"{line.tool} at {line.holes.map(hole => hole.label()).join(", ")}"</li>
+      }
+    </ul>
+  </div>
 }
