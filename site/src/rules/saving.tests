@@ -24,7 +24,10 @@ test "so does one with the largest board, the most benches and a hundred tools w
 test "a plan that breaks a rule is refused, with the reason" {
   var saved = save(example())
   saved.tools[1].hole = saved.tools[0].hole
-  expect restore(saved) fails Unusable { why: "The hook for Mini pump is in one of those holes." }
+  expect restore(saved) fails Unusable {
+    why: "Pressure gauge couldn't be hung at O31, P31. The hook for Mini pump is in one of those holes.",
+  }
+
   saved.tools[1].hole = Hole { column: 200, row: 200 }
   expect restore(saved) fails Unusable { why: "Pressure gauge is off the board." }
   saved.tools[0].design.outline = []
@@ -46,7 +49,9 @@ test "a tool that would drop still has to be clear of the others where it's show
   lever = SavedTool { ..save(example()).tools[2], hole: Hole { column: 9, row: 13 } }
   frame = SavedTool { design: frame_design(50, 50), hole: Hole { column: 9, row: 4 } }
   saved = SavedPlan { panel: Panel { columns: 48, rows: 24 }, benches: 1, tools: [frame, lever] }
-  expect restore(saved) fails Unusable { why: "Frame could no longer be lifted off." }
+  expect restore(saved) fails Unusable {
+    why: "Tire lever couldn't be hung at N10, O10. Frame could no longer be lifted off.",
+  }
 }
 
 expect from_text("[1, 2]") fails Unusable { why: "It isn't a tool board plan." }
