@@ -1,6 +1,7 @@
 import ../geometry/point { point }
 import ../geometry/polygon { box }
 import ./board { at, board_of, hung }
+import ./hook { Hook }
 import ./plan { example }
 import ./tool { bar_design, frame_design }
 
@@ -32,6 +33,27 @@ test "a plan that breaks a rule is refused, with the reason" {
   expect restore(saved) fails Unusable { why: "Pressure gauge is off the board." }
   saved.tools[0].design.outline = []
   expect read_checked(json.encode(saved)) is none
+}
+
+test "wherever a tool is refused, on any hook, the reason starts with its name" {
+  (hook, length) = (each(Hook.all), each(15, 100))
+  panel = Panel { columns: 12, rows: 12, blocked: [Hole { column: 1, row: 3 }] }
+  first = SavedTool { design: bar_design(60, 60, hook: :ring), hole: Hole { column: 6, row: 6 } }
+  design = Design { ..bar_design(16, length, hook: hook), name: "Gauge" }
+  var refused = 0
+  for column in -1..=12 {
+    for row in -1..=12 {
+      tools = [first, SavedTool { design, hole: Hole { column, row } }]
+      _ = restore(SavedPlan { panel, benches: 1, tools }) catch problem {
+        expect problem.why.starts_with("Gauge")
+        refused += 1
+        continue
+      }
+    }
+  }
+
+  // That many are off the board.
+  expect refused > 52
 }
 
 test "a saved tool that's marked in the middle of a cut-out doesn't cost the whole plan" {
