@@ -42,7 +42,7 @@ A keyboard is enough. On the tracing sheet the arrow keys move a pen, and Space 
 - **A photo has no scale,** so each new one needs the tool's length, in whole millimeters.
 - **Sizes.** Holes are an inch apart. The four hooks and the twenty tools have typical sizes, and not any maker's, so compare them with yours. Nothing can hang inside another tool's cut-out.
 - **Keeping a job together** is a help and not a rule. A tool that's more than 100 mm from its job's main group is allowed, but gets a round yellow warning and a button that brings it back.
-- **A plan that breaks a rule,** as one edited by hand might, is refused whole.
+- **A plan that breaks a rule,** as one edited by hand might, is refused whole. A reason that's about a tool starts with that tool's name.
 
 ## What's proved
 

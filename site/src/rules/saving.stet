@@ -50,7 +50,8 @@ pub fn restore(saved: SavedPlan) -> Plan fails Unusable {
     if not saved.panel.is_in_grid(entry.hole) { fail Unusable { why: "{name} is off the board." } }
     place = Place { tool: Frozen.of(tool), hole: entry.hole }
     board.hang(i + 1, place) catch refusal {
-      fail Unusable { why: wording.reason(board, place, refusal) }
+      reason = wording.reason(board, place, refusal)
+      fail Unusable { why: "{name} couldn't be hung at {wording.holes(place)}. {reason}" }
     }
   }
 
