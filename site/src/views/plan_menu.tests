@@ -1,5 +1,7 @@
+import json
 import test_tabs { BrowserTab, css, open_blank_tab, open_tab }
 import ../rules/panel { Hole }
+import ../rules/saving
 import ./helpers { named, open_with, plan_text, stored_plan, tools }
 
 with test_tabs
@@ -91,9 +93,58 @@ test "a stored plan that's damaged is set aside, and not overwritten" {
   tab.store(:local, "plan", damaged)
   tab.visit("/")
   expect tab.count(css(".tool")) == 20
-  expect tab.is_visible("The saved plan couldn't be read, so this is the example board.")
+  expect tab.is_visible("A plan that was saved in this browser couldn't be read.")
   tab.click("Add Tire lever")
   expect tab.stored(:local, "plan.unread") == damaged
+}
+
+fn download_unread(tab: BrowserTab) -> List<u8> {
+  tab.click("Download it")
+  (tab.downloads().last() else panic("nothing was downloaded")).body
+}
+
+fn shown_reasons(tab: BrowserTab) -> List<Text> { tab.texts(css(".unread .reason")) }
+
+test "a plan that can't be read stays within reach, with the reason, until it's dismissed" {
+  var saved = saving.save(plan.example())
+  saved.tools[2].hole = saved.tools[1].hole
+  damaged = json.encode(saved)
+  reason =
+    "Tire lever couldn't be hung at O40, P40. The hook for Pressure gauge is in one of those holes."
+
+  tab = open_blank_tab()
+  tab.store(:local, "plan", damaged)
+  tab.visit("/")
+  expect tab.count(css(".tool")) == 20 and shown_reasons(tab) == [Text(reason)]
+  tab.click("Add Tire lever")
+  tab.reload()
+  expect tab.count(css(".tool")) == 21 and shown_reasons(tab) == [Text(reason)]
+  expect download_unread(tab) == damaged.bytes
+  tab.click("Dismiss this notice")
+  tab.reload()
+  expect shown_reasons(tab) == []
+
+  (file, before) = (tab.downloads()[0], stored_plan(tab))
+  tab.add_file(file.name, "application/json", file.body)
+  tab.type(css("header input[type=file]"), file.name)
+  expect tab.is_visible("{file.name} wasn't opened. {reason}")
+  expect stored_plan(tab) == before and shown_reasons(tab) == []
+
+  tab.store(:local, "plan", `{"panel":`)
+  tab.reload()
+  expect shown_reasons(tab) == ["It isn't a tool board plan."]
+  expect download_unread(tab) == `{"panel":`.bytes
+}
+
+test "the notice fits a phone, and isn't printed" {
+  tab = open_blank_tab()
+  tab.store(:local, "plan", "damaged")
+  tab.visit("/")
+  tab.resize(390, 800)
+  tab.click("Printout")
+  expect tab.is_visible(css(".unread")) and not tab.overflows_horizontally(css("html"))
+  tab.set_printing(true)
+  expect not tab.is_visible(css(".unread"))
 }
 
 test "the browser asks before a reload takes a change that couldn't be saved" {
