@@ -1,4 +1,5 @@
 import json
+import random
 import test_tabs { BrowserTab, css, open_blank_tab, open_tab }
 import ../rules/panel { Hole }
 import ../rules/saving
@@ -134,6 +135,82 @@ test "a plan that can't be read stays within reach, with the reason, until it's 
   tab.reload()
   expect shown_reasons(tab) == ["It isn't a tool board plan."]
   expect download_unread(tab) == `{"panel":`.bytes
+}
+
+// Damage comes while a tab is closed, while it's listening, or while it's asleep before a change.
+type Event = damage_and_reload | damage | damage_and_change | change | reload | dismiss
+
+const damaged_texts: List<Text> = [`{"panel":`, "", "\u{feff} Démonte-pneu\r\n🔧\n"]
+
+test "whatever happens in either tab, both offer the newest unread text until it's dismissed" {
+  set_time_limit(120s)
+  var rng = random.new(each(0..8))
+  tabs = [open_with([named("File", 2, 1)]), open_tab("/")]
+  var offered: Text? = none
+  for _ in 0..20 {
+    (event, tab) = (Event.all[rng.below(6)], tabs[rng.below(2)])
+    text = damaged_texts[rng.below(3)]
+    if event is :damage_and_reload | :damage | :damage_and_change {
+      if tab.stored(:local, "plan") != text { offered = text }
+      tab.store(:local, "plan", text, is_heard: event == :damage)
+    }
+
+    match event {
+      :damage => {}
+      :reload | :damage_and_reload => tab.reload()
+      :change | :damage_and_change => tab.click("Add Tire lever")
+      :dismiss => if offered.take() is not none { tab.click("Dismiss this notice") }
+    }
+
+    for shown in tabs {
+      expect shown.is_visible(css(".unread")) == (offered is not none)
+      if offered is some(newest) { expect download_unread(shown) == newest.bytes }
+    }
+  }
+}
+
+test "a text that comes back is the newest again, whether or not it had been dismissed" {
+  tab = open_with([])
+  for text in ["first", "second", "first"] {
+    if tab.is_visible(css(".unread")) and each(false, true) { tab.click("Dismiss this notice") }
+    tab.store(:local, "plan", text)
+    tab.click("Add Tire lever")
+    tab.reload()
+    expect download_unread(tab) == text.bytes
+  }
+}
+
+test "a tab that was asleep doesn't dismiss a newer text than it showed" {
+  tab = open_with([])
+  tab.store(:local, "plan", "older")
+  tab.store(:local, "plan", "newer", is_heard: false)
+  tab.click("Dismiss this notice")
+  tab.reload()
+  expect download_unread(tab) == "newer".bytes
+}
+
+test "an unread text is offered while the storage is full, and kept once it isn't" {
+  tab = open_blank_tab()
+  tab.store(:local, "plan", "damaged")
+  tab.set_storage_full(true)
+  tab.visit("/")
+  tab.click("Add Tire lever")
+  expect download_unread(tab) == "damaged".bytes
+  tab.set_storage_full(false)
+  tab.click("Add Tire lever")
+  tab.reload()
+  expect tools(tab).size == 22 and download_unread(tab) == "damaged".bytes
+}
+
+test "the newest text that was set aside before there were notices is offered too" {
+  tab = open_with([named("File", 2, 1)])
+  tab.store(:local, "plan.unread", "first")
+  for n in 2..=10 { tab.store(:local, "plan.unread.{n}", "text {n}") }
+  tab.reload()
+  expect tools(tab) == ["File at B3, C3"] and download_unread(tab) == "text 10".bytes
+  tab.click("Dismiss this notice")
+  for _ in 0..2 { tab.reload() }
+  expect not tab.is_visible(css(".unread")) and tab.stored(:local, "plan.unread.10") == "text 10"
 }
 
 test "the notice fits a phone, and isn't printed" {
