@@ -9,10 +9,6 @@ It's one web page with no server. It's written in Stet, whose pages are experime
     stet prove          # proves the claims
     stet release        # writes the site to site/dist
 
-## Questions for the owner
-
-1. **Should a plan that breaks a rule open without the tools at fault?** It's refused whole. If it's the browser's own copy, the example shows instead, and the old text is kept under the key `plan.unread`, where only the browser's developer tools can reach it.
-
 ## Using it
 
 - **Add a tool** from the shelf, or **trace your own** by clicking round it, over a photo if you like. Mark where it hangs, and it swings to rest. It goes next to the other tools for its job. If there's no room, **Put aside** keeps the tracing on the shelf while you make some.
@@ -21,6 +17,8 @@ It's one web page with no server. It's written in Stet, whose pages are experime
 - **Printout** has a map, the hooks to buy for all the benches, where each hook goes, and the silhouettes. Print at 100% on A4 or Letter, and check the ruler on a sheet.
 
 The plan is kept in the browser, and can be downloaded and opened elsewhere. A browser that crashes can lose the last minute. Undo, a photo and an unfinished tracing last only until the page is closed, and the browser asks before it leaves a tracing or a plan that couldn't be saved. A change in a tab that has missed another tab's save isn't made, and the newer plan is shown.
+
+If the browser's copy can't be read, the page opens with the example, and a tab that's already open keeps its plan. A notice gives the reason and downloads the text exactly as it was stored. It's about the newest such text, isn't printed, and stays until it's dismissed. Dismissing erases nothing, but the text is then only under the key `plan.unread`, or `plan.unread.2` and so on, where it takes the browser's developer tools to reach it.
 
 A keyboard is enough. On the tracing sheet the arrow keys move a pen, and Space clicks or drags. A hole to block can be typed.
 
@@ -70,6 +68,7 @@ The proofs stop at the functions in geometry/ and rules/. None says that the pag
 - That each button changes only what it should. The saved plan is compared with a plain model after each kind of change, and so are the warnings that a tool would drop.
 - Writing and reading a plan's JSON, that a good plan is never refused, undo, and what each press or key does while tracing.
 - That work isn't lost: the questions before leaving, a tracing that's put aside, full storage and a tab that has missed a save.
+- The notice about a plan that can't be read, which is compared with a plain model as two tabs meet damage, changes, reloads and dismissals. That a reason names its tool.
 - That "straight above" is the line from the balance point through the mark, which is compared with a walk along that line. That a tool has the length that was typed.
 - Where each part goes on its sheet, and all that's drawn, printed or downloaded. The tests read back the hook list's tables and CSV, the map, and each part's window, cut-outs, pegs and join lines, and measure the silhouettes, captions and labels in Chromium's print layout. test/page_breaks.mjs prints the example to PDF on A4 and Letter, and counts one page for each sheet.
 

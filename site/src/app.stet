@@ -7,12 +7,14 @@ import widgets/toasts
 import widgets/tooltips
 import ./state/drag
 import ./state/tracer
+import ./state/unread
 import ./state/workshop
 import ./views/keys
 import ./views/plan_menu { PlanMenu }
 import ./views/planner { Planner }
 import ./views/printout { Printout }
 import ./views/tracer_dialog { TracerDialog }
+import ./views/unread_notice { UnreadNotice }
 
 table Screen | label: Str {
   board      | "Board"
@@ -59,6 +61,7 @@ view Page() {
       <div class="row actions"><PlanMenu/></div>
     </header>
     <main>
+      if unread.text is some(text) { <UnreadNotice text={text}/> }
       <tabs.Panel id="screens">
         match @screen {
           :board => <Planner/>

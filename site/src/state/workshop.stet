@@ -13,6 +13,7 @@ import ../rules/search { Direction }
 import ../rules/tidy
 import ../rules/tool { Tool }
 import ../rules/wording
+import ./unread
 
 live stored = storage.slot(
   "plan",
@@ -56,11 +57,16 @@ pub fn redo() {
 // A tab that was frozen may have missed another's save. It then takes that plan, and returns false.
 fn store() -> ignorable Bool {
   (seen, changed) = (copy @stored.value, saving.save(@plan))
+
+  // It may have missed damage too, which this save would hide.
+  look_for_damage()
   is_stored = @stored.change(newest => {
     is_seen = newest == seen
     if is_seen { newest = changed }
     is_seen
   })
+
+  look_for_damage()
 
   if not is_stored {
     follow_other_tab()
@@ -74,11 +80,14 @@ fn stored_plan() -> Plan {
   saving.restore(@stored.value) catch _ { panic("the slot holds only plans that keep the rules") }
 }
 
-task report_damage {
-  run while @stored.is_unreadable
-
-  toasts.show("The saved plan couldn't be read, so this is the example board.", kind: :warning)
+fn look_for_damage() {
+  @stored.read_again()
+  unread.refresh(if @stored.is_unreadable { Storage.get(:local, "plan") } else { none })
 }
+
+task look_for_damage_at_start { look_for_damage() }
+
+live other_tabs = storage.watch("plan", on.outside_change: look_for_damage())
 
 // Undo would erase the other tab's work, and the tools may have new ids.
 fn follow_other_tab() {

@@ -66,7 +66,9 @@ pub view HangingTool(id: Int, place: Place, is_in_the_way: Bool, on.press) {
     </g>
     <HookTip hook={@tool.design.hook}/>
     if not @tool.is_held {
-      <g class="drops"><path class="sign" d="M-15,9H15L0,36Z"/><path d="M0,14V25M-4,21L0,26L4,21"/></g>
+      <g class="drops">
+        <path class="sign" d="M-15,9H15L0,36Z"/><path d="M0,14V25M-4,21L0,26L4,21"/>
+      </g>
     }
     if workshop.strays.has(id) {
       <g class="stray" transform="translate(20,-26)"><circle r="10"/><path d="M0,-5V1M0,5v0"/></g>

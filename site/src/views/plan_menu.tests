@@ -100,8 +100,9 @@ test "a stored plan that's damaged is set aside, and not overwritten" {
 }
 
 fn download_unread(tab: BrowserTab) -> List<u8> {
+  earlier = tab.downloads().size
   tab.click("Download it")
-  (tab.downloads().last() else panic("nothing was downloaded")).body
+  tab.downloads()[earlier].body
 }
 
 fn shown_reasons(tab: BrowserTab) -> List<Text> { tab.texts(css(".unread .reason")) }
@@ -143,11 +144,13 @@ type Event = damage_and_reload | damage | damage_and_change | change | reload | 
 const damaged_texts: List<Text> = [`{"panel":`, "", "\u{feff} Démonte-pneu\r\n🔧\n"]
 
 test "whatever happens in either tab, both offer the newest unread text until it's dismissed" {
-  set_time_limit(120s)
-  var rng = random.new(each(0..8))
+  set_time_limit(300s)
+  var rng = random.new(each(0..16))
   tabs = [open_with([named("File", 2, 1)]), open_tab("/")]
   var offered: Text? = none
-  for _ in 0..20 {
+
+  // A test's browser keeps only twenty downloads.
+  for _ in 0..10 {
     (event, tab) = (Event.all[rng.below(6)], tabs[rng.below(2)])
     text = damaged_texts[rng.below(3)]
     if event is :damage_and_reload | :damage | :damage_and_change {
