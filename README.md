@@ -29,7 +29,7 @@ A keyboard is enough. On the tracing sheet the arrow keys move a pen, and Space 
 3. Every tool can be lifted off while the others stay put, with 4 mm to spare from each other tool and hook.
 4. The hook list matches the board exactly.
 5. No tool is hung from the tracer, or picked from the shelf, unless its mark **holds**. It holds if it's on the metal, its border included, or if there's metal straight above it within 8 mm as the tool hangs. That's the same for every hook, and the page never moves a mark.
-6. A tool on the board has the warning that it would drop exactly when its mark doesn't hold. That's a red triangle on the board, a sentence when it's selected, and its name and holes at the top of the printout.
+6. A tool on the board has the warning that it would drop exactly when its mark doesn't hold. That's a red triangle on the board, a sentence when it's selected, and its name and holes at the top of the printout, whose first page has room for about 200.
 
 ## What the brief left open
 

@@ -18,4 +18,5 @@ p { margin: 0 }
   .hook-list { overflow-x: clip }
   h2 { margin: 4mm 0 1mm }
   .dropping h2 { margin-top: 0 }
+  .dropping li { font-size: 8.5pt; line-height: 1.2 }
 }

@@ -1,8 +1,10 @@
 import test_tabs { BrowserTab, css, open_tab }
+import ../geometry/point { point }
 import ../rules/board { at, bar, board_of, hung }
+import ../rules/design { Design }
 import ../rules/plan { Plan }
 import ../rules/saving
-import ../rules/tool { frame_design }
+import ../rules/tool { bar_design, frame_design }
 import ./helpers { named, open_with, shown, tools }
 
 with test_tabs
@@ -173,4 +175,18 @@ test "on paper, the tools that would drop are named before anything else" {
   tab.set_printing(true)
   expect tab.texts(css(".dropping li")) == ["Frame at E10, F10", "Frame at J16, K16"]
   expect tab.bounding_box(css(".dropping")).y < tab.bounding_box(css(".map")).y
+}
+
+test "two hundred of them fit on the first page" {
+  set_time_limit(120s)
+  key = hung(Design { ..bar_design(10, 30), name: "Spoke wrench", mark: point(5.0, -2.0) })
+  board = board_of(List.filled_by(200, i => at(key, i % 50, i / 50 * 5)), columns: 96)
+  tab = open_with([])
+  tab.store(:local, "plan", saving.to_text(Plan { board, benches: 1 }))
+
+  // Inside the margins, that's as wide as A4 and as high as Letter.
+  tab.resize(718, 980)
+  tab.set_printing(true)
+  list = tab.bounding_box(css(".dropping"))
+  expect tab.count(css(".dropping li")) == 200 and list.y + list.height <= 980.0
 }
