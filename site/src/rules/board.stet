@@ -2,8 +2,9 @@
 import ../geometry/point { Point, point }
 import ../geometry/polygon
 import ../geometry/rect { millimeters }
+import ./fixture { Fixture }
 import ./panel { Hole, Panel }
-import ./place { Place, are_apart }
+import ./place { Clash, Place, are_apart }
 
 pub type Board { pub readonly panel: Panel, pub readonly places: Map<Int, Place> }
   // Every hook's pegs land on real holes, and no tool hangs over an edge.
@@ -21,11 +22,14 @@ pub type Board { pub readonly panel: Panel, pub readonly places: Map<Int, Place>
   claim every i, a in @places {
     every j, b in @places { i == j or not a.is_blocked_by(b) }
   }
+  // Every hook, and every tool all the way up its lift, keeps clear of the fixtures.
+  claim every _, place in @places { place.is_clear_of(@panel.fixtures) }
 
 // Why a tool can't go in a place. Each id is that of the other tool.
 pub type Refusal =
   | no_hole(Hole)
   | overhangs
+  | near_fixture(Fixture, Clash)
   | hole_taken(id: Int)
   | crowds(id: Int)
   | blocked_by(id: Int)
@@ -41,6 +45,7 @@ pub fn Board.new(panel: Panel) -> Board {
 pub spec fn Board.allows(self, id: Int, place: Place) -> Bool {
   (every peg in place.pegs() { @panel.has_hole(peg) })
     and place.is_within(@panel)
+    and place.is_clear_of(@panel.fixtures)
     and every other_id, other in @places { other_id == id or can_be_neighbors(place, other) }
 }
 
@@ -56,6 +61,13 @@ pub fn Board.refusal(self, id: Int, place: Place) -> Refusal? {
 
   if not place.is_within(@panel) { return :overhangs }
   if place.pegs().first_where(peg => not @panel.has_hole(peg)) is some(peg) { return :no_hole(peg) }
+
+  // The lift is blamed only if there's room at rest.
+  for clash in Clash.all {
+    if @panel.fixtures.first_where(it => place.clashes(it, clash)) is some(fixture) {
+      return :near_fixture(fixture, clash)
+    }
+  }
 
   // A hole that's taken is the plainest reason, so it comes before any other neighbor's.
   for other_id, other in @places {
@@ -105,14 +117,18 @@ pub fn Board.take_down(edit self, id: Int) {
 // Puts the same tools in the same places on another panel. Returns false if one wouldn't fit.
 pub fn Board.change_panel(edit self, panel: Panel) -> Bool {
   claim result == every _, place in @places {
-    place.is_within(panel) and every peg in place.pegs() { panel.has_hole(peg) }
+    place.is_within(panel)
+      and place.is_clear_of(panel.fixtures)
+      and every peg in place.pegs() { panel.has_hole(peg) }
   }
 
   claim identical(@places, old @places)
   claim identical(@panel, if result { panel } else { old @panel })
 
   fits = @places.all(
-    (_, place) => place.is_within(panel) and place.pegs().all(peg => panel.has_hole(peg))
+    (_, place) => place.is_within(panel)
+      and place.is_clear_of(panel.fixtures)
+      and place.pegs().all(peg => panel.has_hole(peg))
   )
   if fits { @panel = panel }
   fits

@@ -1,7 +1,9 @@
-// The bare sheet of pegboard. Its holes are an inch apart, and start half an inch from the edges.
+// The sheet of pegboard and its fixtures, with no tools. Its holes are an inch apart, and start
+// half an inch from the edges.
 import json { Json }
 import ../geometry/point { Point, point }
 import ../geometry/rect { millimeters }
+import ./fixture { Fixture }
 
 // The distance between holes, in tenths of a millimeter.
 pub const pitch = 254
@@ -14,7 +16,7 @@ pub data Hole is Json { column: GridLine, row: GridLine }
 pub type GridLine = Int where -200 <= it <= 200
 
 // A blocked hole has a screw in it, or a batten behind it.
-pub data Panel is Json { columns: Columns, rows: Rows, blocked: List<Hole> = [] }
+pub data Panel is Json { columns: Columns, rows: Rows, blocked: List<Hole> = [], fixtures: List<Fixture> = [] }
 
 // Whether there's really a hole here that a peg can go into.
 pub fn Panel.has_hole(self, hole: Hole) -> Bool {
@@ -33,6 +35,7 @@ pub fn Panel.is_in_grid(self, hole: Hole) -> Bool {
 
 pub fn Panel.with_hole_toggled(self, hole: Hole) -> Panel {
   claim result.columns == @columns and result.rows == @rows
+  claim identical(result.fixtures, @fixtures)
   claim every other: Hole {
     result.blocked.has(other) == (@blocked.has(other) != (other == hole))
   }
@@ -45,15 +48,16 @@ pub fn Panel.resized(self, columns: Columns, rows: Rows) -> Panel {
   claim result.is_resized(self, columns, rows)
 
   Panel {
+    ..self,
     columns,
     rows,
     blocked: @blocked.filter(hole => hole.column < columns and hole.row < rows),
   }
 }
 
-// It has the new size, and each of its holes is blocked just if it was before.
+// It has the new size and the same fixtures, and each of its holes is blocked just if it was before.
 pub spec fn Panel.is_resized(self, before: Panel, columns: Columns, rows: Rows) -> Bool {
-  @columns == columns and @rows == rows and every hole: Hole {
+  @columns == columns and @rows == rows and identical(@fixtures, before.fixtures) and every hole: Hole {
     if @is_in_grid(hole) { @blocked.has(hole) == before.blocked.has(hole) }
   }
 }

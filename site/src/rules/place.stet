@@ -1,7 +1,9 @@
-// A tool in a particular place, and what it means for one tool to be in another's way.
+// A tool in a particular place, and what it means for one tool to be in another's way,
+// or too near a fixture.
 import ../geometry/point { Point, point }
 import ../geometry/polygon
 import ../geometry/rect { Rect, Tenths, millimeters }
+import ./fixture { Fixture }
 import ./panel { Hole, Panel }
 import ./tool { Lift, Tool }
 
@@ -61,12 +63,38 @@ fn Place.would_hit(self, other: Place, rise: Lift) -> Bool {
   )
 }
 
-// Where the moving tool's seat is, from the other's.
+// What would come too near a fixture: the tool at rest, its hook, or the tool as it's lifted off.
+pub type Clash = tool | hook | lift
+
+pub fn Place.is_clear_of(self, fixtures: [Fixture]) -> Bool {
+  fixtures.all(fixture => not @clashes(fixture, :hook) and not @clashes(fixture, :lift))
+}
+
+pub fn Place.clashes(self, fixture: Fixture, clash: Clash) -> Bool {
+  match clash {
+    :tool => @would_reach(fixture.area(), 0)
+    :hook => meets(@tool.design.hook.body(), 0, @offset_from_corner(), fixture.area())
+    :lift => @would_reach(fixture.area(), @tool.lift)
+  }
+}
+
+fn Place.would_reach(self, area: Rect, rise: Lift) -> Bool {
+  // The test of bounds only saves time.
+  claim result == any part in @tool.cover { meets(part, rise, @offset_from_corner(), area) }
+
+  offset = @offset_from_corner()
+  meets(@tool.bounds, rise, offset, area)
+    and @tool.cover.any(part => meets(part, rise, offset, area))
+}
+
+// Where the moving tool's seat is, from the other's or from the board's corner.
 data Offset { x: Int, y: Int }
 
 fn Place.offset_from(self, other: Place) -> Offset {
   Offset { x: @seat_x() - other.seat_x(), y: @seat_y() - other.seat_y() }
 }
+
+fn Place.offset_from_corner(self) -> Offset { Offset { x: @seat_x(), y: @seat_y() } }
 
 // Whether a rectangle comes within the clearance of another, at any time while it rises.
 fn meets(moving: Rect, rise: Lift, offset: Offset, still: Rect) -> Bool {

@@ -1,4 +1,5 @@
 // Compares the rule, which sees rectangles, with a slow model that lifts the true outlines.
+import random
 import ../geometry/cover { winds_around }
 import ../geometry/polygon
 import ./board { at, hung }
@@ -62,4 +63,45 @@ test "a lift is allowed only with 4 mm to spare, and refused only if it's close"
 
   // The clearance is square, which makes it 5.7 mm on the slant, and each cover may add 2.2 mm.
   if lifted.is_blocked_by(other) { expect closest < 10.5 } else { expect closest >= 4.0 }
+}
+
+// The same for a fixture, which the hook has to keep clear of too.
+fn closest_to_fixture(place: Place, fixture: Fixture) -> F64 {
+  (left, top) = (Int(fixture.left), Int(fixture.top))
+  outline = polygon.box(left, top, left + fixture.width, top + fixture.height)
+  steps = place.tool.lift.ceil_div(10)
+  var least = gap(hook_on_board(place), outline)
+  for step in 0..=steps {
+    raised = outline_on_board(place, millimeters(place.tool.lift) * F64(step) / F64(steps))
+    least = min(least, gap(raised, outline))
+  }
+
+  least
+}
+
+test "a fixture leaves 4 mm to spare, and is in the way only if it's close" {
+  set_time_limit(120s)
+  pick = each(0..20)
+  var rng = random.new(pick)
+  var refused = 0
+  for _ in 0..60 {
+    place = at(hung(Design { ..catalog.designs[pick], hook: Hook.all[rng.below(4)] }), 20, 20)
+    fixture = Fixture {
+      name: "Box",
+      left: 450 + rng.below(110),
+      top: 420 + rng.below(300),
+      width: 1 + rng.below(50),
+      height: 1 + rng.below(50),
+    }
+
+    closest = closest_to_fixture(place, fixture)
+    if place.is_clear_of([fixture]) {
+      expect closest >= 4.0
+    } else {
+      expect closest < 8.5
+      refused += 1
+    }
+  }
+
+  expect 0 < refused < 60
 }

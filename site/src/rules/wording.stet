@@ -8,6 +8,9 @@ pub fn reason(board: Board, place: Place, refusal: Refusal) -> Text {
     :overhangs => "{name} would hang over the edge."
     :no_hole(hole) if board.panel.is_in_grid(hole) => "Hole {hole.label()} is blocked."
     :no_hole(_) => "A peg would miss the board."
+    :near_fixture(fixture, :tool) => "{name} would be too close to {fixture.name}."
+    :near_fixture(fixture, :hook) => "The hook for {name} would be too close to {fixture.name}."
+    :near_fixture(fixture, :lift) => "Lifting {name} off would hit {fixture.name}."
     :hole_taken(id) => "The hook for {name_of(board, id)} is in one of those holes."
     :crowds(id) => "{name} would be too close to {name_of(board, id)}."
     :blocked_by(id) => "Lifting {name} off would knock {name_of(board, id)}."

@@ -1,0 +1,21 @@
+// Something on the board or near it that nothing can hang or pass in front of, such as a socket.
+import json { Json }
+import ../geometry/rect { Rect }
+
+pub type Name = Text
+  where not it.is_blank() and it.char_count() <= 40, "must have 1 to 40 characters"
+
+// These are in millimeters, right and down from the board's top left corner.
+pub type Position = Int where -1000 <= it <= 3000, "must be a whole number from -1000 to 3000"
+pub type Span = Int where 1 <= it <= 4000, "must be a whole number from 1 to 4000"
+
+pub data Fixture is Json { name: Name, left: Position, top: Position, width: Span, height: Span }
+
+pub fn Fixture.area(self) -> Rect {
+  Rect {
+    left: @left * 10,
+    top: @top * 10,
+    right: (@left + @width) * 10,
+    bottom: (@top + @height) * 10,
+  }
+}
