@@ -72,8 +72,15 @@ pub spec fn has_just(board: Board, tools: [SavedTool]) -> Bool {
 pub fn to_text(plan: Plan) -> Text { json.encode(save(plan)) }
 
 pub fn from_text(text: Str) -> Plan fails Unusable {
-  restore(json.try_decode<SavedPlan>(text)
-    else fail Unusable { why: "It isn't a tool board plan." })
+  saved = json.decode<SavedPlan>(text) catch problem {
+    if problem.path.starts_with("panel.fixtures") {
+      fail Unusable { why: "A fixture isn't valid: {problem}." }
+    }
+
+    fail Unusable { why: "It isn't a tool board plan." }
+  }
+
+  restore(saved)
 }
 
 // Gives none unless the text is a plan that keeps the rules.

@@ -1,6 +1,7 @@
 import ../geometry/point { point }
 import ../geometry/polygon { box }
 import ./board { at, board_of, hung }
+import ./fixture { Fixture, cabinet, socket }
 import ./hook { Hook }
 import ./plan { example }
 import ./tool { bar_design, frame_design }
@@ -77,3 +78,55 @@ test "a tool that would drop still has to be clear of the others where it's show
 }
 
 expect from_text("[1, 2]") fails Unusable { why: "It isn't a tool board plan." }
+
+test "a plan from before there were fixtures opens as it was, with none" {
+  text = `{"panel":{"columns":24,"rows":24,"blocked":[]},"benches":2,"tools":[{"design":`
+    + `{"name":"Bar","job":"general","hook":"peg","outline":[{"x":0,"y":0},{"x":20,"y":0},`
+    + `{"x":20,"y":100},{"x":0,"y":100}],"cutouts":[],"mark":{"x":10,"y":0},`
+    + `"grip":{"from":0,"to":100}},"hole":{"column":2,"row":1}}]}`
+  expect from_text(text)
+    == Plan { board: board_of([at(hung(bar_design(20, 100)), 2, 1)]), benches: 2 }
+  expect from_text(text).board.panel.fixtures == [] and example().board.panel.fixtures == []
+}
+
+test "any fixtures read back the same, in order and with their twins" (fixtures: List<Fixture>) {
+  panel = Panel { columns: 12, rows: 12, fixtures: [copy socket] + fixtures + [copy socket] }
+  expect from_text(to_text(Plan { board: Board(panel), benches: 1 })).board.panel == panel
+}
+
+fn example_with(fixture: Str) -> Text {
+  to_text(example()).replace(`"fixtures":[]`, `"fixtures":[` + fixture + "]")
+}
+
+test "a plan with a fixture in a tool's way is refused, and the reason names both" {
+  written = `{"name":"Cabinet","left":0,"top":-300,"width":1220,"height":300}`
+  expect from_text(example_with(written)) fails Unusable {
+    why: "Needle-nose pliers couldn't be hung at C44, D44. Lifting Needle-nose pliers off would hit Cabinet.",
+  }
+
+  expect from_text(example_with(written.replace("-300", "-320"))).board.panel.fixtures
+    == [Fixture { ..cabinet, top: -320 }]
+}
+
+fn why_refused(text: Str) -> Text? {
+  _ = from_text(text) catch problem { return problem.why }
+  none
+}
+
+test "a plan with a fixture that's out of range is refused, with what's wrong" {
+  (good, bad, field, reason) = each(
+    (`"Socket"`, `" "`, "name", "must have 1 to 40 characters"),
+    (
+      "Socket",
+      "Socket, for the stand's lamp and the radio",
+      "name",
+      "must have 1 to 40 characters",
+    ),
+    ("300", "3001", "left", "must be a whole number from -1000 to 3000"),
+    ("80", "0", "width", "must be a whole number from 1 to 4000"),
+    ("120", "12.5", "height", "must be a whole number"),
+  )
+
+  expect why_refused(example_with(json.encode(socket).replace(good, bad)))
+    == "A fixture isn't valid: \"panel.fixtures[0].{field}\": {reason}."
+}
