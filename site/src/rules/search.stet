@@ -44,7 +44,7 @@ pub fn nearest_place(board: Board, id: Int, tool: Frozen<Tool>, wanted: Hole) ->
 }
 
 // This is squared, which keeps it whole.
-fn distance(a: Hole, b: Hole) -> Int {
+pub fn distance(a: Hole, b: Hole) -> Int {
   (across, down) = (a.column - b.column, a.row - b.row)
   across * across + down * down
 }

@@ -47,7 +47,7 @@ pub fn resized(board: Board, columns: Columns, rows: Rows) -> Board? {
   if changed.change_panel(panel) { changed } else { arrange(panel, tools_on(board)) }
 }
 
-spec fn has_tools_of(board: Board, before: Board) -> Bool {
+pub spec fn has_tools_of(board: Board, before: Board) -> Bool {
   every id: Int {
     board.places.has(id) == before.places.has(id)
       and if before.places.has(id) { identical(board.places[id].tool, before.places[id].tool) }

@@ -22,6 +22,10 @@ fn name_of(board: Board, id: Int) -> Text { board.places[id].tool.design.name }
 
 pub fn holes(place: Place) -> Text { place.pegs().map(peg => peg.label()).join(", ") }
 
+pub fn move(from: Place, to: Place) -> Text {
+  "{from.tool.design.name} moved from {holes(from)} to {holes(to)}."
+}
+
 // How far a tool has swung from the way that it was drawn.
 pub fn swing(angle: F64) -> Text {
   degrees = angle.round().to_int_clamped(-180, 180)
