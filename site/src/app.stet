@@ -10,6 +10,7 @@ import ./state/tracer
 import ./state/unread
 import ./state/workshop
 import ./views/keys
+import ./views/moves_notice { MovesNotice }
 import ./views/plan_menu { PlanMenu }
 import ./views/planner { Planner }
 import ./views/printout { Printout }
@@ -62,6 +63,7 @@ view Page() {
     </header>
     <main>
       if unread.text is some(text) { <UnreadNotice text={text}/> }
+      <MovesNotice/>
       <tabs.Panel id="screens">
         match @screen {
           :board => <Planner/>

@@ -16,7 +16,12 @@ pub data Hole is Json { column: GridLine, row: GridLine }
 pub type GridLine = Int where -200 <= it <= 200
 
 // A blocked hole has a screw in it, or a batten behind it.
-pub data Panel is Json { columns: Columns, rows: Rows, blocked: List<Hole> = [], fixtures: List<Fixture> = [] }
+pub data Panel is Json {
+  columns: Columns,
+  rows: Rows,
+  blocked: List<Hole> = [],
+  fixtures: List<Fixture> = [],
+}
 
 // Whether there's really a hole here that a peg can go into.
 pub fn Panel.has_hole(self, hole: Hole) -> Bool {
@@ -55,11 +60,15 @@ pub fn Panel.resized(self, columns: Columns, rows: Rows) -> Panel {
   }
 }
 
-// It has the new size and the same fixtures, and each of its holes is blocked just if it was before.
+// It has the new size and the same fixtures, and each of its holes is blocked just if it was
+// before.
 pub spec fn Panel.is_resized(self, before: Panel, columns: Columns, rows: Rows) -> Bool {
-  @columns == columns and @rows == rows and identical(@fixtures, before.fixtures) and every hole: Hole {
-    if @is_in_grid(hole) { @blocked.has(hole) == before.blocked.has(hole) }
-  }
+  @columns == columns
+    and @rows == rows
+    and identical(@fixtures, before.fixtures)
+    and every hole: Hole {
+      if @is_in_grid(hole) { @blocked.has(hole) == before.blocked.has(hole) }
+    }
 }
 
 pub fn Panel.width(self) -> Int { @columns * pitch }

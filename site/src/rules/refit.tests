@@ -66,13 +66,13 @@ test "wherever fixtures land, just the tools in their way move, and no free hole
   var rng = random.new(each(0..8))
   var board = example().board
   var moved = 0
-  for _ in 0..6 {
+  for size in 1..=6 {
     added = Fixture {
       name: "Box",
       left: rng.below(1300) - 100,
       top: rng.below(700) - 150,
-      width: 1 + rng.below(250),
-      height: 1 + rng.below(150),
+      width: 1 + rng.below(200 * size),
+      height: 1 + rng.below(100 * size),
     }
 
     fixtures = board.panel.fixtures + [added]

@@ -4,10 +4,12 @@ import extra/undo as undoing
 import widgets/toasts
 import ../rules/board { Board }
 import ../rules/design { Design }
+import ../rules/fixture { Fixture }
 import ../rules/groups
 import ../rules/panel { Columns, Hole, Rows }
 import ../rules/place { Place }
 import ../rules/plan as plans { Benches, Plan }
+import ../rules/refit { Move, NoRoom }
 import ../rules/saving
 import ../rules/search { Direction }
 import ../rules/tidy
@@ -29,6 +31,7 @@ pub live can_undo = @history.can_undo()
 pub live can_redo = @history.can_redo()
 pub live is_unsaved = @stored.has_failed
 pub live board: Board = @plan.board
+pub live fixtures: List<Fixture> = @board.panel.fixtures
 pub live strays = groups.strays(@board)
 
 var chosen_id: Int? = none
@@ -37,6 +40,11 @@ var chosen_id: Int? = none
 pub live selected: Int? = if @chosen_id is some(id) and @board.places.has(id) { id } else { none }
 
 pub fn select(id: Int?) { @chosen_id = id }
+
+// The tools that a fixture has just moved. Any later change to the plan empties this.
+pub var moves = List<Move>()
+
+pub fn dismiss_moves() { @moves = [] }
 
 // Every change to the plan goes through here. Returns false if another tab's change came first.
 fn commit(changed: Plan) -> ignorable Bool {
@@ -56,6 +64,7 @@ pub fn redo() {
 
 // A tab that was frozen may have missed another's save. It then takes that plan, and returns false.
 fn store() -> ignorable Bool {
+  dismiss_moves()
   (seen, changed) = (copy @stored.value, saving.save(@plan))
 
   // It may have missed damage too, which this save would hide.
@@ -93,6 +102,7 @@ live other_tabs = storage.watch("plan", on.outside_change: look_for_damage())
 fn follow_other_tab() {
   @plan = stored_plan()
   @history.clear()
+  dismiss_moves()
   select(none)
 }
 
@@ -209,5 +219,27 @@ pub fn resize(columns: Columns, rows: Rows) -> Bool {
   is_rearranged = changed.places != @board.places
   if not commit_board(changed) { return false }
   if is_rearranged { toasts.show("The tools were rearranged to fit.") }
+  true
+}
+
+// Changes the fixture at `index`, or with none adds one. Returns false if another tab's change came
+// first.
+pub fn put_fixture(index: Size?, fixture: Fixture) -> Bool fails NoRoom {
+  var changed = copy @fixtures
+  if index is some(i) { changed[i] = fixture } else { changed.push(fixture) }
+  set_fixtures(changed)
+}
+
+pub fn remove_fixture(index: Size) {
+  var changed = copy @fixtures
+  _ = changed.remove(index)
+  _ = set_fixtures(changed) catch _ { panic("every tool can stay when a fixture goes") }
+}
+
+fn set_fixtures(wanted: [Fixture]) -> Bool fails NoRoom {
+  changed = refit.with_fixtures(@board, wanted)
+  moved = refit.moves(@board, changed)
+  if not commit_board(changed) { return false }
+  if not moved.is_empty() { @moves = moved }
   true
 }

@@ -1,6 +1,7 @@
 import test_tabs { BrowserTab, css, open_blank_tab }
 import ../rules/board { at, board_of, hung }
 import ../rules/design { Design, Job }
+import ../rules/fixture { Fixture }
 import ../rules/hook { Hook }
 import ../rules/panel { Hole, Panel }
 import ../rules/place { Place }
@@ -59,3 +60,26 @@ pub fn printed_drops(tab: BrowserTab) -> List<Text> {
   tab.click("Board")
   found
 }
+
+const fixture_fields: List<Text> = ["title", "left", "top", "width", "height"]
+
+pub fn fill_fixture_form(tab: BrowserTab, entries: [Text]) {
+  for i, field in fixture_fields { tab.type(css("#fixture-{field}"), entries[i]) }
+}
+
+pub fn fixture_form_entries(tab: BrowserTab) -> List<Text> {
+  fixture_fields.map(field => tab.value(css("#fixture-{field}")))
+}
+
+pub fn entries_of(it: Fixture) -> List<Text> {
+  [copy it.name, "{it.left}", "{it.top}", "{it.width}", "{it.height}"]
+}
+
+pub fn add_fixture(tab: BrowserTab, fixture: Fixture) {
+  tab.click("Add a fixture")
+  fill_fixture_form(tab, entries_of(fixture))
+  tab.click("Add")
+}
+
+pub fn listed_fixtures(tab: BrowserTab) -> List<Text> { tab.texts(css(".fixtures li")) }
+pub fn told_moves(tab: BrowserTab) -> List<Text> { tab.texts(css(".moves li")) }

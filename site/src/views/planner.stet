@@ -1,6 +1,7 @@
 // The screen on which the board is laid out.
 import ../state/workshop
 import ./board_view { BoardView }
+import ./fixture_list { FixtureList }
 import ./inspector { Inspector }
 import ./overview { Overview }
 import ./shelf { Shelf }
@@ -13,12 +14,15 @@ pub view Planner() {
       <BoardView/>
       <Shelf/>
     </div>
-    <aside class="card stack">
-      if workshop.selected is some(id) and workshop.board.places.get(id) is some(place) {
-        <Inspector key={id} id={id} place={place}/>
-      } else {
-        <Overview/>
-      }
-    </aside>
+    <div class="beside">
+      <aside class="card stack">
+        if workshop.selected is some(id) and workshop.board.places.get(id) is some(place) {
+          <Inspector key={id} id={id} place={place}/>
+        } else {
+          <Overview/>
+        }
+      </aside>
+      <FixtureList/>
+    </div>
   </div>
 }
