@@ -2,25 +2,28 @@
 import extra/zoomable { Zoomable }
 import ../geometry/point { Point, point }
 import ../rules/board as boards
+import ../rules/fixture { Fixture }
 import ../rules/panel { nearest_hole }
 import ../rules/place { Place }
 import ../rules/wording
 import ../state/drag
 import ../state/workshop
+import ./fixture_picture { FixtureNames }
 import ./hanging_tool { HangingTool }
 import ./lift_path { LiftPath }
-import ./panel_picture { JobAreas, PanelPicture, frame, view_box }
+import ./panel_picture { JobAreas, PanelPicture, view_box }
 import ./tool_picture { pair }
 import ./toolbar
 
 live board = workshop.board
-live framed_size = @board.panel.size() + 2.0 * frame
+live margin = fixture_picture.margin(@board.panel)
+live framed_size = @board.panel.size() + 2.0 * @margin
 
 // A tool hears a press first, and then the board, which knows where it was.
 var pressed_id: Int? = none
 
 fn spot_of(event: PointerEvent) -> Point {
-  point(event.x, event.y) * (@framed_size.x / event.width) - frame
+  point(event.x, event.y) * (@framed_size.x / event.width) - @margin
 }
 
 fn press(event: PointerEvent) {
@@ -47,6 +50,10 @@ fn is_in_the_way(id: Int) -> Bool {
   drag.moving_id != id and boards.conflict(proposal, id, @board.places[id]) is not none
 }
 
+fn fixture_in_the_way() -> Fixture? {
+  if drag.refusal is some(:near_fixture(fixture, _)) { fixture } else { none }
+}
+
 pub view BoardView() {
   <div class="stage" style.--aspect="{@framed_size.x / @framed_size.y}">
     <Zoomable label="Board" most={4.0}>
@@ -61,7 +68,7 @@ pub view BoardView() {
         on.pointerup={drag.drop(event.id)}
         on.pointercancel={drag.cancel()}
       >
-        <PanelPicture panel={@board.panel}/>
+        <PanelPicture panel={@board.panel} in_the_way={fixture_in_the_way()}/>
         <JobAreas board={@board}/>
         <path
           class="open-holes"
@@ -76,6 +83,7 @@ pub view BoardView() {
             on.press={@pressed_id = id}
           />
         }
+        <FixtureNames panel={@board.panel}/>
       </svg>
     </Zoomable>
   </div>

@@ -28,6 +28,16 @@ pub fn open_with(places: [Place], blocked: [Hole] = []) -> BrowserTab {
   tab
 }
 
+// The same, but 48 by 24 inches, with these fixtures.
+pub fn open_with_fixtures(fixtures: [Fixture], places: [Place] = []) -> BrowserTab {
+  var board = board_of(places, columns: 48)
+  if not board.change_panel(Panel { ..board.panel, fixtures }) { panic("a fixture is in the way") }
+  tab = open_blank_tab()
+  tab.store(:local, "plan", saving.to_text(Plan { board, benches: 2 }))
+  tab.visit("/")
+  tab
+}
+
 pub fn shown(tab: BrowserTab, selector: Str, name: Str) -> Text {
   tab.attribute(css(selector), name) else panic("{selector} has no {name}")
 }

@@ -3,18 +3,21 @@ import ../geometry/point { Point, point }
 import ../geometry/polygon { Extent }
 import ../rules/board { Board }
 import ../rules/design { Job }
+import ../rules/fixture { Fixture }
 import ../rules/groups
 import ../rules/panel { Hole, Panel, row_label }
+import ./fixture_picture { FixtureShapes, margin }
 
 // The frame has the rows' letters and the columns' numbers on it. This is in millimeters.
 pub const frame = 24.0
 
 pub fn view_box(panel: Panel) -> Text {
-  size = panel.size() + 2.0 * frame
-  "{-frame} {-frame} {size.x} {size.y}"
+  reach = margin(panel)
+  size = panel.size() + 2.0 * reach
+  "{-reach} {-reach} {size.x} {size.y}"
 }
 
-pub view PanelPicture(panel: Panel) {
+pub view PanelPicture(panel: Panel, in_the_way: Fixture?) {
   live size = panel.size()
 
   <g aria-hidden="true">
@@ -34,6 +37,7 @@ pub view PanelPicture(panel: Panel) {
     />
     <rect class="sheet" width={@size.x} height={@size.y}/>
     <rect fill="url(#holes)" width={@size.x} height={@size.y}/>
+    <FixtureShapes panel={panel} in_the_way={in_the_way}/>
     for column in 0..panel.columns {
       <text class="ruler" x={Hole { column, row: 0 }.center().x} y={-frame / 2.0}>
         "{column + 1}"
