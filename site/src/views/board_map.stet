@@ -2,6 +2,7 @@
 import ../geometry/rect { millimeters }
 import ../rules/board { Board }
 import ../rules/panel { Hole }
+import ./fixture_picture { FixtureNames, FixtureShapes }
 import ./hook_picture { peg_spots }
 import ./lettering { fitted_width }
 import ./panel_picture { view_box }
@@ -19,6 +20,7 @@ pub view BoardMap(board: Board) {
       </pattern>
     </defs>
     <rect class="sheet" fill="url(#map-holes)" width={@size.x} height={@size.y}/>
+    <FixtureShapes panel={board.panel}/>
     for _, place in board.places {
       <g class="job-{place.tool.design.job.name}" transform="translate({pair(place.seat())})">
         <path class="shape" d={path_of(place.tool.silhouette())}/>
@@ -27,6 +29,7 @@ pub view BoardMap(board: Board) {
         }
       </g>
     }
+    <FixtureNames panel={board.panel}/>
     for _, place in board.places {
       <text
         x={place.hole.center().x}

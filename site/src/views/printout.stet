@@ -4,6 +4,7 @@ import ../rules/hook_list
 import ../rules/plan { Benches }
 import ../state/workshop
 import ./board_map { BoardMap }
+import ./fixture_table { FixtureTable }
 import ./hook_tables { Fittings, Purchases }
 import ./silhouettes { Silhouettes }
 
@@ -41,6 +42,11 @@ pub view Printout() {
         "{@panel.columns} × {@panel.rows} inches, with {@count.with_noun("tool")}."
       </p>
       <BoardMap board={workshop.board}/>
+      if not workshop.fixtures.is_empty() {
+        <h2>"Fixtures"</h2>
+        <p class="muted">"In millimeters, right and down from the board's top left corner."</p>
+        <FixtureTable/>
+      }
       <h2>"Hooks to buy"</h2>
       <Purchases/>
     </section>

@@ -2,10 +2,13 @@ import test_tabs { BrowserTab, css, open_tab }
 import ../geometry/point { point }
 import ../rules/board { at, bar, board_of, hung }
 import ../rules/design { Design }
+import ../rules/fixture { Fixture, cabinet, socket }
 import ../rules/plan { Plan }
+import ../rules/refit { bin }
 import ../rules/saving
 import ../rules/tool { bar_design, frame_design }
-import ./helpers { named, open_with, shown, tools }
+import ./fixture_picture { is_drawn_at, measured }
+import ./helpers { add_fixture, named, open_with, open_with_fixtures, shown, tools }
 
 with test_tabs
 
@@ -189,4 +192,62 @@ test "two hundred of them fit on the first page" {
   tab.set_printing(true)
   list = tab.bounding_box(css(".dropping"))
   expect tab.count(css(".dropping li")) == 200 and list.y + list.height <= 980.0
+}
+
+test "fixtures are on the map and in their own table, on paper too, and nowhere else" {
+  set_time_limit(120s)
+  tab = open_tab("/")
+  for fixture in [cabinet, bin] { add_fixture(tab, fixture) }
+  on_board = tools(tab)
+  tab.click("Printout")
+  tab.click("Hook list as CSV")
+  csv = tab.downloads()[0].text()
+  tab.set_printing(true)
+
+  expect tab.texts(css(".map .fixture-name")) == ["Cabinet", "Bin"]
+  shapes = measured(tab, ".map", ".fixture")
+  expect is_drawn_at(shapes[0], 0.0, -48.0, 1220.0, 0.0)
+  expect is_drawn_at(shapes[1], 480.0, 200.0, 620.0, 320.0)
+  expect tab.is_visible(css("#fixture-table")) and not tab.is_visible(css(".moves"))
+  expect tab.texts(css("#fixture-table tr"))
+    == ["Fixture Left Top Width Height", "Cabinet 0 -300 1220 300", "Bin 480 200 140 120"]
+
+  cells = [1, 2].map(n => tab.texts(css("#fittings tbody tr > :nth-child({n})")))
+  lines = List.filled_by(cells[0].size, i => "{cells[1][i]} at {cells[0][i]}")
+  expect lines.sorted() == on_board.sorted() and lines.has("Needle-nose pliers at D44, E44")
+  expect lines.size == 20 and csv.lines().size == 21 and tab.count(css(".paper")) == 10
+  expect tab.texts(css("#purchases tbody tr"))
+    == ["Angled peg 10 40", "J hook 7 28", "Heavy hook 2 8", "Ring holder 1 4"]
+  for text in tab.texts(css(".paper")) + [csv] {
+    expect not text.contains("Cabinet") and not text.contains("Bin")
+  }
+}
+
+test "the table has every fixture, however many are alike, and isn't there without any" {
+  count = each(0, 120)
+  tab = open_with_fixtures(List.filled(count, socket), places: [named("File", 2, 1)])
+  tab.click("Printout")
+  expect tab.count(css("#fixture-table tbody tr")) == count
+  expect tab.is_visible(css("#fixture-table")) == (count > 0)
+}
+
+test "the longest name fits a phone's screen and the paper's width" {
+  long = Fixture { name: "W".repeat(40), left: -1000, top: -1000, width: 4000, height: 900 }
+  tab = open_with_fixtures([long], places: [named("File", 2, 1)])
+  tab.resize(390, 800)
+  expect not tab.overflows_horizontally(css("html"))
+  tab.click("Printout")
+  expect not tab.overflows_horizontally(css("html"))
+  tab.resize(718, 980)
+  tab.set_printing(true)
+  last = tab.bounding_box(css("#fixture-table td:last-child"))
+  expect last.x + last.width <= 718.5
+}
+
+test "the browser's Print command prints the plan, and not a fixture's form" {
+  tab = open_tab("/")
+  tab.click("Add a fixture")
+  expect tab.is_visible(css(".fixture-form"))
+  tab.set_printing(true)
+  expect tab.is_visible(css(".paper")) and not tab.is_visible(css(".fixture-form"))
 }
