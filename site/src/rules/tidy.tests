@@ -1,5 +1,8 @@
 import ./board { bar, hung }
 import ./catalog
+import ./fixture { Fixture, cabinet, socket, torx }
+import ./plan { example }
+import ./refit { bin, rack, with_fixtures }
 
 pub fn numbered(tools: [Frozen<Tool>]) -> Tools {
   var found = Tools()
@@ -34,4 +37,53 @@ test "a hundred tools on the largest board are kept together too" {
   tools = numbered(List.filled_by(100, i => hung(catalog.designs[i % 20])))
   board = arrange(Panel { columns: 96, rows: 48 }, tools) else panic("there's room")
   expect groups.strays(board) == []
+}
+
+// How far below the board's top edge the highest lift ends, in millimeters.
+fn headroom_on(board: Board) -> F64 {
+  tops = board.places.values().flat_map(place => {
+    place.tool.silhouette()[0].map(it => place.seat().y + it.y - millimeters(place.tool.lift))
+  })
+
+  tops.min() else panic("it has a tool")
+}
+
+test "under a cabinet, every lift ends 4 mm below the top edge after tidying" {
+  var board = with_fixtures(example().board, [cabinet])
+  for id in 21..=23 {
+    board.hang(id, groups.place_with_job(board, id, torx()) else panic("there's room"))
+  }
+
+  found = tidied(board) else panic("there's a layout")
+  expect found.places.size == 23 and found.panel.fixtures == [cabinet]
+  expect headroom_on(found) >= 4.0 and groups.strays(found) == []
+}
+
+test "so it does on a crowded board, where lifts would otherwise go above the edge" {
+  tools = numbered(catalog.designs.map(hung) + List.filled(14, torx()))
+  (bare, covered) =
+    (Panel { columns: 48, rows: 24 }, Panel { columns: 48, rows: 24, fixtures: [cabinet] })
+  expect headroom_on(arrange(bare, tools) else panic("there's room")) < 0.0
+  expect headroom_on(arrange(covered, tools) else panic("there's room")) >= 4.0
+}
+
+test "jobs are kept together round the fixtures" {
+  choices: List<List<Fixture>> = [
+    [socket, cabinet, bin],
+    [Fixture { ..rack, width: 400 }],
+    [Fixture { ..rack, left: 450, width: 300 }],
+    [Fixture { ..cabinet, height: 450 }],
+  ]
+
+  fixtures = each(choices)
+  board = arrange(Panel { columns: 48, rows: 24, fixtures }, numbered(catalog.designs.map(hung)))
+    else panic("there's room")
+  expect board.places.size == 20 and groups.strays(board) == []
+}
+
+test "a smaller board keeps its fixtures whole, even those that it leaves behind" {
+  fixtures: List<Fixture> = [cabinet, bin, Fixture { ..socket, left: 1130, top: 480 }]
+  board = with_fixtures(example().board, fixtures)
+  found = resized(board, 36, 24) else panic("there's room")
+  expect found.panel.fixtures == fixtures and found.places.size == 20 and groups.strays(found) == []
 }

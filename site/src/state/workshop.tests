@@ -1,13 +1,14 @@
 // Makes changes through the page, and compares the saved plan with a plain list of designs. The
-// board's claims would still hold if a change lost a tool, a cut-out or a blocked hole.
+// board's claims would still hold if a change lost a tool, a cut-out, a blocked hole or a fixture.
 import random
 import test_tabs { BrowserTab, css }
 import ../rules/board { at, hung }
 import ../rules/catalog
 import ../rules/design { Job }
+import ../rules/fixture { cabinet, socket }
 import ../rules/hook { Hook }
 import ../rules/tool { frame_design, walk_to_metal }
-import ../views/helpers { open_with, printed_drops, tools, would_drop }
+import ../views/helpers { add_fixture, open_with, printed_drops, tools, would_drop }
 
 with test_tabs
 
@@ -21,10 +22,12 @@ type Step =
   | set_job(u8, Job)
   | set_hook(u8, Hook)
   | set_benches(Benches)
+  | add_fixtures
+  | remove_fixture
   | tidy
   | reload
 
-data Model { designs: List<Design>, benches: Benches }
+data Model { designs: List<Design>, benches: Benches, fixtures: List<Fixture> = [] }
 
 const screws = [Hole { column: 23, row: 0 }, Hole { column: 1, row: 20 }]
 
@@ -86,6 +89,13 @@ fn take_step(tab: BrowserTab, edit model: Model, step: Step) {
 
       tab.click("Board")
     }
+    :add_fixtures => for fixture in [cabinet, Fixture { ..socket, left: 90, top: 100 }] {
+      add_fixture(tab, fixture)
+      model.fixtures.push(fixture)
+    }
+    :remove_fixture => if not model.fixtures.is_empty() {
+      tab.click("Remove {model.fixtures.remove(0).name}")
+    }
     :tidy => if not model.designs.is_empty() { tab.click("Tidy by job") }
     :reload => tab.reload()
   }
@@ -100,6 +110,7 @@ fn expect_to_follow_the_model(first: Design, steps: [Step]) {
     saved = saving.save(helpers.stored_plan(tab))
     expect saved.tools.map(entry => entry.design) == model.designs
     expect saved.benches == model.benches and saved.panel.blocked == screws
+    expect saved.panel.fixtures == model.fixtures
     expect tab.count(css("#board .tool")) == model.designs.size
 
     // The warning is on just the tools that have no metal to rest on.
@@ -117,6 +128,7 @@ fn expect_to_follow_the_model(first: Design, steps: [Step]) {
 const every_kind: List<Step> = [
   :set_benches(99),
   :duplicate(0),
+  :add_fixtures,
   :remove(0),
   :add,
   :rename(1),
@@ -125,6 +137,7 @@ const every_kind: List<Step> = [
   :move_down(0),
   :tidy,
   :reload,
+  :remove_fixture,
   :remove(1),
   :duplicate(0),
 ]

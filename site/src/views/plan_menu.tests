@@ -1,9 +1,10 @@
 import json
 import random
 import test_tabs { BrowserTab, css, open_blank_tab, open_tab }
+import ../rules/fixture { cabinet, socket }
 import ../rules/panel { Hole }
 import ../rules/saving
-import ./helpers { named, open_with, plan_text, stored_plan, tools }
+import ./helpers { named, open_with, open_with_fixtures, plan_text, stored_plan, tools }
 
 with test_tabs
 
@@ -272,4 +273,29 @@ test "no other change frees a blocked hole, or forgets how many benches there ar
   for step in steps { tab.click(step) }
   expect tab.is_enabled("Undo")
   expect stored_plan(tab).board.panel.blocked == blocked and stored_plan(tab).benches == 2
+}
+
+test "clearing the board and blocking a hole keep the fixtures, and the example has none" {
+  tab = open_with_fixtures([socket, cabinet], places: [named("File", 2, 1)])
+  for step in ["More", "Clear the board", "Block holes"] { tab.click(step) }
+  tab.type("Hole to block or free", "J14")
+  tab.press("enter")
+  panel = stored_plan(tab).board.panel
+  expect tools(tab) == [] and panel.blocked.size == 1 and panel.fixtures == [socket, cabinet]
+  for step in ["More", "Go back to the example"] { tab.click(step) }
+  expect stored_plan(tab).board.panel.fixtures == []
+}
+
+test "a plan with a cabinet in a tool's way is refused, as a file and as the browser's copy" {
+  var saved = saving.save(plan.example())
+  saved.panel.fixtures = [cabinet]
+  reason = "Needle-nose pliers couldn't be hung at C44, D44. Lifting Needle-nose pliers off would hit Cabinet."
+
+  tab = open_with([named("File", 2, 1)])
+  tab.add_file("plan.json", "application/json", json.encode(saved).bytes)
+  tab.type(css("header input[type=file]"), "plan.json")
+  expect tab.is_visible("plan.json wasn't opened. {reason}") and tools(tab) == ["File at B3, C3"]
+  tab.store(:local, "plan", json.encode(saved))
+  tab.reload()
+  expect shown_reasons(tab) == [Text(reason)] and tab.count(css(".fixture")) == 0
 }
