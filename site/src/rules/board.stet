@@ -62,11 +62,8 @@ pub fn Board.refusal(self, id: Int, place: Place) -> Refusal? {
   if not place.is_within(@panel) { return :overhangs }
   if place.pegs().first_where(peg => not @panel.has_hole(peg)) is some(peg) { return :no_hole(peg) }
 
-  // The lift is blamed only if there's room at rest.
-  for clash in Clash.all {
-    if @panel.fixtures.first_where(it => place.clashes(it, clash)) is some(fixture) {
-      return :near_fixture(fixture, clash)
-    }
+  if place.first_clash(@panel.fixtures) is some((fixture, clash)) {
+    return :near_fixture(fixture, clash)
   }
 
   // A hole that's taken is the plainest reason, so it comes before any other neighbor's.

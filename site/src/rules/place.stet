@@ -70,7 +70,26 @@ pub fn Place.is_clear_of(self, fixtures: [Fixture]) -> Bool {
   fixtures.all(fixture => not @clashes(fixture, :hook) and not @clashes(fixture, :lift))
 }
 
-pub fn Place.clashes(self, fixture: Fixture, clash: Clash) -> Bool {
+// The first fixture that's too near, and how. The lift is blamed only if there's room at rest.
+pub fn Place.first_clash(self, fixtures: [Fixture]) -> (Fixture, Clash)? {
+  claim (result is none) == @is_clear_of(fixtures)
+  claim if result is some((fixture, clash)) {
+    fixtures.has(fixture)
+      and @clashes(fixture, clash)
+      and (clash == :tool or fixtures.all(it => not @clashes(it, :tool)))
+      and (clash != :lift or fixtures.all(it => not @clashes(it, :hook)))
+  }
+
+  // A search asks this of every hole, and most fixtures are nowhere near.
+  (reach, offset) = (@tool.bounds.joined(@tool.design.hook.body()), @offset_from_corner())
+  if not fixtures.any(it => meets(reach, @tool.lift, offset, it.area())) { return none }
+
+  if fixtures.first_where(it => @clashes(it, :tool)) is some(found) { return (found, :tool) }
+  if fixtures.first_where(it => @clashes(it, :hook)) is some(found) { return (found, :hook) }
+  (try fixtures.first_where(it => @clashes(it, :lift)), :lift)
+}
+
+fn Place.clashes(self, fixture: Fixture, clash: Clash) -> Bool {
   match clash {
     :tool => @would_reach(fixture.area(), 0)
     :hook => meets(@tool.design.hook.body(), 0, @offset_from_corner(), fixture.area())
