@@ -177,6 +177,39 @@ pub proof fn outlines_keep_apart(
   board.places[id].keeps_apart(board.places[other_id], rise, spot, other)
 }
 
+// Nor does any point of a true outline, at any height of its lift, come within 4 mm of a fixture.
+// `spot` is measured from the tool's seat, and `other` from the board's corner.
+pub proof fn outlines_keep_off_fixtures(
+  board: Board,
+  id: Int,
+  fixture: Fixture,
+  rise: F64,
+  spot: Point,
+  other: Point,
+) {
+  require board.places.has(id) and board.panel.fixtures.has(fixture) and fixture.has(other)
+  require 0.0 <= rise <= millimeters(board.places[id].tool.lift)
+  require polygon.has(board.places[id].tool.outline(), spot)
+  claim are_apart(board.places[id].seat() + spot - point(0.0, rise), other)
+
+  board.places[id].keeps_off(fixture, rise, spot, other)
+}
+
+// Nor does any point of the room that's kept for a hook.
+pub proof fn hooks_keep_off_fixtures(
+  board: Board,
+  id: Int,
+  fixture: Fixture,
+  spot: Point,
+  other: Point,
+) {
+  require board.places.has(id) and board.panel.fixtures.has(fixture) and fixture.has(other)
+  require board.places[id].tool.design.hook.body().holds(spot)
+  claim are_apart(board.places[id].seat() + spot, other)
+
+  board.places[id].hook_keeps_off(fixture, spot, other)
+}
+
 // No point of a true outline is over an edge, by more than a hundredth of a millimeter's rounding.
 pub proof fn outlines_stay_on_the_board(board: Board, id: Int, spot: Point) {
   require board.places.has(id) and polygon.has(board.places[id].tool.outline(), spot)

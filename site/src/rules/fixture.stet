@@ -1,5 +1,6 @@
 // Something on the board or near it that nothing can hang or pass in front of, such as a socket.
 import json { Json }
+import ../geometry/point { Point }
 import ../geometry/rect { Rect }
 
 pub type Name = Text
@@ -18,4 +19,9 @@ pub fn Fixture.area(self) -> Rect {
     right: (@left + @width) * 10,
     bottom: (@top + @height) * 10,
   }
+}
+
+// Whether a point of the wall, in millimeters, is in the fixture or on its border.
+pub spec fn Fixture.has(self, spot: Point) -> Bool {
+  F64(@left) <= spot.x <= F64(@left + @width) and F64(@top) <= spot.y <= F64(@top + @height)
 }

@@ -28,24 +28,77 @@ pub fn with_fixtures(board: Board, fixtures: [Fixture]) -> Board fails NoRoom {
     any _, place in board.places { not place.is_clear_of(fixtures) }
   }
 
-  // A small tool has more choice, so it mustn't take the only room for a large one.
-  in_the_way = board.places.keys().filter(id => not board.places[id].is_clear_of(fixtures))
-  largest_first = in_the_way.sorted_by(id => (-size_of(board.places[id]), id))
-
-  var changed = copy board
-  for id in largest_first { changed.take_down(id) }
-  if not changed.change_panel(Panel { ..board.panel, fixtures }) {
-    panic("the tools that are left are clear of the fixtures")
+  // So renaming or removing fixtures is never refused, and moves no tool.
+  claim if every it in fixtures {
+    any was in board.panel.fixtures { was.area() == it.area() }
+  } {
+    succeeds and every id, place in board.places { identical(result.places.get(id), some(place)) }
   }
 
-  for id in largest_first {
-    before = board.places[id]
-    place = search.nearest_place(changed, id, before.tool, before.hole)
-      else fail NoRoom { place: before }
-    changed.hang(id, place) catch _ { panic("the search gives only allowed places") }
+  var changed = those_that_stay(board, fixtures)
+
+  // A small tool has more choice, so it mustn't take the only room for a large one.
+  largest_first = board.places.keys().sorted_by(id => (-size_of(board.places[id]), id))
+  for done, id in largest_first {
+    invariant identical(changed.panel, Panel { ..board.panel, fixtures })
+    invariant leaves_alone(changed, board, fixtures) and is_settled(changed, board)
+    invariant every earlier in largest_first[..done] { changed.places.has(earlier) }
+
+    if not changed.places.has(id) and not rehang(edit changed, board, id) {
+      fail NoRoom { place: board.places[id] }
+    }
   }
 
   changed
+}
+
+// The board with these fixtures, and without the tools that are in their way.
+fn those_that_stay(board: Board, fixtures: [Fixture]) -> Board {
+  claim identical(result.panel, Panel { ..board.panel, fixtures })
+  claim leaves_alone(result, board, fixtures) and is_part_of(result, board)
+
+  var left = copy board
+  for id, place in board.places {
+    invariant identical(left.panel, board.panel)
+    invariant leaves_alone(left, board, fixtures) and is_part_of(left, board)
+
+    if not place.is_clear_of(fixtures) { left.take_down(id) }
+  }
+
+  if not left.change_panel(Panel { ..board.panel, fixtures }) {
+    panic("the tools that are left are clear of the fixtures")
+  }
+
+  left
+}
+
+// Puts back a tool that has come down. Returns false if there's no room for it.
+fn rehang(edit board: Board, before: Board, id: Int) -> Bool {
+  proved require before.places.has(id) and not board.places.has(id) and is_settled(board, before)
+  claim identical(board.panel, old board.panel) and board.places.has(id) == result
+  claim every other_id: Int {
+    other_id == id or identical(board.places.get(other_id), (old board).places.get(other_id))
+  }
+
+  claim is_settled(board, before)
+
+  was = before.places[id]
+  place = search.nearest_place(board, id, was.tool, was.hole) else return false
+  spec emptier = board
+  board.hang(id, place) catch _ { panic("the search gives only allowed places") }
+
+  // One more tool opens no hole to the others, so they're still as near as they can be.
+  prove every other_id, other in emptier.places {
+    identical(board.places.get(other_id), some(other))
+  }
+
+  prove every other_id, _ in board.places {
+    is_nearest(board, other_id, before.places[other_id])
+  } by {
+    stays_nearest(emptier, board, other_id, before.places[other_id])
+  }
+
+  true
 }
 
 // The area that a tool's box sweeps as it's lifted.
@@ -60,6 +113,19 @@ spec fn leaves_alone(board: Board, before: Board, fixtures: [Fixture]) -> Bool {
   }
 }
 
+spec fn is_part_of(board: Board, before: Board) -> Bool {
+  every id, place in board.places { identical(before.places.get(id), some(place)) }
+}
+
+// Each tool that's on the board was there before, and is as near to its old holes as it can be.
+spec fn is_settled(board: Board, before: Board) -> Bool {
+  every id, place in board.places {
+    before.places.has(id)
+      and identical(place.tool, before.places[id].tool)
+      and is_nearest(board, id, before.places[id])
+  }
+}
+
 // The tool is on the board, and no hole that's allowed is nearer to where it was before.
 spec fn is_nearest(board: Board, id: Int, before: Place) -> Bool {
   board.places.has(id) and every hole: Hole {
@@ -69,13 +135,29 @@ spec fn is_nearest(board: Board, id: Int, before: Place) -> Bool {
   }
 }
 
+proof fn stays_nearest(emptier: Board, fuller: Board, id: Int, before: Place) {
+  require identical(emptier.panel, fuller.panel)
+    and is_part_of(emptier, fuller)
+    and fuller.places.has(id)
+  require every hole: Hole {
+    if emptier.panel.is_in_grid(hole) and emptier.allows(id, Place { tool: before.tool, hole }) {
+      search.distance(fuller.places[id].hole, before.hole) <= search.distance(hole, before.hole)
+    }
+  }
+
+  claim is_nearest(fuller, id, before)
+
+  prove every place: Place {
+    if fuller.allows(id, place) { emptier.allows(id, place) }
+  }
+}
+
 pub data Move { key id: Int, from: Place, to: Place }
 
 // The tools that are in other holes than they were.
 pub fn moves(before: Board, after: Board) -> List<Move> {
-  claim every id, place in before.places {
-    result.count(move => move.id == id)
-      == if after.places.get(id) is some(now) and now.hole != place.hole { 1 } else { 0 }
+  claim every id: Int {
+    result.count(move => move.id == id) == if has_moved(before, after, id) { 1 } else { 0 }
   }
 
   claim every move in result {
@@ -85,10 +167,19 @@ pub fn moves(before: Board, after: Board) -> List<Move> {
 
   var found = List<Move>()
   for id, from in before.places {
+    invariant every seen: Int {
+      found.count(move => move.id == seen)
+        == if not _rest.has(seen) and has_moved(before, after, seen) { 1 } else { 0 }
+    }
+
     if after.places.get(id) is some(to) and to.hole != from.hole {
       found.push(Move { id, from, to })
     }
   }
 
   found
+}
+
+spec fn has_moved(before: Board, after: Board, id: Int) -> Bool {
+  before.places.has(id) and after.places.has(id) and before.places[id].hole != after.places[id].hole
 }

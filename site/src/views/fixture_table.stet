@@ -4,11 +4,25 @@ import extra/data_table { Query, column }
 import ../state/workshop
 
 // The measurements are text, so that they're printed as they were typed.
-data FixtureRow is fields.Fields { index: Int, name: Text, left: Text, top: Text, width: Text, height: Text }
+data FixtureRow is fields.Fields {
+  index: Int,
+  name: Text,
+  left: Text,
+  top: Text,
+  width: Text,
+  height: Text,
+}
 
 live rows = List.filled_by(workshop.fixtures.size, index => {
   it = workshop.fixtures[index]
-  FixtureRow { index, name: it.name, left: "{it.left}", top: "{it.top}", width: "{it.width}", height: "{it.height}" }
+  FixtureRow {
+    index,
+    name: it.name,
+    left: "{it.left}",
+    top: "{it.top}",
+    width: "{it.width}",
+    height: "{it.height}",
+  }
 })
 
 // A printout can't turn a table's pages.

@@ -48,6 +48,58 @@ proof fn points_keep_apart(
   stays_beyond(other_y + still.bottom, y + part.top - place.tool.lift, there.y, here.y)
 }
 
+// The same for a fixture, whose points are measured from the board's corner.
+pub proof fn Place.keeps_off(self, fixture: Fixture, rise: F64, spot: Point, other: Point) {
+  require not @clashes(fixture, :lift) and 0.0 <= rise <= millimeters(@tool.lift)
+  require polygon.has(@tool.outline(), spot) and fixture.has(other)
+  claim are_apart(@seat() + spot - point(0.0, rise), other)
+
+  if @tool.cover.first_where(part => part.holds(spot)) is some(part) {
+    point_keeps_off(self, fixture, part, @tool.lift, rise, spot, other)
+  }
+}
+
+pub proof fn Place.hook_keeps_off(self, fixture: Fixture, spot: Point, other: Point) {
+  require not @clashes(fixture, :hook)
+  require @tool.design.hook.body().holds(spot) and fixture.has(other)
+  claim are_apart(@seat() + spot, other)
+
+  point_keeps_off(self, fixture, @tool.design.hook.body(), 0, 0.0, spot, other)
+}
+
+proof fn point_keeps_off(
+  place: Place,
+  fixture: Fixture,
+  part: Rect,
+  lift: Lift,
+  rise: F64,
+  spot: Point,
+  other: Point,
+) {
+  require not meets(part, lift, place.offset_from_corner(), fixture.area())
+  require 0.0 <= rise <= millimeters(lift) and part.holds(spot) and fixture.has(other)
+  claim are_apart(place.seat() + spot - point(0.0, rise), other)
+
+  (x, y, area) = (place.seat_x(), place.seat_y(), fixture.area())
+  prove -60_000 <= x <= 60_000 and -60_000 <= y <= 60_000
+  lies_between(x, part.left, part.right, 0, spot.x, 0.0)
+  lies_between(y, part.top, part.bottom, lift, spot.y, rise)
+  lies_in_fixture(fixture.left, fixture.left + fixture.width, other.x)
+  lies_in_fixture(fixture.top, fixture.top + fixture.height, other.y)
+  here = place.seat() + spot - point(0.0, rise)
+  stays_beyond(x + part.right, area.left, here.x, other.x)
+  stays_beyond(area.right, x + part.left, other.x, here.x)
+  stays_beyond(y + part.bottom, area.top, here.y, other.y)
+  stays_beyond(area.bottom, y + part.top - lift, other.y, here.y)
+}
+
+// One coordinate of a point in a fixture, in tenths.
+proof fn lies_in_fixture(low: Int, high: Int, at: F64) {
+  require -1000 <= low <= high <= 7000 and F64(low) <= at <= F64(high)
+  claim F64(low * 10) - 0.1 <= at * 10.0 <= F64(high * 10) + 0.1
+  claim -50_000.0 <= at <= 50_000.0
+}
+
 // One coordinate of a rising point on the board, against those of its rectangle.
 proof fn lies_between(seat: Int, low: Tenths, high: Tenths, lift: Lift, at: F64, rise: F64) {
   require -60_000 <= seat <= 60_000 and F64(low) - 0.01 <= at * 10.0 <= F64(high) + 0.01
