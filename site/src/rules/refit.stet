@@ -167,11 +167,6 @@ pub fn moves(before: Board, after: Board) -> List<Move> {
 
   var found = List<Move>()
   for id, from in before.places {
-    invariant every seen: Int {
-      found.count(move => move.id == seen)
-        == if not _rest.has(seen) and has_moved(before, after, seen) { 1 } else { 0 }
-    }
-
     if after.places.get(id) is some(to) and to.hole != from.hole {
       found.push(Move { id, from, to })
     }

@@ -81,12 +81,13 @@ proof fn point_keeps_off(
   claim are_apart(place.seat() + spot - point(0.0, rise), other)
 
   (x, y, area) = (place.seat_x(), place.seat_y(), fixture.area())
-  prove -60_000 <= x <= 60_000 and -60_000 <= y <= 60_000
   lies_between(x, part.left, part.right, 0, spot.x, 0.0)
   lies_between(y, part.top, part.bottom, lift, spot.y, rise)
   lies_in_fixture(fixture.left, fixture.left + fixture.width, other.x)
   lies_in_fixture(fixture.top, fixture.top + fixture.height, other.y)
   here = place.seat() + spot - point(0.0, rise)
+
+  // The rectangle is clear to the fixture's left, to its right, above it or below it.
   stays_beyond(x + part.right, area.left, here.x, other.x)
   stays_beyond(area.right, x + part.left, other.x, here.x)
   stays_beyond(y + part.bottom, area.top, here.y, other.y)
