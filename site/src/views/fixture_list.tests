@@ -89,6 +89,15 @@ test "it goes once it's dismissed, or the plan changes in any tab" {
   expect not tab.is_visible(css(".moves"))
 }
 
+test "it's in sight from the list, which is far down a phone's page" {
+  tab = open_tab("/")
+  tab.resize(390, 800)
+  add_fixture(tab, bin)
+  tab.scroll_by(css("html"), 0.0, 2000.0)
+  expect tab.bounding_box(css("#board")).y < 0.0
+  expect 0.0 <= tab.bounding_box(css(".moves")).y < 100.0
+}
+
 test "an entry that's out of range is refused, with what's wrong" {
   set_time_limit(120s)
   tab = open_with([])
