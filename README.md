@@ -13,7 +13,8 @@ It's one web page with no server. It's written in Stet, whose pages are experime
 
 - **Add a tool** from the shelf, or **trace your own** by clicking round it, over a photo if you like. Mark where it hangs, and it swings to rest. It goes next to the other tools for its job. If there's no room, **Put aside** keeps the tracing on the shelf while you make some.
 - **Drag** a tool, or select it and use the arrow keys or type a hole, such as C12. The holes where it fits light up, and a place that's refused says why. Escape cancels a drag, Delete removes the tool, and Ctrl+Z undoes.
-- **Tidy by job** lays the whole board out afresh. **Block holes** marks those that have a screw in them or a batten behind. The button beside it sets the board's size.
+- **Pin** a selected tool once it's settled, and it stays where it is until you **Unpin** it.
+- **Tidy by job** lays the board out afresh, round any pinned tools. **Block holes** marks those that have a screw in them or a batten behind. The button beside it sets the board's size.
 - **Fixtures** are things that can't be hung on or lifted past, such as a socket on the board or a cabinet above it. Add, change and remove them in the list beside the board.
 - **Printout** has a map, a table of any fixtures, the hooks to buy for all the benches, where each hook goes, and the silhouettes. Print at 100% on A4 or Letter, and check the ruler on a sheet.
 
@@ -32,8 +33,11 @@ A keyboard is enough. On the tracing sheet the arrow keys move a pen, and Space 
 5. No tool is hung from the tracer, or picked from the shelf, unless its mark **holds**. It holds if it's on the metal, its border included, or if there's metal straight above it within 8 mm as the tool hangs. That's the same for every hook, and the page never moves a mark.
 6. A tool on the board has the warning that it would drop exactly when its mark doesn't hold. That's a red triangle on the board, a sentence when it's selected, and its name and holes at the top of the printout, whose first page has room for about 200.
 7. No hook, and no tool at any height of its lift, is within 4 mm of a fixture. A refusal names the fixture, and says whether the tool would be too close, or else its hook, or else only its lift.
-8. Changing the fixtures loses no tool, and moves only those that couldn't stay. Each of those is rehung as near to its old holes as the rules allow, and a message gives its name with its old and new holes. If no room is found for one, it's named and nothing changes. A change is one step of Undo, with all that it moved.
+8. Changing the fixtures loses no tool, and moves only those that couldn't stay. Each of those is rehung as near to its old holes as the rules allow, and a message gives its name with its old and new holes. If one is pinned, or no room is found for one, it's named and nothing changes. A change is one step of Undo, with all that it moved.
 9. Tidying and resizing never move, trim or drop a fixture. A plan that was saved before there were fixtures opens as it was, with none.
+10. A pinned tool stays put until it's unpinned or taken off the board, which means that its hook's top left peg stays in the same hole. A drag, an arrow key, a typed hole and **Move it to them** each say that it's pinned. Its name, job, hook and outline can still be changed, and it stays pinned.
+11. Pinning or unpinning moves nothing, and is one step of Undo. A new tool or a duplicate isn't pinned. Pins are saved and downloaded with the plan, and aren't in the printout or the CSV. A plan that was saved before there were pins has none.
+12. Tidying and resizing put the other tools round the pinned ones, and where they can, beside a pinned one for their job. With nothing pinned, every tool goes where it did before there were pins.
 
 ## What the brief left open
 
@@ -41,6 +45,7 @@ A keyboard is enough. On the tracing sheet the arrow keys move a pen, and Space 
 - **A fixture** is an upright rectangle with a name of 1 to 40 characters, not all blank. Its left and top are from -1000 to 3000, right and down from the board's top left corner, and its width and height are from 1 to 4000, all in whole millimeters. Fixtures may be off the board, overlap each other and blocked holes, and share a name. **Clear the board** keeps them, as it keeps blocked holes.
 - **Fixtures are drawn** hatched, and to scale for up to 48 mm past the board's edge. One that goes further is cut short, with a dashed outline, and one that's further off is a strip at the nearest edge.
 - **The tools that a fixture lands on** all come down, and go back up one at a time, the largest first. Only that order is tried, so on a very full board a change can be refused though some other order would fit. The message about them lasts until it's dismissed, the plan changes or the page is closed or reloaded, and isn't printed. If another tab changes or removes the fixture that a form has open, the form says so, and offers to add a new one.
+- **A pin never outranks the other rules.** A size, a fixture, a hook or an outline with which a pinned tool couldn't stay is refused, and the refusal names that tool and says that it's pinned. Its neighbors aren't moved to make room for a new hook or outline.
 - **The balance point** is that of a flat shape that's equally thick all over, less its cut-outs, and it can't be adjusted. A tool with a heavy head may really hang at a somewhat different angle. The mark is taken to be a free pivot, and the page doesn't judge whether a hook suits a tool.
 - **A mark that holds** has its limits. The tool may still settle a few millimeters, a mark on the metal is taken on trust, and the page doesn't judge whether a tool could slip off sideways. A mark within 3 mm of the balance point is refused too, since the tool would spin.
 - **A mark that doesn't hold** can come only from a saved plan, which opens with nothing moved if the mark is inside the outline or within 15 mm of it. Rules 1 to 3 take that tool to hang where it's shown. It can be moved, changed, copied and tidied, but the tracer won't hang it until its mark holds.
