@@ -87,3 +87,23 @@ test "a smaller board keeps its fixtures whole, even those that it leaves behind
   found = resized(board, 36, 24) else panic("there's room")
   expect found.panel.fixtures == fixtures and found.places.size == 20 and groups.strays(found) == []
 }
+
+fn first_holes(board: Board) -> Text {
+  board.places.keys().sorted().map(id => board.places[id].hole.label()).join(" ")
+}
+
+// These were recorded before there were pins. They're in blocks, packed by job and packed by size.
+test "with nothing pinned, every tool goes where it always did" {
+  set_time_limit(120s)
+  board = example().board
+  expect first_holes(board)
+    == "O31 O40 O42 O36 O7 O14 O10 O17 A6 A3 C13 A9 C41 C44 A47 F36 B19 B24 A31 A29"
+  expect resized(board, 36, 36).map(first_holes)
+    == "AA13 AA22 AA24 AA18 P23 P29 P26 P32 A7 A4 C14 A10 R9 R13 P16 U5 B22 B27 A33 A31"
+  expect tidied(with_fixtures(board, [socket, cabinet, bin])).map(first_holes)
+    == "B32 K33 K37 B37 B40 B47 B43 K43 B17 B11 Q15 O10 M26 P23 A34 K29 C3 B7 N8 N2"
+  expect resized(board, 28, 24).map(first_holes)
+    == "A2 A8 F4 A5 A10 B15 B12 D17 J6 J2 O9 M4 B22 C25 E22 A18 L12 L16 N22 M20"
+  expect resized(board, 26, 20).map(first_holes)
+    == "G17 A25 N26 C22 B15 K14 B19 O16 A4 A2 L24 K19 N10 O7 M4 A16 A7 A11 I21 C6"
+}
