@@ -6,7 +6,12 @@ import ./fixture { Fixture }
 import ./panel { Hole, Panel }
 import ./place { Clash, Place, are_apart }
 
-pub type Board { pub readonly panel: Panel, pub readonly places: Map<Int, Place> }
+pub type Board {
+  pub readonly panel: Panel,
+  pub readonly places: Map<Int, Place>,
+  // The ids of the tools that have to stay where they are.
+  pub readonly pinned: Set<Int>,
+}
   // Every hook's pegs land on real holes, and no tool hangs over an edge.
   claim every _, place in @places {
     every peg in place.pegs() { @panel.has_hole(peg) }
@@ -24,9 +29,12 @@ pub type Board { pub readonly panel: Panel, pub readonly places: Map<Int, Place>
   }
   // Every hook, and every tool all the way up its lift, keeps clear of the fixtures.
   claim every _, place in @places { place.is_clear_of(@panel.fixtures) }
+  // A pin goes with its tool, so a new tool can't inherit one.
+  claim every id in @pinned { @places.has(id) }
 
 // Why a tool can't go in a place. Each id is that of the other tool.
 pub type Refusal =
+  | pinned
   | no_hole(Hole)
   | overhangs
   | near_fixture(Fixture, Clash)
@@ -36,17 +44,27 @@ pub type Refusal =
   | would_block(id: Int)
 
 pub fn Board.new(panel: Panel) -> Board {
-  claim identical(result.panel, panel) and result.places.is_empty()
+  claim identical(result.panel, panel) and result.places.is_empty() and result.pinned.is_empty()
 
-  Board { panel, places: Map() }
+  Board { panel, places: Map(), pinned: Set() }
 }
 
-// Whether the rules let the tool with this id hang here. Its present place is ignored.
+// Whether the rules let the tool with this id hang here. Its present place is ignored, unless it's
+// pinned there.
 pub spec fn Board.allows(self, id: Int, place: Place) -> Bool {
-  (every peg in place.pegs() { @panel.has_hole(peg) })
+  (if @pinned.has(id) { place.hole == @places[id].hole })
+    and (every peg in place.pegs() { @panel.has_hole(peg) })
     and place.is_within(@panel)
     and place.is_clear_of(@panel.fixtures)
     and every other_id, other in @places { other_id == id or can_be_neighbors(place, other) }
+}
+
+// The same tools are pinned, and each one's top left peg is in the same hole.
+pub spec fn Board.keeps_pins_of(self, before: Board) -> Bool {
+  every id: Int {
+    @pinned.has(id) == before.pinned.has(id)
+      and if before.pinned.has(id) { @places[id].hole == before.places[id].hole }
+  }
 }
 
 spec fn can_be_neighbors(a: Place, b: Place) -> Bool {
@@ -59,6 +77,7 @@ spec fn can_be_neighbors(a: Place, b: Place) -> Bool {
 pub fn Board.refusal(self, id: Int, place: Place) -> Refusal? {
   claim (result is none) == @allows(id, place)
 
+  if @pinned.has(id) and place.hole != @places[id].hole { return :pinned }
   if not place.is_within(@panel) { return :overhangs }
   if place.pegs().first_where(peg => not @panel.has_hole(peg)) is some(peg) { return :no_hole(peg) }
 
@@ -93,7 +112,7 @@ pub fn conflict(place: Place, other_id: Int, other: Place) -> Refusal? {
 pub fn Board.hang(edit self, id: Int, place: Place) fails Refusal {
   claim succeeds == (old self).allows(id, place)
   claim if fails { identical(self, old self) } else { identical(@places.get(id), some(place)) }
-  claim identical(@panel, old @panel)
+  claim identical(@panel, old @panel) and @keeps_pins_of(old self)
   claim every other_id: Int {
     other_id == id or identical(@places.get(other_id), (old @places).get(other_id))
   }
@@ -108,7 +127,22 @@ pub fn Board.take_down(edit self, id: Int) {
     other_id == id or identical(@places.get(other_id), (old @places).get(other_id))
   }
 
+  claim every other_id: Int {
+    @pinned.has(other_id) == (other_id != id and (old @pinned).has(other_id))
+  }
+
+  @pinned.swap_remove(id)
   @places.retain((other_id, _) => other_id != id)
+}
+
+pub fn Board.set_pinned(edit self, id: Int, is_pinned: Bool) {
+  require @places.has(id)
+  claim identical(@places, old @places) and identical(@panel, old @panel)
+  claim every other_id: Int {
+    @pinned.has(other_id) == if other_id == id { is_pinned } else { (old @pinned).has(other_id) }
+  }
+
+  if is_pinned { @pinned.add(id) } else { @pinned.swap_remove(id) }
 }
 
 // Puts the same tools in the same places on another panel. Returns false if one wouldn't fit.
@@ -119,7 +153,7 @@ pub fn Board.change_panel(edit self, panel: Panel) -> Bool {
       and every peg in place.pegs() { panel.has_hole(peg) }
   }
 
-  claim identical(@places, old @places)
+  claim identical(@places, old @places) and identical(@pinned, old @pinned)
   claim identical(@panel, if result { panel } else { old @panel })
 
   fits = @places.all(

@@ -24,6 +24,11 @@ pub fn board_of(places: [Place], columns: Int = 24, rows: Int = 24) -> Board {
   board
 }
 
+pub fn with_pins(take board: Board, ids: [Int]) -> Board {
+  for id in ids { board.set_pinned(id, true) }
+  board
+}
+
 test "every peg needs a real hole" {
   board = Board(Panel { columns: 12, rows: 12, blocked: [Hole { column: 5, row: 3 }] })
   heavy = bar(10, 40, hook: :heavy)
@@ -94,4 +99,26 @@ test "the panel can't lose a hole that's in use" {
   expect not board.change_panel(Panel { columns: 14, rows: 24 })
   expect not board.change_panel(Panel { ..board.panel, blocked: [Hole { column: 14, row: 5 }] })
   expect board.change_panel(Panel { columns: 15, rows: 12 })
+}
+
+test "a pinned tool can be changed in its hole, but not moved until it's unpinned" {
+  var board = with_pins(board_of([at(bar(20, 100), 4, 4), at(bar(20, 100), 8, 4)]), [1])
+  expect board.hang(1, at(bar(20, 100), 4, 5)) fails Refusal.pinned
+  board.hang(1, at(bar(30, 60, hook: :heavy), 4, 4))
+  board.hang(2, at(bar(20, 100), 8, 5))
+  expect board.pinned == Set.of([1])
+  board.set_pinned(1, false)
+  board.hang(1, at(bar(20, 100), 4, 5))
+}
+
+test "a tool that's given a removed one's id doesn't get its pin" {
+  var board = with_pins(board_of([at(bar(20, 100), 4, 4), at(bar(20, 100), 8, 4)]), [1, 2])
+  board.take_down(2)
+  board.hang(board.unused_id(), at(bar(20, 100), 12, 4))
+  expect board.places.has(2) and board.pinned == Set.of([1])
+}
+
+test "the order of pinning makes no difference to a board" {
+  board = board_of([at(bar(20, 100), 4, 4), at(bar(20, 100), 8, 4)])
+  expect with_pins(board, [1, 2]) == with_pins(board, [2, 1]) and with_pins(board, [1]) != board
 }

@@ -5,6 +5,7 @@ import ./place { Place }
 pub fn reason(board: Board, place: Place, refusal: Refusal) -> Text {
   name = place.tool.design.name
   match refusal {
+    :pinned => "{name} is pinned."
     :overhangs => "{name} would hang over the edge."
     :no_hole(hole) if board.panel.is_in_grid(hole) => "Hole {hole.label()} is blocked."
     :no_hole(_) => "A peg would miss the board."
