@@ -10,10 +10,13 @@ import ./tool { Tool }
 import ./wording
 
 pub data SavedPlan is Json { panel: Panel, benches: Benches, tools: List<SavedTool> }
-pub data SavedTool is Json { design: Design, hole: Hole }
+pub data SavedTool is Json { design: Design, hole: Hole, is_pinned: Bool = false }
 
-pub spec fn SavedTool.is_of(self, place: Place) -> Bool {
-  identical(@design, place.tool.design) and @hole == place.hole
+pub spec fn SavedTool.is_of(self, board: Board, id: Int) -> Bool {
+  board.places.has(id)
+    and identical(@design, board.places[id].tool.design)
+    and @hole == board.places[id].hole
+    and @is_pinned == board.pinned.has(id)
 }
 
 pub data Unusable { why: Text }
@@ -21,13 +24,15 @@ pub data Unusable { why: Text }
 pub fn save(plan: Plan) -> SavedPlan {
   claim identical(result.panel, plan.board.panel) and result.benches == plan.benches
   claim result.tools.size == plan.board.places.size
-  claim every i, id in plan.board.places.keys().sorted() {
-    result.tools[i].is_of(plan.board.places[id])
-  }
+  claim every i, id in plan.board.places.keys().sorted() { result.tools[i].is_of(plan.board, id) }
 
   places = plan.board.places
   tools = places.keys().sorted().map(id => {
-    SavedTool { design: places[id].tool.design, hole: places[id].hole }
+    SavedTool {
+      design: places[id].tool.design,
+      hole: places[id].hole,
+      is_pinned: plan.board.pinned.has(id),
+    }
   })
 
   SavedPlan { panel: plan.board.panel, benches: plan.benches, tools }
@@ -53,6 +58,8 @@ pub fn restore(saved: SavedPlan) -> Plan fails Unusable {
       reason = wording.reason(board, place, refusal)
       fail Unusable { why: "{name} couldn't be hung at {wording.holes(place)}. {reason}" }
     }
+
+    board.set_pinned(i + 1, entry.is_pinned)
   }
 
   Plan { board, benches: saved.benches }
@@ -61,8 +68,8 @@ pub fn restore(saved: SavedPlan) -> Plan fails Unusable {
 // The board has these tools, numbered from 1, and no others.
 pub spec fn has_just(board: Board, tools: [SavedTool]) -> Bool {
   every id: Int {
-    if board.places.get(id) is some(place) {
-      1 <= id <= tools.size and tools[id - 1].is_of(place)
+    if board.places.has(id) {
+      1 <= id <= tools.size and tools[id - 1].is_of(board, id)
     } else {
       not (1 <= id <= tools.size)
     }

@@ -1,6 +1,6 @@
 import ../geometry/point { point }
 import ../geometry/polygon { box }
-import ./board { at, board_of, hung }
+import ./board { at, board_of, hung, with_pins }
 import ./fixture { Fixture, cabinet, socket }
 import ./hook { Hook }
 import ./plan { example }
@@ -87,6 +87,19 @@ test "a plan from before there were fixtures opens as it was, with none" {
   expect from_text(text)
     == Plan { board: board_of([at(hung(bar_design(20, 100)), 2, 1)]), benches: 2 }
   expect from_text(text).board.panel.fixtures == [] and example().board.panel.fixtures == []
+}
+
+test "a plan from before there were pins has none, and nor has the example" {
+  text = to_text(example()).replace(`,"is_pinned":false`, "")
+  expect not text.contains("pinned") and from_text(text) == example()
+  expect example().board.pinned.is_empty()
+}
+
+test "pins stay with their tools, though reading numbers the tools afresh" {
+  var board = with_pins(example().board, [3, 17])
+  board.take_down(2)
+  opened = from_text(to_text(Plan { board, benches: 1 })).board
+  expect opened.pinned.map(id => opened.places[id]) == [board.places[3], board.places[17]]
 }
 
 test "any fixtures read back the same, in order and with their twins" (fixtures: List<Fixture>) {
