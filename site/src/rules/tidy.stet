@@ -18,11 +18,13 @@ data Wish { id: Int, seat: Point? }
 // One job's tools in rows, measured from the top left corner of them all.
 data Block { size: Point, seats: List<(Int, Point)> }
 
-// The same tools on the same panel, laid out afresh. Gives none if no layout is as tidy as this
-// one.
+// The same tools on the same panel, laid out afresh round the pinned ones. Gives none if no layout
+// is as tidy as this one.
 pub fn tidied(board: Board) -> Board? {
   claim if result is some(found) {
-    identical(found.panel, board.panel) and has_tools_of(found, board)
+    identical(found.panel, board.panel)
+      and has_tools_of(found, board)
+      and found.keeps_pins_of(board)
   }
 
   // It never leaves more tools apart from their jobs than there were.
@@ -32,19 +34,35 @@ pub fn tidied(board: Board) -> Board? {
     after.size <= before.size
   }
 
-  found = try arrange(board.panel, tools_on(board))
+  found = try rearranged(board, board.panel)
   if groups.strays(found).size <= groups.strays(board).size { found } else { none }
 }
 
 // The tools stay where they are if they can, and are otherwise rearranged.
 pub fn resized(board: Board, columns: Columns, rows: Rows) -> Board? {
   claim if result is some(found) {
-    found.panel.is_resized(board.panel, columns, rows) and has_tools_of(found, board)
+    found.panel.is_resized(board.panel, columns, rows)
+      and has_tools_of(found, board)
+      and found.keeps_pins_of(board)
   }
 
   panel = board.panel.resized(columns, rows)
   var changed = copy board
-  if changed.change_panel(panel) { changed } else { arrange(panel, tools_on(board)) }
+  if changed.change_panel(panel) { changed } else { rearranged(board, panel) }
+}
+
+// Gives none if a pinned tool can't stay on this panel, or the others can't be fitted round them.
+fn rearranged(board: Board, panel: Panel) -> Board? {
+  claim if result is some(found) {
+    identical(found.panel, panel) and has_tools_of(found, board) and found.keeps_pins_of(board)
+  }
+
+  var pinned = copy board
+  for id, _ in board.places {
+    if not board.pinned.has(id) { pinned.take_down(id) }
+  }
+
+  if pinned.change_panel(panel) { arrange_round(pinned, tools_on(board)) } else { none }
 }
 
 pub spec fn has_tools_of(board: Board, before: Board) -> Bool {
@@ -60,16 +78,24 @@ pub fn arrange(panel: Panel, tools: Tools) -> Board? {
     identical(board.panel, panel) and holds_exactly(board, tools)
   }
 
+  arrange_round(Board(panel), tools)
+}
+
+// Hangs the rest of the tools round those that are on `start`.
+fn arrange_round(start: Board, tools: Tools) -> Board? {
+  proved require holds_only(start, tools)
+  claim if result is some(board) { is_grown_from(board, start) and holds_exactly(board, tools) }
+
   var best: Board? = none
   var fewest_strays = Int.max_value()
-  for wishes in layouts(panel, tools) {
-    board = settle(panel, tools, wishes) else continue
+  for wishes in layouts(start.panel, tools) {
+    board = settle(start, tools, wishes) else continue
     stray_count = groups.strays(board).size
     if stray_count < fewest_strays { (best, fewest_strays) = (some(board), stray_count) }
     if fewest_strays == 0 { break }
   }
 
-  if best is none { settle(panel, tools, packed_by_size(tools)) } else { best }
+  if best is none { settle(start, tools, packed_by_size(tools)) } else { best }
 }
 
 // The best-looking layouts come first.
@@ -97,6 +123,10 @@ spec fn holds_only(board: Board, tools: Tools) -> Bool {
   }
 }
 
+spec fn is_grown_from(board: Board, start: Board) -> Bool {
+  identical(board.panel, start.panel) and board.keeps_pins_of(start)
+}
+
 // Every tool has a wish, so none can be left behind.
 spec fn is_for_all(wishes: [Wish], tools: Tools) -> Bool {
   every id: Int {
@@ -112,16 +142,14 @@ fn tools_on(board: Board) -> Tools {
   tools
 }
 
-fn settle(panel: Panel, tools: Tools, wishes: [Wish]) -> Board? {
-  proved require is_for_all(wishes, tools)
-  claim if result is some(board) {
-    identical(board.panel, panel) and holds_exactly(board, tools)
-  }
+fn settle(start: Board, tools: Tools, wishes: [Wish]) -> Board? {
+  proved require holds_only(start, tools) and is_for_all(wishes, tools)
+  claim if result is some(board) { is_grown_from(board, start) and holds_exactly(board, tools) }
 
-  var board = Board(panel)
+  var board = copy start
   for done, wish in wishes {
     // Whatever is on the board so far came from `tools`, unchanged.
-    invariant identical(board.panel, panel) and holds_only(board, tools)
+    invariant is_grown_from(board, start) and holds_only(board, tools)
     invariant every granted in wishes[..done] { board.places.has(granted.id) }
 
     if not grant(edit board, wish, tools) { return none }
@@ -130,7 +158,7 @@ fn settle(panel: Panel, tools: Tools, wishes: [Wish]) -> Board? {
   // An early tool may have taken a nook that the rest of its job couldn't follow it into.
   for id in groups.strays(board) {
     // Every tool is on the board by now, and one that can't be moved stays where it is.
-    invariant identical(board.panel, panel) and holds_exactly(board, tools)
+    invariant is_grown_from(board, start) and holds_exactly(board, tools)
 
     _ = grant(edit board, Wish { id, seat: none }, tools)
   }
@@ -140,13 +168,14 @@ fn settle(panel: Panel, tools: Tools, wishes: [Wish]) -> Board? {
 
 // Returns false if the tool fits nowhere.
 fn grant(edit board: Board, wish: Wish, tools: Tools) -> Bool {
-  claim identical(board.panel, old board.panel)
+  claim is_grown_from(board, old board)
   claim if holds_only(old board, tools) { holds_only(board, tools) }
   claim if result { board.places.has(wish.id) }
   claim every id: Int {
     if (old board).places.has(id) { board.places.has(id) }
   }
 
+  if board.pinned.has(wish.id) { return true }
   tool = tools[wish.id]
   found = match wish.seat {
     some(seat) => search.nearest_place(board, wish.id, tool, search.hole_for_seat(tool, seat))

@@ -1,4 +1,4 @@
-import ./board { bar, hung }
+import ./board { at, bar, board_of, hung, with_pins }
 import ./catalog
 import ./fixture { Fixture, cabinet, socket, torx }
 import ./plan { example }
@@ -106,4 +106,32 @@ test "with nothing pinned, every tool goes where it always did" {
     == "A2 A8 F4 A5 A10 B15 B12 D17 J6 J2 O9 M4 B22 C25 E22 A18 L12 L16 N22 M20"
   expect resized(board, 26, 20).map(first_holes)
     == "G17 A25 N26 C22 B15 K14 B19 O16 A4 A2 L24 K19 N10 O7 M4 A16 A7 A11 I21 C6"
+}
+
+test "pinning tools where Tidy put them leaves the board as tidy as it was" {
+  choices: List<List<Int>> = [[17], [1, 3, 5, 6, 7, 8], example().board.places.keys()]
+  board = with_pins(example().board, each(choices))
+  expect tidied(board) == board
+}
+
+test "resizing lays the other tools out round the pinned ones" {
+  found = resized(with_pins(example().board, [5, 17]), 36, 36) else panic("there's room")
+  expect [5, 17].map(id => found.places[id].hole.label()) == ["O7", "B19"]
+  expect found.places.size == 20 and found.pinned == Set.of([5, 17])
+}
+
+test "a size that would cut off a pinned tool is refused, though it could hang elsewhere" {
+  // The bar in row K ends at 402 mm, and the wide one in column 18 at 474.5 mm.
+  board = board_of([at(bar(20, 100), 2, 10), at(bar(60, 40), 17, 1)])
+  (id, columns, rows) = each((1, 24, 15), (2, 18, 24), (2, 17, 24))
+  expect resized(with_pins(board, [id]), columns, rows) is none
+  expect resized(with_pins(board, [3 - id]), columns, rows) is not none
+}
+
+test "pins stay on a board that's so full that it's packed by size" {
+  tools = List.filled_by(24, i => bar(20, 95, job: Job.all[i % 5]))
+  full = arrange(Panel { columns: 12, rows: 12 }, numbered(tools)) else panic("there's room")
+  board = with_pins(full, [2, 11, 23])
+  found = rearranged(board, board.panel) else panic("there's room")
+  expect found.places.size == 24 and board.pinned.all(id => found.places[id] == board.places[id])
 }
