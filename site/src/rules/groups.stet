@@ -49,8 +49,17 @@ fn gap(a: Place, b: Place) -> F64 {
   point(max(between.x.abs() - reach.x, 0.0), max(between.y.abs() - reach.y, 0.0)).length()
 }
 
+// Where a tool joins its job's main group: near its middle, or on the side that's toward the job's
+// nearest stray, so that a few such tools may link the two.
+pub type Approach = huddle | bridge
+
 // An allowed place with the rest of the tool's job. The first of a job gets open space.
-pub fn place_with_job(board: Board, id: Int, tool: Frozen<Tool>) -> Place? {
+pub fn place_with_job(
+  board: Board,
+  id: Int,
+  tool: Frozen<Tool>,
+  approach: Approach = :huddle,
+) -> Place? {
   claim if result is some(found) { identical(found.tool, tool) and board.allows(id, found) }
 
   // "There's no room" is said only when it's true.
@@ -62,16 +71,24 @@ pub fn place_with_job(board: Board, id: Int, tool: Frozen<Tool>) -> Place? {
 
   var others = copy board
   others.take_down(id)
-  main = (clusters(others, tool.design.job).first() else []).map(other => others.places[other])
-  middle = if main.is_empty() { roomiest_spot(others) } else { middle_of(main) }
-  wanted = search.hole_for_seat(tool, middle - tool.bounds.middle())
+  job = clusters(others, tool.design.job).map(ids => ids.map(other => others.places[other]))
+  main = job.first() else []
+  aim = if main.is_empty() { roomiest_spot(others) } else { aim_for(main, job[1..], approach) }
+  wanted = search.hole_for_seat(tool, aim - tool.bounds.middle())
   nearest = try search.nearest_place(board, id, tool, wanted)
   if main.is_empty() or is_beside(nearest, main) { return nearest }
 
   // The place that's nearest the middle of a long group can be beyond another job's tools.
   allowed = search.open_holes(board, id, tool).map(hole => Place { tool, hole })
   beside = allowed.filter(place => is_beside(place, main))
-  beside.min_by(place => place.middle().distance_to(middle)) else nearest
+  beside.min_by(place => place.middle().distance_to(aim)) else nearest
+}
+
+fn aim_for(main: [Place], apart: [List<Place>], approach: Approach) -> Point {
+  if approach == :huddle or apart.is_empty() { return middle_of(main) }
+  pairs = apart.flat_map(group => group.flat_map(stray => main.map(it => (stray, it))))
+  (nearest, _) = pairs.min_by(((stray, it)) => gap(stray, it)) else panic("no group is empty")
+  nearest.middle()
 }
 
 fn is_beside(place: Place, group: [Place]) -> Bool {

@@ -5,7 +5,7 @@ import ../geometry/rect { millimeters }
 import ../geometry/shelves
 import ./board { Board }
 import ./design { Job }
-import ./groups
+import ./groups { Approach }
 import ./panel { Columns, Panel, Rows, pitch }
 import ./search
 import ./tool { Tool }
@@ -81,21 +81,58 @@ pub fn arrange(panel: Panel, tools: Tools) -> Board? {
   arrange_round(Board(panel), tools)
 }
 
-// Hangs the rest of the tools round those that are on `start`.
-fn arrange_round(start: Board, tools: Tools) -> Board? {
-  proved require holds_only(start, tools)
-  claim if result is some(board) { is_grown_from(board, start) and holds_exactly(board, tools) }
+// Hangs the rest of the tools on a board that has just the pinned ones.
+fn arrange_round(pinned: Board, tools: Tools) -> Board? {
+  proved require holds_only(pinned, tools)
+  claim if result is some(board) { is_grown_from(board, pinned) and holds_exactly(board, tools) }
 
   var best: Board? = none
-  var fewest_strays = Int.max_value()
-  for wishes in layouts(start.panel, tools) {
-    board = settle(start, tools, wishes) else continue
-    stray_count = groups.strays(board).size
-    if stray_count < fewest_strays { (best, fewest_strays) = (some(board), stray_count) }
-    if fewest_strays == 0 { break }
+  var least = (Int.max_value(), 0)
+  for start in starts(pinned, tools) {
+    for wishes in layouts(pinned.panel, tools) {
+      board = settle(start, tools, wishes) else continue
+      strays = groups.strays(board)
+      if strays.is_empty() { return board }
+
+      // In a tie, it's better that a job is with its pinned tool.
+      untidiness = (Int(strays.size), strays.count(id => board.pinned.has(id)))
+      if untidiness < least { (best, least) = (some(board), untidiness) }
+    }
   }
 
-  if best is none { settle(start, tools, packed_by_size(tools)) } else { best }
+  if best is none { settle(pinned, tools, packed_by_size(tools)) } else { best }
+}
+
+// The usual layouts are tried first, so that pinning a tool on a tidy board leaves it tidy. Then
+// the jobs that have a pinned tool get the first choice of the room round it.
+fn starts(pinned: Board, tools: Tools) -> List<Board> {
+  proved require holds_only(pinned, tools)
+  claim every start in result { is_grown_from(start, pinned) and holds_only(start, tools) }
+
+  var found: List<Board> = [pinned]
+  for approach in Approach.all {
+    if gathered(pinned, tools, approach) is some(start) and not found.has(start) {
+      found.push(start)
+    }
+  }
+
+  found
+}
+
+// Adds the tools whose jobs have a pinned one. The jobs take turns, so that none gets walled in.
+fn gathered(pinned: Board, tools: Tools, approach: Approach) -> Board? {
+  proved require holds_only(pinned, tools)
+  claim if result is some(board) { is_grown_from(board, pinned) and holds_only(board, tools) }
+
+  var board = copy pinned
+  for id in tallest_first(tools) {
+    if pinned.places.has(id) or groups.ids_for(pinned, tools[id].design.job).is_empty() { continue }
+    board.hang(id, try groups.place_with_job(board, id, tools[id], approach: approach)) catch _ {
+      panic("the search gives only allowed places")
+    }
+  }
+
+  board
 }
 
 // The best-looking layouts come first.
@@ -152,7 +189,7 @@ fn settle(start: Board, tools: Tools, wishes: [Wish]) -> Board? {
     invariant is_grown_from(board, start) and holds_only(board, tools)
     invariant every granted in wishes[..done] { board.places.has(granted.id) }
 
-    if not grant(edit board, wish, tools) { return none }
+    if not start.places.has(wish.id) and not grant(edit board, wish, tools) { return none }
   }
 
   // An early tool may have taken a nook that the rest of its job couldn't follow it into.

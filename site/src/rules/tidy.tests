@@ -1,6 +1,8 @@
+import random
 import ./board { at, bar, board_of, hung, with_pins }
 import ./catalog
 import ./fixture { Fixture, cabinet, socket, torx }
+import ./panel { Hole }
 import ./plan { example }
 import ./refit { bin, rack, with_fixtures }
 
@@ -134,4 +136,56 @@ test "pins stay on a board that's so full that it's packed by size" {
   board = with_pins(full, [2, 11, 23])
   found = rearranged(board, board.panel) else panic("there's room")
   expect found.places.size == 24 and board.pinned.all(id => found.places[id] == board.places[id])
+}
+
+test "a job is brought to its pinned tool, whichever tool came first" {
+  (count, pinned) = each((2, 1), (2, 2), (6, 1), (6, 6))
+  places = List.filled_by(count, i => at(bar(20, 100), if i + 1 == pinned { 47 } else { i }, 17))
+  found = tidied(with_pins(board_of(places, columns: 48), [pinned])) else panic("there's room")
+  expect found.places[pinned] == places[pinned - 1] and groups.strays(found) == []
+}
+
+test "a job's other tools link two pinned ones if they can, and otherwise huddle round one" {
+  // Each of the four others can span four holes.
+  (column, apart) = each((20, 0), (21, 1), (47, 1))
+  places = [0, column, 30, 31, 32, 33].map(it => at(bar(20, 100), it, 9))
+  found = tidied(with_pins(board_of(places, columns: 48), [1, 2])) else panic("there's room")
+  expect groups.strays(found).size == apart
+  if column == 47 {
+    expect [3, 4, 5, 6].all(id => found.places[id].hole.column <= 4)
+  }
+}
+
+test "a pinned tool with no room beside it is left apart from its job" {
+  wall = Fixture { name: "Wall", left: 30, top: 0, width: 120, height: 610 }
+  board = board_of([0, 12, 23].map(column => at(bar(20, 500), column, 0)))
+  found = tidied(with_pins(with_fixtures(board, [wall]), [1])) else panic("there's room")
+  expect found.places[1] == board.places[1] and groups.strays(found) == [1]
+}
+
+// The catalog, each tool as near as it can be to a hole that's drawn at random.
+fn scattered(seed: Int) -> Board {
+  var rng = random.new(seed)
+  var board = Board(Panel { columns: 48, rows: 24 })
+  for id, tool in numbered(catalog.designs.map(hung)) {
+    wanted = Hole { column: rng.below(48), row: rng.below(24) }
+    place = search.nearest_place(board, id, tool, wanted) else panic("there's room")
+    board.hang(id, place) catch _ { panic("the place is allowed") }
+    board.set_pinned(id, rng.below(4) == 0)
+  }
+
+  board
+}
+
+test "wherever tools are pinned, they stay, and each job's others are with one of them" {
+  set_time_limit(120s)
+  board = scattered(each(0..12))
+  found = each(tidied(board), rearranged(board, board.panel.resized(48, 30))) else panic("it fits")
+  expect found.places.size == 20 and found.pinned == board.pinned
+  expect board.pinned.all(id => found.places[id] == board.places[id])
+  for job in Job.all {
+    clusters = groups.clusters(found, job)
+    with_pin = clusters.count(ids => ids.any(id => found.pinned.has(id)))
+    expect clusters.size == max(with_pin, 1)
+  }
 }
