@@ -156,13 +156,19 @@ pub fn Board.change_panel(edit self, panel: Panel) -> Bool {
   claim identical(@places, old @places) and identical(@pinned, old @pinned)
   claim identical(@panel, if result { panel } else { old @panel })
 
-  fits = @places.all(
-    (_, place) => place.is_within(panel)
-      and place.is_clear_of(panel.fixtures)
-      and place.pegs().all(peg => panel.has_hole(peg))
-  )
+  fits = @places.all((_, place) => place.fits_on(panel))
   if fits { @panel = panel }
   fits
+}
+
+// A pinned tool that couldn't stay where it is on another panel, if there is one.
+pub fn Board.pinned_misfit(self, panel: Panel) -> Place? {
+  claim (result is none) == every id in @pinned { @places[id].fits_on(panel) }
+  claim if result is some(place) {
+    not place.fits_on(panel) and any id in @pinned { identical(@places[id], place) }
+  }
+
+  @places[try @pinned.keys().first_where(id => not @places[id].fits_on(panel))]
 }
 
 pub fn Board.unused_id(self) -> Int {

@@ -28,6 +28,11 @@ pub fn Place.is_within(self, panel: Panel) -> Bool {
     and @seat_y() + @tool.bounds.bottom <= panel.height()
 }
 
+// Whether it could hang here if it had the panel to itself.
+pub fn Place.fits_on(self, panel: Panel) -> Bool {
+  @is_within(panel) and @is_clear_of(panel.fixtures) and @pegs().all(peg => panel.has_hole(peg))
+}
+
 pub fn Place.shares_hole_with(self, other: Place) -> Bool {
   claim result == any peg in @pegs() { other.pegs().has(peg) }
 

@@ -7,13 +7,16 @@ import ./search
 import ./tidy { has_tools_of }
 
 // `place` is where the tool that couldn't be rehung is now.
-pub data NoRoom { place: Place }
+pub data NoRoom { place: Place, is_pinned: Bool = false }
 
 // The same board with these fixtures in place of its own.
 pub fn with_fixtures(board: Board, fixtures: [Fixture]) -> Board fails NoRoom {
   claim if succeeds {
     identical(result.panel, Panel { ..board.panel, fixtures }) and has_tools_of(result, board)
   }
+
+  // No pinned tool moves, so it's refused if one is in the way.
+  claim if succeeds { result.keeps_pins_of(board) }
 
   // A tool that could stay hasn't moved.
   claim if succeeds { leaves_alone(result, board, fixtures) }
@@ -33,6 +36,10 @@ pub fn with_fixtures(board: Board, fixtures: [Fixture]) -> Board fails NoRoom {
     any was in board.panel.fixtures { was.area() == it.area() }
   } {
     succeeds and every id, place in board.places { identical(result.places.get(id), some(place)) }
+  }
+
+  if board.pinned_misfit(Panel { ..board.panel, fixtures }) is some(place) {
+    fail NoRoom { place, is_pinned: true }
   }
 
   var changed = those_that_stay(board, fixtures)

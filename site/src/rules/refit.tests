@@ -1,5 +1,5 @@
 import random
-import ./board { at, bar, board_of }
+import ./board { at, bar, board_of, with_pins }
 import ./fixture { board_with, cabinet, long_bar, socket }
 import ./plan { example }
 import ./wording
@@ -30,6 +30,25 @@ test "a bin moves the two tools that it lands on" {
 
 test "a rack that leaves room for only some of the tools is refused" {
   expect with_fixtures(example().board, [rack]) fails NoRoom { .. }
+}
+
+test "a fixture that lands on a pinned tool, or in its lift, is refused for that tool" {
+  // The Hacksaw is 18 and the pliers are 14. With no pin, the rack is refused for the Hammer.
+  (fixture, id) = each((bin, 18), (cabinet, 14), (rack, 18))
+  board = with_pins(example().board, [id])
+  _ = with_fixtures(board, [fixture]) catch refused {
+    expect refused == NoRoom { place: board.places[id], is_pinned: true }
+    return
+  }
+
+  panic("it was accepted")
+}
+
+test "the tools that a fixture lands on move as they would with no pin on the others" {
+  board = example().board
+  others = board.places.keys().filter(id => id != 17 and id != 18)
+  expect with_fixtures(with_pins(board, others), [bin])
+    == with_pins(with_fixtures(board, [bin]), others)
 }
 
 test "a fixture that shrinks moves nothing" {
