@@ -48,7 +48,10 @@ pub fn follow(pointer_id: Int, spot: Point) {
   held = @drag else return
   place = workshop.board.places.get(held.id) else return
   hole = search.hole_for_seat(place.tool, spot - held.grip)
-  if pointer_id == held.pointer_id and hole != held.hole {
+  if pointer_id != held.pointer_id or hole == held.hole { return }
+  if workshop.refuse_if_pinned(held.id) {
+    cancel()
+  } else {
     @drag = Drag { ..held, hole, has_moved: true }
   }
 }

@@ -142,7 +142,21 @@ pub fn hang(id: Int, place: Place) -> ignorable Bool {
   true
 }
 
+pub fn set_pinned(id: Int, is_pinned: Bool) {
+  var changed = copy @board
+  changed.set_pinned(id, is_pinned)
+  commit_board(changed)
+}
+
+// If the tool is pinned, says that it can't be moved and returns true.
+pub fn refuse_if_pinned(id: Int) -> Bool {
+  if not @board.pinned.has(id) { return false }
+  toasts.show("Not moved. {wording.reason(@board, @board.places[id], :pinned)}")
+  true
+}
+
 pub fn step(id: Int, direction: Direction) {
+  if refuse_if_pinned(id) { return }
   place = search.next_place(@board, id, direction) else {
     toasts.show("There's no free place further {direction.name}.")
     return
@@ -159,11 +173,20 @@ pub fn remove(id: Int) {
 }
 
 // Changes a tool's outline, hook, name or job. If it then doesn't fit where it was, it moves as
-// little as it can. Returns false if it fits nowhere, and leaves it as it was.
+// little as it can, unless it's pinned. Returns false if there's no room, and leaves it as it was.
 pub fn replace_tool(id: Int, tool: Frozen<Tool>) -> ignorable Bool {
   before = @board.places.get(id) else return add(tool)
   place = search.nearest_place(@board, id, tool, before.hole) else {
-    toasts.show("There's no room for {tool.design.name} like that, so it wasn't changed.")
+    name = tool.design.name
+    in_place = Place { tool, hole: before.hole }
+    if @board.pinned.has(id) and @board.refusal(id, in_place) is some(refusal) {
+      toasts.show(
+        "{name} is pinned where that wouldn't fit, so it wasn't changed. {wording.reason(@board, in_place, refusal)}"
+      )
+    } else {
+      toasts.show("There's no room for {name} like that, so it wasn't changed.")
+    }
+
     return false
   }
 
@@ -184,6 +207,7 @@ pub fn amend(id: Int, change: fn(edit Design)) {
 }
 
 pub fn bring_to_job(id: Int) {
+  if refuse_if_pinned(id) { return }
   tool = (@board.places.get(id) else return).tool
   if hang(id, groups.place_with_job(@board, id, tool) else return) and @strays.has(id) {
     toasts.show("There's no room any nearer to its job. Try Tidy by job.")
@@ -211,6 +235,12 @@ pub fn toggle_hole(hole: Hole) {
 
 // Returns false if the size wasn't changed.
 pub fn resize(columns: Columns, rows: Rows) -> Bool {
+  if @board.pinned_misfit(@board.panel.resized(columns, rows)) is some(place) {
+    (name, holes) = (place.tool.design.name, wording.holes(place))
+    toasts.show("{name} is pinned at {holes}, where it wouldn't fit on {columns} × {rows} inches.")
+    return false
+  }
+
   changed = tidy.resized(@board, columns, rows) else {
     toasts.show("No way was found to fit these tools on {columns} × {rows} inches.")
     return false

@@ -67,6 +67,7 @@ pub view FixtureForm(subject: Subject, on.close) {
       } else {
         "No room was found for {tool}, which is at {holes}, so nothing has changed."
       }
+
       return
     }
 

@@ -19,8 +19,17 @@ pub action show_lift(id: Int) {
   @lifted_id = none
 }
 
+// What a screen reader is told after the tool's name and holes.
+table description(is_pinned: Bool, is_held: Bool) -> Str? {
+  false | true => none
+  false | false => "It would drop."
+  true | true => "It's pinned."
+  true | false => "It's pinned. It would drop."
+}
+
 pub view HangingTool(id: Int, place: Place, is_in_the_way: Bool, on.press) {
   live tool = place.tool
+  live is_pinned = workshop.board.pinned.has(id)
   live outline = path_of(@tool.silhouette()[..1])
 
   fn press_key(event: KeyEvent) {
@@ -40,11 +49,12 @@ pub view HangingTool(id: Int, place: Place, is_in_the_way: Bool, on.press) {
     id="tool-{id}"
     class="tool"
     class.in-the-way={is_in_the_way}
+    class.pinned={@is_pinned}
     class.held={drag.moving_id == id}
     role="button"
     tabindex="0"
     aria-label="{@tool.design.name} at {wording.holes(place)}"
-    aria-description={if @tool.is_held { none } else { "It would drop." }}
+    aria-description={description(@is_pinned, @tool.is_held)}
     aria-pressed={workshop.selected == id}
     transform="translate({pair(place.seat())})"
     on.pointerdown={on.press()}

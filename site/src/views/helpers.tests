@@ -63,6 +63,25 @@ pub fn would_drop(tab: BrowserTab) -> List<Text> {
   found
 }
 
+// Those of them that a screen reader is told are pinned.
+pub fn pinned(tab: BrowserTab) -> List<Text> {
+  var found = List<Text>()
+  for i, label in tools(tab) {
+    told = tab.attribute(css("#board > :nth-child({i + 1} of .tool)"), "aria-description")
+    if told?.contains("pinned") == true { found.push(label) }
+  }
+
+  found
+}
+
+// Each tool is given by its name and holes. The last one is left selected.
+pub fn pin(tab: BrowserTab, labels: [Text]) {
+  for label in labels {
+    tab.press_in(label, "enter")
+    tab.click("Pin")
+  }
+}
+
 // The tools that the printout warns of. It then goes back to the board.
 pub fn printed_drops(tab: BrowserTab) -> List<Text> {
   tab.click("Printout")

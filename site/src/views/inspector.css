@@ -1,5 +1,6 @@
 header { display: flex; align-items: center; justify-content: space-between; gap: 0.5rem }
 h2 { min-width: 0; font-size: 1.1rem; overflow-wrap: anywhere }
+.pin { flex: none; margin-inline-start: auto }
 
 .summary { display: grid; grid-template-columns: 5.5rem 1fr; gap: 0.9rem }
 .portrait { height: 11rem; padding: 0.5rem; border-radius: var(--radius); background: #2b3940 }

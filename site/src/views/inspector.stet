@@ -22,9 +22,14 @@ fn keep_name_for_printing(event: KeyEvent) {
 
 pub view Inspector(id: Int, place: Place) {
   live tool = place.tool
+  live is_pinned = workshop.board.pinned.has(id)
 
   <header>
     <h2>{@tool.design.name}</h2>
+    <button class="small pin" on.click={workshop.set_pinned(id, not @is_pinned)}>
+      <Icon name={if @is_pinned { icons.pin_off } else { icons.pin }}/>
+      if @is_pinned { "Unpin" } else { "Pin" }
+    </button>
     <button class="ghost icon small" aria-label="Deselect" on.click={workshop.select(none)}>
       <Icon name={icons.x}/>
     </button>
