@@ -17,4 +17,4 @@
 
 /* The tools fade while holes are being blocked, so that the holes behind them show. */
 .blocking { cursor: crosshair }
-.blocking :global(.tool) { opacity: 0.35; cursor: inherit }
+.blocking :global(.tool), .blocking :global(.pins) { opacity: 0.35; cursor: inherit }

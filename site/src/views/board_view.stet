@@ -12,6 +12,7 @@ import ./fixture_picture { FixtureNames }
 import ./hanging_tool { HangingTool }
 import ./lift_path { LiftPath }
 import ./panel_picture { JobAreas, PanelPicture, view_box }
+import ./pins { Pins }
 import ./tool_picture { pair }
 import ./toolbar
 
@@ -84,6 +85,7 @@ pub view BoardView() {
           />
         }
         <FixtureNames panel={@board.panel}/>
+        <Pins/>
       </svg>
     </Zoomable>
   </div>

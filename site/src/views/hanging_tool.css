@@ -24,8 +24,8 @@
   100% { rotate: 0deg }
 }
 
-.stray circle { fill: #ffd966 }
 .stray path { stroke: #141b1f; stroke-width: 2.6; stroke-linecap: round }
+.stray .sign { fill: #ffd966; stroke: none }
 
 /* This warning differs in shape and place as well as in color. */
 .drops path { fill: none; stroke: white; stroke-width: 2.4; stroke-linecap: round; stroke-linejoin: round }

@@ -8,6 +8,10 @@ import ./hook_picture { HookTip, HookWire }
 import ./keys
 import ./tool_picture { PlumbLine, ToolPicture, pair, path_of }
 
+// The outline of each warning, measured from the seat.
+pub const drop_sign = "M-15,9H15L0,36Z"
+pub const stray_sign = "M10,-26a10,10 0 0 0 20,0a10,10 0 0 0 -20,0"
+
 var lifted_id: Int? = none
 
 // Acts out the lift: up off the hook, out from the board, and back.
@@ -21,10 +25,10 @@ pub action show_lift(id: Int) {
 
 // What a screen reader is told after the tool's name and holes.
 table description(is_pinned: Bool, is_held: Bool) -> Str? {
-  false | true => none
+  false | true  => none
   false | false => "It would drop."
-  true | true => "It's pinned."
-  true | false => "It's pinned. It would drop."
+  true  | true  => "It's pinned."
+  true  | false => "It's pinned. It would drop."
 }
 
 pub view HangingTool(id: Int, place: Place, is_in_the_way: Bool, on.press) {
@@ -77,11 +81,11 @@ pub view HangingTool(id: Int, place: Place, is_in_the_way: Bool, on.press) {
     <HookTip hook={@tool.design.hook}/>
     if not @tool.is_held {
       <g class="drops">
-        <path class="sign" d="M-15,9H15L0,36Z"/><path d="M0,14V25M-4,21L0,26L4,21"/>
+        <path class="sign" d={drop_sign}/><path d="M0,14V25M-4,21L0,26L4,21"/>
       </g>
     }
     if workshop.strays.has(id) {
-      <g class="stray" transform="translate(20,-26)"><circle r="10"/><path d="M0,-5V1M0,5v0"/></g>
+      <g class="stray"><path class="sign" d={stray_sign}/><path d="M20,-31V-25M20,-21v0"/></g>
     }
   </g>
 }

@@ -63,7 +63,7 @@ pub fn would_drop(tab: BrowserTab) -> List<Text> {
   found
 }
 
-// Those of them that a screen reader is told are pinned.
+// Those of them that a screen reader is told are pinned. As many pins have to be drawn.
 pub fn pinned(tab: BrowserTab) -> List<Text> {
   var found = List<Text>()
   for i, label in tools(tab) {
@@ -71,6 +71,7 @@ pub fn pinned(tab: BrowserTab) -> List<Text> {
     if told?.contains("pinned") == true { found.push(label) }
   }
 
+  if tab.count(css("#board .pin")) != found.size { panic("the pins that are drawn don't match") }
   found
 }
 

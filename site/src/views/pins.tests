@@ -1,7 +1,10 @@
 // Pinning, from the button to each thing that might move a pinned tool.
 import test_tabs { BrowserTab, css, open_tab }
-import ../rules/board { at, bar }
-import ./helpers { named, open_with, pin, pinned, plan_text, tools }
+import ../rules/board { at, bar, hung }
+import ../rules/design { Design }
+import ../rules/hook { Hook }
+import ../rules/tool { frame_design }
+import ./helpers { named, open_with, pin, pinned, plan_text, shown, tools }
 
 with test_tabs
 
@@ -114,4 +117,28 @@ test "a hook that would move a pinned tool is refused, with the reason" {
     "File is pinned where that wouldn't fit, so it wasn't changed. Lifting File off would knock Bar."
   )
   expect pinned(tab) == ["File at N2, O2"] and tab.value("Hook") == "peg"
+}
+
+test "on any hook, a pin is on the top left peg, and clear of both of its tool's warnings" {
+  set_time_limit(120s)
+  frame = hung(Design { ..frame_design(50, 85), hook: each(Hook.all) })
+  tab = open_with([named("File", 0, 1), at(frame, 18, 6)])
+  pin(tab, [tools(tab)[1]])
+  expect shown(tab, "#tool-2", "aria-description") == "It's pinned. It would drop."
+  expect shown(tab, "#pin-2", "transform") == "translate(469.9,165.1)"
+  for warning in ["#tool-2 .drops", "#tool-2 .stray"] {
+    expect not tab.bounding_box(css("#pin-2")).overlaps(tab.bounding_box(css(warning)))
+  }
+}
+
+test "every warning is cut out of the pins, since a neighbor's can reach one" {
+  tab = open_with([named("File", 0, 1), at(hung(frame_design(50, 85)), 18, 6)])
+  pin(tab, ["File at B1, C1"])
+  expect shown(tab, ".pins", "mask") == "url(#{shown(tab, "#board mask", "id")})"
+  expect tab.count(css("#board mask path")) == 2
+  for i, warning in [".drops", ".stray"] {
+    cut = "#board mask path:nth-of-type({i + 1})"
+    expect shown(tab, cut, "d") == shown(tab, "#tool-2 {warning} .sign", "d")
+    expect shown(tab, cut, "transform") == shown(tab, "#tool-2", "transform")
+  }
 }
