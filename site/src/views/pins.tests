@@ -1,10 +1,16 @@
 // Pinning, from the button to each thing that might move a pinned tool.
 import test_tabs { BrowserTab, css, open_tab }
 import ../rules/board { at, bar, hung }
+import ../rules/catalog
 import ../rules/design { Design }
+import ../rules/fixture { cabinet }
 import ../rules/hook { Hook }
 import ../rules/tool { frame_design }
-import ./helpers { named, open_with, pin, pinned, plan_text, shown, tools }
+import ../rules/place { Place }
+import ./helpers {
+  add_fixture, listed_fixtures, named, open_with, open_with_fixtures, pin, pinned, plan_text, shown,
+  tools, would_drop,
+}
 
 with test_tabs
 
@@ -141,4 +147,153 @@ test "every warning is cut out of the pins, since a neighbor's can reach one" {
     expect shown(tab, cut, "d") == shown(tab, "#tool-2 {warning} .sign", "d")
     expect shown(tab, cut, "transform") == shown(tab, "#tool-2", "transform")
   }
+}
+
+test "Tidy leaves the pinned tools where they are, and with all of them pinned does nothing" {
+  set_time_limit(120s)
+  tab = open_tab("/")
+  settled: List<Text> = [
+    "Mini pump at O31, P31",
+    "Tire lever at O42, P42",
+    "Axle wrench at O7, P7",
+    "Cone wrench at O14, P14",
+    "Lockring spanner at O10, P10",
+    "Spoke wrench at O17, P17",
+  ]
+
+  pin(tab, settled)
+  tab.click("Add Cone wrench")
+  expect tools(tab)[20] == "Cone wrench at K12, L12" and pinned(tab) == settled
+  tab.click("Tidy by job")
+  tidied = tools(tab)
+  expect pinned(tab) == settled and tidied.size == 21
+
+  pin(tab, tidied.filter(label => not settled.has(label)))
+  tab.click("Tidy by job")
+  expect pinned(tab) == tidied and tab.is_visible("The board is already tidy.")
+  tab.click("Undo")
+  expect tools(tab) == tidied and pinned(tab) == tidied[..20]
+}
+
+fn from_shelf(name: Str, column: Int, row: Int) -> Place {
+  at(hung(catalog.designs.first_where(it => it.name == name) else panic("it's there")), column, row)
+}
+
+const far_hammer: Text = "Hammer at H42, H43, I42, I43"
+
+test "Tidy brings a job to its pinned tool" {
+  places: List<Place> = [from_shelf("Hammer", 41, 7), from_shelf("Screwdriver", 2, 1)]
+  tab = open_with_fixtures([], places: each(places, places.reversed()))
+  tab.click("Tidy by job")
+  expect tools(tab).sorted() == ["Hammer at G23, G24, H23, H24", "Screwdriver at G27, H27"]
+  tab.click("Undo")
+  pin(tab, [far_hammer])
+  tab.click("Deselect")
+  tab.click("Tidy by job")
+  expect pinned(tab) == [far_hammer] and tab.texts(css(".jobs h3")) == ["General together"]
+}
+
+test "a pinned tool that's apart from its job keeps its warning, and its place" {
+  places: List<Place> = [
+    from_shelf("Hammer", 41, 7),
+    from_shelf("Hex key", 2, 1),
+    from_shelf("Screwdriver", 21, 13),
+  ]
+
+  tab = open_with_fixtures([], places: each(places, places.reversed()))
+  both: List<Text> = [far_hammer, "Hex key at B3, C3"]
+  pin(tab, both)
+  tab.click("Deselect")
+  expect tab.texts(css(".jobs h3")) == ["General 2 apart"]
+  tab.click("Tidy by job")
+  expect pinned(tab).sorted() == both and tab.texts(css(".jobs h3")) == ["General 1 apart"]
+  expect tab.count(css("#board .pinned .stray")) == 1
+
+  (before, name) = (tools(tab), tab.texts(css(".names .stray"))[0])
+  tab.click(name)
+  tab.click("Move it to them")
+  expect tools(tab) == before and tab.is_visible("Not moved. {name} is pinned.")
+}
+
+fn resize(tab: BrowserTab, columns: Int, rows: Int) {
+  tab.click("48 × 24 in")
+  tab.type("Width in inches", "{columns}")
+  tab.type("Height in inches", "{rows}")
+  tab.click("Resize")
+}
+
+test "resizing keeps the pinned tools, which would otherwise move" {
+  set_time_limit(120s)
+  tab = open_tab("/")
+  resize(tab, 36, 36)
+  expect [4, 16].map(i => tools(tab)[i])
+    == ["Axle wrench at P23, Q23", "Hammer at B22, B23, C22, C23"]
+  tab.click("Undo")
+  both: List<Text> = ["Axle wrench at O7, P7", hammer]
+  pin(tab, both)
+  resize(tab, 36, 36)
+  expect pinned(tab) == both and tools(tab).size == 20 and tab.is_visible("36 × 36 in")
+}
+
+test "a size or a fixture that would move a pinned tool is refused, and names it" {
+  set_time_limit(120s)
+  tab = open_tab("/")
+  before = tools(tab)
+  pin(tab, ["Needle-nose pliers at C44, D44"])
+  add_fixture(tab, cabinet)
+  expect tab.texts(css("dialog .alert"))
+    == ["Needle-nose pliers is pinned at C44, D44, and would have to move, so nothing has changed."]
+  tab.click("Cancel")
+  resize(tab, 36, 36)
+  expect tab.is_visible(
+    "Needle-nose pliers is pinned at C44, D44, where it wouldn't fit on 36 × 36 inches."
+  )
+  expect tools(tab) == before and listed_fixtures(tab) == [] and has_only_the_pin_to_undo(tab)
+}
+
+test "a pinned tool keeps its pin with a new hook, passes none on, and has it back after Undo" {
+  set_time_limit(120s)
+  tab = open_tab("/")
+  lever: Text = "Tire lever at O42, P42"
+  pin(tab, [lever])
+  tab.type("Hook", "J hook")
+  tab.click("Printout")
+  expect tab.texts(css("#purchases tbody tr"))[..2] == ["Angled peg 9 36", "J hook 8 32"]
+  tab.click("Board")
+  tab.press_in(lever, "enter")
+  tab.click("Duplicate")
+  expect tools(tab)[20] == "Tire lever at O38, P38" and pinned(tab) == [lever]
+  tab.press_in(lever, "delete")
+  expect pinned(tab) == [] and not tools(tab).has(lever)
+  tab.click("Undo")
+  expect pinned(tab) == [lever]
+}
+
+// The higher mark makes the frame hang 68 mm lower.
+fn raise_the_frames_mark(tab: BrowserTab) {
+  tab.click("Edit outline")
+  tab.point_at(css("#tracing"), 50.0, 17.0)
+  tab.pointer_down()
+  tab.pointer_up()
+  tab.click("Hang it")
+}
+
+test "a pinned tool's outline can be edited, and it's still pinned" {
+  tab = open_with([at(hung(frame_design(50, 85)), 9, 4)])
+  pin(tab, ["Frame at E10, F10"])
+  raise_the_frames_mark(tab)
+  expect pinned(tab) == ["Frame at E10, F10"] and would_drop(tab) == []
+}
+
+test "an outline that would move it is refused, and can be put aside while it's unpinned" {
+  tab = open_with([at(hung(frame_design(50, 85)), 9, 13)])
+  pin(tab, ["Frame at N10, O10"])
+  raise_the_frames_mark(tab)
+  expect tab.is_visible(
+    "Frame is pinned where that wouldn't fit, so it wasn't changed. Frame would hang over the edge."
+  )
+  tab.click("Put aside")
+  expect pinned(tab) == ["Frame at N10, O10"] and would_drop(tab) == pinned(tab)
+  for step in ["Unpin", "Finish your tracing", "Hang it"] { tab.click(step) }
+  expect tools(tab) == ["Frame at M10, N10"] and would_drop(tab) == []
 }
