@@ -1,5 +1,6 @@
 // Makes changes through the page, and compares the saved plan with a plain list of designs. The
-// board's claims would still hold if a change lost a tool, a cut-out, a blocked hole or a fixture.
+// board's claims would still hold if a change lost a tool, a cut-out, a blocked hole, a fixture or
+// a pin.
 import random
 import test_tabs { BrowserTab, css }
 import ../rules/board { at, hung }
@@ -21,18 +22,30 @@ type Step =
   | rename(u8)
   | set_job(u8, Job)
   | set_hook(u8, Hook)
+  | toggle_pin(u8)
   | set_benches(Benches)
   | add_fixtures
   | remove_fixture
   | tidy
   | reload
 
-data Model { designs: List<Design>, benches: Benches, fixtures: List<Fixture> = [] }
+// `pins` has an entry for each design, which is the hole that it was pinned in, if it's pinned.
+data Model {
+  designs: List<Design>,
+  pins: List<Hole?>,
+  benches: Benches,
+  fixtures: List<Fixture> = [],
+}
 
 const screws = [Hole { column: 23, row: 0 }, Hole { column: 1, row: 20 }]
 
 fn from_catalog(name: Str) -> Design {
   catalog.designs.first_where(it => it.name == name) else panic("it's in the catalog")
+}
+
+fn keeps_the_rules(saved: saving.SavedPlan) -> Bool {
+  _ = saving.restore(saved) catch _ { return false }
+  true
 }
 
 // Selects a tool, and returns its position in the model. With no tool left, it adds one first.
@@ -48,16 +61,19 @@ fn take_step(tab: BrowserTab, edit model: Model, step: Step) {
     :add => {
       tab.click("Add Tire lever")
       model.designs.push(from_catalog("Tire lever"))
+      model.pins.push(none)
     }
     :duplicate(choice) => {
       index = pick(tab, edit model, choice)
       tab.click("Duplicate")
       model.designs.push(model.designs[index])
+      model.pins.push(none)
     }
     :remove(choice) => {
       index = pick(tab, edit model, choice)
       tab.click("Remove")
       _ = model.designs.remove(index)
+      _ = model.pins.remove(index)
     }
     :move_down(choice) => {
       _ = pick(tab, edit model, choice)
@@ -76,8 +92,16 @@ fn take_step(tab: BrowserTab, edit model: Model, step: Step) {
     }
     :set_hook(choice, hook) => {
       index = pick(tab, edit model, choice)
+      var wanted = saving.save(helpers.stored_plan(tab))
+      wanted.tools[index].design.hook = hook
       tab.type("Hook", hook.label)
-      model.designs[index].hook = hook
+      if model.pins[index] is none or keeps_the_rules(wanted) { model.designs[index].hook = hook }
+    }
+    :toggle_pin(choice) => {
+      index = pick(tab, edit model, choice)
+      hole = saving.save(helpers.stored_plan(tab)).tools[index].hole
+      tab.click(if model.pins[index] is none { "Pin" } else { "Unpin" })
+      model.pins[index] = if model.pins[index] is none { hole } else { none }
     }
     :set_benches(benches) => {
       tab.click("Printout")
@@ -90,8 +114,11 @@ fn take_step(tab: BrowserTab, edit model: Model, step: Step) {
       tab.click("Board")
     }
     :add_fixtures => for fixture in [cabinet, Fixture { ..socket, left: 90, top: 100 }] {
+      var wanted = saving.save(helpers.stored_plan(tab))
+      wanted.tools.retain(entry => entry.is_pinned)
+      wanted.panel.fixtures.push(fixture)
       add_fixture(tab, fixture)
-      model.fixtures.push(fixture)
+      if keeps_the_rules(wanted) { model.fixtures.push(fixture) } else { tab.click("Cancel") }
     }
     :remove_fixture => if not model.fixtures.is_empty() {
       tab.click("Remove {model.fixtures.remove(0).name}")
@@ -104,11 +131,13 @@ fn take_step(tab: BrowserTab, edit model: Model, step: Step) {
 fn expect_to_follow_the_model(first: Design, steps: [Step]) {
   wrench = from_catalog("Spoke wrench")
   tab = open_with([at(hung(first), 4, 3), at(hung(wrench), 18, 1)], blocked: screws)
-  var model = Model { designs: [first, wrench], benches: 2 }
+  var model = Model { designs: [first, wrench], pins: [none, none], benches: 2 }
   for step in steps {
     take_step(tab, edit model, step)
     saved = saving.save(helpers.stored_plan(tab))
     expect saved.tools.map(entry => entry.design) == model.designs
+    expect saved.tools.map(entry => if entry.is_pinned { some(entry.hole) } else { none })
+      == model.pins
     expect saved.benches == model.benches and saved.panel.blocked == screws
     expect saved.panel.fixtures == model.fixtures
     expect tab.count(css("#board .tool")) == model.designs.size
@@ -162,4 +191,13 @@ test "in any order, a tool that would drop keeps its warning, and so do its copi
   rng.shuffle(edit steps)
   copies: List<Step> = [:duplicate(0), :remove(1), :duplicate(0)]
   expect_to_follow_the_model(frame_design(50, 50), copies + steps)
+}
+
+test "in any order, a pinned tool stays put until it's unpinned or removed" {
+  set_time_limit(120s)
+  var rng = random.new(each(1, 2, 3, 4))
+  var steps = every_kind + [:toggle_pin(0), :toggle_pin(2), :set_hook(0, :ring), :tidy]
+  rng.shuffle(edit steps)
+  first: List<Step> = [:duplicate(0), :toggle_pin(0), :toggle_pin(1), :toggle_pin(2), :add]
+  expect_to_follow_the_model(from_catalog("Scissors"), first + steps)
 }
