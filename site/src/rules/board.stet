@@ -91,6 +91,10 @@ pub fn Board.refusal(self, id: Int, place: Place) -> Refusal? {
   }
 
   for other_id, other in @places {
+    invariant every seen_id, seen in @places {
+      _rest.has(seen_id) or seen_id == id or can_be_neighbors(place, seen)
+    }
+
     if other_id != id and conflict(place, other_id, other) is some(found) { return found }
   }
 
@@ -177,6 +181,27 @@ pub fn Board.unused_id(self) -> Int {
   (@places.keys().max() else 0) + 1
 }
 
+// Whatever tool or hook takes a pinned one's place, its top left peg goes in the very same hole.
+pub proof fn a_pinned_peg_stays_put(board: Board, id: Int, place: Place) {
+  require board.pinned.has(id) and board.allows(id, place)
+  claim if place.pegs() returns after and board.places[id].pegs() returns before {
+    after[0] == before[0]
+  }
+}
+
+// A pin gets in the way of nothing else: not another tool, nor a change to its own in that hole.
+pub proof fn pins_refuse_only_their_own_moves(
+  board: Board,
+  unpinned: Board,
+  id: Int,
+  place: Place,
+) {
+  require identical(unpinned.panel, board.panel) and identical(unpinned.places, board.places)
+  require unpinned.pinned.is_empty()
+  require not board.pinned.has(id) or place.hole == board.places[id].hole
+  claim board.allows(id, place) == unpinned.allows(id, place)
+}
+
 // The harm that the rules are there to prevent: at no height of its lift does any point of a tool
 // come within 4 mm of another tool, or of another hook.
 pub proof fn lifting_knocks_nothing_down(
@@ -256,5 +281,5 @@ pub proof fn outlines_stay_on_the_board(board: Board, id: Int, spot: Point) {
   claim -0.01 <= (board.places[id].seat() + spot).x <= board.panel.size().x + 0.01
   claim -0.01 <= (board.places[id].seat() + spot).y <= board.panel.size().y + 0.01
 
-  prove board.places[id].tool.bounds.holds(spot)
+  board.places[id].stays_within(board.panel, spot)
 }

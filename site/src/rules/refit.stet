@@ -48,6 +48,7 @@ pub fn with_fixtures(board: Board, fixtures: [Fixture]) -> Board fails NoRoom {
   largest_first = board.places.keys().sorted_by(id => (-size_of(board.places[id]), id))
   for done, id in largest_first {
     invariant identical(changed.panel, Panel { ..board.panel, fixtures })
+    invariant changed.keeps_pins_of(board)
     invariant leaves_alone(changed, board, fixtures) and is_settled(changed, board)
     invariant every earlier in largest_first[..done] { changed.places.has(earlier) }
 
@@ -61,12 +62,13 @@ pub fn with_fixtures(board: Board, fixtures: [Fixture]) -> Board fails NoRoom {
 
 // The board with these fixtures, and without the tools that are in their way.
 fn those_that_stay(board: Board, fixtures: [Fixture]) -> Board {
-  claim identical(result.panel, Panel { ..board.panel, fixtures })
+  proved require every id in board.pinned { board.places[id].is_clear_of(fixtures) }
+  claim identical(result.panel, Panel { ..board.panel, fixtures }) and result.keeps_pins_of(board)
   claim leaves_alone(result, board, fixtures) and is_part_of(result, board)
 
   var left = copy board
   for id, place in board.places {
-    invariant identical(left.panel, board.panel)
+    invariant identical(left.panel, board.panel) and left.keeps_pins_of(board)
     invariant leaves_alone(left, board, fixtures) and is_part_of(left, board)
 
     if not place.is_clear_of(fixtures) { left.take_down(id) }
@@ -87,7 +89,7 @@ fn rehang(edit board: Board, before: Board, id: Int) -> Bool {
     other_id == id or identical(board.places.get(other_id), (old board).places.get(other_id))
   }
 
-  claim is_settled(board, before)
+  claim is_settled(board, before) and board.keeps_pins_of(old board)
 
   was = before.places[id]
   place = search.nearest_place(board, id, was.tool, was.hole) else return false
@@ -145,6 +147,7 @@ spec fn is_nearest(board: Board, id: Int, before: Place) -> Bool {
 proof fn stays_nearest(emptier: Board, fuller: Board, id: Int, before: Place) {
   require identical(emptier.panel, fuller.panel)
     and is_part_of(emptier, fuller)
+    and fuller.keeps_pins_of(emptier)
     and fuller.places.has(id)
   require every hole: Hole {
     if emptier.panel.is_in_grid(hole) and emptier.allows(id, Place { tool: before.tool, hole }) {

@@ -59,6 +59,9 @@ fn rearranged(board: Board, panel: Panel) -> Board? {
 
   var pinned = copy board
   for id, _ in board.places {
+    invariant pinned.keeps_pins_of(board)
+    invariant every kept, place in pinned.places { identical(board.places.get(kept), some(place)) }
+
     if not board.pinned.has(id) { pinned.take_down(id) }
   }
 

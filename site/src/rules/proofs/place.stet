@@ -19,6 +19,18 @@ pub proof fn Place.keeps_apart(self, other: Place, rise: F64, spot: Point, other
   }
 }
 
+pub proof fn Place.stays_within(self, panel: Panel, spot: Point) {
+  require @is_within(panel) and polygon.has(@tool.outline(), spot)
+  claim -0.01 <= (@seat() + spot).x <= panel.size().x + 0.01
+  claim -0.01 <= (@seat() + spot).y <= panel.size().y + 0.01
+
+  if @tool.cover.first_where(part => part.holds(spot)) is some(part) {
+    prove @tool.bounds.encloses(part)
+    lies_between(@seat_x(), part.left, part.right, 0, spot.x, 0.0)
+    lies_between(@seat_y(), part.top, part.bottom, 0, spot.y, 0.0)
+  }
+}
+
 proof fn points_keep_apart(
   place: Place,
   other: Place,
