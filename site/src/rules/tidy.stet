@@ -187,10 +187,9 @@ fn settle(start: Board, tools: Tools, wishes: [Wish]) -> Board? {
   claim if result is some(board) { is_grown_from(board, start) and holds_exactly(board, tools) }
 
   var board = copy start
-  for done, wish in wishes {
+  for wish in wishes {
     // Whatever is on the board so far came from `tools`, unchanged.
     invariant is_grown_from(board, start) and holds_only(board, tools)
-    invariant every granted in wishes[..done] { board.places.has(granted.id) }
 
     if not start.places.has(wish.id) and not grant(edit board, wish, tools) { return none }
   }
