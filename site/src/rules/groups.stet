@@ -79,9 +79,26 @@ pub fn place_with_job(
   if main.is_empty() or is_beside(nearest, main) { return nearest }
 
   // The place that's nearest the middle of a long group can be beyond another job's tools.
+  nearest_beside(board, id, tool, main, aim) else nearest
+}
+
+// For a tool whose group has no pinned tool, an allowed place beside a group of its job that has.
+pub fn place_by_pins(board: Board, id: Int) -> Place? {
+  require board.places.has(id)
+  claim if result is some(found) {
+    identical(found.tool, board.places[id].tool) and board.allows(id, found)
+  }
+
+  tool = board.places[id].tool
+  with_pins = clusters(board, tool.design.job).filter(ids => ids.any(it => board.pinned.has(it)))
+  if with_pins.is_empty() or with_pins.any(ids => ids.has(id)) { return none }
+  group = with_pins.flat_map(ids => ids.map(other => board.places[other]))
+  nearest_beside(board, id, tool, group, middle_of(group))
+}
+
+fn nearest_beside(board: Board, id: Int, tool: Frozen<Tool>, group: [Place], aim: Point) -> Place? {
   allowed = search.open_holes(board, id, tool).map(hole => Place { tool, hole })
-  beside = allowed.filter(place => is_beside(place, main))
-  beside.min_by(place => place.middle().distance_to(aim)) else nearest
+  allowed.filter(place => is_beside(place, group)).min_by(place => place.middle().distance_to(aim))
 }
 
 fn aim_for(main: [Place], apart: [List<Place>], approach: Approach) -> Point {

@@ -92,7 +92,11 @@ fn arrange_round(pinned: Board, tools: Tools) -> Board? {
   var best: Board? = none
   var least = (Int.max_value(), 0)
   for start in starts(pinned, tools) {
+    invariant if best is some(it) { is_grown_from(it, pinned) and holds_exactly(it, tools) }
+
     for wishes in layouts(pinned.panel, tools) {
+      invariant if best is some(it) { is_grown_from(it, pinned) and holds_exactly(it, tools) }
+
       board = settle(start, tools, wishes) else continue
       strays = groups.strays(board)
       if strays.is_empty() { return board }
@@ -103,7 +107,32 @@ fn arrange_round(pinned: Board, tools: Tools) -> Board? {
     }
   }
 
-  if best is none { settle(pinned, tools, packed_by_size(tools)) } else { best }
+  drawn_to_pins(best else try settle(pinned, tools, packed_by_size(tools)))
+}
+
+// Even the best layout can leave a tool away from its job's pins, with room for it beside them.
+// Each move adds a tool to a pinned group, so this ends.
+fn drawn_to_pins(laid_out: Board) -> Board {
+  claim is_grown_from(result, laid_out) and has_tools_of(result, laid_out)
+
+  var board = copy laid_out
+  var may_move = not board.pinned.is_empty()
+  while may_move {
+    invariant is_grown_from(board, laid_out) and has_tools_of(board, laid_out)
+
+    may_move = false
+    for id in laid_out.places.keys() {
+      invariant is_grown_from(board, laid_out) and has_tools_of(board, laid_out)
+
+      board.hang(id, groups.place_by_pins(board, id) else continue) catch _ {
+        panic("the search gives only allowed places")
+      }
+
+      may_move = true
+    }
+  }
+
+  board
 }
 
 // The usual layouts are tried first, so that pinning a tool on a tidy board leaves it tidy. Then

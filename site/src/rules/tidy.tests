@@ -189,3 +189,23 @@ test "wherever tools are pinned, they stay, and each job's others are with one o
     expect clusters.size == max(with_pin, 1)
   }
 }
+
+fn is_with_a_pin(board: Board, id: Int) -> Bool {
+  groups.clusters(board, board.places[id].tool.design.job)
+    .any(ids => ids.has(id) and ids.any(other => board.pinned.has(other)))
+}
+
+// On each of these, the layout with the fewest strays leaves such a tool.
+test "no tool is left away from its job's pins if any hole would join it to one" {
+  set_time_limit(120s)
+  found = tidied(scattered(each(136, 232, 246, 279, 313, 331, 389))) else panic("it fits")
+  expect found.places.size == 20
+  for id, place in found.places {
+    if is_with_a_pin(found, id) { continue }
+    for hole in search.open_holes(found, id, place.tool) {
+      var moved = copy found
+      moved.hang(id, at(place.tool, hole.column, hole.row))
+      expect not is_with_a_pin(moved, id)
+    }
+  }
+}
