@@ -45,6 +45,8 @@ A keyboard is enough. On the tracing sheet the arrow keys move a pen, and Space 
 - **A fixture** is an upright rectangle with a name of 1 to 40 characters, not all blank. Its left and top are from -1000 to 3000, right and down from the board's top left corner, and its width and height are from 1 to 4000, all in whole millimeters. Fixtures may be off the board, overlap each other and blocked holes, and share a name. **Clear the board** keeps them, as it keeps blocked holes.
 - **Fixtures are drawn** hatched, and to scale for up to 48 mm past the board's edge. One that goes further is cut short, with a dashed outline, and one that's further off is a strip at the nearest edge.
 - **The tools that a fixture lands on** all come down, and go back up one at a time, the largest first. Only that order is tried, so on a very full board a change can be refused though some other order would fit. The message about them lasts until it's dismissed, the plan changes or the page is closed or reloaded, and isn't printed. If another tab changes or removes the fixture that a form has open, the form says so, and offers to add a new one.
+- **A pin** is drawn in blue on the hook's top left peg. If a neighbor's warning reaches it, the warning shows through.
+- **Round pinned tools,** Tidy takes the layout that leaves the fewest tools apart, and may link two pinned tools with the others for their job. A tool then goes beside a pinned group for its job if any hole allows that, even if the rest can't follow. If that would leave more tools apart than there were, Tidy moves nothing. On the largest board, with 160 tools and pins all over it, this takes about 15 seconds.
 - **A pin never outranks the other rules.** A size, a fixture, a hook or an outline with which a pinned tool couldn't stay is refused, and the refusal names that tool and says that it's pinned. Its neighbors aren't moved to make room for a new hook or outline.
 - **The balance point** is that of a flat shape that's equally thick all over, less its cut-outs, and it can't be adjusted. A tool with a heavy head may really hang at a somewhat different angle. The mark is taken to be a free pivot, and the page doesn't judge whether a hook suits a tool.
 - **A mark that holds** has its limits. The tool may still settle a few millimeters, a mark on the metal is taken on trust, and the page doesn't judge whether a tool could slip off sideways. A mark within 3 mm of the balance point is refused too, since the tool would spin.
@@ -60,14 +62,15 @@ The rules see each tool as thin rectangles. Those are proved to cover every poin
 
 - Rules 1 to 3 hold for every board, however it was made, changed or loaded. No point of a tool's outline comes within 4 mm of another outline or hook at any height of its lift, and that lift clears its own hook's lip or ring. No point is over an edge, allowing 0.01 mm for rounding.
 - On every board, no point of a tool's outline at any height of its lift, and no point of the room that's kept for its hook, is within 4 mm of a fixture.
-- Changing the fixtures gives exactly the ones that were asked for, keeps the board's size and blocked holes, and loses, adds and changes no tool. A tool that could stay hasn't moved, and no hole that's allowed afterward is nearer to a tool's old one than the one that it has. A change is never refused if every tool could stay, so renaming and removing always work and move nothing. The list of moves has exactly the tools whose holes changed, with their old and new places.
+- Changing the fixtures gives exactly the ones that were asked for, keeps the board's size and blocked holes, and loses, adds and changes no tool. A tool that could stay hasn't moved, and no hole that's allowed afterward is nearer to a tool's old one than the one that it has. The same tools are pinned, and none of them has moved. A change is never refused if every tool could stay, so renaming and removing always work and move nothing. The list of moves has exactly the tools whose holes changed, with their old and new places.
 - A mark is found to hold exactly when the tool, as it's turned, has metal at its hook or up to 8 mm straight above it. A millionth of a millimeter is allowed for rounding.
 - A hook's pegs fill its block of holes, and the room that's kept for it reaches 4 mm past each peg's middle and its seat.
 - A place is accepted exactly when the rules allow it for those rectangles. Hanging or removing one tool moves no other, and a refusal changes nothing.
+- A pinned tool can't be hung with its top left peg in another hole, whatever its new hook or outline, and a pin refuses nothing else. Hanging a tool changes no pin, and removing one takes only its own. Pinning or unpinning moves nothing and changes no other pin. Only a tool that's on the board has a pin, so a new one has none.
 - The search for a place finds an allowed one whenever there is one, and none is nearer to the hole that it was aimed at. So a new tool lacks room only if no hole allows it. The list of holes to light up has exactly the allowed ones.
 - The hook list has exactly one line for each tool, with its name, job, hook and holes. Each kind of hook is bought as many times as it's on the board, for each bench. The list of tools that would drop has exactly those whose marks don't hold, with their names and holes.
-- Tidying and resizing lose no tool, add none and change none. The fixtures are just as they were, and each hole that's still on the board stays blocked or free. Tidying never leaves more tools apart from their jobs than there were. Blocking or freeing one hole changes no other, and no fixture.
-- Saving and opening keep the board's size, its blocked holes, its fixtures, the number of benches and every tool's design and hole.
+- Tidying and resizing lose no tool, add none and change none. The same tools are pinned, and none of them has moved. The fixtures are just as they were, and each hole that's still on the board stays blocked or free. Tidying never leaves more tools apart from their jobs than there were. Blocking or freeing one hole changes no other, and no fixture.
+- Saving and opening keep the board's size, its blocked holes, its fixtures, the number of benches and every tool's design, hole and pin.
 - A traced tool has exactly the outline, cut-outs and mark that are on the tracing sheet, and entering its length scales all three alike.
 - A silhouette is the outline that the rules are about, with all of its cut-outs. Its parts are at most 188 by 229 mm, and every point of every tool and hook is in a part that's on some sheet.
 
@@ -78,7 +81,8 @@ The proofs stop at the functions in geometry/ and rules/. None says that the pag
 - The balance point, the angle and the turning of an outline to that angle. The catalog's tools are compared with a slow count of their points, traced three ways up.
 - That the rectangles are no more than 2.2 mm too large, so that a place isn't refused for nothing. The lift rule is also compared with a slow model that lifts the true outlines, past tools and past fixtures.
 - Each hook's size, lip and seat.
-- Keeping jobs together, which is compared with trying every hole, and that tidying or resizing finds a layout at all, with fixtures or without. Tidy tries several, and can miss one that would fit a very full board.
+- Keeping jobs together, which is compared with trying every hole, and that tidying or resizing finds a layout at all, with fixtures and pins or without. Tidy tries several, and can miss one that would fit a very full board.
+- That a job's tools go beside its pinned ones, and that with nothing pinned, five layouts are as they were before pins. The Pin button, the pin's drawing and what a screen reader is told, the words of each refusal for a pin, that pins aren't printed, and that a plan from before pins opens with none.
 - That room is found for the tools that a fixture lands on, that a refused change names one of them and leaves the plan alone, and that the message about them stays and goes when it should. The words of each refusal, the form's checks, and that a plan from before fixtures still opens.
 - That each button changes only what it should. The saved plan is compared with a plain model after each kind of change, and so are the warnings that a tool would drop.
 - Writing and reading a plan's JSON, that a good plan is never refused, undo, and what each press or key does while tracing.
