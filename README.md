@@ -58,23 +58,27 @@ A keyboard is enough. On the tracing sheet the arrow keys move a pen, and Space 
 
 ## What's proved
 
-The rules see each tool as thin rectangles. Those are proved to cover every point of its outline as it hangs, inside it or on its border, so rules 2, 3 and 7 hold of the outline itself.
+- **Rules 1 to 3 hold for every board,** however it was made, changed or loaded. At every height of its lift, a tool's outline stays 4 mm from each other outline and hook, and the lift clears its own hook's lip or ring. No outline is over an edge, allowing 0.01 mm for rounding.
+- **Fixtures are kept clear.** No hook, and no outline at any height of its lift, is within 4 mm of one.
+- **Hooks.** Every peg of a hook is counted, and the room that's kept for the hook reaches 4 mm past the middle of each peg and past the spot where the tool hangs.
+- **Hanging a tool** is refused exactly when the place breaks a rule, and then nothing changes. Hanging or removing one tool moves no other.
+- **Finding room.** A new tool lacks room only if no hole allows it. The holes to light up are exactly the allowed ones, and a search for the nearest allowed hole finds it. Where the arrow keys take a tool is only tested.
+- **Pins.** A pinned tool's top left peg stays in its hole when that tool or another is hung or edited, and through tidying, resizing and changing fixtures. None of those pins or unpins a tool, and a new tool has no pin. Pinning, unpinning and removing a tool change no other pin and move nothing. When a tool is hung, a pin forbids only its own tool's move.
+- **Changing the fixtures** gives exactly the ones that were asked for, and keeps the same tools, size and blocked holes. A tool that could stay doesn't move. One that moves has no allowed hole left that's nearer to its old one, and the list of moves has exactly those tools, with their old and new places. A change is never refused if every tool could stay, so renaming and removing always work.
+- **Tidying and resizing** only move tools, and never lose, add or alter one. The fixtures are as they were, and each hole that's still on the board stays blocked or free. That they find a layout, and that it's a tidy one, is only tested.
+- **Blocking or freeing a hole** changes no other hole, and no fixture.
+- **A mark is found to hold** exactly when the hanging tool has metal at its hook or up to 8 mm straight above it, allowing a millionth of a millimeter for rounding. The list of tools that would drop has exactly those whose marks don't hold, with their names and holes.
+- **The hook list** has exactly one line for each tool, with its name, job, hook and holes. Each kind of hook is bought as many times as it's on the board, for each bench.
+- **Saving and opening** keep the board's size, its blocked holes, its fixtures, the number of benches and every tool's design, hole and pin. Turning those into text and back, and that a good plan opens at all, are only tested.
+- **A traced tool** has exactly the outline, cut-outs and mark that are on the tracing sheet, and entering its length scales all three alike.
+- **A silhouette** is the same outline that the rules check, with all of its cut-outs. Every point of every tool and hook is in a part that's on some sheet. The cutting is proved to give parts of at most 188 by 229 mm, but that each printed part fits its sheet, at full size, is only tested.
 
-- Rules 1 to 3 hold for every board, however it was made, changed or loaded. No point of a tool's outline comes within 4 mm of another outline or hook at any height of its lift, and that lift clears its own hook's lip or ring. No point is over an edge, allowing 0.01 mm for rounding.
-- On every board, no point of a tool's outline at any height of its lift, and no point of the room that's kept for its hook, is within 4 mm of a fixture.
-- Changing the fixtures gives exactly the ones that were asked for, keeps the board's size and blocked holes, and loses, adds and changes no tool. A tool that could stay hasn't moved, and no hole that's allowed afterward is nearer to a tool's old one than the one that it has. The same tools are pinned, and none of them has moved. A change is never refused if every tool could stay, so renaming and removing always work and move nothing. The list of moves has exactly the tools whose holes changed, with their old and new places.
-- A mark is found to hold exactly when the tool, as it's turned, has metal at its hook or up to 8 mm straight above it. A millionth of a millimeter is allowed for rounding.
-- A hook's pegs fill its block of holes, and the room that's kept for it reaches 4 mm past each peg's middle and its seat.
-- A place is accepted exactly when the rules allow it for those rectangles. Hanging or removing one tool moves no other, and a refusal changes nothing.
-- A pinned tool can't be hung with its top left peg in another hole, whatever its new hook or outline, and a pin refuses nothing else. Hanging a tool changes no pin, and removing one takes only its own. Pinning or unpinning moves nothing and changes no other pin. Only a tool that's on the board has a pin, so a new one has none.
-- The search for a place finds an allowed one whenever there is one, and none is nearer to the hole that it was aimed at. So a new tool lacks room only if no hole allows it. The list of holes to light up has exactly the allowed ones.
-- The hook list has exactly one line for each tool, with its name, job, hook and holes. Each kind of hook is bought as many times as it's on the board, for each bench. The list of tools that would drop has exactly those whose marks don't hold, with their names and holes.
-- Tidying and resizing lose no tool, add none and change none. The same tools are pinned, and none of them has moved. The fixtures are just as they were, and each hole that's still on the board stays blocked or free. Tidying never leaves more tools apart from their jobs than there were. Blocking or freeing one hole changes no other, and no fixture.
-- Saving and opening keep the board's size, its blocked holes, its fixtures, the number of benches and every tool's design, hole and pin.
-- A traced tool has exactly the outline, cut-outs and mark that are on the tracing sheet, and entering its length scales all three alike.
-- A silhouette is the outline that the rules are about, with all of its cut-outs. Its parts are at most 188 by 229 mm, and every point of every tool and hook is in a part that's on some sheet.
+These all have the same limits:
 
-The proofs stop at the functions in geometry/ and rules/. None says that the page calls them with the right values, or draws what they return. They also say nothing of a step that panics, which the page abandons with the plan unchanged.
+- **They're about a flat outline, at the angle that the page works out.** That angle, and each hook's measurements, are only tested.
+- **"Allowed" and "could stay" are as the page measures.** It covers each outline with thin rectangles, which are proved to leave out no point of it, so a place that's too tight is never accepted. That they aren't much too large, nor the lift too long, is only tested, and so is its measure of which hole is nearer.
+- **They stop at the functions in geometry/ and rules/.** None says that a button, a drag or the tracer picks the right tool or passes the right values, or that the answers are rightly drawn, printed or given names such as C12. Undo and sharing a plan between tabs aren't proved either.
+- **They don't rule out a panic,** which is an error that shows "Something went wrong" and abandons that step.
 
 ## What's only tested
 
@@ -93,6 +97,7 @@ The proofs stop at the functions in geometry/ and rules/. None says that the pag
 
 ## What's checked as it runs
 
+- Tidy never leaves more tools apart from their jobs than there were. It counts them before and after, every time, and moves nothing if there would be more. The counting is only tested.
 - A design's shape, such as its size and that its lines don't cross, is checked whenever it's traced or opened. Those checks are tested.
 - Rule 5 is checked for each tool on the shelf as the page opens, and for a tracing before it can be hung. All twenty tools are tested to pass.
 - That an outline and its cut-outs are within ten meters of their hook is checked each time that a tool is made. The limit of 800 mm keeps any tool far short of that.
