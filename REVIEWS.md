@@ -37,3 +37,48 @@ These look deliberate, or are gaps that README.md or a claim leaves, but each co
 - Resizing round pins, leaving a half-typed name, bad numbers of benches, keys while a dialog or a select has the focus, and printing over the question about discarding a tracing.
 
 Not tried: other browsers, touch, photos, full storage, and real paper or tools.
+
+## 2027-01-09, a second look (85a0b69)
+
+The code hasn't changed since the review above. This one is mostly about touch, photos, storage and printing. All of it was seen in the released page, in headless Chromium, and each case starts from the example. "By touch" means Chromium's emulated touch screen, at 1180 × 820.
+
+### Bugs, worst first
+
+1. **By touch, a typed length or name is thrown away, and the tool is hung at the wrong size.** There's no message, and the same steps with a mouse are right.
+   - **Input:** Tap the Hammer, Edit outline, and "1. Trace the outline". Type 330 as its length, without Enter. Drag its lowest corner 10 pixels down with a finger, and tap Hang it.
+   - **Right:** It's 337 mm long, as with a mouse: the 330 that was typed, and the drag.
+   - **Seen:** The field goes back to **287**, and it's hung and saved at that length, which is 50 mm short. A new bar that's traced at 243 mm and typed as 150 is likewise hung at 247, and not 153.
+   - **A name:** Tap the Hammer, type "mallet" as its name, and tap the Hacksaw. It's still "Hammer". Tapping the bare board loses a name too.
+   - **Printing loses a length too, with no touch:** Edit the Hammer's outline, type 330, press Ctrl+P and print. "Finish your tracing" brings it back with 281.
+
+2. **After a drag by touch, Delete removes a different tool from the selected one.** It takes a touch screen with a keyboard, as on many laptops.
+   - **Input:** Tap the Hammer. Drag the Mini pump a few holes left with a finger, so that it's the selected tool and the side panel shows it. Press Delete.
+   - **Right:** The Mini pump is removed, as it is with a mouse.
+   - **Seen:** The **Hammer** is removed, with no message, and the pump stays. The down arrow likewise moves the Hammer to C19. Undo brings the Hammer back, if it's missed in time.
+
+3. **A tab whose save has failed stops saving once another tab saves, though there's room again.**
+   - **Input:** Add a Hammer. Fill the site's local storage with other keys, add a Cone wrench, and dismiss "Your changes couldn't be saved on this device." Remove those keys. Open a second tab, and add Scissors there. In the first tab, add two Hex keys, and reload.
+   - **Right:** README.md says that "a change in a tab that has missed another tab's save isn't made, and the newer plan is shown". At the least, the page has to say that the Hex keys aren't saved.
+   - **Seen:** The first tab never shows the Scissors. It hangs both Hex keys, saves neither and shows no message. The browser does ask before the reload, after which the wrench and both keys are gone. With one tab, saving starts again as it should.
+
+### For the owner to decide
+
+- **A pinch changes the plan, and doesn't zoom, if it starts on a tool or with Block holes on.** On a phone, where holes are 7 pixels apart, one pinch blocked Q22 and Q27. Another moved the Mini pump from O31 to O24.
+- **A thin tool can't be traced at its own size by tapping on a phone.** At 390 pixels wide, tapping the four corners of a 12 × 200 mm bar gives two corners, since a tap near a corner selects it. The sheet can't be zoomed.
+- **A photo that the browser can't show is accepted.** A file with a HEIC header, the format that iPhones use, gives a broken-picture sign and no reason. The squares go too, while the advice still says "Each square is 10 mm."
+- **A narrow silhouette's caption loses the end of its name,** which is where a size usually is. A set of wrenches all print as "Combination wrench …", so only their holes tell them apart.
+- **Erasing the browser's copy wipes an open tab too.** After `localStorage.clear()` in a second tab, the first shows the example, with no message and nothing to undo. A copy that's merely damaged leaves an open tab its plan.
+
+### Seen, but not confirmed
+
+Type 12 as the number of benches, and press Ctrl+P without leaving the field. The printout still buys hooks "For 4 benches". A real print dialog takes the focus, which may apply the number in time, and there was none here to try.
+
+### Tried, with no bug found
+
+- Tracing over a photo, by mouse and by touch, with the length entered before or after the mark, and put aside in between. An SVG with a script in it, as the photo.
+- Full storage in one tab, storage that's denied, going back to a page that missed a save, and opening the same file twice.
+- Printing to PDF in dark mode, from a phone's width, from a tall board, and over a toast, a menu or a tooltip. With 81 tools, the sheet that was measured is at full size. The notice of a failed save adds one blank page.
+- 480 small tools on 96 × 48, with no pins. Loading, adding, Tidy and printing each took under two seconds, and the hook list had every line.
+- Pressing on every part of each of the example's tools, double-clicking Hang it in seven sizes of window, and keys in the tracer after its focused button is disabled.
+
+Not tried: other browsers, a real touch screen or print dialog, a screen reader, and real paper or tools.
