@@ -93,7 +93,7 @@ These all have the same limits:
 - That work isn't lost: the questions before leaving, a tracing that's put aside, full storage and a tab that has missed a save.
 - The notice about a plan that can't be read, which is compared with a plain model as two tabs meet damage, changes, reloads and dismissals. That a reason names its tool.
 - That "straight above" is the line from the balance point through the mark, which is compared with a walk along that line. That a tool has the length that was typed.
-- Where each part goes on its sheet, and all that's drawn, printed or downloaded. The tests read back the hook list's tables and CSV, the fixtures' table, the map, and each part's window, cut-outs, pegs and join lines, and measure the fixtures, silhouettes, captions and labels in Chromium. test/page_breaks.mjs prints the example to PDF on A4 and Letter, and counts one page for each sheet.
+- Where each part goes on its sheet, and all that's drawn, printed or downloaded. The tests read back the hook list's tables and CSV, the fixtures' table, the map, and each part's window, cut-outs, pegs and join lines, and measure the fixtures, silhouettes, captions and labels in Chromium. test/printing.mjs prints the example to PDF on A4 and Letter, and counts one page for each sheet.
 
 ## What's checked as it runs
 

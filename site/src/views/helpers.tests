@@ -1,4 +1,5 @@
 import test_tabs { BrowserTab, css, open_blank_tab }
+import ../geometry/point { Point, point }
 import ../rules/board { at, board_of, hung }
 import ../rules/design { Design, Job }
 import ../rules/fixture { Fixture }
@@ -37,6 +38,43 @@ pub fn open_with_fixtures(fixtures: [Fixture], places: [Place] = []) -> BrowserT
   tab.visit("/")
   tab
 }
+
+// The example, on a laptop that has a touch screen.
+pub fn open_touch_screen() -> BrowserTab {
+  tab = open_blank_tab()
+  tab.add_touch_screen()
+  tab.resize(1180, 820)
+  tab.visit("/")
+  tab
+}
+
+pub type Pointer = mouse | finger
+
+// Presses a spot, takes the pointer to another and lets go. They're as for `point_at`.
+pub fn Pointer.stroke(self, tab: BrowserTab, target: Str, from: Point, to: Point) {
+  match self {
+    :mouse => {
+      tab.point_at(target, from.x, from.y)
+      tab.pointer_down()
+      tab.point_at(target, to.x, to.y)
+      tab.pointer_up()
+    }
+    :finger => {
+      tab.finger_down(target, from.x, from.y)
+      if to != from { tab.finger_move(target, to.x, to.y) }
+      tab.finger_up()
+    }
+  }
+}
+
+pub fn Pointer.press(self, tab: BrowserTab, target: Str) {
+  if self == :mouse { tab.click(target) } else { tab.tap(target) }
+}
+
+// Spots on the example board.
+pub const on_hammer = point(482.6, 200.0)
+pub const on_hacksaw = point(609.6, 80.0)
+pub const on_bare_board = point(1100.0, 280.0)
 
 pub fn shown(tab: BrowserTab, selector: Str, name: Str) -> Text {
   tab.attribute(css(selector), name) else panic("{selector} has no {name}")

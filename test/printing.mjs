@@ -1,6 +1,6 @@
 #!/usr/bin/env node
-// Prints the example to PDF in Chromium, since a page test can't split a printout into pages.
-// Each sheet of silhouettes has to take exactly one upright page, whatever paper is asked for.
+// Prints the example to PDF in Chromium. A page test can't split a printout into pages, and it sees
+// changes that come too late to reach the paper.
 import assert from "node:assert/strict";
 import { spawn } from "node:child_process";
 import { once } from "node:events";
@@ -28,7 +28,7 @@ const server = http.createServer((request, response) => {
 await once(server.listen(0, "127.0.0.1"), "listening");
 
 // It only loads this site, and Chromium's sandbox won't start in many containers.
-const profile = fs.mkdtempSync(path.join(os.tmpdir(), "page-breaks-"));
+const profile = fs.mkdtempSync(path.join(os.tmpdir(), "printing-"));
 const chromium = spawn(
   process.env.CHROME_PATH ?? "chromium",
   ["--headless", "--no-sandbox", "--remote-debugging-pipe", `--user-data-dir=${profile}`],
@@ -60,19 +60,36 @@ const { targetId } = await send("Target.createTarget", { url: "about:blank" });
 const { sessionId } = await send("Target.attachToTarget", { targetId, flatten: true });
 await send("Page.navigate", { url }, sessionId);
 
-async function count(selector) {
-  const expression = `document.querySelectorAll("${selector}").length`;
+async function evaluate(expression) {
   return (await send("Runtime.evaluate", { expression }, sessionId)).result.value;
 }
 
+const count = selector => evaluate(`document.querySelectorAll("${selector}").length`);
+const print = async paper => atob((await send("Page.printToPDF", paper, sessionId)).data);
+const countPages = pdf => pdf.match(/\/Type \/Page\b/g).length;
+const contents = pdf => pdf.match(/stream\n.*?endstream/gs).join();
+
 while (!(await count(".tool"))) await sleep(100);
 
-// The map and the example's hook list take two pages.
+// Each sheet of silhouettes has to take exactly one upright page, whatever paper is asked for. The
+// map and the example's hook list take two more.
 for (const [name, paper] of Object.entries(papers)) {
-  const pdf = atob((await send("Page.printToPDF", paper, sessionId)).data);
+  assert.equal(countPages(await print(paper)), 2 + 10, `the number of pages on ${name}`);
   assert.equal(await count(".paper"), 10);
-  assert.equal(pdf.match(/\/Type \/Page\b/g).length, 2 + 10, `the number of pages on ${name}`);
 }
+
+async function printWithBenchesTyped(text) {
+  await evaluate(`document.querySelector(".benches input").select()`);
+  await send("Input.insertText", { text }, sessionId);
+  return await print(papers.A4);
+}
+
+const forFour = contents(await print(papers.A4));
+const justTyped = contents(await printWithBenchesTyped("12"));
+await evaluate("document.activeElement.blur()");
+assert.match(await evaluate(`document.querySelector("#purchases").textContent`), /For 12 benches/);
+const forTwelve = contents(await print(papers.A4));
+assert.ok(justTyped === forTwelve && forTwelve !== forFour, "the typed number is on the paper");
 
 await Promise.all([once(chromium, "exit"), send("Browser.close")]);
 fs.rmSync(profile, { recursive: true, force: true, maxRetries: 5 });
