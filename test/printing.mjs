@@ -90,6 +90,7 @@ await evaluate("document.activeElement.blur()");
 assert.match(await evaluate(`document.querySelector("#purchases").textContent`), /For 12 benches/);
 const forTwelve = contents(await print(papers.A4));
 assert.ok(justTyped === forTwelve && forTwelve !== forFour, "the typed number is on the paper");
+assert.ok(contents(await printWithBenchesTyped("0")) === forTwelve, "a refused one changes nothing");
 
 await Promise.all([once(chromium, "exit"), send("Browser.close")]);
 fs.rmSync(profile, { recursive: true, force: true, maxRetries: 5 });

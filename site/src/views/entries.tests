@@ -1,9 +1,10 @@
 // A length, a name or a number of benches that has been typed, and not yet entered.
-import test_tabs { BrowserTab, css, open_tab }
-import ../geometry/point { point }
+import test_tabs { BoundingBox, BrowserTab, css, open_blank_tab, open_tab }
+import ../geometry/point { Point, point }
 import ../geometry/polygon
 import ./helpers {
-  Pointer, on_bare_board, on_hacksaw, on_hammer, open_touch_screen, stored_plan, tools,
+  Pointer, named, on_bare_board, on_hacksaw, on_hammer, open_touch_screen, plan_text, shown,
+  stored_plan, tools,
 }
 
 with test_tabs
@@ -17,10 +18,13 @@ fn type_hammers_length(pointer: Pointer, typed: Str) -> BrowserTab {
   tab
 }
 
+fn middle_of(box: BoundingBox, around: BoundingBox) -> Point {
+  point(box.x - around.x, box.y - around.y) + point(box.width, box.height) / 2.0
+}
+
 fn drag_lowest_corner(tab: BrowserTab, pointer: Pointer) {
-  sheet = tab.bounding_box(css(".drop-zone"))
   corner = tab.bounding_boxes(css(".corner")).max_by(it => it.y) else panic("it has corners")
-  from = point(corner.x - sheet.x, corner.y - sheet.y) + point(corner.width, corner.height) / 2.0
+  from = middle_of(corner, tab.bounding_box(css(".drop-zone")))
   pointer.stroke(tab, css(".drop-zone"), from, from + point(0.0, 10.0))
 }
 
@@ -71,4 +75,108 @@ test "the hooks are printed for a number of benches that has just been typed" {
   tab.set_printing(true)
   expect tab.texts(css("#purchases tr"))[..2]
     == ["Hook Each board For 12 benches", "Angled peg 10 120"]
+}
+
+table Field | label: Str     | allowed: Str | refused: Str {
+  title     | "Name"         | "Mallet"     | " "
+  length    | "Length in mm" | "150"        | "900"
+  benches   | "Benches"      | "12"         | "0"
+}
+
+// What can be done next: a press that's still down, a press, a drag on the picture, or printing.
+type Move = hold(Literal) | press(Literal) | drag(Literal, Point, Point) | print
+
+fn moves_from(field: Field) -> List<Move> {
+  (on_file, on_awl, lower) = (point(63.5, 130.0), point(215.9, 130.0), point(0.0, 50.8))
+  match field {
+    :title => [
+      :hold("h1"),
+      :press("button[aria-label=Deselect]"),
+      :press("button[aria-label=Undo]"),
+      :drag("#board", on_file, on_file + lower),
+      :drag("#board", on_awl, on_awl + lower),
+      :drag("#board", point(400.0, 400.0), point(300.0, 400.0)),
+      :print,
+    ]
+    :length => [
+      :hold("dialog h2"),
+      :press("dialog .primary"),
+      :press("dialog .tools > :last-child"),
+      :drag("#tracing", point(5.0, 20.0), point(15.0, 25.0)),
+      :print,
+    ]
+    :benches => [:hold("h1"), :press("button[aria-label=Undo]"), :print]
+  }
+}
+
+fn type_in(field: Field, text: Str?, browser: Str) -> BrowserTab {
+  tab = open_blank_tab(browser: browser)
+  tab.store(:local, "plan", plan_text([named("File", 2, 1), named("Awl", 8, 1)]))
+  tab.visit("/")
+  tab.click(if field == :benches { "Printout" } else { "File" })
+  if field == :length { tab.click("Edit outline") }
+  if text is some(typed) { tab.type(field.label, typed) }
+  tab
+}
+
+fn Move.make(self, tab: BrowserTab, pointer: Pointer) {
+  match self {
+    :hold(selector) if pointer == :finger => tab.finger_down(css(selector), 5.0, 5.0)
+    :hold(selector) => {
+      tab.hover(css(selector))
+      tab.pointer_down()
+    }
+    :press(selector) => {
+      // It may be disabled until the entry counts, so it can't be the step's target.
+      around = css(if selector.starts_with("dialog") { "dialog.tracer" } else { "html" })
+      middle = middle_of(tab.bounding_box(css(selector)), tab.bounding_box(around))
+      pointer.stroke(tab, around, middle, middle)
+    }
+    :drag(selector, from, to) => pointer.stroke(tab, css(selector), from, to)
+    :print => {
+      for is_printing in [true, false] { tab.set_printing(is_printing) }
+      tab.click("Board")
+      if tab.is_visible("Finish your tracing") { tab.click("Finish your tracing") }
+    }
+  }
+}
+
+// The saved plan, and the outline and mark of any tracing.
+fn work(tab: BrowserTab) -> (Text?, List<Text>) {
+  parts = ["#tracing .shape", "#tracing .arm"].filter(part => tab.count(css(part)) > 0)
+  (tab.stored(:local, "plan"), parts.map(part => shown(tab, part, "d")))
+}
+
+test "whatever comes next, by finger or by mouse, it's as if Enter had been pressed first" {
+  set_time_limit(120s)
+  field = each(Field.all)
+  move = each(moves_from(field))
+  entered = type_in(field, field.allowed, "entered")
+  entered.press("enter")
+  move.make(entered, :mouse)
+  for pointer in Pointer.all {
+    typed = type_in(field, field.allowed, pointer.name)
+    move.make(typed, pointer)
+    expect work(typed) == work(entered)
+  }
+}
+
+test "an entry that isn't allowed changes nothing, and a number's refusal gives its reason once" {
+  set_time_limit(120s)
+  (field, reason) =
+    each((Field.length, some("20 to 800 mm")), (:benches, some("or equal to 1")), (:title, none))
+  move = match each(moves_from(field).filter(it => it is not :press(_))) {
+    // The reason may wait until the press is over.
+    :hold(selector) => Move.press(selector)
+    other => other
+  }
+
+  untouched = type_in(field, none, "untouched")
+  move.make(untouched, :mouse)
+  for pointer in Pointer.all {
+    typed = type_in(field, field.refused, pointer.name)
+    move.make(typed, pointer)
+    expect work(typed) == work(untouched)
+    if reason is some(words) { expect typed.screen().split_text(words).list().size == 2 }
+  }
 }
