@@ -22,6 +22,8 @@ The plan is kept in the browser, and can be downloaded and opened elsewhere. A b
 
 If the browser's copy can't be read, the page opens with the example, and a tab that's already open keeps its plan. A notice gives the reason and downloads the text exactly as it was stored. It's about the newest such text, isn't printed, and stays until it's dismissed. Dismissing erases nothing, but the text is then only under the key `plan.unread`, or `plan.unread.2` and so on, where it takes the browser's developer tools to reach it.
 
+A length, a name or a number of benches that you've typed counts as soon as you press Enter, press elsewhere with a finger or a mouse, or print. A number that isn't allowed is refused with a reason, and a tool that's given a blank name keeps its old one.
+
 A keyboard is enough. On the tracing sheet the arrow keys move a pen, and Space clicks or drags. A hole to block can be typed.
 
 ## The rules that it keeps
@@ -91,9 +93,10 @@ These all have the same limits:
 - That each button changes only what it should. The saved plan is compared with a plain model after each kind of change, and so are the warnings that a tool would drop.
 - Writing and reading a plan's JSON, that a good plan is never refused, undo, and what each press or key does while tracing.
 - That work isn't lost: the questions before leaving, a tracing that's put aside, full storage and a tab that has missed a save.
+- That what's typed is used or refused. Presses, drags and printing, by finger and by mouse, are compared with pressing Enter first. The finger is Chromium's emulated one.
 - The notice about a plan that can't be read, which is compared with a plain model as two tabs meet damage, changes, reloads and dismissals. That a reason names its tool.
 - That "straight above" is the line from the balance point through the mark, which is compared with a walk along that line. That a tool has the length that was typed.
-- Where each part goes on its sheet, and all that's drawn, printed or downloaded. The tests read back the hook list's tables and CSV, the fixtures' table, the map, and each part's window, cut-outs, pegs and join lines, and measure the fixtures, silhouettes, captions and labels in Chromium. test/printing.mjs prints the example to PDF on A4 and Letter, and counts one page for each sheet.
+- Where each part goes on its sheet, and all that's drawn, printed or downloaded. The tests read back the hook list's tables and CSV, the fixtures' table, the map, and each part's window, cut-outs, pegs and join lines, and measure the fixtures, silhouettes, captions and labels in Chromium. test/printing.mjs prints the example to PDF on A4 and Letter, counts one page for each sheet, and checks that a number of benches that has just been typed reaches the paper.
 
 ## What's checked as it runs
 

@@ -9,6 +9,7 @@ import ./state/drag
 import ./state/tracer
 import ./state/unread
 import ./state/workshop
+import ./views/entries
 import ./views/keys
 import ./views/moves_notice { MovesNotice }
 import ./views/plan_menu { PlanMenu }
@@ -35,6 +36,8 @@ fn show(chosen: Screen) {
 task show_printout_to_print {
   loop {
     await Window.wait_for(["beforeprint"])
+    entries.finish()
+    await next_draw()
     if tracer.is_open { tracer.put_aside() }
     show(:printout)
   }

@@ -15,11 +15,6 @@ fn rename(id: Int, typed: Str) {
   if not typed.is_blank() { workshop.amend(id, it => it.name = typed.trim()) }
 }
 
-// Printing takes the field away while it has the focus, and it would then never report its change.
-fn keep_name_for_printing(event: KeyEvent) {
-  if event.key == "p" and (event.ctrl or event.meta) { Window.report_change("tool-name") }
-}
-
 pub view Inspector(id: Int, place: Place) {
   live tool = place.tool
   live is_pinned = workshop.board.pinned.has(id)
@@ -61,7 +56,7 @@ pub view Inspector(id: Int, place: Place) {
       <button class="small" on.click={workshop.bring_to_job(id)}>"Move it to them"</button>
     </div>
   }
-  <label on.keydown={keep_name_for_printing(event)}>
+  <label>
     "Name"
     <input id="tool-name" maxlength="40" value={@tool.design.name} on.change={rename(id, value)}/>
   </label>

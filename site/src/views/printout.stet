@@ -21,6 +21,7 @@ pub view Printout() {
     <label class="benches">
       "Benches"
       <input
+        id="benches"
         type="number"
         min="1"
         max="99"

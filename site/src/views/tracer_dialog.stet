@@ -150,10 +150,19 @@ view DrawingTools() {
 // It belongs to the form, so that an entry that can't be read stops the tool from being hung. Enter
 // only applies the length, and the browser reports that same change again when the focus leaves.
 view LengthField() {
+  var is_explained = false
   live traced = Length.of(tracer.tracing.length().round().to_int_clamped())
   live shown = if tracer.needs_length { none } else { @traced }
 
-  <label class="length">
+  // The field's own handler doesn't hear an entry that can't be read, which a drag may then
+  // replace.
+  fn explain_refusal() {
+    if @is_explained or Window.find("#tool-length:invalid", "id").is_empty() { return }
+    @is_explained = true
+    toasts.show("That length wasn't used. Enter a whole number from 20 to 800 mm.")
+  }
+
+  <label class="length" on.input={@is_explained = false} on.change={explain_refusal()}>
     "Length in mm"
     <input
       id="tool-length"
