@@ -1,6 +1,8 @@
 // Which tool an edit changes, when the board has changed since it began.
+import random
 import test_tabs { BrowserTab, css, open_tab }
-import ../views/helpers { stored_plan, tools }
+import ../rules/saving
+import ../views/helpers { named, open_with, stored_plan, tools }
 
 with test_tabs
 
@@ -87,4 +89,90 @@ test "and so it does if another tab has removed it" {
   tab.click("Finish your tracing")
   expect tools(tab).size == 19 and warning(tab).starts_with("Hammer has been changed or removed")
   expect_to_add_only_when_asked(tab, "Mallet")
+}
+
+type Kind = duplicate | remove | rename | move_down | tidy | open_again
+
+// `choice` picks a tool by its position in the saved plan, which keeps the tools in order.
+data Change { kind: Kind, choice: Int = 0, is_here: Bool = true, is_undone: Bool = false }
+
+fn Change.make(self, tab: BrowserTab, index: Int) {
+  tab.press_in(css("#board > :nth-child({index + 1} of .tool)"), "enter")
+  match @kind {
+    :duplicate => tab.click("Duplicate")
+    :remove => tab.click("Remove")
+    :rename => {
+      tab.type("Name", "{tab.value("Name")}s")
+      tab.press("enter")
+    }
+    :move_down => tab.press("down")
+    :tidy => tab.click("Tidy by job")
+    :open_again => {
+      tab.add_file("plan.json", "application/json", saving.to_text(stored_plan(tab)).bytes)
+      tab.type(css("header input[type=file]"), "plan.json")
+    }
+  }
+}
+
+// The board starts with an awl and three files that are alike, and one of those is edited.
+fn expect_edit_to_find_its_tool(edited: Int, changes: [Change]) {
+  tab = open_with([named("Awl", 2, 1)] + [6, 8, 7].map(column => named("File", column, 1)))
+  other = open_tab("/")
+  begin_edit(tab, tools(tab)[edited], "Rasp")
+  tab.click("Put aside")
+
+  // The edited tool's position, for as long as it's there and unchanged.
+  var position = some(edited)
+  var may_be_unsure = false
+  for change in changes {
+    (changer, before) = (if change.is_here { tab } else { other }, stored_plan(tab))
+    index = change.choice % before.board.places.size
+    change.make(changer, index)
+    if change.is_undone and stored_plan(tab) != before {
+      changer.click("Undo")
+      if not change.is_here and change.kind is :remove | :rename and position == index {
+        position = none
+      }
+    } else if change.kind is :remove | :rename and position == index {
+      position = none
+    } else if change.kind == :remove {
+      position = position.map(at => if index < at { at - 1 } else { at })
+    }
+
+    if change.kind == :tidy and not change.is_here { may_be_unsure = true }
+  }
+
+  tab.click("Finish your tracing")
+  is_warned = warning(tab) != ""
+  expect is_warned == (position is none) or (is_warned and may_be_unsure)
+  if position is some(at) and not is_warned {
+    var expected = saving.save(stored_plan(tab))
+    expected.tools[at].design.name = "Rasp"
+    tab.click("Hang it")
+    expect saving.save(stored_plan(tab)) == expected
+  } else {
+    expect_to_add_only_when_asked(tab, "Rasp")
+  }
+}
+
+test "after any changes in either tab, an edit lands on its own tool or the tracer says why not" {
+  set_time_limit(120s)
+  var rng = random.new(each(0..40))
+  var changes = List<Change>()
+  while changes.size < 5 {
+    kind = Kind.all[rng.below(Kind.all.size)]
+    (is_here, is_undone) = (rng.below(2) == 0, rng.below(4) == 0)
+    if kind != :remove or changes.count(it => it.kind == :remove) < 3 {
+      changes.push(Change { kind, choice: rng.below(60), is_here, is_undone })
+    }
+  }
+
+  expect_edit_to_find_its_tool(1 + rng.below(3), changes)
+}
+
+test "a tool that's just like it, and takes its id and its hole, isn't taken for it" {
+  is_here = each(false, true)
+  (remove, duplicate) =
+    (Change { kind: :remove, choice: 3 }, Change { kind: :duplicate, choice: 1 })
+  expect_edit_to_find_its_tool(3, [Change { ..remove, is_here }, Change { ..duplicate, is_here }])
 }
