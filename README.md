@@ -40,6 +40,7 @@ A keyboard is enough. On the tracing sheet the arrow keys move a pen, and Space 
 10. A pinned tool stays put until it's unpinned or taken off the board, which means that its hook's top left peg stays in the same hole. A drag, an arrow key, a typed hole and **Move it to them** each say that it's pinned. Its name, job, hook and outline can still be changed, and it stays pinned.
 11. Pinning or unpinning moves nothing, and is one step of Undo. A new tool or a duplicate isn't pinned. Pins are saved and downloaded with the plan, and aren't in the printout or the CSV. A plan that was saved before there were pins has none.
 12. Tidying and resizing put the other tools round the pinned ones, and where they can, beside a pinned one for their job. With nothing pinned, every tool goes where it did before there were pins.
+13. An edit changes only the tool that was opened, whatever has been done to the others in any tab, and wherever that tool has been moved. If it has been removed, or given another name, job, hook or outline, or the page can't tell which one it is, the tracer says so and keeps the tracing. **Hang it** is then disabled, and the board changes only if you choose **Add it as a new tool**.
 
 ## What the brief left open
 
@@ -50,6 +51,7 @@ A keyboard is enough. On the tracing sheet the arrow keys move a pen, and Space 
 - **A pin** is drawn in blue on the hook's top left peg. If a neighbor's warning reaches it, the warning shows through.
 - **Round pinned tools,** Tidy takes the layout that leaves the fewest tools apart, and may link two pinned tools with the others for their job. A tool then goes beside a pinned group for its job if any hole allows that, even if the rest can't follow. If that would leave more tools apart than there were, Tidy moves nothing. On the largest board, with 160 tools and pins all over it, this takes about 15 seconds.
 - **A pin never outranks the other rules.** A size, a fixture, a hook or an outline with which a pinned tool couldn't stay is refused, and the refusal names that tool and says that it's pinned. Its neighbors aren't moved to make room for a new hook or outline.
+- **Telling tools apart** has a limit. Within a tab it's exact, and Undo brings back the same tool. But a saved plan has no ids, so in one that another tab saves, or that you open, a tool is known by its design, its hole and its place in the plan's order. If tools that are exactly alike take one another's holes, as another tab's Tidy may make them, the page can't tell which is which. Nor can it always after a tab has slept through several changes that moved that tool or one like it. A tool that another tab removes or changes, and then brings back with Undo, counts as a new one. If a tab sleeps through a tool's removal, and one that's exactly like it has taken its hole or its place in the order, that one is taken for it.
 - **The balance point** is that of a flat shape that's equally thick all over, less its cut-outs, and it can't be adjusted. A tool with a heavy head may really hang at a somewhat different angle. The mark is taken to be a free pivot, and the page doesn't judge whether a hook suits a tool.
 - **A mark that holds** has its limits. The tool may still settle a few millimeters, a mark on the metal is taken on trust, and the page doesn't judge whether a tool could slip off sideways. A mark within 3 mm of the balance point is refused too, since the tool would spin.
 - **A mark that doesn't hold** can come only from a saved plan, which opens with nothing moved if the mark is inside the outline or within 15 mm of it. Rules 1 to 3 take that tool to hang where it's shown. It can be moved, changed, copied and tidied, but the tracer won't hang it until its mark holds.
@@ -72,6 +74,7 @@ A keyboard is enough. On the tracing sheet the arrow keys move a pen, and Space 
 - **A mark is found to hold** exactly when the hanging tool has metal at its hook or up to 8 mm straight above it, allowing a millionth of a millimeter for rounding. The list of tools that would drop has exactly those whose marks don't hold, with their names and holes.
 - **The hook list** has exactly one line for each tool, with its name, job, hook and holes. Each kind of hook is bought as many times as it's on the board, for each bench.
 - **Saving and opening** keep the board's size, its blocked holes, its fixtures, the number of benches and every tool's design, hole and pin. Turning those into text and back, and that a good plan opens at all, are only tested.
+- **When one plan takes another's place,** a tool is only ever taken for one with the same name, job, hook and outline. That it's the right one of several, or is found at all, is only tested.
 - **A traced tool** has exactly the outline, cut-outs and mark that are on the tracing sheet, and entering its length scales all three alike.
 - **A silhouette** is the same outline that the rules check, with all of its cut-outs. Every point of every tool and hook is in a part that's on some sheet. The cutting is proved to give parts of at most 188 by 229 mm, but that each printed part fits its sheet, at full size, is only tested.
 
@@ -93,6 +96,7 @@ These all have the same limits:
 - That each button changes only what it should. The saved plan is compared with a plain model after each kind of change, and so are the warnings that a tool would drop.
 - Writing and reading a plan's JSON, that a good plan is never refused, undo, and what each press or key does while tracing.
 - That work isn't lost: the questions before leaving, a tracing that's put aside, full storage and a tab that has missed a save.
+- That an edit lands on its own tool, or else the tracer says why not. This is compared with a plain model, as two tabs make random changes to tools that are alike.
 - That what's typed is used or refused. Presses, drags and printing, by finger and by mouse, are compared with pressing Enter first. The finger is Chromium's emulated one.
 - The notice about a plan that can't be read, which is compared with a plain model as two tabs meet damage, changes, reloads and dismissals. That a reason names its tool.
 - That "straight above" is the line from the balance point through the mark, which is compared with a walk along that line. That a tool has the length that was typed.

@@ -6,7 +6,7 @@ import ../rules/design { Flaw, Grip, Job }
 import ../rules/hook { Hook }
 import ../rules/tool { Held, Tool }
 import ../rules/tracing as tracings { CornerId, Tracing }
-import ./workshop
+import ./workshop { Serial }
 
 pub table Step | label: Str {
   outline      | "1. Trace the outline"
@@ -15,8 +15,8 @@ pub table Step | label: Str {
 
 pub data Details { name: Text = "", job: Job = :general, hook: Hook = :peg }
 
-// The tool on the board that's being edited.
-data Original { id: Int, tool: Frozen<Tool> }
+// The tool on the board that's being edited, as it was when the edit began.
+data Original { serial: Serial, tool: Frozen<Tool> }
 
 // A press that's still down, and the tracing as it was before it. It becomes a drag once it has
 // gone further than `slack`, so that a shaky click on a corner doesn't move it.
@@ -40,6 +40,18 @@ pub live is_editing = @original is not none
 pub live is_holding = @hold is not none
 pub live can_undo = @history.can_undo()
 pub live needs_length = @tracing.needs_length
+
+// The id of the tool that's being edited, for as long as it's known to be there and unchanged.
+live edited_id: Int? = find_original()
+
+// Otherwise this has its name, and the tracing can only be added as a new tool.
+pub live lost_name: Text? = if @edited_id is none { @original?.tool.design.name } else { none }
+
+fn find_original() -> Int? {
+  edited = try @original
+  id = try workshop.id_of(edited.serial)
+  if workshop.board.places[id].tool == edited.tool { id } else { none }
+}
 
 // Whether closing the tracer, or the page, would lose anything.
 pub live has_work = @presence != :closed and (@can_undo or @details != first_details())
@@ -67,7 +79,10 @@ fn start(id: Int?) {
 
 fn original_of(id: Int?) -> Original? {
   found = try id
-  Original { id: found, tool: (try workshop.board.places.get(found)).tool }
+  Original {
+    serial: try workshop.serial_of(found),
+    tool: (try workshop.board.places.get(found)).tool,
+  }
 }
 
 pub fn close() { @presence = :closed }
@@ -159,13 +174,11 @@ pub fn progress() -> Progress {
   if tool.is_held { :ready(Held { tool: Frozen.of(tool) }) } else { :flawed(:mark_in_the_air) }
 }
 
-// The tracer stays open if there's no room, so that the work isn't lost. If the tool that was being
-// edited has changed or gone, its id may now be another's, so this one is added as a new tool.
+// The tracer stays open if there's no room, so that the work isn't lost.
 pub fn hang(held: Held) {
-  is_hung = match @original {
-    some(edited) if workshop.board.places.get(edited.id)?.tool == edited.tool =>
-      workshop.replace_tool(edited.id, held.tool)
-    else => workshop.add(held.tool)
+  is_hung = match @edited_id {
+    some(id) => workshop.replace_tool(id, held.tool)
+    none => workshop.add(held.tool)
   }
 
   if is_hung { close() }

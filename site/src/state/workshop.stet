@@ -6,6 +6,7 @@ import ../rules/board { Board }
 import ../rules/design { Design }
 import ../rules/fixture { Fixture }
 import ../rules/groups
+import ../rules/matching
 import ../rules/panel { Columns, Hole, Rows }
 import ../rules/place { Place }
 import ../rules/plan as plans { Benches, Plan }
@@ -24,9 +25,18 @@ live stored = storage.slot(
   on.outside_change: follow_other_tab(),
 )
 
-pub var plan: Plan = stored_plan()
-var history = undoing.History<Plan>.new(max_steps: 200)
+// An id means a tool only on one board: it's used again, and reading a plan numbers the tools
+// afresh. So whatever has to remember a tool keeps its serial, which this tab never gives another.
+pub type Serial { number: Int }
 
+// `serials` has one for each id on the board.
+data Version { plan: Plan, serials: Map<Int, Serial> }
+
+var current = first_version()
+var last_serial = @current.plan.board.unused_id()
+var history = undoing.History<Version>.new(max_steps: 200)
+
+pub live plan: Plan = @current.plan
 pub live can_undo = @history.can_undo()
 pub live can_redo = @history.can_redo()
 pub live is_unsaved = @stored.has_failed
@@ -34,12 +44,18 @@ pub live board: Board = @plan.board
 pub live fixtures: List<Fixture> = @board.panel.fixtures
 pub live strays = groups.strays(@board)
 
-var chosen_id: Int? = none
+pub fn serial_of(id: Int) -> Serial? { @current.serials.get(id) }
+
+pub fn id_of(serial: Serial) -> Int? {
+  @current.serials.keys().first_where(id => @current.serials[id] == serial)
+}
+
+var chosen: Serial? = none
 
 // The selected tool, for as long as it's on the board.
-pub live selected: Int? = if @chosen_id is some(id) and @board.places.has(id) { id } else { none }
+pub live selected: Int? = if @chosen is some(serial) { id_of(serial) } else { none }
 
-pub fn select(id: Int?) { @chosen_id = id }
+pub fn select(id: Int?) { @chosen = if id is some(found) { serial_of(found) } else { none } }
 
 // The tools that a fixture has just moved. Any later change to the plan empties this.
 pub var moves = List<Move>()
@@ -47,25 +63,52 @@ pub var moves = List<Move>()
 pub fn dismiss_moves() { @moves = [] }
 
 // Every change to the plan goes through here. Returns false if another tab's change came first.
-fn commit(changed: Plan) -> ignorable Bool {
-  if changed == @plan { return true }
-  @history.record(@plan)
-  @plan = changed
-  store()
+fn commit(changed: Version) -> ignorable Bool {
+  if changed.plan == @plan { return true }
+  if not store(changed.plan) { return false }
+  @history.record(@current)
+  @current = changed
+  true
 }
 
 pub fn undo() {
-  if @history.undo(edit @plan) { store() }
+  var earlier = copy @current
+  if @history.undo(edit earlier) and store(earlier.plan) { @current = earlier }
 }
 
 pub fn redo() {
-  if @history.redo(edit @plan) { store() }
+  var later = copy @current
+  if @history.redo(edit later) and store(later.plan) { @current = later }
+}
+
+fn first_version() -> Version {
+  first = stored_plan()
+  serials = Map.of(first.board.places.keys(), id => (id, Serial { number: id }))
+  Version { plan: first, serials }
+}
+
+// A tool keeps the serial that `known` gives for its id, or else gets a new one.
+fn numbered(changed: Plan, known: fn(Int) -> Serial?) -> Version {
+  var serials = Map<Int, Serial>()
+  for id, _ in changed.board.places { serials[id] = known(id) else new_serial() }
+  Version { plan: changed, serials }
+}
+
+fn new_serial() -> Serial {
+  @last_serial += 1
+  Serial { number: @last_serial }
+}
+
+// For a plan that has been read, whose ids have nothing to do with this one's.
+fn matched(other: Plan) -> Version {
+  former_ids = matching.former_ids(@board, other.board)
+  numbered(other, id => serial_of(try former_ids.get(id)))
 }
 
 // A tab that was frozen may have missed another's save. It then takes that plan, and returns false.
-fn store() -> ignorable Bool {
+fn store(wanted: Plan) -> Bool {
   dismiss_moves()
-  (seen, changed) = (copy @stored.value, saving.save(@plan))
+  (seen, changed) = (copy @stored.value, saving.save(wanted))
 
   // It may have missed damage too, which this save would hide.
   look_for_damage()
@@ -98,9 +141,9 @@ task look_for_damage_at_start { look_for_damage() }
 
 live other_tabs = storage.watch("plan", on.outside_change: look_for_damage())
 
-// Undo would erase the other tab's work, and the tools may have new ids.
+// Undo would erase the other tab's work.
 fn follow_other_tab() {
-  @plan = stored_plan()
+  @current = matched(stored_plan())
   @history.clear()
   dismiss_moves()
   select(none)
@@ -109,14 +152,16 @@ fn follow_other_tab() {
 // Puts another plan in place of this one, as a step that can be undone.
 pub fn open(other: Plan) -> Bool {
   select(none)
-  commit(other)
+  commit(matched(other))
 }
 
 fn commit_board(changed: Board) -> ignorable Bool {
-  commit(Plan { board: changed, benches: @plan.benches })
+  commit(numbered(Plan { board: changed, benches: @plan.benches }, id => serial_of(id)))
 }
 
-pub fn set_benches(benches: Benches) { commit(Plan { board: @board, benches }) }
+pub fn set_benches(benches: Benches) {
+  commit(Version { ..@current, plan: Plan { board: @board, benches } })
+}
 
 // Hangs a new tool with the others for its job. Returns false if there's no room.
 pub fn add(tool: Frozen<Tool>) -> ignorable Bool {
@@ -175,7 +220,7 @@ pub fn remove(id: Int) {
 // Changes a tool's outline, hook, name or job. If it then doesn't fit where it was, it moves as
 // little as it can, unless it's pinned. Returns false if there's no room, and leaves it as it was.
 pub fn replace_tool(id: Int, tool: Frozen<Tool>) -> ignorable Bool {
-  before = @board.places.get(id) else return add(tool)
+  before = @board.places[id]
   place = search.nearest_place(@board, id, tool, before.hole) else {
     name = tool.design.name
     in_place = Place { tool, hole: before.hole }

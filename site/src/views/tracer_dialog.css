@@ -10,6 +10,8 @@
 form { display: flex; flex-direction: column; gap: 0.7rem }
 .pair { display: grid; grid-template-columns: 1fr 1fr; gap: 0.5rem }
 .pair select { width: 100%; min-width: 0 }
+.lost { display: grid; gap: 0.5rem; margin: 0; overflow-wrap: anywhere }
+.lost p { margin: 0 }
 
 .preview {
   position: relative;

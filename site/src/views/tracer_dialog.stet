@@ -50,6 +50,7 @@ fn advice(progress: Progress) -> Text {
 
 pub view TracerDialog() {
   live progress = tracer.progress()
+  live is_ready = @progress is :ready(_)
   live title = if tracer.is_editing { "Edit the outline" } else { "Trace a tool" }
 
   <dialog.AlertDialog
@@ -98,8 +99,20 @@ pub view TracerDialog() {
         <footer>
           <button type="button" on.click={leave()}>"Cancel"</button>
           <button type="button" on.click={tracer.put_aside()}>"Put aside"</button>
-          <button class="primary" disabled={@progress is not :ready(_)}>"Hang it"</button>
+          <button class="primary" disabled={not @is_ready or tracer.lost_name is not none}>
+            "Hang it"
+          </button>
         </footer>
+        // Enter in a field presses only the form's first button, so it can't add a tool unasked.
+        if tracer.lost_name is some(name) {
+          <div class="alert warning lost" role="alert">
+            <p>
+              "{name} has been changed or removed since this edit began, or can't be told from "
+              "another like it. Your tracing is kept."
+            </p>
+            <button disabled={not @is_ready}>"Add it as a new tool"</button>
+          </div>
+        }
       </form>
     </div>
   </dialog.AlertDialog>

@@ -502,7 +502,7 @@ test "nothing that's done on the board loses an edit that's put aside" {
   for step in steps { tab.click(step) }
   tab.click("Finish your tracing")
   expect tab.value("Length in mm") == "300"
-  tab.click("Hang it")
+  tab.click(if expected[0] == "Rasp" { "Hang it" } else { "Add it as a new tool" })
   names = stored_plan(tab).board.places.values().map(place => place.tool.design.name)
   expect names.join(" ") == expected.join(" ")
 }
@@ -513,6 +513,6 @@ test "an edit never lands on another tool, though another tab has removed the fi
   tab.click("Edit outline")
   other = open_tab("/")
   other.press_in("File at D7, E7", "delete")
-  tab.click("Hang it")
+  tab.click("Add it as a new tool")
   expect tools(tab).size == 2 and tools(tab)[0] == "Bar at D13, E13"
 }
