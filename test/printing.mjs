@@ -61,7 +61,7 @@ const { sessionId } = await send("Target.attachToTarget", { targetId, flatten: t
 await send("Page.navigate", { url }, sessionId);
 
 async function evaluate(expression) {
-  return (await send("Runtime.evaluate", { expression }, sessionId)).result.value;
+  return (await send("Runtime.evaluate", { expression, returnByValue: true }, sessionId)).result.value;
 }
 
 const count = selector => evaluate(`document.querySelectorAll("${selector}").length`);
@@ -70,6 +70,17 @@ const countPages = pdf => pdf.match(/\/Type \/Page\b/g).length;
 const contents = pdf => pdf.match(/stream\n.*?endstream/gs).join();
 
 while (!(await count(".tool"))) await sleep(100);
+
+// A drag that's refused mustn't leave anything that would be printed. The Screwdriver is about
+// eight holes long, so this takes it one hole above row A.
+const { x, y, width, height } = await evaluate(
+  `document.querySelector("#tool-20 .handle").getBoundingClientRect().toJSON()`,
+);
+for (const [type, rise] of [["mousePressed", 0], ["mouseMoved", 1], ["mouseReleased", 1]]) {
+  const spot = { x: x + width / 2, y: y + (2 - rise) * height / 8 };
+  await send("Input.dispatchMouseEvent", { type, ...spot, button: "left" }, sessionId);
+}
+assert.match(await evaluate("document.body.innerText"), /Not moved. A peg would miss the board./);
 
 // Each sheet of silhouettes has to take exactly one upright page, whatever paper is asked for. The
 // map and the example's hook list take two more.

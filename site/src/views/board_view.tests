@@ -57,6 +57,21 @@ test "the other refusals are explained too" {
   expect hint(tab) == "The hook for Screwdriver is in one of those holes."
 }
 
+test "a tool that's dragged above row A follows the pointer, and is refused with a reason" {
+  (id, x, rows, transform, reason) = each(
+    (20, 723.9, 1.0, "translate(723.9,22.7)", "A peg would miss the board."),
+    (17, 482.6, 4.0, "translate(482.6,-28.1)", "Hammer would hang over the edge."),
+  )
+
+  tab = open_tab("/")
+  tab.point_at(css("#board"), x, 200.0)
+  tab.pointer_down()
+  tab.point_at(css("#board"), x, 200.0 - rows * 25.4)
+  expect tab.attribute(css("#tool-{id}"), "transform") == transform and hint(tab) == reason
+  tab.pointer_up()
+  expect tab.is_visible("Not moved. {reason}") and tab.is_disabled("Undo")
+}
+
 test "the lit holes are those where a drop is accepted" {
   tab = pick_up_torx()
   reach(tab, 'S', 26)
