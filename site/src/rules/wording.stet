@@ -21,7 +21,12 @@ pub fn reason(board: Board, place: Place, refusal: Refusal) -> Text {
 
 fn name_of(board: Board, id: Int) -> Text { board.places[id].tool.design.name }
 
-pub fn holes(place: Place) -> Text { place.pegs().map(peg => peg.label()).join(", ") }
+pub fn holes(place: Place) -> Text {
+  // A dragged tool is named by its holes too, and may be anywhere.
+  claim never panics except ["deep recursion"]
+
+  place.pegs().map(peg => peg.label()).join(", ")
+}
 
 pub fn move(from: Place, to: Place) -> Text {
   "{from.tool.design.name} moved from {holes(from)} to {holes(to)}."

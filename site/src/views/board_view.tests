@@ -1,4 +1,7 @@
 import test_tabs { BrowserTab, css, open_tab, wait }
+import ../geometry/point { point }
+import ../rules/hook { Hook }
+import ./helpers { named, open_with, tools }
 
 with test_tabs
 
@@ -70,6 +73,24 @@ test "a tool that's dragged above row A follows the pointer, and is refused with
   expect tab.attribute(css("#tool-{id}"), "transform") == transform and hint(tab) == reason
   tab.pointer_up()
   expect tab.is_visible("Not moved. {reason}") and tab.is_disabled("Undo")
+}
+
+test "on any hook, a tool can be dragged past each edge and corner, near or far, and is refused" {
+  set_time_limit(120s)
+  tab = open_with([named("File", 11, 9, hook: each(Hook.all))])
+  (before, grip) = (tools(tab), point(295.0, 320.0))
+  for distance in [330.0, 9000.0] {
+    for (across, down) in [(0, -1), (1, -1), (1, 0), (1, 1), (0, 1), (-1, 1), (-1, 0), (-1, -1)] {
+      spot = grip + point(F64(across), F64(down)) * distance
+      tab.point_at(css("#board"), grip.x, grip.y)
+      tab.pointer_down()
+      tab.point_at(css("#board"), spot.x, spot.y)
+      expect tab.count(css(".tool.held")) == 1 and hint(tab) == "File would hang over the edge."
+      tab.pointer_up()
+      expect tools(tab) == before
+      wait(1s)
+    }
+  }
 }
 
 test "the lit holes are those where a drop is accepted" {
