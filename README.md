@@ -75,6 +75,7 @@ A keyboard is enough. On the tracing sheet the arrow keys move a pen, and Space 
 - **The hook list** has exactly one line for each tool, with its name, job, hook and holes. Each kind of hook is bought as many times as it's on the board, for each bench.
 - **Saving and opening** keep the board's size, its blocked holes, its fixtures, the number of benches and every tool's design, hole and pin. Turning those into text and back, and that a good plan opens at all, are only tested.
 - **When one plan takes another's place,** a tool is only ever taken for one with the same name, job, hook and outline. That it's the right one of several, or is found at all, is only tested.
+- **Naming a tool's holes** can't give an error, wherever the tool has been dragged. The rest of a drag is only tested, past each edge and corner.
 - **A traced tool** has exactly the outline, cut-outs and mark that are on the tracing sheet, and entering its length scales all three alike.
 - **A silhouette** is the same outline that the rules check, with all of its cut-outs. Every point of every tool and hook is in a part that's on some sheet. The cutting is proved to give parts of at most 188 by 229 mm, but that each printed part fits its sheet, at full size, is only tested.
 
@@ -83,7 +84,7 @@ These all have the same limits:
 - **They're about a flat outline, at the angle that the page works out.** That angle, and each hook's measurements, are only tested.
 - **"Allowed" and "could stay" are as the page measures.** It covers each outline with thin rectangles, which are proved to leave out no point of it, so a place that's too tight is never accepted. That they aren't much too large, nor the lift too long, is only tested, and so is its measure of which hole is nearer.
 - **They stop at the functions in geometry/ and rules/.** None says that a button, a drag or the tracer picks the right tool or passes the right values, or that the answers are rightly drawn, printed or given names such as C12. Undo and sharing a plan between tabs aren't proved either.
-- **They don't rule out a panic,** which is an error that shows "Something went wrong" and abandons that step.
+- **Apart from naming holes, they don't rule out a panic,** which is an error that shows "Something went wrong" and abandons that step.
 
 ## What's only tested
 

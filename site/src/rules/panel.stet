@@ -87,8 +87,10 @@ pub fn nearest_hole(spot: Point) -> Hole {
   }
 }
 
-// Rows have letters and columns have numbers, as in "C12".
-pub fn Hole.label(self) -> Text { "{row_label(@row)}{@column + 1}" }
+// Rows have letters and columns have numbers, as in "C12". There are no letters above the board.
+pub fn Hole.label(self) -> Text {
+  if @row < 0 { "{-@row} above A{@column + 1}" } else { "{row_label(@row)}{@column + 1}" }
+}
 
 // The hole that has this label, in capitals or not.
 pub fn Panel.hole_named(self, typed: Str) -> Hole? {
@@ -106,13 +108,14 @@ pub fn Panel.hole_named(self, typed: Str) -> Hole? {
 }
 
 pub fn row_label(row: Int) -> Text {
-  require row >= 0
+  proved require row >= 0
 
   letter = "{Char(u8(65 + row % 26))}"
   if row < 26 { letter } else { row_label(row / 26 - 1) + letter }
 }
 
 expect Hole { column: 11, row: 2 }.label() == "C12"
+expect Hole { column: 11, row: -2 }.label() == "2 above A12"
 expect [0, 25, 26, 47].map(row_label) == ["A", "Z", "AA", "AV"]
 expect Hole { column: 1, row: 0 }.center() == point(38.1, 12.7)
 expect nearest_hole(point(50.0, -1.0)) == Hole { column: 1, row: -1 }
