@@ -1,7 +1,7 @@
 // Which tool Delete and the arrow keys act on.
-import test_tabs { BrowserTab, css }
+import test_tabs { BrowserTab, css, open_tab }
 import ../geometry/point { point }
-import ./helpers { Pointer, on_hammer, open_touch_screen, tools }
+import ./helpers { Pointer, named, on_hammer, open_touch_screen, open_with, tools }
 
 with test_tabs
 
@@ -17,4 +17,84 @@ test "after a drag by touch, a key acts on the dragged tool and not on the one t
   if key == "delete" { _ = expected.remove(0) }
   expect tools(tab) == expected
   expect tab.is_visible("There's no free place further down.") == (key == "down")
+}
+
+const on_file = point(63.5, 130.0)
+const on_awl = point(215.9, 130.0)
+const on_nothing = point(400.0, 400.0)
+const aside = point(50.8, 0.0)
+
+fn open_three() -> BrowserTab {
+  open_with([named("File", 2, 1), named("Awl", 8, 1), named("Punch", 14, 1)])
+}
+
+// Where the focus is to begin with. The File is selected.
+type Focus = pressed_tool | tabbed_tool | name_field | job_field
+
+type Gesture = tap | drag | tap_bare | drag_bare | drag_selected | drag_page | block | zoom | escape
+
+fn Gesture.make(self, tab: BrowserTab, pointer: Pointer) {
+  board = css("#board")
+  match self {
+    :tap => pointer.stroke(tab, board, on_awl, on_awl)
+    :drag => pointer.stroke(tab, board, on_awl, on_awl + aside)
+    :tap_bare => pointer.stroke(tab, board, on_nothing, on_nothing)
+    :drag_bare => pointer.stroke(tab, board, on_nothing, on_nothing + aside)
+    :drag_selected => pointer.stroke(tab, board, on_file, on_file + aside)
+    :drag_page => pointer.stroke(tab, css(".hint"), point(5.0, 5.0), point(60.0, 5.0))
+    :block => {
+      pointer.press(tab, "Block holes")
+      pointer.stroke(tab, board, on_awl, on_awl)
+    }
+    :zoom => pointer.press(tab, "Zoom in")
+    :escape => {
+      pointer.stroke(tab, board, on_awl, on_awl)
+      tab.press("escape")
+    }
+  }
+}
+
+test "after any tap or drag, the keys change the tool that the side panel shows, and no other" {
+  set_time_limit(120s)
+  (pointer, gesture) = (each(Pointer.all), each(Gesture.all))
+  tab = open_three()
+  for focus in Focus.all {
+    // Scrolling the page leaves a field its keys.
+    if gesture == :drag_page and focus is :name_field | :job_field { continue }
+    pointer.stroke(tab, css("#board"), on_file, on_file)
+    match focus {
+      :pressed_tool => {}
+      :tabbed_tool => for _ in 0..2 { tab.press("tab") }
+      :name_field => tab.focus("Name")
+      :job_field => tab.focus("Job")
+    }
+
+    before = tools(tab)
+    gesture.make(tab, pointer)
+    (shown, dropped) = (tab.texts(css("aside h2"))[0], tools(tab))
+    others = dropped.filter(label => not label.starts_with(shown))
+    tab.press("down")
+    expect tools(tab).filter(label => dropped.has(label)) == others
+    tab.press("delete")
+    expect tools(tab) == others
+
+    while tab.is_enabled("Undo") { tab.click("Undo") }
+    tab.reload()
+    expect tools(tab) == before
+  }
+}
+
+test "a tool that's reached with Tab takes the keys, though another is selected" {
+  tab = open_three()
+  each(Pointer.all).stroke(tab, css("#board"), on_file, on_file)
+  for key in ["tab", "down", "shift+tab", "delete"] { tab.press(key) }
+  expect tools(tab) == ["Awl at C9, D9", "Punch at B15, C15"]
+}
+
+test "the focus stays with its tool when another tab removes an earlier one" {
+  tab = open_three()
+  tab.focus("Awl at B9, C9")
+  open_tab("/").press_in("File at B3, C3", "delete")
+  tab.press("delete")
+  expect tools(tab) == ["Punch at B15, C15"]
 }
