@@ -41,6 +41,7 @@ A keyboard is enough. On the tracing sheet the arrow keys move a pen, and Space 
 11. Pinning or unpinning moves nothing, and is one step of Undo. A new tool or a duplicate isn't pinned. Pins are saved and downloaded with the plan, and aren't in the printout or the CSV. A plan that was saved before there were pins has none.
 12. Tidying and resizing put the other tools round the pinned ones, and where they can, beside a pinned one for their job. With nothing pinned, every tool goes where it did before there were pins.
 13. An edit changes only the tool that was opened, whatever has been done to the others in any tab, and wherever that tool has been moved. If it has been removed, or given another name, job, hook or outline, or the page can't tell which one it is, the tracer says so and keeps the tracing. **Hang it** is then disabled, and the board changes only if you choose **Add it as a new tool**.
+14. After a tap, a click or a drag, Delete and the arrow keys act on the selected tool, and on none if none is selected. A tool that's reached with Tab takes them itself, and keeps the focus when another tab changes the other tools.
 
 ## What the brief left open
 
@@ -98,6 +99,7 @@ These all have the same limits:
 - Writing and reading a plan's JSON, that a good plan is never refused, undo, and what each press or key does while tracing.
 - That work isn't lost: the questions before leaving, a tracing that's put aside, full storage and a tab that has missed a save.
 - That an edit lands on its own tool, or else the tracer says why not. This is compared with a plain model, as two tabs make random changes to tools that are alike.
+- That a key changes only the tool that was chosen, after each kind of tap, click and drag.
 - That what's typed is used or refused. Presses, drags and printing, by finger and by mouse, are compared with pressing Enter first. The finger is Chromium's emulated one.
 - The notice about a plan that can't be read, which is compared with a plain model as two tabs meet damage, changes, reloads and dismissals. That a reason names its tool.
 - That "straight above" is the line from the balance point through the mark, which is compared with a walk along that line. That a tool has the length that was typed.

@@ -1,4 +1,5 @@
 // The board with its tools, and a line below it that says what a drop would do.
+import browser
 import extra/zoomable { Zoomable }
 import ../geometry/point { Point, point }
 import ../rules/board as boards
@@ -30,6 +31,7 @@ fn spot_of(event: PointerEvent) -> Point {
 fn press(event: PointerEvent) {
   pressed = @pressed_id.take()
   if event.button != 0 { return }
+  drop_focus()
   if toolbar.is_blocking_holes {
     workshop.toggle_hole(nearest_hole(spot_of(event)))
     event.stop_propagation()
@@ -40,6 +42,19 @@ fn press(event: PointerEvent) {
 
   // Any other press is left to the frame, which pans and zooms.
   if drag.is_holding { event.stop_propagation() } else { workshop.select(none) }
+}
+
+// A finger's drag leaves the focus where it was, and the keys would go there and not to the
+// selected tool. So a press takes it from a tool, and one on the board takes it from anything.
+fn drop_focus() {
+  if document.active_element is some(focused) { focused.blur() }
+}
+
+task drop_a_tools_focus_at_each_press {
+  loop {
+    await Window.wait_for_press_outside(".tool:focus")
+    if not Window.find(".tool:focus", "id").is_empty() { drop_focus() }
+  }
 }
 
 fn shown_place(id: Int) -> Place {
@@ -76,7 +91,8 @@ pub view BoardView() {
           d={drag.open_holes.map(hole => "M{pair(hole.center())}h0").join("")}
         />
         <LiftPaths/>
-        for id in @board.places.keys().sorted() {
+        // With this key the focus stays with its tool, whatever its id becomes.
+        for id in @board.places.keys().sorted() key workshop.serial_of(id) {
           <HangingTool
             id={id}
             place={shown_place(id)}

@@ -32,17 +32,20 @@ table description(is_pinned: Bool, is_held: Bool) -> Str? {
 }
 
 pub view HangingTool(id: Int, place: Place, is_in_the_way: Bool, on.press) {
+  // A click or a tap gives it the focus too, but the keys are then for the selected tool.
+  var is_focused_by_press = false
   live tool = place.tool
   live is_pinned = workshop.board.pinned.has(id)
   live outline = path_of(@tool.silhouette()[..1])
 
   fn press_key(event: KeyEvent) {
+    target = if @is_focused_by_press { workshop.selected } else { some(id) }
     if event.key is "Enter" | " " {
       workshop.select(id)
     } else if event.key is "Delete" | "Backspace" {
-      workshop.remove(id)
+      workshop.remove(target else return)
     } else {
-      workshop.step(id, keys.arrow_of(event) else return)
+      workshop.step(target else return, keys.arrow_of(event) else return)
     }
 
     event.prevent_default()
@@ -62,6 +65,8 @@ pub view HangingTool(id: Int, place: Place, is_in_the_way: Bool, on.press) {
     aria-pressed={workshop.selected == id}
     transform="translate({pair(place.seat())})"
     on.pointerdown={on.press()}
+    on.mousedown={@is_focused_by_press = true}
+    on.blur={@is_focused_by_press = false}
     on.keydown={press_key(event)}
   >
     <path class="handle" d={@outline}/>
