@@ -1,6 +1,6 @@
 import json
 import random
-import test_tabs { BrowserTab, css, open_blank_tab, open_tab }
+import test_tabs { BrowserTab, css, open_blank_tab, open_tab, wait }
 import ../rules/fixture { cabinet, socket }
 import ../rules/panel { Hole }
 import ../rules/saving
@@ -87,6 +87,33 @@ test "changes add up while the storage is full, and are all saved once it isn't"
   tab.click("Add Tire lever")
   tab.reload()
   expect tools(tab).size == 4 and tab.browser_messages() == []
+}
+
+const lost_notice =
+  "Another tab has saved the plan, so the changes that this one couldn't save were lost."
+
+test "a tab that couldn't save takes another's newer plan, says what was lost, and saves again" {
+  set_time_limit(120s)
+  tab = open_tab("/")
+  tab.click("Add Hammer")
+  tab.set_storage_full(true)
+  for step in ["Add Cone wrench", "Dismiss"] { tab.click(step) }
+  tab.set_storage_full(false)
+  other = open_tab("/")
+  other.click("Add Scissors")
+  newer = tools(other)
+  expect newer.size == 22
+
+  // The person may be in the other tab for a while.
+  wait(1m)
+  tab.click("Add Hex key")
+  expect tools(tab)[..22] == newer and tab.is_visible(lost_notice)
+  tab.click("Add Hex key")
+  last_shown = tools(tab)
+  for each_tab in [tab, other] {
+    each_tab.reload()
+    expect tools(each_tab) == last_shown and each_tab.browser_messages() == []
+  }
 }
 
 test "a stored plan that's damaged is set aside, and not overwritten" {
