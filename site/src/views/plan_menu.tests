@@ -89,8 +89,7 @@ test "changes add up while the storage is full, and are all saved once it isn't"
   expect tools(tab).size == 4 and tab.browser_messages() == []
 }
 
-const lost_notice =
-  "Another tab has saved the plan, so the changes that this one couldn't save were lost."
+const lost_notice = "Another tab has saved the plan, so this tab's unsaved changes were lost."
 
 test "a tab that couldn't save takes another's newer plan, says what was lost, and saves again" {
   set_time_limit(120s)
@@ -113,6 +112,57 @@ test "a tab that couldn't save takes another's newer plan, says what was lost, a
   for each_tab in [tab, other] {
     each_tab.reload()
     expect tools(each_tab) == last_shown and each_tab.browser_messages() == []
+  }
+}
+
+// What happens to the browser's copy between one change and the next.
+type Mishap = nothing | heard_save | missed_save | damage | erasure
+
+fn dismiss_messages(tab: BrowserTab) {
+  wait(10s)
+  for target in [Text("Dismiss this notice"), css("[data-kind=warning] button"), Text("Dismiss")] {
+    if tab.is_visible(target) { tab.click(target) }
+  }
+}
+
+fn saved_count(tab: BrowserTab) -> Int? {
+  (saving.from_text(try tab.stored(:local, "plan")) catch _ { return none }).board.places.size
+}
+
+test "however storage fills up and other tabs save, a change is saved or the page says otherwise" {
+  set_time_limit(120s)
+  var rng = random.new(each(0..24))
+  tab = open_with([named("File", 2, 1)])
+  var shown = 1, has_unsaved = false
+  for round in 0..6 {
+    (mishap, is_full) = (Mishap.all[rng.below(Mishap.all.size)], rng.below(2) == 0)
+    is_newer = mishap is :heard_save | :missed_save
+    if is_newer {
+      newer = plan_text([named("File", 2, 1), named("Awl {round}", 8, 1)])
+      tab.store(:local, "plan", newer, is_heard: mishap == :heard_save)
+      shown = 2
+    } else if mishap == :damage {
+      tab.store(:local, "plan", "damaged {round}", is_heard: rng.below(2) == 0)
+    } else if mishap == :erasure and has_unsaved {
+      tab.store(:local, "plan", none)
+    }
+
+    tab.set_storage_full(is_full)
+    tab.click("Add Tire lever")
+    if mishap != :missed_save { shown += 1 }
+    expect tools(tab).size == shown
+    if is_newer { expect tools(tab)[1] == "Awl {round} at B9, C9" }
+    if mishap == :damage { expect download_unread(tab) == "damaged {round}".bytes }
+    expect tab.is_visible(lost_notice) == (is_newer and has_unsaved)
+
+    has_unsaved = is_full and mishap != :missed_save
+    if has_unsaved {
+      expect tab.screen().contains("couldn't be saved on this device")
+    } else {
+      expect saved_count(tab) == shown
+    }
+
+    dismiss_messages(tab)
   }
 }
 
