@@ -20,6 +20,8 @@ It's one web page with no server. It's written in Stet, whose pages are experime
 
 The plan is kept in the browser, and can be downloaded and opened elsewhere. A browser that crashes can lose the last minute. Undo, a photo and an unfinished tracing last only until the page is closed, and the browser asks before it leaves a tracing or a plan that couldn't be saved. A change in a tab that has missed another tab's save isn't made, and the newer plan is shown.
 
+If the storage is full, the page says so at each change, and saves them all at the first change for which there's room. If another tab saves first, its plan is shown, and a message that stays until it's dismissed says that the unsaved changes were lost.
+
 If the browser's copy can't be read, the page opens with the example, and a tab that's already open keeps its plan. A notice gives the reason and downloads the text exactly as it was stored. It's about the newest such text, isn't printed, and stays until it's dismissed. Dismissing erases nothing, but the text is then only under the key `plan.unread`, or `plan.unread.2` and so on, where it takes the browser's developer tools to reach it.
 
 A length, a name or a number of benches that you've typed counts as soon as you press Enter, press elsewhere with a finger or a mouse, or print. A number that isn't allowed is refused with a reason, and a tool that's given a blank name keeps its old one.
@@ -97,7 +99,7 @@ These all have the same limits:
 - That room is found for the tools that a fixture lands on, that a refused change names one of them and leaves the plan alone, and that the message about them stays and goes when it should. The words of each refusal, the form's checks, and that a plan from before fixtures still opens.
 - That each button changes only what it should. The saved plan is compared with a plain model after each kind of change, and so are the warnings that a tool would drop.
 - Writing and reading a plan's JSON, that a good plan is never refused, undo, and what each press or key does while tracing.
-- That work isn't lost: the questions before leaving, a tracing that's put aside, full storage and a tab that has missed a save.
+- That work isn't lost: the questions before leaving, a tracing that's put aside, full storage and a tab that has missed a save. Saving is compared with a plain model, as the storage fills up and the browser's copy is saved over, damaged or erased.
 - That an edit lands on its own tool, or else the tracer says why not. This is compared with a plain model, as two tabs make random changes to tools that are alike.
 - That a key changes only the tool that was chosen, after each kind of tap, click and drag.
 - That what's typed is used or refused. Presses, drags and printing, by finger and by mouse, are compared with pressing Enter first. The finger is Chromium's emulated one.

@@ -11,7 +11,7 @@ import ../rules/panel { Columns, Hole, Rows }
 import ../rules/place { Place }
 import ../rules/plan as plans { Benches, Plan }
 import ../rules/refit { Move, NoRoom }
-import ../rules/saving
+import ../rules/saving { SavedPlan }
 import ../rules/search { Direction }
 import ../rules/tidy
 import ../rules/tool { Tool }
@@ -111,14 +111,19 @@ fn store(wanted: Plan) -> Bool {
   (seen, changed) = (copy @stored.value, saving.save(wanted))
 
   // It may have missed damage too, which this save would hide.
-  look_for_damage()
+  catch_up()
+  if @stored.has_failed and @stored.value == seen {
+    save_again(changed)
+    return true
+  }
+
   is_stored = @stored.change(newest => {
     is_seen = newest == seen
     if is_seen { newest = changed }
     is_seen
   })
 
-  look_for_damage()
+  catch_up()
 
   if not is_stored {
     follow_other_tab()
@@ -128,18 +133,49 @@ fn store(wanted: Plan) -> Bool {
   is_stored
 }
 
+// After a failure, `change` won't save over a copy that has since been damaged or erased. The slot
+// gives its notice only once, and that may have been dismissed.
+fn save_again(changed: SavedPlan) {
+  @stored.set(changed)
+  catch_up()
+  if @stored.has_failed { toasts.show("That change couldn't be saved on this device either.") }
+}
+
 fn stored_plan() -> Plan {
   saving.restore(@stored.value) catch _ { panic("the slot holds only plans that keep the rules") }
 }
 
-fn look_for_damage() {
+// The last text that was seen in the browser's copy, apart from any that was damaged.
+var known_text: Text? = none
+
+// Once a save has failed, the slot no longer reads the browser's copy, so that's done here.
+fn catch_up() {
   @stored.read_again()
-  unread.refresh(if @stored.is_unreadable { Storage.get(:local, "plan") } else { none })
+  text = Storage.get(:local, "plan")
+  var is_damaged = @stored.is_unreadable and not @stored.has_failed
+  if @stored.has_failed and text != @known_text and text is some(other) {
+    if saving.read_checked(other) is some(newer) { give_way_to(newer) } else { is_damaged = true }
+  }
+
+  if not is_damaged { @known_text = text }
+  unread.refresh(if is_damaged { text } else { none })
 }
 
-task look_for_damage_at_start { look_for_damage() }
+task catch_up_at_start { catch_up() }
 
-live other_tabs = storage.watch("plan", on.outside_change: look_for_damage())
+live other_tabs = storage.watch("plan", on.outside_change: catch_up())
+
+// Saving the newer plan as it is brings the slot back into step. The message stays, since the person
+// is probably in the other tab.
+fn give_way_to(newer: SavedPlan) {
+  @stored.set(newer)
+  follow_other_tab()
+  toasts.show(
+    "Another tab has saved the plan, so this tab's unsaved changes were lost.",
+    kind: :warning,
+    duration: 0s,
+  )
+}
 
 // Undo would erase the other tab's work.
 fn follow_other_tab() {
