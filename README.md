@@ -116,6 +116,6 @@ These all have the same limits:
 
 ## The code
 
-In site/src, geometry/ and rules/ have no state or views, and hold all of the claims. Start at rules/board.stet. The longer proofs are in a proofs/ folder beside their code. state/ has the plan, the drag and the tracer, and views/ draws them.
+In site/src, geometry/ and rules/ have no state or views, and hold all of the claims. Start at rules/board.stet. The longer proofs are in a proofs/ folder beside their code. state/ has the plan, the drag and the tracer, and views/ draws them. A tool's id means something only on one board, so state that outlasts a change keeps the tool's serial, from state/workshop.stet.
 
 The page uses Stet's look, data table, zoomable frame, undo, uploads, icons, dialogs, toasts, tabs, menus, tooltips and shortcuts. It leaves out the combobox, since five jobs and four hooks fit plain selects, and the panes, since the side panel needs only one width. The message about moved tools isn't a toast, which the page can't take back when the plan changes, and the fixtures are a plain list beside the board, where a table's columns wouldn't fit. The tracing sheet isn't zoomable, because every press on it places a corner or the mark.

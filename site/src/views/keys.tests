@@ -1,7 +1,7 @@
 // Which tool Delete and the arrow keys act on.
 import test_tabs { BrowserTab, css, open_tab }
 import ../geometry/point { point }
-import ./helpers { Pointer, named, on_hammer, open_touch_screen, open_with, tools }
+import ./helpers { Pointer, named, on_hammer, open_touch_screen, open_with, plan_text, tools }
 
 with test_tabs
 
@@ -97,4 +97,13 @@ test "the focus stays with its tool when another tab removes an earlier one" {
   open_tab("/").press_in("File at B3, C3", "delete")
   tab.press("delete")
   expect tools(tab) == ["Punch at B15, C15"]
+}
+
+test "the selection doesn't pass to another tool when opening a plan is undone" {
+  tab = open_three()
+  tab.add_file("plan.json", "application/json", plan_text([named("Gauge", 2, 1)]).bytes)
+  tab.type(css("header input[type=file]"), "plan.json")
+  for step in ["Gauge", "Undo"] { tab.click(step) }
+  tab.press("delete")
+  expect tools(tab).size == 3
 }
