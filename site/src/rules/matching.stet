@@ -54,7 +54,9 @@ fn designs(board: Board) -> List<Design> {
 }
 
 fn ids_with(board: Board, design: Design) -> List<Int> {
-  claim every id in result { board.places.has(id) and board.places[id].tool.design == design }
+  claim every id in result {
+    board.places.has(id) and board.places[id].tool.design == design
+  }
 
   board.places.keys().filter(id => board.places[id].tool.design == design).sorted()
 }

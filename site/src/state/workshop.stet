@@ -55,7 +55,9 @@ var chosen: Serial? = none
 // The selected tool, for as long as it's on the board.
 pub live selected: Int? = if @chosen is some(serial) { id_of(serial) } else { none }
 
-pub fn select(id: Int?) { @chosen = if id is some(found) { serial_of(found) } else { none } }
+pub fn select(id: Int?) {
+  @chosen = if id is some(found) { serial_of(found) } else { none }
+}
 
 // The tools that a fixture has just moved. Any later change to the plan empties this.
 pub var moves = List<Move>()
@@ -138,7 +140,9 @@ fn store(wanted: Plan) -> Bool {
 fn save_again(changed: SavedPlan) {
   @stored.set(changed)
   catch_up()
-  if @stored.has_failed { toasts.show("That change couldn't be saved on this device either.") }
+  if @stored.has_failed {
+    toasts.show("That change couldn't be saved on this device either.")
+  }
 }
 
 fn stored_plan() -> Plan {
@@ -165,8 +169,8 @@ task catch_up_at_start { catch_up() }
 
 live other_tabs = storage.watch("plan", on.outside_change: catch_up())
 
-// Saving the newer plan as it is brings the slot back into step. The message stays, since the person
-// is probably in the other tab.
+// Saving the newer plan as it is brings the slot back into step. The message stays, since the
+// person is probably in the other tab.
 fn give_way_to(newer: SavedPlan) {
   @stored.set(newer)
   follow_other_tab()
