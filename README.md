@@ -63,6 +63,16 @@ A keyboard is enough. On the tracing sheet the arrow keys move a pen, and Space 
 - **Keeping a job together** is a help and not a rule. A tool that's more than 100 mm from its job's main group is allowed, but gets a round yellow warning and a button that brings it back.
 - **A plan that breaks a rule,** as one edited by hand might, is refused whole. A reason that's about a tool starts with that tool's name.
 
+## Known limits
+
+- A pinch can move a tool or block holes, and a thin tool is hard to trace on a phone.
+- A photo that the browser can't show is accepted.
+- A narrow silhouette's caption loses the end of a long name.
+- Shrinking the board forgets the blocked holes that it cuts off, and doesn't name the tools that it moves.
+- One pin can make Tidy rearrange a board that it had called tidy.
+- Another tab's save ends Undo, and erasing the browser's copy resets an open tab that has nothing unsaved.
+- Printing straight after typing a refused number of benches uses the old number.
+
 ## What's proved
 
 - **Rules 1 to 3 hold for every board,** however it was made, changed or loaded. At every height of its lift, a tool's outline stays 4 mm from each other outline and hook, and the lift clears its own hook's lip or ring. No outline is over an edge, allowing 0.01 mm for rounding.
