@@ -1,5 +1,5 @@
+import ../testing/shapes { box, corners }
 import ./point { point }
-import ./polygon { box, corners }
 
 fn is_at(found: Point, x: F64, y: F64) -> Bool { found.distance_to(point(x, y)) < 0.001 }
 

@@ -1,23 +1,14 @@
+import ../testing/models { winds_around }
+import ../testing/shapes { box, corners }
 import ./point { point }
-import ./polygon { box, corners }
 
-pub fn is_covered(rects: [Rect], spot: Point) -> Bool {
+fn is_covered(rects: [Rect], spot: Point) -> Bool {
   (x, y) = (spot.x * 10.0, spot.y * 10.0)
   slack = 0.000001
   rects.any(
     rect => F64(rect.left) - slack <= x <= F64(rect.right) + slack
       and F64(rect.top) - slack <= y <= F64(rect.bottom) + slack
   )
-}
-
-// Adds up the angles that the edges make at the spot, which shares no code with the cover.
-pub fn winds_around(outline: [Point], spot: Point) -> Bool {
-  turn = polygon.edges(outline).sum(side => {
-    (a, b) = (side.from - spot, side.to - spot)
-    a.cross(b).atan2(a.dot(b))
-  })
-
-  turn.abs() > 3.0
 }
 
 // A jagged star with one arm for each length, which is never tangled.

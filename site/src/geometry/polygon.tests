@@ -1,8 +1,4 @@
-pub fn corners(pairs: [(Int, Int)]) -> List<Point> { pairs.map(((x, y)) => point(F64(x), F64(y))) }
-
-pub fn box(left: Int, top: Int, right: Int, bottom: Int) -> List<Point> {
-  corners([(left, top), (right, top), (right, bottom), (left, bottom)])
-}
+import ../testing/shapes { box, corners }
 
 test "the gap in a C is outside it" {
   letter = corners([(0, 0), (30, 0), (30, 10), (10, 10), (10, 20), (30, 20), (30, 30), (0, 30)])

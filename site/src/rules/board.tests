@@ -1,33 +1,6 @@
-import ../geometry/polygon { corners }
+import ../testing/samples { at, bar, bar_design, board_of, hung, with_pins }
+import ../testing/shapes { corners }
 import ./design { Design, Job }
-import ./hook { Hook }
-import ./tool { Tool, bar_design }
-
-pub fn hung(design: Design) -> Frozen<Tool> {
-  Frozen.of(Tool(design) catch flaw { panic("{flaw.advice}") })
-}
-
-pub fn bar(width: Int, length: Int, hook: Hook = :peg, job: Job = :general) -> Frozen<Tool> {
-  hung(bar_design(width, length, hook: hook, job: job))
-}
-
-pub fn at(tool: Frozen<Tool>, column: Int, row: Int) -> Place {
-  Place { tool, hole: Hole { column, row } }
-}
-
-pub fn board_of(places: [Place], columns: Int = 24, rows: Int = 24) -> Board {
-  var board = Board(Panel { columns, rows })
-  for place in places {
-    board.hang(board.unused_id(), place) catch refusal { panic("the test's board is refused") }
-  }
-
-  board
-}
-
-pub fn with_pins(take board: Board, ids: [Int]) -> Board {
-  for id in ids { board.set_pinned(id, true) }
-  board
-}
 
 test "every peg needs a real hole" {
   board = Board(Panel { columns: 12, rows: 12, blocked: [Hole { column: 5, row: 3 }] })

@@ -1,7 +1,7 @@
-import ../geometry/cover { winds_around }
-import ../geometry/polygon
 import ../geometry/point { Point }
-import ./tool { Tool, walk_to_metal }
+import ../geometry/polygon
+import ../testing/models { walk_to_metal, winds_around }
+import ./tool { Tool }
 
 test "every tool in the catalog can be hung, and none hangs upside down" {
   for design in designs {

@@ -1,28 +1,12 @@
 import ../geometry/point { point }
-import ./board { Board, at, bar, hung }
-import ./catalog
+import ../testing/samples { at, bar, bar_design, board_with, cabinet, hung, long_bar, socket, torx }
+import ./board { Board }
 import ./design { Design }
 import ./panel { Hole, Panel }
 import ./place { Place }
 import ./search
-import ./tool { Tool, bar_design }
+import ./tool { Tool }
 import ./wording
-
-pub const socket = Fixture { name: "Socket", left: 300, top: 200, width: 80, height: 120 }
-pub const cabinet = Fixture { name: "Cabinet", left: 0, top: -300, width: 1220, height: 300 }
-
-// It's 20 by 200 mm, and hangs from a spot 10 mm below its top.
-pub fn long_bar() -> Frozen<Tool> {
-  hung(Design { ..bar_design(20, 200), mark: point(10.0, 10.0) })
-}
-
-pub fn torx() -> Frozen<Tool> {
-  hung(
-    catalog.designs.first_where(it => it.name == "Torx driver") else panic("it's in the catalog")
-  )
-}
-
-pub fn board_with(fixtures: [Fixture]) -> Board { Board(Panel { columns: 48, rows: 24, fixtures }) }
 
 fn hole(board: Board, label: Str) -> Hole {
   board.panel.hole_named(label) else panic("there's no hole {label}")

@@ -1,4 +1,4 @@
-import ./board { at, bar, board_of }
+import ../testing/samples { at, bar, board_of }
 
 fn wheel_tool() -> Frozen<Tool> { bar(20, 100, job: :wheels) }
 

@@ -1,4 +1,4 @@
-import ./board { at, bar, board_of }
+import ../testing/samples { at, bar, board_of }
 
 // Bars that are alike in these columns, after a wider one.
 fn bars(columns: [Int], has_wide_one: Bool = true) -> Board {

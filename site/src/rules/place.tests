@@ -1,8 +1,9 @@
 // Compares the rule, which sees rectangles, with a slow model that lifts the true outlines.
 import random
-import ../geometry/cover { winds_around }
 import ../geometry/polygon
-import ./board { at, hung }
+import ../testing/models { winds_around }
+import ../testing/samples { at, hung }
+import ../testing/shapes { box }
 import ./catalog
 import ./design { Design }
 import ./hook { Hook }
@@ -68,7 +69,7 @@ test "a lift is allowed only with 4 mm to spare, and refused only if it's close"
 // The same for a fixture, which the hook has to keep clear of too.
 fn closest_to_fixture(place: Place, fixture: Fixture) -> F64 {
   (left, top) = (Int(fixture.left), Int(fixture.top))
-  outline = polygon.box(left, top, left + fixture.width, top + fixture.height)
+  outline = box(left, top, left + fixture.width, top + fixture.height)
   steps = place.tool.lift.ceil_div(10)
   var least = gap(hook_on_board(place), outline)
   for step in 0..=steps {

@@ -1,11 +1,9 @@
 import random
-import ./board { at, bar, board_of, with_pins }
-import ./fixture { board_with, cabinet, long_bar, socket }
+import ../testing/samples {
+  at, bar, bin, board_of, board_with, cabinet, long_bar, rack, socket, with_pins,
+}
 import ./plan { example }
 import ./wording
-
-pub const bin = Fixture { name: "Bin", left: 480, top: 200, width: 140, height: 120 }
-pub const rack = Fixture { name: "Rack", left: 0, top: 0, width: 1150, height: 610 }
 
 fn told(before: Board, after: Board) -> List<Text> {
   moves(before, after).map(move => wording.move(move.from, move.to))

@@ -1,10 +1,11 @@
 import ../geometry/point { point }
-import ../geometry/polygon { box }
-import ./board { at, board_of, hung, with_pins }
-import ./fixture { Fixture, cabinet, socket }
+import ../testing/samples {
+  at, bar_design, board_of, cabinet, frame_design, hung, socket, with_pins,
+}
+import ../testing/shapes { box }
+import ./fixture { Fixture }
 import ./hook { Hook }
 import ./plan { example }
-import ./tool { bar_design, frame_design }
 
 test "a plan reads back the same" { expect from_text(to_text(example())) == example() }
 

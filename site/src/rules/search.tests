@@ -1,5 +1,5 @@
 import ../geometry/point { point }
-import ./board { at, bar, board_of }
+import ../testing/samples { at, bar, board_of }
 
 test "a tool that's wanted in a taken place goes beside it" {
   board = board_of([at(bar(40, 100), 1, 4)])

@@ -1,4 +1,4 @@
-import ./board { at, bar, board_of }
+import ../testing/samples { at, bar, board_of }
 import ./hook { Hook }
 import ./plan
 

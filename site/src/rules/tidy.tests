@@ -1,12 +1,12 @@
 import random
-import ./board { at, bar, board_of, hung, with_pins }
+import ../testing/samples { at, bar, bin, board_of, cabinet, hung, rack, socket, torx, with_pins }
 import ./catalog
-import ./fixture { Fixture, cabinet, socket, torx }
+import ./fixture { Fixture }
 import ./panel { Hole }
 import ./plan { example }
-import ./refit { bin, rack, with_fixtures }
+import ./refit { with_fixtures }
 
-pub fn numbered(tools: [Frozen<Tool>]) -> Tools {
+fn numbered(tools: [Frozen<Tool>]) -> Tools {
   var found = Tools()
   for i, tool in tools { found[i + 1] = tool }
   found

@@ -1,26 +1,10 @@
 import random
-import ../geometry/balance
-import ../geometry/cover { winds_around }
 import ../geometry/point { point }
-import ../geometry/polygon { box, corners }
+import ../testing/models { walk_to_metal }
+import ../testing/samples { bar_design, frame_design }
+import ../testing/shapes { box, corners }
 import ./design { Job }
 import ./hook { Hook }
-
-// A plain bar, which hangs straight down from the middle of its top edge.
-pub fn bar_design(width: Int, length: Int, hook: Hook = :peg, job: Job = :general) -> Design {
-  mark = point(F64(width) / 2.0, 0.0)
-  Design { name: "Bar", job, hook, outline: box(0, 0, width, length), mark }
-}
-
-// A frame that's 100 by 250 mm. Its opening is 60 by 80, and starts `opening_top` down.
-pub fn frame_design(mark_x: Int, mark_y: Int, opening_top: Int = 10) -> Design {
-  Design {
-    ..bar_design(100, 250),
-    name: "Frame",
-    cutouts: [box(20, opening_top, 80, opening_top + 80)],
-    mark: point(F64(mark_x), F64(mark_y)),
-  }
-}
 
 fn flaw_of(design: Design) -> Flaw? {
   _ = Tool(design) catch flaw { return flaw }
@@ -75,20 +59,6 @@ test "the mark has to touch the tool, away from its balance point" {
   expect flaw_of(Design { ..bar, mark: point(20.0, -15.0) }) is none
   expect flaw_of(Design { ..bar, mark: point(20.0, -16.0) }) == :mark_in_the_air
   expect flaw_of(Design { ..bar, mark: point(21.0, 51.0) }) == :mark_at_balance
-}
-
-// Walks from the mark away from the balance point, a twentieth of a millimeter at a time, and gives
-// how far it is to the metal. It works on the tool as drawn, and never turns it.
-pub fn walk_to_metal(design: Design) -> F64 {
-  arm = design.mark - balance.mass(design.outline, design.cutouts).balance_point()
-  for step in 0..=200 {
-    distance = F64(step) / 20.0
-    spot = design.mark + arm * (distance / arm.length())
-    is_cut_out = design.cutouts.any(ring => winds_around(ring, spot))
-    if winds_around(design.outline, spot) and not is_cut_out { return distance }
-  }
-
-  F64.infinity()
 }
 
 // The same tool, drawn at another angle and somewhere else on the sheet.

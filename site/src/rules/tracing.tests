@@ -1,4 +1,4 @@
-import ../geometry/polygon { box, corners }
+import ../testing/shapes { box, corners }
 
 fn pressed(spots: [(Int, Int)]) -> Tracing {
   var tracing = Tracing {}

@@ -2,12 +2,11 @@
 import random
 import test_tabs { BrowserTab, css, open_tab }
 import ../rules/saving
-import ../views/helpers { named, open_with, stored_plan, tools }
+import ../testing/samples { example_hammer, example_pump, named }
+import ../views/helpers { open_with, stored_plan, tools }
 
 with test_tabs
 
-const hammer: Text = "Hammer at B19, B20, C19, C20"
-const pump: Text = "Mini pump at O31, P31"
 const add_it = "Add it as a new tool"
 
 fn begin_edit(tab: BrowserTab, label: Str, name: Str) {
@@ -30,7 +29,7 @@ test "an edit doesn't land on a duplicate when another tab removes some other to
   tab = open_tab("/")
   for step in ["Add Cone wrench", "Duplicate"] { tab.click(step) }
   begin_edit(tab, "Cone wrench at K12, L12", "Cone wrench 15")
-  open_tab("/").press_in(pump, "delete")
+  open_tab("/").press_in(example_pump, "delete")
   tab.click("Hang it")
   expect tools(tab)[19..] == ["Cone wrench 15 at K12, L12", "Cone wrench at N5, O5"]
 }
@@ -39,9 +38,9 @@ test "nor does it add a tool, whichever tab removed the other" {
   set_time_limit(120s)
   (tab, other) = (open_tab("/"), open_tab("/"))
   is_removed_here = each(false, true)
-  if is_removed_here { tab.press_in(pump, "delete") }
-  begin_edit(tab, hammer, "Mallet")
-  if is_removed_here { set_benches(other, 6) } else { other.press_in(pump, "delete") }
+  if is_removed_here { tab.press_in(example_pump, "delete") }
+  begin_edit(tab, example_hammer, "Mallet")
+  if is_removed_here { set_benches(other, 6) } else { other.press_in(example_pump, "delete") }
   tab.click("Hang it")
   expect tools(tab).size == 19 and tools(tab)[15] == "Mallet at B19, B20, C19, C20"
   tab.click("Printout")
@@ -51,14 +50,14 @@ test "nor does it add a tool, whichever tab removed the other" {
 
 fn put_mallet_aside() -> BrowserTab {
   tab = open_tab("/")
-  begin_edit(tab, hammer, "Mallet")
+  begin_edit(tab, example_hammer, "Mallet")
   tab.click("Put aside")
   tab
 }
 
 test "an edit that's put aside follows its tool" {
   tab = put_mallet_aside()
-  tab.press_in(hammer, "down")
+  tab.press_in(example_hammer, "down")
   for step in ["Finish your tracing", "Hang it"] { tab.click(step) }
   expect tools(tab).size == 20 and tools(tab)[16] == "Mallet at C19, C20, D19, D20"
 }
@@ -85,7 +84,7 @@ test "if its tool has been renamed, the tracer says so, and offers to add a new 
 test "and so it does if another tab has removed it" {
   set_time_limit(120s)
   tab = put_mallet_aside()
-  open_tab("/").press_in(hammer, "delete")
+  open_tab("/").press_in(example_hammer, "delete")
   tab.click("Finish your tracing")
   expect tools(tab).size == 19 and warning(tab).starts_with("Hammer has been changed or removed")
   expect_to_add_only_when_asked(tab, "Mallet")

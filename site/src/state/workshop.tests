@@ -3,12 +3,10 @@
 // a pin.
 import random
 import test_tabs { BrowserTab, css }
-import ../rules/board { at, hung }
-import ../rules/catalog
 import ../rules/design { Job }
-import ../rules/fixture { cabinet, socket }
 import ../rules/hook { Hook }
-import ../rules/tool { frame_design, walk_to_metal }
+import ../testing/models { walk_to_metal }
+import ../testing/samples { at, cabinet, frame_design, from_catalog, hung, socket }
 import ../views/helpers { add_fixture, open_with, printed_drops, tools, would_drop }
 
 with test_tabs
@@ -38,10 +36,6 @@ data Model {
 }
 
 const screws = [Hole { column: 23, row: 0 }, Hole { column: 1, row: 20 }]
-
-fn from_catalog(name: Str) -> Design {
-  catalog.designs.first_where(it => it.name == name) else panic("it's in the catalog")
-}
 
 fn keeps_the_rules(saved: saving.SavedPlan) -> Bool {
   _ = saving.restore(saved) catch _ { return false }

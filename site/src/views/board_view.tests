@@ -1,14 +1,12 @@
 import test_tabs { BrowserTab, css, open_tab, wait }
 import ../geometry/point { point }
 import ../rules/hook { Hook }
-import ./helpers { named, open_with, tools }
+import ../testing/samples { example_torx, named }
+import ./helpers { open_with, tools }
 
 with test_tabs
 
-// On the example board, the Torx driver hangs in a ring whose left peg is in F36.
-const torx = "Torx driver at F36, F37"
-
-// Moves the pointer to the Torx driver's handle, as it would be with that peg in another hole.
+// Moves the pointer to the Torx driver's handle, as it would be with its left peg in this hole.
 fn reach(tab: BrowserTab, row: Char, column: Int) {
   down = F64(Int(u32(row)) - 65)
   tab.point_at(css("#board"), F64(column) * 25.4, down * 25.4 + 12.7)
@@ -29,7 +27,7 @@ test "a dragged tool snaps to holes, and stays where it's dropped" {
   expect hint(tab) == "Torx driver lifts off freely at S26, S27."
   tab.pointer_up()
   expect tab.attribute("Torx driver at S26, S27", "transform") == "translate(660.4,479.9)"
-  expect not tab.is_visible(css(".tool[aria-label='{torx}']"))
+  expect not tab.is_visible(css(".tool[aria-label='{example_torx}']"))
 }
 
 test "a place that fits at rest is refused if the lift would knock a neighbor" {
@@ -39,7 +37,7 @@ test "a place that fits at rest is refused if the lift would knock a neighbor" {
   expect tab.name_of(css(".in-the-way")).starts_with("Hacksaw")
   expect tab.count(css(".lift-path.refused")) == 1
   tab.pointer_up()
-  expect tab.is_visible(torx)
+  expect tab.is_visible(example_torx)
   expect tab.is_visible("Not moved. Lifting Torx driver off would knock Hacksaw.")
 }
 
@@ -49,7 +47,8 @@ test "a tool can't be put in the path of another, and that path is shown" {
   tab.pointer_down()
   tab.point_at(css("#board"), 901.7, 47.4)
   expect hint(tab) == "Torx driver could no longer be lifted off."
-  expect tab.name_of(css(".in-the-way")) == torx and tab.count(css(".lift-path.refused")) == 2
+  expect tab.name_of(css(".in-the-way")) == example_torx
+    and tab.count(css(".lift-path.refused")) == 2
 }
 
 test "the other refusals are explained too" {
@@ -109,12 +108,12 @@ test "an interrupted touch puts the tool back, and a second finger takes nothing
   tab.finger_up(finger: 2)
   expect hint(tab) == "Torx driver lifts off freely at S26, S27."
   tab.cancel_touch()
-  expect tab.is_visible(torx) and tab.is_visible("Pedal wrench at A3, B3")
+  expect tab.is_visible(example_torx) and tab.is_visible("Pedal wrench at A3, B3")
 }
 
 test "the arrow keys move a tool, and say when it can go no further" {
   tab = open_tab("/")
-  tab.press_in(torx, "down")
+  tab.press_in(example_torx, "down")
   expect tab.is_focused("Torx driver at G36, G37")
   tab.press_in("Pedal wrench at A3, B3", "up")
   expect tab.is_visible("There's no free place further up.")
@@ -122,7 +121,7 @@ test "the arrow keys move a tool, and say when it can go no further" {
 
 test "an arrow with Alt, Ctrl or Command is the browser's, and moves nothing" {
   tab = open_tab("/")
-  tab.press_in(torx, "{each("alt", "ctrl", "meta")}+{each("left", "down")}")
+  tab.press_in(example_torx, "{each("alt", "ctrl", "meta")}+{each("left", "down")}")
   expect tab.is_disabled("Undo")
 }
 
@@ -139,7 +138,7 @@ test "Escape puts a dragged tool back" {
   reach(tab, 'S', 26)
   tab.press("escape")
   tab.pointer_up()
-  expect tab.is_visible(torx) and tab.is_disabled("Undo")
+  expect tab.is_visible(example_torx) and tab.is_disabled("Undo")
 }
 
 test "dragging is as exact when the board is zoomed in" {

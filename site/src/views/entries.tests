@@ -2,10 +2,8 @@
 import test_tabs { BoundingBox, BrowserTab, css, open_blank_tab, open_tab }
 import ../geometry/point { Point, point }
 import ../geometry/polygon
-import ./helpers {
-  Pointer, named, on_bare_board, on_hacksaw, on_hammer, open_touch_screen, plan_text, shown,
-  stored_plan, tools,
-}
+import ../testing/samples { named, on_bare_board, on_hacksaw, on_hammer }
+import ./helpers { Pointer, open_touch_screen, plan_text, shown, stored_plan, tools }
 
 with test_tabs
 

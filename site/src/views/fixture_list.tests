@@ -1,9 +1,9 @@
 import test_tabs { BrowserTab, css, open_tab, wait }
-import ../rules/fixture { Fixture, cabinet, socket }
-import ../rules/refit { bin, rack }
+import ../rules/fixture { Fixture }
+import ../testing/samples { bin, cabinet, named, rack, socket }
 import ./helpers {
-  add_fixture, entries_of, fill_fixture_form, fixture_form_entries, listed_fixtures, named,
-  open_with, plan_text, stored_plan, told_moves, tools,
+  add_fixture, entries_of, fill_fixture_form, fixture_form_entries, listed_fixtures, open_with,
+  plan_text, stored_plan, told_moves, tools,
 }
 
 with test_tabs

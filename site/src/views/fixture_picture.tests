@@ -1,6 +1,5 @@
 import test_tabs { BrowserTab, css }
-import ../rules/board { at }
-import ../rules/fixture { cabinet, long_bar, socket }
+import ../testing/samples { at, cabinet, long_bar, socket }
 import ./helpers { listed_fixtures, open_with_fixtures, stored_plan, tools }
 
 with test_tabs

@@ -1,19 +1,11 @@
 import test_tabs { BrowserTab, css, open_blank_tab }
 import ../geometry/point { Point, point }
-import ../rules/board { at, board_of, hung }
-import ../rules/design { Design, Job }
 import ../rules/fixture { Fixture }
-import ../rules/hook { Hook }
 import ../rules/panel { Hole, Panel }
 import ../rules/place { Place }
 import ../rules/plan { Plan }
 import ../rules/saving
-import ../rules/tool { bar_design }
-
-// A bar that's 20 by 100 mm. Columns and rows count from 0, so (2, 1) is hole B3.
-pub fn named(name: Str, column: Int, row: Int, hook: Hook = :peg, job: Job = :general) -> Place {
-  at(hung(Design { ..bar_design(20, 100, hook: hook, job: job), name }), column, row)
-}
+import ../testing/samples { board_of }
 
 // A board that's 24 inches square, for two benches.
 pub fn plan_text(places: [Place], blocked: [Hole] = []) -> Text {
@@ -70,11 +62,6 @@ pub fn Pointer.stroke(self, tab: BrowserTab, target: Str, from: Point, to: Point
 pub fn Pointer.press(self, tab: BrowserTab, target: Str) {
   if self == :mouse { tab.click(target) } else { tab.tap(target) }
 }
-
-// Spots on the example board.
-pub const on_hammer = point(482.6, 200.0)
-pub const on_hacksaw = point(609.6, 80.0)
-pub const on_bare_board = point(1100.0, 280.0)
 
 pub fn shown(tab: BrowserTab, selector: Str, name: Str) -> Text {
   tab.attribute(css(selector), name) else panic("{selector} has no {name}")

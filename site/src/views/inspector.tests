@@ -1,13 +1,11 @@
 import test_tabs { BrowserTab, css, open_blank_tab, open_tab, wait }
-import ../rules/board { at, bar, board_of, hung }
-import ../rules/catalog
+import ../geometry/point { point }
 import ../rules/design { Design }
 import ../rules/panel { Hole }
 import ../rules/plan { Plan }
 import ../rules/saving
-import ../rules/tool { bar_design, frame_design }
-import ../geometry/point { point }
-import ./helpers { named, open_with, printed_drops, tools, would_drop }
+import ../testing/samples { at, bar, bar_design, board_of, frame_design, from_catalog, hung, named }
+import ./helpers { open_with, printed_drops, tools, would_drop }
 
 with test_tabs
 
@@ -103,7 +101,7 @@ test "tidying gathers each job, and is one step to undo" {
 }
 
 fn open_frame_over_lever(mark_y: Int, lever_row: Int) -> BrowserTab {
-  lever = catalog.designs.first_where(it => it.name == "Tire lever") else panic("there's one")
+  lever = from_catalog("Tire lever")
   board =
     board_of([at(hung(frame_design(50, mark_y)), 9, 4), at(hung(lever), 9, lever_row)], columns: 48)
   tab = open_blank_tab()

@@ -1,7 +1,8 @@
 // Which tool Delete and the arrow keys act on.
 import test_tabs { BrowserTab, css, open_tab }
 import ../geometry/point { point }
-import ./helpers { Pointer, named, on_hammer, open_touch_screen, open_with, plan_text, tools }
+import ../testing/samples { named, on_hammer }
+import ./helpers { Pointer, open_touch_screen, open_with, plan_text, tools }
 
 with test_tabs
 

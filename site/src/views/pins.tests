@@ -1,20 +1,17 @@
 // Pinning, from the button to each thing that might move a pinned tool.
 import test_tabs { BrowserTab, css, open_tab }
-import ../rules/board { at, bar, hung }
-import ../rules/catalog
 import ../rules/design { Design }
-import ../rules/fixture { cabinet }
 import ../rules/hook { Hook }
-import ../rules/tool { frame_design }
 import ../rules/place { Place }
+import ../testing/samples {
+  at, bar, cabinet, example_hammer, frame_design, from_catalog, hung, named,
+}
 import ./helpers {
-  add_fixture, listed_fixtures, named, open_with, open_with_fixtures, pin, pinned, plan_text, shown,
-  tools, would_drop,
+  add_fixture, listed_fixtures, open_with, open_with_fixtures, pin, pinned, plan_text, shown, tools,
+  would_drop,
 }
 
 with test_tabs
-
-const hammer: Text = "Hammer at B19, B20, C19, C20"
 
 // All that's on the printout, and the CSV.
 fn printed(tab: BrowserTab) -> (Text, Text) {
@@ -41,20 +38,20 @@ test "pinning moves nothing, is one step of Undo, and isn't printed" {
   tab = open_tab("/")
   (before, printout) = (tools(tab), printed(tab))
   expect pinned(tab) == []
-  pin(tab, [hammer])
-  expect tools(tab) == before and pinned(tab) == [hammer] and has_only_the_pin_to_undo(tab)
-  expect pinned(tab) == [hammer] and printed(tab) == printout
+  pin(tab, [example_hammer])
+  expect tools(tab) == before and pinned(tab) == [example_hammer] and has_only_the_pin_to_undo(tab)
+  expect pinned(tab) == [example_hammer] and printed(tab) == printout
   tab.click("Hammer")
   tab.click("Unpin")
   expect tools(tab) == before and pinned(tab) == []
   tab.click("Undo")
-  expect pinned(tab) == [hammer]
+  expect pinned(tab) == [example_hammer]
 }
 
 test "a reload, a second tab and a downloaded plan have the pin, and another plan has its own" {
   set_time_limit(120s)
   (tab, second) = (open_tab("/"), open_tab("/"))
-  pin(tab, [hammer])
+  pin(tab, [example_hammer])
   tab.reload()
   tab.click("More")
   tab.click("Download this plan")
@@ -62,7 +59,7 @@ test "a reload, a second tab and a downloaded plan have the pin, and another pla
   pin(other, ["Tire lever at O42, P42"])
   other.add_file("plan.json", "application/json", tab.downloads()[0].body)
   other.type(css("header input[type=file]"), "plan.json")
-  for each_tab in [tab, second, other] { expect pinned(each_tab) == [hammer] }
+  for each_tab in [tab, second, other] { expect pinned(each_tab) == [example_hammer] }
 
   tab.click("More")
   tab.click(each("Go back to the example", "Clear the board"))
@@ -74,7 +71,7 @@ test "a drag, an arrow key and a typed hole each say that it's pinned, and add n
   set_time_limit(120s)
   tab = open_tab("/")
   before = tools(tab)
-  pin(tab, [hammer])
+  pin(tab, [example_hammer])
   match each("drag", "arrow on the tool", "arrow on the button", "typed hole") {
     "drag" => {
       tab.point_at(css("#board"), 482.6, 200.0)
@@ -83,7 +80,7 @@ test "a drag, an arrow key and a typed hole each say that it's pinned, and add n
       expect tools(tab) == before
       tab.pointer_up()
     }
-    "arrow on the tool" => tab.press_in(hammer, "down")
+    "arrow on the tool" => tab.press_in(example_hammer, "down")
     "arrow on the button" => tab.press_in("Unpin", "down")
     else => {
       tab.type("Move to hole", "C19")
@@ -175,14 +172,13 @@ test "Tidy leaves the pinned tools where they are, and with all of them pinned d
   expect tools(tab) == tidied and pinned(tab) == tidied[..20]
 }
 
-fn from_shelf(name: Str, column: Int, row: Int) -> Place {
-  at(hung(catalog.designs.first_where(it => it.name == name) else panic("it's there")), column, row)
-}
-
 const far_hammer: Text = "Hammer at H42, H43, I42, I43"
 
 test "Tidy brings a job to its pinned tool" {
-  places: List<Place> = [from_shelf("Hammer", 41, 7), from_shelf("Screwdriver", 2, 1)]
+  places: List<Place> = [
+    at(hung(from_catalog("Hammer")), 41, 7),
+    at(hung(from_catalog("Screwdriver")), 2, 1),
+  ]
   tab = open_with_fixtures([], places: each(places, places.reversed()))
   tab.click("Tidy by job")
   expect tools(tab).sorted() == ["Hammer at G23, G24, H23, H24", "Screwdriver at G27, H27"]
@@ -195,9 +191,9 @@ test "Tidy brings a job to its pinned tool" {
 
 test "a pinned tool that's apart from its job keeps its warning, and its place" {
   places: List<Place> = [
-    from_shelf("Hammer", 41, 7),
-    from_shelf("Hex key", 2, 1),
-    from_shelf("Screwdriver", 21, 13),
+    at(hung(from_catalog("Hammer")), 41, 7),
+    at(hung(from_catalog("Hex key")), 2, 1),
+    at(hung(from_catalog("Screwdriver")), 21, 13),
   ]
 
   tab = open_with_fixtures([], places: each(places, places.reversed()))
@@ -229,7 +225,7 @@ test "resizing keeps the pinned tools, which would otherwise move" {
   expect [4, 16].map(i => tools(tab)[i])
     == ["Axle wrench at P23, Q23", "Hammer at B22, B23, C22, C23"]
   tab.click("Undo")
-  both: List<Text> = ["Axle wrench at O7, P7", hammer]
+  both: List<Text> = ["Axle wrench at O7, P7", example_hammer]
   pin(tab, both)
   resize(tab, 36, 36)
   expect pinned(tab) == both and tools(tab).size == 20 and tab.is_visible("36 × 36 in")

@@ -1,10 +1,10 @@
 import json
 import random
 import test_tabs { BrowserTab, css, open_blank_tab, open_tab, wait }
-import ../rules/fixture { cabinet, socket }
 import ../rules/panel { Hole }
 import ../rules/saving
-import ./helpers { named, open_with, open_with_fixtures, plan_text, stored_plan, tools }
+import ../testing/samples { cabinet, named, socket }
+import ./helpers { open_with, open_with_fixtures, plan_text, stored_plan, tools }
 
 with test_tabs
 

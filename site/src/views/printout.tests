@@ -1,14 +1,14 @@
 import test_tabs { BrowserTab, css, open_tab }
 import ../geometry/point { point }
-import ../rules/board { at, bar, board_of, hung }
 import ../rules/design { Design }
-import ../rules/fixture { Fixture, cabinet, socket }
+import ../rules/fixture { Fixture }
 import ../rules/plan { Plan }
-import ../rules/refit { bin }
 import ../rules/saving
-import ../rules/tool { bar_design, frame_design }
+import ../testing/samples {
+  at, bar, bar_design, bin, board_of, cabinet, frame_design, hung, named, socket,
+}
 import ./fixture_picture { is_drawn_at, measured }
-import ./helpers { add_fixture, named, open_with, open_with_fixtures, shown, tools }
+import ./helpers { add_fixture, open_with, open_with_fixtures, shown, tools }
 
 with test_tabs
 

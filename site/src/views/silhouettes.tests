@@ -1,11 +1,10 @@
 import test_tabs { BoundingBox, BrowserTab, css, open_tab }
 import ../geometry/point { point }
-import ../geometry/polygon { box }
-import ../rules/board { at, bar, hung }
 import ../rules/design { Design }
 import ../rules/hook { Hook }
-import ../rules/tool { bar_design }
-import ./helpers { named, open_with, shown }
+import ../testing/samples { at, bar, bar_design, hung, named }
+import ../testing/shapes { box }
+import ./helpers { open_with, shown }
 
 with test_tabs
 

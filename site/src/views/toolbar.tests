@@ -1,7 +1,7 @@
 import test_tabs { BrowserTab, css }
-import ../rules/board { at, bar }
 import ../rules/panel { Hole, Panel }
-import ./helpers { named, open_with, stored_plan, tools }
+import ../testing/samples { at, bar, named }
+import ./helpers { open_with, stored_plan, tools }
 
 with test_tabs
 

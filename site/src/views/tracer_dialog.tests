@@ -1,11 +1,12 @@
 import test_tabs { BrowserTab, css, open_tab }
 import ../geometry/point { point }
-import ../geometry/polygon { box }
-import ../rules/board { at, bar, hung }
+import ../geometry/polygon
 import ../rules/catalog
 import ../rules/design { Design }
-import ../rules/tool { bar_design, frame_design, walk_to_metal }
-import ./helpers { named, open_with, stored_plan, tools }
+import ../testing/models { walk_to_metal }
+import ../testing/samples { at, bar, bar_design, frame_design, hung, named }
+import ../testing/shapes { box }
+import ./helpers { open_with, stored_plan, tools }
 
 with test_tabs
 
