@@ -1,4 +1,5 @@
 import test_tabs { css, open_tab }
+import ./testing/steps { tracer_name_field }
 
 with test_tabs
 
@@ -33,13 +34,13 @@ test "the page survives random use" {
 test "the browser's Print command prints the plan and not the tracer, which is kept" {
   tab = open_tab("/")
   tab.click("Trace your own")
-  tab.type(css("dialog input[maxlength]"), "Gauge")
+  tab.type(tracer_name_field(), "Gauge")
   tab.set_printing(true)
   expect tab.is_visible(css(".paper")) and not tab.is_visible(css("dialog.tracer"))
   tab.set_printing(false)
   tab.click("Board")
   tab.click("Finish your tracing")
-  expect tab.value(css("dialog input[maxlength]")) == "Gauge"
+  expect tab.value(tracer_name_field()) == "Gauge"
 }
 
 test "Ctrl+P prints a name that has just been typed" {

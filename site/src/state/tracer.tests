@@ -2,8 +2,9 @@
 import random
 import test_tabs { BrowserTab, css, open_tab }
 import ../rules/saving
+import ../testing/readings { nth_tool, stored_plan, tools }
 import ../testing/samples { example_hammer, example_pump, named }
-import ../views/helpers { open_with, stored_plan, tools }
+import ../testing/steps { open_plan_file, open_with, tracer_name_field }
 
 with test_tabs
 
@@ -12,7 +13,7 @@ const add_it = "Add it as a new tool"
 fn begin_edit(tab: BrowserTab, label: Str, name: Str) {
   tab.press_in(label, "enter")
   tab.click("Edit outline")
-  tab.type(css("dialog input[maxlength]"), name)
+  tab.type(tracer_name_field(), name)
 }
 
 fn set_benches(tab: BrowserTab, benches: Int) {
@@ -65,7 +66,7 @@ test "an edit that's put aside follows its tool" {
 // Enter in a field is the way to hang it that's left when the button is disabled.
 fn expect_to_add_only_when_asked(tab: BrowserTab, name: Str) {
   before = stored_plan(tab).board.places.values()
-  tab.press_in(css("dialog input[maxlength]"), "enter")
+  tab.press_in(tracer_name_field(), "enter")
   expect stored_plan(tab).board.places.values() == before and tab.is_disabled("Hang it")
   tab.click(add_it)
   after = stored_plan(tab).board.places.values()
@@ -96,7 +97,7 @@ type Kind = duplicate | remove | rename | move_down | tidy | open_again
 data Change { kind: Kind, choice: Int = 0, is_here: Bool = true, is_undone: Bool = false }
 
 fn Change.make(self, tab: BrowserTab, index: Int) {
-  tab.press_in(css("#board > :nth-child({index + 1} of .tool)"), "enter")
+  tab.press_in(css(nth_tool(index)), "enter")
   match @kind {
     :duplicate => tab.click("Duplicate")
     :remove => tab.click("Remove")
@@ -106,10 +107,7 @@ fn Change.make(self, tab: BrowserTab, index: Int) {
     }
     :move_down => tab.press("down")
     :tidy => tab.click("Tidy by job")
-    :open_again => {
-      tab.add_file("plan.json", "application/json", saving.to_text(stored_plan(tab)).bytes)
-      tab.type(css("header input[type=file]"), "plan.json")
-    }
+    :open_again => { open_plan_file(tab, saving.to_text(stored_plan(tab))) }
   }
 }
 

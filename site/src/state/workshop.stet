@@ -84,7 +84,7 @@ pub fn redo() {
 }
 
 fn first_version() -> Version {
-  first = stored_plan()
+  first = restored_plan()
   serials = Map.of(first.board.places.keys(), id => (id, Serial { number: id }))
   Version { plan: first, serials }
 }
@@ -145,7 +145,7 @@ fn save_again(changed: SavedPlan) {
   }
 }
 
-fn stored_plan() -> Plan {
+fn restored_plan() -> Plan {
   saving.restore(@stored.value) catch _ { panic("the slot holds only plans that keep the rules") }
 }
 
@@ -183,7 +183,7 @@ fn give_way_to(newer: SavedPlan) {
 
 // Undo would erase the other tab's work.
 fn follow_other_tab() {
-  @current = matched(stored_plan())
+  @current = matched(restored_plan())
   @history.clear()
   dismiss_moves()
   select(none)

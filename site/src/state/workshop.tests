@@ -6,8 +6,9 @@ import test_tabs { BrowserTab, css }
 import ../rules/design { Job }
 import ../rules/hook { Hook }
 import ../testing/models { walk_to_metal }
+import ../testing/readings { nth_tool, printed_drops, stored_plan, tools, would_drop }
 import ../testing/samples { at, cabinet, frame_design, from_catalog, hung, socket }
-import ../views/helpers { add_fixture, open_with, printed_drops, tools, would_drop }
+import ../testing/steps { add_fixture, open_with }
 
 with test_tabs
 
@@ -46,7 +47,7 @@ fn keeps_the_rules(saved: saving.SavedPlan) -> Bool {
 fn pick(tab: BrowserTab, edit model: Model, choice: u8) -> Size {
   if model.designs.is_empty() { take_step(tab, edit model, :add) }
   index = Int(choice) % model.designs.size
-  tab.press_in(css("#board > :nth-child({index + 1} of .tool)"), "enter")
+  tab.press_in(css(nth_tool(index)), "enter")
   index
 }
 
@@ -86,14 +87,14 @@ fn take_step(tab: BrowserTab, edit model: Model, step: Step) {
     }
     :set_hook(choice, hook) => {
       index = pick(tab, edit model, choice)
-      var wanted = saving.save(helpers.stored_plan(tab))
+      var wanted = saving.save(stored_plan(tab))
       wanted.tools[index].design.hook = hook
       tab.type("Hook", hook.label)
       if model.pins[index] is none or keeps_the_rules(wanted) { model.designs[index].hook = hook }
     }
     :toggle_pin(choice) => {
       index = pick(tab, edit model, choice)
-      hole = saving.save(helpers.stored_plan(tab)).tools[index].hole
+      hole = saving.save(stored_plan(tab)).tools[index].hole
       tab.click(if model.pins[index] is none { "Pin" } else { "Unpin" })
       model.pins[index] = if model.pins[index] is none { hole } else { none }
     }
@@ -108,7 +109,7 @@ fn take_step(tab: BrowserTab, edit model: Model, step: Step) {
       tab.click("Board")
     }
     :add_fixtures => for fixture in [cabinet, Fixture { ..socket, left: 90, top: 100 }] {
-      var wanted = saving.save(helpers.stored_plan(tab))
+      var wanted = saving.save(stored_plan(tab))
       wanted.tools.retain(entry => entry.is_pinned)
       wanted.panel.fixtures.push(fixture)
       add_fixture(tab, fixture)
@@ -128,7 +129,7 @@ fn expect_to_follow_the_model(first: Design, steps: [Step]) {
   var model = Model { designs: [first, wrench], pins: [none, none], benches: 2 }
   for step in steps {
     take_step(tab, edit model, step)
-    saved = saving.save(helpers.stored_plan(tab))
+    saved = saving.save(stored_plan(tab))
     expect saved.tools.map(entry => entry.design) == model.designs
     expect saved.tools.map(entry => if entry.is_pinned { some(entry.hole) } else { none })
       == model.pins

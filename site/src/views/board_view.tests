@@ -1,8 +1,9 @@
 import test_tabs { BrowserTab, css, open_tab, wait }
 import ../geometry/point { point }
 import ../rules/hook { Hook }
+import ../testing/readings { tools }
 import ../testing/samples { example_torx, named }
-import ./helpers { open_with, tools }
+import ../testing/steps { open_with }
 
 with test_tabs
 

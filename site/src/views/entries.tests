@@ -2,14 +2,15 @@
 import test_tabs { BoundingBox, BrowserTab, css, open_blank_tab, open_tab }
 import ../geometry/point { Point, point }
 import ../geometry/polygon
+import ../testing/readings { shown, stored_plan, tools }
 import ../testing/samples { named, on_bare_board, on_hacksaw, on_hammer }
-import ./helpers { Pointer, open_touch_screen, plan_text, shown, stored_plan, tools }
+import ../testing/steps { Pointer, open_stored, open_touch_screen, plan_text }
 
 with test_tabs
 
 fn type_hammers_length(pointer: Pointer, typed: Str) -> BrowserTab {
   tab = open_touch_screen()
-  pointer.stroke(tab, css("#board"), on_hammer, on_hammer)
+  pointer.press_at(tab, css("#board"), on_hammer)
   for step in ["Edit outline", "1. Trace the outline"] { pointer.press(tab, step) }
   expect tab.value("Length in mm") == "281"
   tab.type("Length in mm", typed)
@@ -46,10 +47,10 @@ test "a length that isn't allowed stops the tool from being hung" {
 test "a typed name goes to its own tool when another, or the bare board, is tapped" {
   set_time_limit(120s)
   tab = open_touch_screen()
-  Pointer.finger.stroke(tab, css("#board"), on_hammer, on_hammer)
+  Pointer.finger.press_at(tab, css("#board"), on_hammer)
   tab.type("Name", "Mallet")
   (spot, heading) = each((on_hacksaw, "Hacksaw"), (on_bare_board, "20 tools on the board"))
-  Pointer.finger.stroke(tab, css("#board"), spot, spot)
+  Pointer.finger.press_at(tab, css("#board"), spot)
   expect tools(tab)[16..18] == ["Mallet at B19, B20, C19, C20", "Hacksaw at B24, B25, C24, C25"]
   expect tab.texts(css("aside h2")) == [Text(heading)]
   if spot == on_hacksaw { expect tab.value("Name") == "Hacksaw" }
@@ -108,9 +109,7 @@ fn moves_from(field: Field) -> List<Move> {
 }
 
 fn type_in(field: Field, text: Str?, browser: Str) -> BrowserTab {
-  tab = open_blank_tab(browser: browser)
-  tab.store(:local, "plan", plan_text([named("File", 2, 1), named("Awl", 8, 1)]))
-  tab.visit("/")
+  tab = open_stored(plan_text([named("File", 2, 1), named("Awl", 8, 1)]), browser: browser)
   tab.click(if field == :benches { "Printout" } else { "File" })
   if field == :length { tab.click("Edit outline") }
   if text is some(typed) { tab.type(field.label, typed) }
@@ -128,7 +127,7 @@ fn Move.make(self, tab: BrowserTab, pointer: Pointer) {
       // It may be disabled until the entry counts, so it can't be the step's target.
       around = css(if selector.starts_with("dialog") { "dialog.tracer" } else { "html" })
       middle = middle_of(tab.bounding_box(css(selector)), tab.bounding_box(around))
-      pointer.stroke(tab, around, middle, middle)
+      pointer.press_at(tab, around, middle)
     }
     :drag(selector, from, to) => pointer.stroke(tab, css(selector), from, to)
     :print => {

@@ -1,9 +1,10 @@
 import test_tabs { BrowserTab, css, open_tab, wait }
 import ../rules/fixture { Fixture }
+import ../testing/readings { listed_fixtures, stored_plan, told_moves, tools }
 import ../testing/samples { bin, cabinet, named, rack, socket }
-import ./helpers {
-  add_fixture, entries_of, fill_fixture_form, fixture_form_entries, listed_fixtures, open_with,
-  plan_text, stored_plan, told_moves, tools,
+import ../testing/steps {
+  add_fixture, download_plan, entries_of, fill_fixture_form, fixture_form_entries, open_plan_file,
+  open_with, plan_text,
 }
 
 with test_tabs
@@ -206,11 +207,8 @@ test "a reload, a second tab and a downloaded plan have the same fixtures and ho
   for fixture in [cabinet, bin] { add_fixture(tab, fixture) }
   shown = (tools(tab), listed_fixtures(tab))
   tab.reload()
-  tab.click("More")
-  tab.click("Download this plan")
   other = open_tab("/", browser: "bench")
-  other.add_file("plan.json", "application/json", tab.downloads()[0].body)
-  other.type(css("header input[type=file]"), "plan.json")
+  open_plan_file(other, download_plan(tab))
   for each_tab in [tab, open_tab("/"), other] {
     expect (tools(each_tab), listed_fixtures(each_tab)) == shown
     expect stored_fixtures(each_tab) == [cabinet, bin]

@@ -1,29 +1,14 @@
 import test_tabs { BrowserTab, css }
+import ../testing/readings { is_drawn_at, listed_fixtures, measured, stored_plan, tools }
 import ../testing/samples { at, cabinet, long_bar, socket }
-import ./helpers { listed_fixtures, open_with_fixtures, stored_plan, tools }
+import ../testing/steps { open_with, resize_board }
 
 with test_tabs
 
 const lamp = Fixture { name: "Lamp", left: 1300, top: 100, width: 100, height: 100 }
 
-// Where each of these is on the screen, in millimeters from the board's corner.
-pub fn measured(tab: BrowserTab, picture: Str, selector: Str) -> List<Extent> {
-  sheet = tab.bounding_box(css("{picture} .sheet"))
-  scale = stored_plan(tab).board.panel.size().x / sheet.width
-  tab.bounding_boxes(css("{picture} {selector}")).map(box => {
-    low = point(box.x - sheet.x, box.y - sheet.y) * scale
-    Extent { low, high: low + point(box.width, box.height) * scale }
-  })
-}
-
-// The width of the outline is allowed for.
-pub fn is_drawn_at(drawn: Extent, left: F64, top: F64, right: F64, bottom: F64) -> Bool {
-  drawn.low.distance_to(point(left, top)) < 3.0
-    and drawn.high.distance_to(point(right, bottom)) < 3.0
-}
-
 test "a fixture is drawn to scale with its name, as far as the picture goes" {
-  tab = open_with_fixtures([socket, cabinet])
+  tab = open_with([], columns: 48, fixtures: [socket, cabinet])
   shapes = measured(tab, "#board", ".fixture")
   expect is_drawn_at(shapes[0], 0.0, -48.0, 1220.0, 0.0)
   expect is_drawn_at(shapes[1], 300.0, 200.0, 380.0, 320.0)
@@ -43,7 +28,7 @@ test "one that's far off has a named mark at the nearest edge" {
     (200, 3000, 250.0, 645.6),
   )
 
-  tab = open_with_fixtures([Fixture { ..lamp, left, top }])
+  tab = open_with([], columns: 48, fixtures: [Fixture { ..lamp, left, top }])
   for part in [".fixture", ".fixture-name"] {
     expect measured(tab, "#board", part)[0].middle().distance_to(point(x, y)) < 3.0
   }
@@ -54,7 +39,7 @@ test "names stay in the picture and clear of each other, though their fixtures o
   corner = Fixture { name: "W".repeat(40), left: -1000, top: -1000, width: 1, height: 1 }
   pipe = Fixture { name: "Pipe", left: 0, top: 0, width: 10, height: 600 }
   fixtures = [socket, cabinet, lamp, corner, pipe].flat_map(it => [it, it])
-  tab = open_with_fixtures(fixtures)
+  tab = open_with([], columns: 48, fixtures: fixtures)
   boxes = tab.bounding_boxes(css(".fixture-name"))
   expect every i in 0..10 { not boxes[..i].any(other => other.overlaps(boxes[i])) }
   picture = Extent { low: point(-49.0, -49.0), high: point(1268.2, 658.6) }
@@ -63,7 +48,7 @@ test "names stay in the picture and clear of each other, though their fixtures o
 
 test "a drag is exact with or without a band round the frame, and shows what's in the way" {
   fixtures: List<Fixture> = if each(false, true) { [socket, cabinet] } else { [socket] }
-  tab = open_with_fixtures(fixtures, places: [at(long_bar(), 1, 7)])
+  tab = open_with([at(long_bar(), 1, 7)], columns: 48, fixtures: fixtures)
   tab.point_at(css("#board"), 38.1, 300.0)
   tab.pointer_down()
   tab.point_at(css("#board"), 393.7, 300.0)
@@ -85,15 +70,10 @@ fn move_to(tab: BrowserTab, hole: Str) {
   tab.click("Move")
 }
 
-fn resize(tab: BrowserTab, from: Int, to: Int) {
-  tab.click("{from} × 24 in")
-  tab.type("Width in inches", "{to}")
-  tab.click("Resize")
-}
-
 test "a lamp beside the board is on it once the board is wider, and is never changed" {
-  tab = open_with_fixtures([lamp], places: [at(long_bar(), 1, 7)])
-  resize(tab, 48, 60)
+  tab = open_with([at(long_bar(), 1, 7)], columns: 48, fixtures: [lamp])
+  resize_board(tab, "60")
+  expect tab.is_visible("60 × 24 in")
   expect is_drawn_at(measured(tab, "#board", ".fixture")[0], 1300.0, 100.0, 1400.0, 200.0)
   move_to(tab, "E53")
   expect tab.is_visible("Not moved. Bar would be too close to Lamp.")
@@ -101,7 +81,7 @@ test "a lamp beside the board is on it once the board is wider, and is never cha
   move_to(tab, "E50")
   expect tools(tab) == ["Bar at E50, F50"]
 
-  resize(tab, 60, 48)
+  resize_board(tab, "48")
   expect tab.is_visible("The tools were rearranged to fit.") and tools(tab).size == 1
   expect stored_plan(tab).board.panel == Panel { columns: 48, rows: 24, fixtures: [lamp] }
   expect listed_fixtures(tab) == ["Lamp Left 1300, top 100, 100 × 100 mm"]

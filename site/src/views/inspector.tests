@@ -2,10 +2,9 @@ import test_tabs { BrowserTab, css, open_blank_tab, open_tab, wait }
 import ../geometry/point { point }
 import ../rules/design { Design }
 import ../rules/panel { Hole }
-import ../rules/plan { Plan }
-import ../rules/saving
-import ../testing/samples { at, bar, bar_design, board_of, frame_design, from_catalog, hung, named }
-import ./helpers { open_with, printed_drops, tools, would_drop }
+import ../testing/readings { printed_drops, tools, would_drop }
+import ../testing/samples { at, bar, bar_design, frame_design, from_catalog, hung, named }
+import ../testing/steps { click_sheet, open_with }
 
 with test_tabs
 
@@ -101,13 +100,8 @@ test "tidying gathers each job, and is one step to undo" {
 }
 
 fn open_frame_over_lever(mark_y: Int, lever_row: Int) -> BrowserTab {
-  lever = from_catalog("Tire lever")
-  board =
-    board_of([at(hung(frame_design(50, mark_y)), 9, 4), at(hung(lever), 9, lever_row)], columns: 48)
-  tab = open_blank_tab()
-  tab.store(:local, "plan", saving.to_text(Plan { board, benches: 1 }))
-  tab.visit("/")
-  tab
+  (frame, lever) = (hung(frame_design(50, mark_y)), hung(from_catalog("Tire lever")))
+  open_with([at(frame, 9, 4), at(lever, 9, lever_row)], columns: 48)
 }
 
 const drop_warning = "It would drop from here. Choose Edit outline, and put the mark just under the edge that rests on the hook."
@@ -129,9 +123,7 @@ test "the warning ends once the mark holds, and Undo brings it back" {
   tab = open_frame_over_lever(85, 13)
   tab.click("Frame")
   tab.click("Edit outline")
-  tab.point_at(css("#tracing"), 50.0, 17.0)
-  tab.pointer_down()
-  tab.pointer_up()
+  click_sheet(tab, [(50, 17)])
   tab.click("Hang it")
   expect would_drop(tab) == [] and not tab.is_visible(drop_warning) and printed_drops(tab) == []
   tab.click("Undo")

@@ -1,15 +1,16 @@
 // Which tool Delete and the arrow keys act on.
 import test_tabs { BrowserTab, css, open_tab }
 import ../geometry/point { point }
+import ../testing/readings { tools }
 import ../testing/samples { named, on_hammer }
-import ./helpers { Pointer, open_touch_screen, open_with, plan_text, tools }
+import ../testing/steps { Pointer, open_plan_file, open_touch_screen, open_with, plan_text }
 
 with test_tabs
 
 test "after a drag by touch, a key acts on the dragged tool and not on the one tapped before" {
   set_time_limit(120s)
   tab = open_touch_screen()
-  Pointer.finger.stroke(tab, css("#board"), on_hammer, on_hammer)
+  Pointer.finger.press_at(tab, css("#board"), on_hammer)
   Pointer.finger.stroke(tab, css("#board"), point(775.0, 480.0), point(698.8, 480.0))
   var expected = tools(tab)
   expect expected[0] == "Mini pump at O28, P28" and expected[16] == "Hammer at B19, B20, C19, C20"
@@ -37,19 +38,19 @@ type Gesture = tap | drag | tap_bare | drag_bare | drag_selected | drag_page | b
 fn Gesture.make(self, tab: BrowserTab, pointer: Pointer) {
   board = css("#board")
   match self {
-    :tap => pointer.stroke(tab, board, on_awl, on_awl)
+    :tap => pointer.press_at(tab, board, on_awl)
     :drag => pointer.stroke(tab, board, on_awl, on_awl + aside)
-    :tap_bare => pointer.stroke(tab, board, on_nothing, on_nothing)
+    :tap_bare => pointer.press_at(tab, board, on_nothing)
     :drag_bare => pointer.stroke(tab, board, on_nothing, on_nothing + aside)
     :drag_selected => pointer.stroke(tab, board, on_file, on_file + aside)
     :drag_page => pointer.stroke(tab, css(".hint"), point(5.0, 5.0), point(60.0, 5.0))
     :block => {
       pointer.press(tab, "Block holes")
-      pointer.stroke(tab, board, on_awl, on_awl)
+      pointer.press_at(tab, board, on_awl)
     }
     :zoom => pointer.press(tab, "Zoom in")
     :escape => {
-      pointer.stroke(tab, board, on_awl, on_awl)
+      pointer.press_at(tab, board, on_awl)
       tab.press("escape")
     }
   }
@@ -62,7 +63,7 @@ test "after any tap or drag, the keys change the tool that the side panel shows,
   for focus in Focus.all {
     // Scrolling the page leaves a field its keys.
     if gesture == :drag_page and focus is :name_field | :job_field { continue }
-    pointer.stroke(tab, css("#board"), on_file, on_file)
+    pointer.press_at(tab, css("#board"), on_file)
     match focus {
       :pressed_tool => {}
       :tabbed_tool => for _ in 0..2 { tab.press("tab") }
@@ -87,7 +88,7 @@ test "after any tap or drag, the keys change the tool that the side panel shows,
 
 test "a tool that's reached with Tab takes the keys, though another is selected" {
   tab = open_three()
-  each(Pointer.all).stroke(tab, css("#board"), on_file, on_file)
+  each(Pointer.all).press_at(tab, css("#board"), on_file)
   for key in ["tab", "down", "shift+tab", "delete"] { tab.press(key) }
   expect tools(tab) == ["Awl at C9, D9", "Punch at B15, C15"]
 }
@@ -102,8 +103,7 @@ test "the focus stays with its tool when another tab removes an earlier one" {
 
 test "the selection doesn't pass to another tool when opening a plan is undone" {
   tab = open_three()
-  tab.add_file("plan.json", "application/json", plan_text([named("Gauge", 2, 1)]).bytes)
-  tab.type(css("header input[type=file]"), "plan.json")
+  open_plan_file(tab, plan_text([named("Gauge", 2, 1)]))
   for step in ["Gauge", "Undo"] { tab.click(step) }
   tab.press("delete")
   expect tools(tab).size == 3

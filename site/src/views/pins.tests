@@ -3,12 +3,12 @@ import test_tabs { BrowserTab, css, open_tab }
 import ../rules/design { Design }
 import ../rules/hook { Hook }
 import ../rules/place { Place }
+import ../testing/readings { listed_fixtures, pinned, shown, tools, would_drop }
 import ../testing/samples {
   at, bar, cabinet, example_hammer, frame_design, from_catalog, hung, named,
 }
-import ./helpers {
-  add_fixture, listed_fixtures, open_with, open_with_fixtures, pin, pinned, plan_text, shown, tools,
-  would_drop,
+import ../testing/steps {
+  add_fixture, click_sheet, download_plan, open_plan_file, open_with, pin, plan_text, resize_board,
 }
 
 with test_tabs
@@ -53,12 +53,9 @@ test "a reload, a second tab and a downloaded plan have the pin, and another pla
   (tab, second) = (open_tab("/"), open_tab("/"))
   pin(tab, [example_hammer])
   tab.reload()
-  tab.click("More")
-  tab.click("Download this plan")
   other = open_tab("/", browser: "bench")
   pin(other, ["Tire lever at O42, P42"])
-  other.add_file("plan.json", "application/json", tab.downloads()[0].body)
-  other.type(css("header input[type=file]"), "plan.json")
+  open_plan_file(other, download_plan(tab))
   for each_tab in [tab, second, other] { expect pinned(each_tab) == [example_hammer] }
 
   tab.click("More")
@@ -179,7 +176,7 @@ test "Tidy brings a job to its pinned tool" {
     at(hung(from_catalog("Hammer")), 41, 7),
     at(hung(from_catalog("Screwdriver")), 2, 1),
   ]
-  tab = open_with_fixtures([], places: each(places, places.reversed()))
+  tab = open_with(each(places, places.reversed()), columns: 48)
   tab.click("Tidy by job")
   expect tools(tab).sorted() == ["Hammer at G23, G24, H23, H24", "Screwdriver at G27, H27"]
   tab.click("Undo")
@@ -196,7 +193,7 @@ test "a pinned tool that's apart from its job keeps its warning, and its place" 
     at(hung(from_catalog("Screwdriver")), 21, 13),
   ]
 
-  tab = open_with_fixtures([], places: each(places, places.reversed()))
+  tab = open_with(each(places, places.reversed()), columns: 48)
   both: List<Text> = [far_hammer, "Hex key at B3, C3"]
   pin(tab, both)
   tab.click("Deselect")
@@ -211,23 +208,16 @@ test "a pinned tool that's apart from its job keeps its warning, and its place" 
   expect tools(tab) == before and tab.is_visible("Not moved. {name} is pinned.")
 }
 
-fn resize(tab: BrowserTab, columns: Int, rows: Int) {
-  tab.click("48 × 24 in")
-  tab.type("Width in inches", "{columns}")
-  tab.type("Height in inches", "{rows}")
-  tab.click("Resize")
-}
-
 test "resizing keeps the pinned tools, which would otherwise move" {
   set_time_limit(120s)
   tab = open_tab("/")
-  resize(tab, 36, 36)
+  resize_board(tab, "36", rows: "36")
   expect [4, 16].map(i => tools(tab)[i])
     == ["Axle wrench at P23, Q23", "Hammer at B22, B23, C22, C23"]
   tab.click("Undo")
   both: List<Text> = ["Axle wrench at O7, P7", example_hammer]
   pin(tab, both)
-  resize(tab, 36, 36)
+  resize_board(tab, "36", rows: "36")
   expect pinned(tab) == both and tools(tab).size == 20 and tab.is_visible("36 × 36 in")
 }
 
@@ -240,7 +230,7 @@ test "a size or a fixture that would move a pinned tool is refused, and names it
   expect tab.texts(css("dialog .alert"))
     == ["Needle-nose pliers is pinned at C44, D44, and would have to move, so nothing has changed."]
   tab.click("Cancel")
-  resize(tab, 36, 36)
+  resize_board(tab, "36", rows: "36")
   expect tab.is_visible(
     "Needle-nose pliers is pinned at C44, D44, where it wouldn't fit on 36 × 36 inches."
   )
@@ -268,9 +258,7 @@ test "a pinned tool keeps its pin with a new hook, passes none on, and has it ba
 // The higher mark makes the frame hang 68 mm lower.
 fn raise_the_frames_mark(tab: BrowserTab) {
   tab.click("Edit outline")
-  tab.point_at(css("#tracing"), 50.0, 17.0)
-  tab.pointer_down()
-  tab.pointer_up()
+  click_sheet(tab, [(50, 17)])
   tab.click("Hang it")
 }
 

@@ -3,8 +3,11 @@ import random
 import test_tabs { BrowserTab, css, open_blank_tab, open_tab, wait }
 import ../rules/panel { Hole }
 import ../rules/saving
+import ../testing/readings { stored_plan, tools }
 import ../testing/samples { cabinet, named, socket }
-import ./helpers { open_with, open_with_fixtures, plan_text, stored_plan, tools }
+import ../testing/steps {
+  download_plan, open_plan_file, open_stored, open_with, plan_text, tracer_name_field,
+}
 
 with test_tabs
 
@@ -73,7 +76,7 @@ test "a tracing that meets the newer plan stays open, and can then be hung" {
   tab = open_with([named("File", 2, 1)])
   tab.click("File")
   tab.click("Edit outline")
-  tab.type(css("dialog input[maxlength]"), "Rasp")
+  tab.type(tracer_name_field(), "Rasp")
   _ = miss_a_save(tab)
   for _ in 0..2 { tab.click("Hang it") }
   expect tools(tab) == ["Rasp at B3, C3", "Traced gauge at B9, C9"]
@@ -167,10 +170,8 @@ test "however storage fills up and other tabs save, a change is saved or the pag
 }
 
 test "a stored plan that's damaged is set aside, and not overwritten" {
-  tab = open_blank_tab()
   damaged = plan_text([named("File", 2, 1), named("Awl", 8, 1)]).replace(`"column":8`, `"column":2`)
-  tab.store(:local, "plan", damaged)
-  tab.visit("/")
+  tab = open_stored(damaged)
   expect tab.count(css(".tool")) == 20
   expect tab.is_visible("A plan that was saved in this browser couldn't be read.")
   tab.click("Add Tire lever")
@@ -192,9 +193,7 @@ test "a plan that can't be read stays within reach, with the reason, until it's 
   reason =
     "Tire lever couldn't be hung at O40, P40. The hook for Pressure gauge is in one of those holes."
 
-  tab = open_blank_tab()
-  tab.store(:local, "plan", damaged)
-  tab.visit("/")
+  tab = open_stored(damaged)
   expect tab.count(css(".tool")) == 20 and shown_reasons(tab) == [Text(reason)]
   tab.click("Add Tire lever")
   tab.reload()
@@ -205,8 +204,7 @@ test "a plan that can't be read stays within reach, with the reason, until it's 
   expect shown_reasons(tab) == []
 
   (file, before) = (tab.downloads()[0], stored_plan(tab))
-  tab.add_file(file.name, "application/json", file.body)
-  tab.type(css("header input[type=file]"), file.name)
+  open_plan_file(tab, file.body, name: file.name)
   expect tab.is_visible("{file.name} wasn't opened. {reason}")
   expect stored_plan(tab) == before and shown_reasons(tab) == []
 
@@ -295,9 +293,7 @@ test "the newest text that was set aside before there were notices is offered to
 }
 
 test "the notice fits a phone, and isn't printed" {
-  tab = open_blank_tab()
-  tab.store(:local, "plan", "damaged")
-  tab.visit("/")
+  tab = open_stored("damaged")
   tab.resize(390, 800)
   tab.click("Printout")
   expect tab.is_visible(css(".unread")) and not tab.overflows_horizontally(css("html"))
@@ -315,11 +311,8 @@ test "the browser asks before a reload takes a change that couldn't be saved" {
 
 test "a downloaded plan opens in another browser" {
   tab = open_with([named("File", 2, 1)], blocked: [Hole { column: 20, row: 21 }])
-  tab.click("More")
-  tab.click("Download this plan")
   other = open_tab("/", browser: "bench")
-  other.add_file("plan.json", "application/json", tab.downloads()[0].body)
-  other.type(css("header input[type=file]"), "plan.json")
+  open_plan_file(other, download_plan(tab))
   expect tools(other) == ["File at B3, C3"] and stored_plan(other) == stored_plan(tab)
   other.click("Undo")
   expect other.count(css(".tool")) == 20
@@ -327,8 +320,7 @@ test "a downloaded plan opens in another browser" {
 
 test "a file that isn't a plan changes nothing" {
   tab = open_with([named("File", 2, 1)])
-  tab.add_file("notes.json", "application/json", "hello".bytes)
-  tab.type(css("header input[type=file]"), "notes.json")
+  open_plan_file(tab, "hello", name: "notes.json")
   expect tab.is_visible("notes.json wasn't opened. It isn't a tool board plan.")
   expect tools(tab) == ["File at B3, C3"]
 }
@@ -353,7 +345,7 @@ test "no other change frees a blocked hole, or forgets how many benches there ar
 }
 
 test "clearing the board and blocking a hole keep the fixtures, and the example has none" {
-  tab = open_with_fixtures([socket, cabinet], places: [named("File", 2, 1)])
+  tab = open_with([named("File", 2, 1)], columns: 48, fixtures: [socket, cabinet])
   for step in ["More", "Clear the board", "Block holes"] { tab.click(step) }
   tab.type("Hole to block or free", "J14")
   tab.press("enter")
@@ -369,8 +361,7 @@ test "a plan with a cabinet in a tool's way is refused, as a file and as the bro
   reason = "Needle-nose pliers couldn't be hung at C44, D44. Lifting Needle-nose pliers off would hit Cabinet."
 
   tab = open_with([named("File", 2, 1)])
-  tab.add_file("plan.json", "application/json", json.encode(saved).bytes)
-  tab.type(css("header input[type=file]"), "plan.json")
+  open_plan_file(tab, json.encode(saved))
   expect tab.is_visible("plan.json wasn't opened. {reason}") and tools(tab) == ["File at B3, C3"]
   tab.store(:local, "plan", json.encode(saved))
   tab.reload()

@@ -2,13 +2,9 @@ import test_tabs { BrowserTab, css, open_tab }
 import ../geometry/point { point }
 import ../rules/design { Design }
 import ../rules/fixture { Fixture }
-import ../rules/plan { Plan }
-import ../rules/saving
-import ../testing/samples {
-  at, bar, bar_design, bin, board_of, cabinet, frame_design, hung, named, socket,
-}
-import ./fixture_picture { is_drawn_at, measured }
-import ./helpers { add_fixture, open_with, open_with_fixtures, shown, tools }
+import ../testing/readings { is_drawn_at, measured, shown, tools }
+import ../testing/samples { at, bar, bar_design, bin, cabinet, frame_design, hung, named, socket }
+import ../testing/steps { add_fixture, open_with }
 
 with test_tabs
 
@@ -70,9 +66,7 @@ test "a long list isn't cut off, even once it's sorted" {
 }
 
 test "the far corner of the largest board has one name, on the board, the map and the list" {
-  tab = open_with([])
-  board = board_of([at(bar(20, 20, hook: :ring), 94, 46)], columns: 96, rows: 48)
-  tab.store(:local, "plan", saving.to_text(Plan { board, benches: 1 }))
+  tab = open_with([at(bar(20, 20, hook: :ring), 94, 46)], columns: 96, rows: 48)
 
   // That's 94.5 inches across and 46.5 down. The rulers start with the 96 columns.
   (column, row) = ("#board text.ruler:nth-of-type(95)", "#board text.ruler:nth-of-type({96 + 47})")
@@ -102,22 +96,14 @@ test "nor do they at any spacing, with labels of any length" {
   set_time_limit(120s)
   (first, row) = each((0, 0), (10, 22), (10, 44))
   places = [0, 1, 2, 4, 6, 9, 13].map(column => at(bar(10, 20), first + column, row))
-  tab = open_with([])
-  board = board_of(places, rows: 48)
-  tab.store(:local, "plan", saving.to_text(Plan { board, benches: 1 }))
+  tab = open_with(places, rows: 48)
   tab.click("Printout")
   expect tab.count(css(".map text")) == 7 and has_clear_map_labels(tab)
 }
 
 test "every sheet is printed, however many there are" {
   // A plate has four parts that each fill a sheet's width and most of its height.
-  tab = open_with([])
-  plates = List.filled_by(6, i => at(bar(350, 390), 7 + 15 * i, 0))
-  tab.store(:local, "plan", saving.to_text(Plan {
-    board: board_of(plates, columns: 96),
-    benches: 1,
-  }))
-
+  tab = open_with(List.filled_by(6, i => at(bar(350, 390), 7 + 15 * i, 0)), columns: 96)
   tab.click("Printout")
   expect tab.count(css(".paper")) == 24 and tab.count(css(".piece")) == 24
 }
@@ -183,9 +169,7 @@ test "on paper, the tools that would drop are named before anything else" {
 test "two hundred of them fit on the first page" {
   set_time_limit(120s)
   key = hung(Design { ..bar_design(10, 30), name: "Spoke wrench", mark: point(5.0, -2.0) })
-  board = board_of(List.filled_by(200, i => at(key, i % 50, i / 50 * 5)), columns: 96)
-  tab = open_with([])
-  tab.store(:local, "plan", saving.to_text(Plan { board, benches: 1 }))
+  tab = open_with(List.filled_by(200, i => at(key, i % 50, i / 50 * 5)), columns: 96)
 
   // Inside the margins, that's as wide as A4 and as high as Letter.
   tab.resize(718, 980)
@@ -225,7 +209,7 @@ test "fixtures are on the map and in their own table, on paper too, and nowhere 
 
 test "the table has every fixture, however many are alike, and isn't there without any" {
   count = each(0, 120)
-  tab = open_with_fixtures(List.filled(count, socket), places: [named("File", 2, 1)])
+  tab = open_with([named("File", 2, 1)], columns: 48, fixtures: List.filled(count, socket))
   tab.click("Printout")
   expect tab.count(css("#fixture-table tbody tr")) == count
   expect tab.is_visible(css("#fixture-table")) == (count > 0)
@@ -233,7 +217,7 @@ test "the table has every fixture, however many are alike, and isn't there witho
 
 test "the longest name fits a phone's screen and the paper's width" {
   long = Fixture { name: "W".repeat(40), left: -1000, top: -1000, width: 4000, height: 900 }
-  tab = open_with_fixtures([long], places: [named("File", 2, 1)])
+  tab = open_with([named("File", 2, 1)], columns: 48, fixtures: [long])
   tab.resize(390, 800)
   expect not tab.overflows_horizontally(css("html"))
   tab.click("Printout")

@@ -2,9 +2,10 @@ import test_tabs { BoundingBox, BrowserTab, css, open_tab }
 import ../geometry/point { point }
 import ../rules/design { Design }
 import ../rules/hook { Hook }
+import ../testing/readings { shown }
 import ../testing/samples { at, bar, bar_design, hung, named }
 import ../testing/shapes { box }
-import ./helpers { open_with, shown }
+import ../testing/steps { open_with }
 
 with test_tabs
 

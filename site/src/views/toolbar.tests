@@ -1,22 +1,11 @@
 import test_tabs { BrowserTab, css }
+import ../geometry/point { point }
 import ../rules/panel { Hole, Panel }
+import ../testing/readings { stored_plan, tools }
 import ../testing/samples { at, bar, named }
-import ./helpers { open_with, stored_plan, tools }
+import ../testing/steps { Pointer, open_with, resize_board }
 
 with test_tabs
-
-fn resize(tab: BrowserTab, columns: Str, rows: Str) {
-  tab.click("24 × 24 in")
-  tab.type("Width in inches", columns)
-  tab.type("Height in inches", rows)
-  tab.click("Resize")
-}
-
-fn click_board(tab: BrowserTab, x: F64, y: F64) {
-  tab.point_at(css("#board"), x, y)
-  tab.pointer_down()
-  tab.pointer_up()
-}
 
 test "every lift path can be shown at once" {
   tab = open_with([named("File", 2, 1), named("Awl", 4, 1)])
@@ -37,12 +26,12 @@ test "a lift path is the tool, its lift and 4 mm all round" {
 test "a blocked hole takes no peg, and a hole with a peg can't be blocked" {
   tab = open_with([named("File", 2, 1)])
   tab.click("Block holes")
-  click_board(tab, 63.5, 63.5)
+  Pointer.mouse.press_at(tab, css("#board"), point(63.5, 63.5))
   expect tab.is_visible("A hook is in C3. Move its tool first.")
-  click_board(tab, 88.9, 63.5)
-  click_board(tab, 114.3, 63.5)
-  click_board(tab, 114.3, 63.5)
-  click_board(tab, -10.0, 63.5)
+  for x in [88.9, 114.3, 114.3, -10.0] {
+    Pointer.mouse.press_at(tab, css("#board"), point(x, 63.5))
+  }
+
   expect tab.attribute(css(".screw"), "transform") == "translate(88.9 63.5)"
   tab.press("escape")
   tab.press_in("File at B3, C3", "right")
@@ -53,7 +42,7 @@ test "blocking a hole leaves the others as they were" {
   far = Hole { column: 20, row: 21 }
   tab = open_with([], blocked: [far])
   tab.click("Block holes")
-  click_board(tab, 596.9, 12.7)
+  Pointer.mouse.press_at(tab, css("#board"), point(596.9, 12.7))
   expect stored_plan(tab).board.panel.blocked == [far, Hole { column: 23, row: 0 }]
 }
 
@@ -72,13 +61,13 @@ test "a hole can be blocked and freed with only a keyboard" {
 
 test "resizing leaves the tools alone if they fit" {
   tab = open_with([named("File", 2, 1)])
-  resize(tab, "30", "12")
+  resize_board(tab, "30", rows: "12")
   expect tools(tab) == ["File at B3, C3"] and tab.is_visible("30 × 12 in")
 }
 
 test "resizing rearranges the tools that would fall off" {
   tab = open_with([named("File", 2, 1), named("Awl", 20, 1)])
-  resize(tab, "12", "12")
+  resize_board(tab, "12", rows: "12")
   expect tab.is_visible("The tools were rearranged to fit.") and tools(tab).size == 2
 }
 
@@ -104,7 +93,7 @@ test "so does resizing, whether or not it has to move a tool" {
   set_time_limit(120s)
   (columns, rows, expected) = each((30, 26, [15, 22]), (20, 16, [15, 15]))
   tab = open_with([named("File", 15, 0), named("Awl", 22, 18)], blocked: all_but_two_columns())
-  resize(tab, "{columns}", "{rows}")
+  resize_board(tab, "{columns}", rows: "{rows}")
   expect tab.is_visible("The tools were rearranged to fit.") == (columns == 20)
   board = stored_plan(tab).board
   expect board.panel.blocked
@@ -114,7 +103,7 @@ test "so does resizing, whether or not it has to move a tool" {
 
 test "a size that's too small for the tools, or out of range, changes nothing" {
   tab = open_with([at(bar(20, 400), 2, 1)])
-  resize(tab, "24", each("12", "49", ""))
+  resize_board(tab, "24", rows: each("12", "49", ""))
   expect tab.is_visible("24 × 24 in") and tab.is_disabled("Undo")
 }
 

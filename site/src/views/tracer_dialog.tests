@@ -1,22 +1,14 @@
 import test_tabs { BrowserTab, css, open_tab }
 import ../geometry/point { point }
 import ../geometry/polygon
-import ../rules/catalog
 import ../rules/design { Design }
 import ../testing/models { walk_to_metal }
-import ../testing/samples { at, bar, bar_design, frame_design, hung, named }
-import ../testing/shapes { box }
-import ./helpers { open_with, stored_plan, tools }
+import ../testing/readings { stored_plan, tools }
+import ../testing/samples { at, bar, bar_design, frame_design, from_catalog, hung, named }
+import ../testing/shapes { box, corners }
+import ../testing/steps { Pointer, click_sheet, open_with, resize_board, tracer_name_field }
 
 with test_tabs
-
-fn click_sheet(tab: BrowserTab, spots: [(Int, Int)]) {
-  for (x, y) in spots {
-    tab.point_at(css("#tracing"), F64(x), F64(y))
-    tab.pointer_down()
-    tab.pointer_up()
-  }
-}
 
 // A plate that's 160 by 120 mm, and so 200 from corner to corner. It balances at (180, 160).
 const plate = [(100, 100), (260, 100), (260, 220), (100, 220), (100, 100)]
@@ -68,11 +60,12 @@ test "a cut-out shifts the balance, and keeps its place when the tool is measure
 }
 
 test "a tool that's opened in the tracer and only renamed keeps all the rest" {
-  scissors = catalog.designs.first_where(it => it.cutouts.size == 2) else panic("there's one")
+  scissors = from_catalog("Scissors")
+  expect scissors.cutouts.size == 2
   tab = open_with([at(hung(scissors), 6, 3)])
   tab.click("Scissors")
   tab.click("Edit outline")
-  tab.type(css("dialog input[maxlength]"), "Shears")
+  tab.type(tracer_name_field(), "Shears")
   tab.click("Hang it")
   expect stored_plan(tab).board.places.values()
     == [at(hung(Design { ..scissors, name: "Shears" }), 6, 3)]
@@ -140,7 +133,7 @@ test "a tool is hung only if its mark is on the metal, or up to 8 mm under it" {
   expect tab.is_enabled("Hang it") == holds and (shown_advice(tab) == drop_advice) == not holds
 
   // Enter in a field is another way to hang it. Either way, the mark stays where it was put.
-  tab.type(css("dialog input[maxlength]"), "Edited")
+  tab.type(tracer_name_field(), "Edited")
   tab.press("enter")
   expect stored_plan(tab).board.places[1].tool.design
     == if holds { Design { ..drawn, name: "Edited" } } else { drawn }
@@ -338,13 +331,6 @@ fn stroke_with_keys(tab: BrowserTab, edit pen: (Int, Int), from: (Int, Int), to:
   pen = to
 }
 
-fn stroke_with_mouse(tab: BrowserTab, from: (Int, Int), to: (Int, Int)) {
-  tab.point_at(css("#tracing"), F64(from.0), F64(from.1))
-  tab.pointer_down()
-  tab.point_at(css("#tracing"), F64(to.0), F64(to.1))
-  tab.pointer_up()
-}
-
 test "each kind of press and drag does the same by keyboard as by mouse" {
   set_time_limit(120s)
 
@@ -362,7 +348,8 @@ test "each kind of press and drag does the same by keyboard as by mouse" {
     if by_keys {
       stroke_with_keys(tab, edit pen, from, to)
     } else {
-      stroke_with_mouse(tab, from, to)
+      ends = corners([from, to])
+      Pointer.mouse.stroke(tab, css("#tracing"), ends[0], ends[1])
     }
   }
 
@@ -411,7 +398,7 @@ test "every way out of the tracer asks first, just when something would be lost"
   tab.click("Edit outline")
   match work {
     :nothing => {}
-    :name => tab.type(css("dialog input[maxlength]"), "Rasp")
+    :name => tab.type(tracer_name_field(), "Rasp")
     :job => tab.type(css("dialog .pair > :first-child select"), "Brakes")
     :hook => tab.type(css("dialog .pair > :last-child select"), "J hook")
     :length => {
@@ -446,7 +433,7 @@ test "moving a tool's mark changes that tool, as one step to undo" {
   tab = open_with([named("File", 6, 3)])
   tab.click("File")
   tab.click("Edit outline")
-  expect tab.value(css("dialog input[maxlength]")) == "File"
+  expect tab.value(tracer_name_field()) == "File"
   click_sheet(tab, [(0, 40)])
   tab.click("Hang it")
   expect tools(tab) == ["File at D7, E7"] and tab.texts(css(".facts dd"))[1] == "45° clockwise"
@@ -471,10 +458,7 @@ test "it can be put aside while the board is made larger, and then hung" {
   tab.type("Name", "Stand")
   tab.click("Hang it")
   tab.click("Put aside")
-  tab.click("24 × 24 in")
-  tab.type("Width in inches", "48")
-  tab.type("Height in inches", "48")
-  tab.click("Resize")
+  resize_board(tab, "48", rows: "48")
   tab.click("Finish your tracing")
   tab.click("Hang it")
   expect tools(tab).size == 1 and tools(tab)[0].starts_with("Stand at")
@@ -487,7 +471,7 @@ test "nothing that's done on the board loses an edit that's put aside" {
   tab = open_with([named("File", 6, 3), named("Awl", 20, 3)])
   tab.click("File")
   tab.click("Edit outline")
-  tab.type(css("dialog input[maxlength]"), "Rasp")
+  tab.type(tracer_name_field(), "Rasp")
   tab.type("Length in mm", "300")
   tab.click("Put aside")
 
