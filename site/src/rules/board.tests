@@ -1,6 +1,6 @@
 import ../testing/samples { at, bar, bar_design, board_of, hung, with_pins }
 import ../testing/shapes { corners }
-import ./design { Design, Job }
+import ./design { Design }
 
 test "every peg needs a real hole" {
   board = Board(Panel { columns: 12, rows: 12, blocked: [Hole { column: 5, row: 3 }] })
@@ -43,7 +43,7 @@ test "a tool that fits at rest is refused if either one couldn't then be lifted"
   expect board_of([in_ring]).refusal(2, upper) == :would_block(1)
 }
 
-test "another tool's hook is in the way too" {
+test "a tool keeps clear of another tool's hook" {
   // The wide bar passes above the other tool, but not above its hook.
   board = board_of([at(bar(10, 40), 6, 5)])
   expect board.refusal(2, at(bar(120, 10), 4, 4)) == :crowds(1)

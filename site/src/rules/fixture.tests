@@ -36,7 +36,7 @@ test "a step jumps over a fixture" {
   expect search.next_place(board, 1, :right)?.hole == hole(board, "H17")
 }
 
-test "its hook keeps clear too, and so does its lift" {
+test "a tool's hook and its lift keep clear of a fixture" {
   board = board_with([socket])
   expect answer(board, long_bar(), "M14") == "The hook for Bar would be too close to Socket."
   expect answer(board, long_bar(), "N14") == "allowed"

@@ -49,7 +49,7 @@ test "a tool goes at the end of its job's long row, and not under another job's"
 type Column = Int where 0 <= it < 36
 type Count = Int where 1 <= it <= 36
 
-test "it joins its job whenever any hole would let it" (first: Column, count: Count, width: Width) {
+test "a new tool joins its job if any hole lets it" (first: Column, count: Count, width: Width) {
   board = board_of(two_rows(first, min(count, 36 - first)), columns: 36, rows: 18)
   (id, tool) = (board.unused_id(), bar(width, 60, job: :wheels))
   found = place_with_job(board, id, tool) else panic("there's room")

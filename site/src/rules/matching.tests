@@ -23,7 +23,7 @@ test "tools that are alike are told apart after one is added, removed or moved" 
   expect came_from(before, bars([7, 8, 9])) == [3, 1, 2]
 }
 
-test "no guess is made where several changes could explain it in different ways" {
+test "tools that are alike aren't matched if different changes could explain their holes" {
   before = bars([1, 2])
 
   // They may have been swapped, or the first removed and another added in its place.

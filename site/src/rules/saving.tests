@@ -9,7 +9,7 @@ import ./plan { example }
 
 test "a plan reads back the same" { expect from_text(to_text(example())) == example() }
 
-test "so does one with the largest board, the most benches and a hundred tools with cut-outs" {
+test "a plan reads back the same with the largest board, the most benches and a hundred tools" {
   slots = List.filled_by(4, i => box(5, 10 + 20 * i, 15, 20 + 20 * i))
   places = List.filled_by(100, i => {
     at(

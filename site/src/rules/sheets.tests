@@ -19,7 +19,7 @@ type Width = Int where 5 <= it <= 450
 type Length = Int where 20 <= it <= 500
 type Bars = List<(Width, Length, Hook)> where it.size <= 10
 
-test "and so it is for tools of any size" (bars: Bars) {
+test "for tools of any size, each piece is on one sheet and clear of the others" (bars: Bars) {
   places = List.filled_by(bars.size, i => {
     (width, length, hook) = bars[i]
     at(bar(width, length, hook: if i < 5 { hook } else { :heavy }), 9 + i % 5 * 19, i / 5 * 25)

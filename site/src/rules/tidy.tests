@@ -61,7 +61,7 @@ test "under a cabinet, every lift ends 4 mm below the top edge after tidying" {
   expect headroom_on(found) >= 4.0 and groups.strays(found) == []
 }
 
-test "so it does on a crowded board, where lifts would otherwise go above the edge" {
+test "a crowded layout's lifts go above the top edge, but end 4 mm below it under a cabinet" {
   tools = numbered(catalog.designs.map(hung) + List.filled(14, torx()))
   (bare, covered) =
     (Panel { columns: 48, rows: 24 }, Panel { columns: 48, rows: 24, fixtures: [cabinet] })

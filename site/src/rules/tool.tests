@@ -3,7 +3,7 @@ import ../geometry/point { point }
 import ../testing/models { walk_to_metal }
 import ../testing/samples { bar_design, frame_design }
 import ../testing/shapes { box, corners }
-import ./design { Job }
+import ./design
 import ./hook { Hook }
 
 fn flaw_of(design: Design) -> Flaw? {

@@ -14,7 +14,7 @@ test "a press on the first corner closes the outline, once there are three" {
   expect pressed([(0, 0), (100, 0), (100, 0)]).outline().size == 2
 }
 
-test "then a press on an edge adds a corner, inside starts a cut-out, and outside does nothing" {
+test "a press adds a corner on a closed edge, starts a cut-out inside, and does nothing outside" {
   expect pressed(square + [(102, 50)]).outline()
     == corners([(0, 0), (100, 0), (102, 50), (100, 100), (0, 100)])
   expect pressed(square + [(20, 20), (40, 20), (40, 40), (20, 20)]).cutouts()
@@ -37,7 +37,7 @@ test "a measured length scales the outline, the mark and the sheet alike" {
   expect tracing.mark == point(125.0, 25.0) and tracing.sheet_width == 1000.0
 }
 
-test "it scales each cut-out too, and the sheet's corner" {
+test "a measured length scales each cut-out, and the sheet's corner" {
   var tracing = Tracing { rings: [box(0, 0, 60, 80), box(10, 10, 20, 30), box(30, 50, 50, 70)] }
   tracing.sheet_corner = point(-20.0, -8.0)
   tracing.set_length(50.0)

@@ -35,7 +35,7 @@ test "an edit doesn't land on a duplicate when another tab removes some other to
   expect tools(tab)[19..] == ["Cone wrench 15 at K12, L12", "Cone wrench at N5, O5"]
 }
 
-test "nor does it add a tool, whichever tab removed the other" {
+test "an edit adds no tool when some other tool is removed, in either tab" {
   set_time_limit(120s)
   (tab, other) = (open_tab("/"), open_tab("/"))
   is_removed_here = each(false, true)
@@ -73,7 +73,7 @@ fn expect_to_add_only_when_asked(tab: BrowserTab, name: Str) {
   expect after[..after.size - 1] == before and after[before.size].tool.design.name == name
 }
 
-test "if its tool has been renamed, the tracer says so, and offers to add a new one" {
+test "if an edit's tool has been renamed, the tracer says so, and offers to add a new one" {
   tab = put_mallet_aside()
   tab.type("Name", "Big hammer")
   tab.click("Finish your tracing")
@@ -82,7 +82,7 @@ test "if its tool has been renamed, the tracer says so, and offers to add a new 
   expect tools(tab).size == 21 and tools(tab)[16] == "Big hammer at B19, B20, C19, C20"
 }
 
-test "and so it does if another tab has removed it" {
+test "if another tab has removed an edit's tool, the tracer says so, and offers to add a new one" {
   set_time_limit(120s)
   tab = put_mallet_aside()
   open_tab("/").press_in(example_hammer, "delete")
@@ -167,7 +167,7 @@ test "after any changes in either tab, an edit lands on its own tool or the trac
   expect_edit_to_find_its_tool(1 + rng.below(3), changes)
 }
 
-test "a tool that's just like it, and takes its id and its hole, isn't taken for it" {
+test "an edit doesn't land on a twin that has taken its tool's id and hole" {
   is_here = each(false, true)
   (remove, duplicate) =
     (Change { kind: :remove, choice: 3 }, Change { kind: :duplicate, choice: 1 })

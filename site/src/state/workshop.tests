@@ -171,7 +171,7 @@ test "each kind of change alters only what it's meant to" {
   expect_to_follow_the_model(each(from_catalog("Scissors"), frame_design(50, 85)), every_kind)
 }
 
-test "and so it does in other orders" {
+test "in any order, each kind of change alters only what it's meant to" {
   set_time_limit(120s)
   var rng = random.new(each(1, 2, 3, 4, 5, 6))
   var steps = copy every_kind

@@ -69,3 +69,12 @@ pub fn is_drawn_at(drawn: Extent, left: F64, top: F64, right: F64, bottom: F64) 
   drawn.low.distance_to(point(left, top)) < 3.0
     and drawn.high.distance_to(point(right, bottom)) < 3.0
 }
+
+// The reason that's given by the notice about a plan that couldn't be read.
+pub fn unread_reasons(tab: BrowserTab) -> List<Text> { tab.texts(css(".unread .reason")) }
+
+pub fn download_unread(tab: BrowserTab) -> List<u8> {
+  earlier = tab.downloads().size
+  tab.click("Download it")
+  tab.downloads()[earlier].body
+}

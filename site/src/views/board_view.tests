@@ -52,7 +52,7 @@ test "a tool can't be put in the path of another, and that path is shown" {
     and tab.count(css(".lift-path.refused")) == 2
 }
 
-test "the other refusals are explained too" {
+test "a drag over the edge, or onto another hook's hole, is refused with a reason" {
   tab = pick_up_torx()
   reach(tab, 'W', 26)
   expect hint(tab) == "Torx driver would hang over the edge."
@@ -110,20 +110,6 @@ test "an interrupted touch puts the tool back, and a second finger takes nothing
   expect hint(tab) == "Torx driver lifts off freely at S26, S27."
   tab.cancel_touch()
   expect tab.is_visible(example_torx) and tab.is_visible("Pedal wrench at A3, B3")
-}
-
-test "the arrow keys move a tool, and say when it can go no further" {
-  tab = open_tab("/")
-  tab.press_in(example_torx, "down")
-  expect tab.is_focused("Torx driver at G36, G37")
-  tab.press_in("Pedal wrench at A3, B3", "up")
-  expect tab.is_visible("There's no free place further up.")
-}
-
-test "an arrow with Alt, Ctrl or Command is the browser's, and moves nothing" {
-  tab = open_tab("/")
-  tab.press_in(example_torx, "{each("alt", "ctrl", "meta")}+{each("left", "down")}")
-  expect tab.is_disabled("Undo")
 }
 
 test "a key pressed during a drag ends the drag" {

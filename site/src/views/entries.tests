@@ -1,5 +1,5 @@
 // A length, a name or a number of benches that has been typed, and not yet entered.
-import test_tabs { BoundingBox, BrowserTab, css, open_blank_tab, open_tab }
+import test_tabs { BoundingBox, BrowserTab, css, open_tab }
 import ../geometry/point { Point, point }
 import ../geometry/polygon
 import ../testing/readings { shown, stored_plan, tools }
@@ -144,7 +144,7 @@ fn work(tab: BrowserTab) -> (Text?, List<Text>) {
   (tab.stored(:local, "plan"), parts.map(part => shown(tab, part, "d")))
 }
 
-test "whatever comes next, by finger or by mouse, it's as if Enter had been pressed first" {
+test "a typed entry counts before any press, drag or printing, as if Enter had been pressed" {
   set_time_limit(120s)
   field = each(Field.all)
   move = each(moves_from(field))

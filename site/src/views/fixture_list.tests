@@ -70,7 +70,7 @@ test "a rack that leaves too little room changes nothing, and stays in the form"
   expect tab.stored(:local, "plan") == saved
 }
 
-test "the message outlasts time, looking round, and all that leaves the plan as it is" {
+test "the message about moved tools outlasts time, and all that leaves the plan as it is" {
   tab = open_tab("/")
   add_fixture(tab, cabinet)
   wait(10m)
@@ -81,7 +81,7 @@ test "the message outlasts time, looking round, and all that leaves the plan as 
   expect told_moves(tab) == [Text(pliers_moved)]
 }
 
-test "it goes once it's dismissed, or the plan changes in any tab" {
+test "the message about moved tools goes once it's dismissed, or the plan changes in any tab" {
   set_time_limit(120s)
   tab = open_tab("/")
   add_fixture(tab, cabinet)
@@ -90,7 +90,7 @@ test "it goes once it's dismissed, or the plan changes in any tab" {
   expect not tab.is_visible(css(".moves"))
 }
 
-test "it's in sight from the list, which is far down a phone's page" {
+test "the message about moved tools is in sight from the list, far down a phone's page" {
   tab = open_tab("/")
   tab.resize(390, 800)
   add_fixture(tab, bin)
@@ -129,7 +129,7 @@ test "an entry that's out of range is refused, with what's wrong" {
   expect stored_fixtures(tab) == [] and tab.is_disabled("Undo")
 }
 
-test "the ends of each range are accepted" {
+test "a fixture is accepted at the ends of each range" {
   tab = open_with([])
   least = Fixture { name: "x", left: -1000, top: -1000, width: 1, height: 1 }
   most = Fixture { name: "🔌".repeat(40), left: 3000, top: 3000, width: 4000, height: 4000 }
@@ -149,7 +149,7 @@ test "fixtures that are alike are changed and removed one at a time, and no tool
   expect stored_fixtures(tab) == [socket, plug] and tools(tab) == ["File at B3, C3"]
 }
 
-test "a keyboard is enough, and its keys don't reach the selected tool" {
+test "a keyboard is enough for fixtures, and the form's keys don't reach the selected tool" {
   tab = open_with([named("File", 2, 1)])
   tab.click("File")
   tab.press_in("Add a fixture", "enter")
@@ -191,7 +191,7 @@ test "an open form follows its fixture as another tab changes the list" {
     and listed_fixtures(second) == listed_fixtures(first)
 }
 
-test "a tab that missed a save keeps what was typed, and tells of no move that wasn't made" {
+test "a tab that missed a save keeps the typed fixture, and tells of no move that wasn't made" {
   tab = open_with([named("File", 12, 7)])
   newer = plan_text([named("File", 12, 7), named("Awl", 2, 1)])
   tab.store(:local, "plan", newer, is_heard: false)

@@ -19,7 +19,7 @@ test "a fixture is drawn to scale with its name, as far as the picture goes" {
   expect encloses(shapes[1], names[0]) and names[1].middle().distance_to(point(610.0, -36.0)) < 3.0
 }
 
-test "one that's far off has a named mark at the nearest edge" {
+test "a fixture that's far off has a named mark at the nearest edge" {
   set_time_limit(120s)
   (left, top, x, y) = each(
     (1300, 100, 1255.2, 150.0),

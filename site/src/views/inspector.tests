@@ -1,4 +1,4 @@
-import test_tabs { BrowserTab, css, open_blank_tab, open_tab, wait }
+import test_tabs { BrowserTab, css, open_tab, wait }
 import ../geometry/point { point }
 import ../rules/design { Design }
 import ../rules/panel { Hole }
@@ -8,7 +8,7 @@ import ../testing/steps { click_sheet, open_with }
 
 with test_tabs
 
-test "it gives the figures for a bar that hangs by a corner" {
+test "the side panel gives the figures for a bar that hangs by a corner" {
   // The balance point is 30 mm across and 40 mm down from the corner.
   plate = Design { ..bar_design(60, 80, hook: :heavy), name: "Plate", mark: point(0.0, 0.0) }
   tab = open_with([at(hung(plate), 4, 2)])
@@ -119,7 +119,7 @@ test "a saved tool that would drop stays where it was, and is pointed out" {
   expect not tab.is_visible(drop_warning)
 }
 
-test "the warning ends once the mark holds, and Undo brings it back" {
+test "the warning that a tool would drop ends once its mark holds, and Undo brings it back" {
   tab = open_frame_over_lever(85, 13)
   tab.click("Frame")
   tab.click("Edit outline")

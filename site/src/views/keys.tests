@@ -1,11 +1,46 @@
-// Which tool Delete and the arrow keys act on.
+// What Delete and the arrow keys do, and to which tool.
 import test_tabs { BrowserTab, css, open_tab }
 import ../geometry/point { point }
 import ../testing/readings { tools }
-import ../testing/samples { named, on_hammer }
+import ../testing/samples { example_torx, named, on_hammer }
 import ../testing/steps { Pointer, open_plan_file, open_touch_screen, open_with, plan_text }
 
 with test_tabs
+
+test "the arrow keys move a tool, and say when it can go no further" {
+  tab = open_tab("/")
+  tab.press_in(example_torx, "down")
+  expect tab.is_focused("Torx driver at G36, G37")
+  tab.press_in("Pedal wrench at A3, B3", "up")
+  expect tab.is_visible("There's no free place further up.")
+}
+
+test "an arrow with Alt, Ctrl or Command is the browser's, and moves nothing" {
+  tab = open_tab("/")
+  tab.press_in(example_torx, "{each("alt", "ctrl", "meta")}+{each("left", "down")}")
+  expect tab.is_disabled("Undo")
+}
+
+test "the arrow keys move a tool that has just been added, unless a field has them" {
+  tab = open_with([named("File", 0, 1)])
+  tab.click("File")
+  tab.click("Duplicate")
+  tab.press("right")
+  tab.press_in("Job", "up")
+  tab.press_in("Name", "left")
+  expect tools(tab) == ["File at B1, C1", "File at B3, C3"]
+}
+
+test "Delete removes the selected tool, but not while its name is being typed" {
+  tab = open_with([named("File", 2, 1), named("Awl", 4, 1)])
+  tab.click("File")
+  tab.press_in("Name", "delete")
+  expect tools(tab).size == 2
+  tab.press_in("Duplicate", "delete")
+  expect tools(tab) == ["Awl at B5, C5"]
+  tab.press("ctrl+z")
+  expect tools(tab) == ["File at B3, C3", "Awl at B5, C5"]
+}
 
 test "after a drag by touch, a key acts on the dragged tool and not on the one tapped before" {
   set_time_limit(120s)

@@ -92,7 +92,7 @@ test "a drag, an arrow key and a typed hole each say that it's pinned, and add n
   expect tools(tab)[16] == "Hammer at C19, C20, D19, D20"
 }
 
-test "a keyboard is enough, and the button keeps the focus" {
+test "a keyboard is enough to pin and unpin, and the button keeps the focus" {
   tab = open_with([named("File", 2, 1)])
   tab.press_in("File at B3, C3", "enter")
   tab.press_in("Pin", "enter")
@@ -269,7 +269,7 @@ test "a pinned tool's outline can be edited, and it's still pinned" {
   expect pinned(tab) == ["Frame at E10, F10"] and would_drop(tab) == []
 }
 
-test "an outline that would move it is refused, and can be put aside while it's unpinned" {
+test "an outline that would move a pinned tool is refused, and can be put aside to unpin it" {
   tab = open_with([at(hung(frame_design(50, 85)), 9, 13)])
   pin(tab, ["Frame at N10, O10"])
   raise_the_frames_mark(tab)

@@ -41,7 +41,7 @@ test "the hooks to buy are counted for every bench" {
     == ["Hook Each board For 7 benches", "Angled peg 2 14", "Heavy hook 1 7", "Ring holder 1 7"]
 }
 
-test "the list follows the board" {
+test "the hook list follows the board" {
   tab = open_printout()
   tab.click("Board")
   tab.click("Mallet")
@@ -92,7 +92,7 @@ test "on the map, hooks that are side by side don't hide each other's labels" {
   expect has_clear_map_labels(tab)
 }
 
-test "nor do they at any spacing, with labels of any length" {
+test "on the map, hooks' labels of any length keep clear of each other at any spacing" {
   set_time_limit(120s)
   (first, row) = each((0, 0), (10, 22), (10, 44))
   places = [0, 1, 2, 4, 6, 9, 13].map(column => at(bar(10, 20), first + column, row))
@@ -108,7 +108,7 @@ test "every sheet is printed, however many there are" {
   expect tab.count(css(".paper")) == 24 and tab.count(css(".piece")) == 24
 }
 
-test "the list downloads, with no cell that a spreadsheet would run" {
+test "the hook list downloads, with no cell that a spreadsheet would run" {
   tab = open_printout()
   tab.click("Hook list as CSV")
   text = tab.downloads()[0].text()
@@ -166,7 +166,7 @@ test "on paper, the tools that would drop are named before anything else" {
   expect tab.bounding_box(css(".dropping")).y < tab.bounding_box(css(".map")).y
 }
 
-test "two hundred of them fit on the first page" {
+test "two hundred tools that would drop are named on the first page" {
   set_time_limit(120s)
   key = hung(Design { ..bar_design(10, 30), name: "Spoke wrench", mark: point(5.0, -2.0) })
   tab = open_with(List.filled_by(200, i => at(key, i % 50, i / 50 * 5)), columns: 96)
@@ -207,7 +207,7 @@ test "fixtures are on the map and in their own table, on paper too, and nowhere 
   }
 }
 
-test "the table has every fixture, however many are alike, and isn't there without any" {
+test "the printed table has every fixture, however many are alike, and isn't there without any" {
   count = each(0, 120)
   tab = open_with([named("File", 2, 1)], columns: 48, fixtures: List.filled(count, socket))
   tab.click("Printout")
@@ -215,7 +215,7 @@ test "the table has every fixture, however many are alike, and isn't there witho
   expect tab.is_visible(css("#fixture-table")) == (count > 0)
 }
 
-test "the longest name fits a phone's screen and the paper's width" {
+test "a fixture's longest name fits a phone's screen and the paper's width" {
   long = Fixture { name: "W".repeat(40), left: -1000, top: -1000, width: 4000, height: 900 }
   tab = open_with([named("File", 2, 1)], columns: 48, fixtures: [long])
   tab.resize(390, 800)

@@ -1,4 +1,4 @@
-import test_tabs { BrowserTab, css }
+import test_tabs { css }
 import ../geometry/point { point }
 import ../rules/panel { Hole, Panel }
 import ../testing/readings { stored_plan, tools }
@@ -89,7 +89,7 @@ test "tidying keeps every blocked hole, and puts no peg in one" {
   expect board.places.values().map(place => place.hole.column) == [15, 15]
 }
 
-test "so does resizing, whether or not it has to move a tool" {
+test "resizing keeps the blocked holes that are left, whether or not it has to move a tool" {
   set_time_limit(120s)
   (columns, rows, expected) = each((30, 26, [15, 22]), (20, 16, [15, 15]))
   tab = open_with([named("File", 15, 0), named("Awl", 22, 18)], blocked: all_but_two_columns())
@@ -105,25 +105,4 @@ test "a size that's too small for the tools, or out of range, changes nothing" {
   tab = open_with([at(bar(20, 400), 2, 1)])
   resize_board(tab, "24", rows: each("12", "49", ""))
   expect tab.is_visible("24 × 24 in") and tab.is_disabled("Undo")
-}
-
-test "Delete removes the selected tool, but not while its name is being typed" {
-  tab = open_with([named("File", 2, 1), named("Awl", 4, 1)])
-  tab.click("File")
-  tab.press_in("Name", "delete")
-  expect tools(tab).size == 2
-  tab.press_in("Duplicate", "delete")
-  expect tools(tab) == ["Awl at B5, C5"]
-  tab.press("ctrl+z")
-  expect tools(tab) == ["File at B3, C3", "Awl at B5, C5"]
-}
-
-test "the arrow keys move a tool that has just been added, unless a field has them" {
-  tab = open_with([named("File", 0, 1)])
-  tab.click("File")
-  tab.click("Duplicate")
-  tab.press("right")
-  tab.press_in("Job", "up")
-  tab.press_in("Name", "left")
-  expect tools(tab) == ["File at B1, C1", "File at B3, C3"]
 }

@@ -368,7 +368,7 @@ test "the pen takes small steps with Shift, stays on the sheet and lets go when 
   expect tab.attribute(css("#tracing .line"), "points") == "1,300" and tab.is_enabled("Step back")
 }
 
-test "leaving asks first, and the next tracing starts afresh" {
+test "leaving the tracer asks first, and the next tracing starts afresh" {
   tab = open_tracer()
   click_sheet(tab, plate[..2])
   tab.press("escape")
@@ -419,7 +419,7 @@ test "every way out of the tracer asks first, just when something would be lost"
   expect has_asked == (work != :nothing)
 }
 
-test "and nothing is asked once the tracing has been hung or discarded" {
+test "a reload asks nothing once the tracing has been hung or discarded" {
   tab = open_with([named("File", 6, 3)])
   tab.click("File")
   tab.click("Edit outline")
@@ -451,7 +451,7 @@ test "a tool that's too large for the board isn't lost" {
   expect tab.is_enabled("Hang it")
 }
 
-test "it can be put aside while the board is made larger, and then hung" {
+test "a tracing can be put aside while the board is made larger, and then hung" {
   tab = open_tracer()
   click_sheet(tab, plate + [(120, 115)])
   tab.type("Length in mm", "800")
