@@ -1,6 +1,7 @@
 // Which tool an edit changes, when the board has changed since it began.
 import random
 import test_tabs { BrowserTab, css, open_tab }
+import ../rules/plan
 import ../rules/saving
 import ../testing/readings { nth_tool, stored_plan, tools }
 import ../testing/samples { example_hammer, example_pump, named }
@@ -61,6 +62,18 @@ test "an edit that's put aside follows its tool" {
   tab.press_in(example_hammer, "down")
   for step in ["Finish your tracing", "Hang it"] { tab.click(step) }
   expect tools(tab).size == 20 and tools(tab)[16] == "Mallet at C19, C20, D19, D20"
+}
+
+test "editing another tool brings back the edit that was put aside, for its own tool" {
+  tab = put_mallet_aside()
+  before = tools(tab)
+  for step in ["Deselect", "Hacksaw", "Edit outline"] { tab.click(step) }
+  expect tab.is_visible("This is the tracing that you put aside. Hang it or discard it first.")
+  expect tab.value(tracer_name_field()) == "Mallet"
+  tab.click("Hang it")
+  expect tools(tab) == before.map(label => label.replace("Hammer", "Mallet"))
+  expect before.size == 20 and tools(tab)[16] == "Mallet at B19, B20, C19, C20"
+  expect stored_plan(tab).board.places[18] == plan.example().board.places[18]
 }
 
 // Enter in a field is the way to hang it that's left when the button is disabled.

@@ -6,7 +6,7 @@ import ../rules/plan
 import ../rules/saving
 import ../testing/readings { download_unread, stored_plan, tools, unread_reasons }
 import ../testing/samples { named }
-import ../testing/steps { open_plan_file, open_stored, open_with, plan_text }
+import ../testing/steps { download_plan, open_plan_file, open_stored, open_with, plan_text }
 
 with test_tabs
 
@@ -123,6 +123,14 @@ test "the newest text that was set aside before there were notices is offered to
   tab.click("Dismiss this notice")
   for _ in 0..2 { tab.reload() }
   expect not tab.is_visible(css(".unread")) and tab.stored(:local, "plan.unread.10") == "text 10"
+}
+
+test "a text that was set aside, but can be read now, is offered with that reason" {
+  tab = open_tab("/")
+  tab.store(:local, "plan.unread", download_plan(tab).utf8_lossy())
+  tab.reload()
+  expect tab.is_visible("A plan that was saved in this browser couldn't be read.")
+  expect unread_reasons(tab) == ["It can be read now, so download it and open it."]
 }
 
 test "the notice about an unread plan fits a phone, and isn't printed" {

@@ -1,6 +1,6 @@
 // Reading back what the page shows, and what it has saved.
-import test_tabs { BrowserTab, css }
-import ../geometry/point { point }
+import test_tabs { BoundingBox, BrowserTab, css }
+import ../geometry/point { Point, point }
 import ../geometry/polygon { Extent }
 import ../rules/plan { Plan }
 import ../rules/saving
@@ -77,4 +77,15 @@ pub fn download_unread(tab: BrowserTab) -> List<u8> {
   earlier = tab.downloads().size
   tab.click("Download it")
   tab.downloads()[earlier].body
+}
+
+// The middle of one box, from the corner of another.
+pub fn middle_of(box: BoundingBox, around: BoundingBox) -> Point {
+  point(box.x - around.x, box.y - around.y) + point(box.width, box.height) / 2.0
+}
+
+// The tracing's lowest corner, in pixels from the corner of the ".drop-zone" that it's drawn in.
+pub fn lowest_corner(tab: BrowserTab) -> Point {
+  corner = tab.bounding_boxes(css(".corner")).max_by(it => it.y) else panic("it has corners")
+  middle_of(corner, tab.bounding_box(css(".drop-zone")))
 }

@@ -1,8 +1,8 @@
 // A length, a name or a number of benches that has been typed, and not yet entered.
-import test_tabs { BoundingBox, BrowserTab, css, open_tab }
+import test_tabs { BrowserTab, css, open_tab }
 import ../geometry/point { Point, point }
 import ../geometry/polygon
-import ../testing/readings { shown, stored_plan, tools }
+import ../testing/readings { lowest_corner, middle_of, shown, stored_plan, tools }
 import ../testing/samples { named, on_bare_board, on_hacksaw, on_hammer }
 import ../testing/steps { Pointer, open_stored, open_touch_screen, plan_text }
 
@@ -17,21 +17,12 @@ fn type_hammers_length(pointer: Pointer, typed: Str) -> BrowserTab {
   tab
 }
 
-fn middle_of(box: BoundingBox, around: BoundingBox) -> Point {
-  point(box.x - around.x, box.y - around.y) + point(box.width, box.height) / 2.0
-}
-
-fn drag_lowest_corner(tab: BrowserTab, pointer: Pointer) {
-  corner = tab.bounding_boxes(css(".corner")).max_by(it => it.y) else panic("it has corners")
-  from = middle_of(corner, tab.bounding_box(css(".drop-zone")))
-  pointer.stroke(tab, css(".drop-zone"), from, from + point(0.0, 10.0))
-}
-
 test "a typed length counts before a corner is dragged" {
   set_time_limit(120s)
   pointer = each(Pointer.all)
   tab = type_hammers_length(pointer, "330")
-  drag_lowest_corner(tab, pointer)
+  from = lowest_corner(tab)
+  pointer.stroke(tab, css(".drop-zone"), from, from + point(0.0, 10.0))
   pointer.press(tab, "Hang it")
   expect polygon.span(stored_plan(tab).board.places[17].tool.design.outline).round() == 337.0
 }

@@ -1,10 +1,11 @@
 import test_tabs { BrowserTab, css, open_tab, wait }
 import ../geometry/point { point }
 import ../rules/design { Design }
+import ../rules/fixture { Fixture }
 import ../rules/panel { Hole }
 import ../testing/readings { printed_drops, tools, would_drop }
 import ../testing/samples { at, bar, bar_design, frame_design, from_catalog, hung, named }
-import ../testing/steps { click_sheet, open_with }
+import ../testing/steps { add_fixture, click_sheet, open_with }
 
 with test_tabs
 
@@ -86,6 +87,20 @@ test "a tool that hangs apart from its job is pointed out, and can be moved back
   expect tools(tab)[1] == "Awl at B2, C2"
   tab.click("Deselect")
   expect tab.texts(css(".jobs h3")) == ["Flats together", "General together"]
+}
+
+test "a tool that has no room nearer to its job stays where it is, and the page says so" {
+  tab = open_tab("/")
+  for step in ["More", "Clear the board", "Add Hammer"] { tab.click(step) }
+  tab.type("Move to hole", "B3")
+  tab.press("enter")
+  add_fixture(tab, Fixture { name: "Wall", left: 150, top: 0, width: 300, height: 610 })
+  tab.click("Add Hacksaw")
+  apart: List<Text> = ["Hammer at B3, B4, C3, C4", "Hacksaw at B20, B21, C20, C21"]
+  expect tools(tab) == apart and tab.is_visible("It hangs apart from the other General tools.")
+  tab.click("Move it to them")
+  expect tools(tab) == apart
+  expect tab.is_visible("There's no room any nearer to its job. Try Tidy by job.")
 }
 
 test "tidying gathers each job, and is one step to undo" {

@@ -2,7 +2,7 @@
 import test_tabs { BrowserTab, css, open_tab }
 import ../geometry/point { point }
 import ../testing/readings { tools }
-import ../testing/samples { example_torx, named, on_hammer }
+import ../testing/samples { example_hammer, example_torx, named, on_hammer }
 import ../testing/steps { Pointer, open_plan_file, open_touch_screen, open_with, plan_text }
 
 with test_tabs
@@ -40,6 +40,26 @@ test "Delete removes the selected tool, but not while its name is being typed" {
   expect tools(tab) == ["Awl at B5, C5"]
   tab.press("ctrl+z")
   expect tools(tab) == ["File at B3, C3", "Awl at B5, C5"]
+}
+
+test "Backspace removes a clicked tool, Ctrl+Z undoes that, and Ctrl+Y or Ctrl+Shift+Z redoes it" {
+  set_time_limit(120s)
+  tab = open_tab("/")
+  all = tools(tab)
+  others = all.filter(label => label != example_hammer)
+  expect all.size == 20 and others.size == 19
+  Pointer.mouse.press_at(tab, css("#board"), on_hammer)
+  for key in ["backspace", "ctrl+z", "ctrl+y", "ctrl+z", "ctrl+shift+z"] {
+    tab.press(key)
+    expect tools(tab) == if key == "ctrl+z" { all } else { others }
+  }
+}
+
+test "Backspace removes the selected tool while a button has the focus" {
+  tab = open_tab("/")
+  tab.click("Hammer")
+  tab.press_in("Duplicate", "backspace")
+  expect tools(tab).size == 19 and not tools(tab).has(example_hammer)
 }
 
 test "after a drag by touch, a key acts on the dragged tool and not on the one tapped before" {

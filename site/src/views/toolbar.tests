@@ -1,9 +1,9 @@
-import test_tabs { css }
+import test_tabs { css, open_tab }
 import ../geometry/point { point }
 import ../rules/panel { Hole, Panel }
 import ../testing/readings { stored_plan, tools }
 import ../testing/samples { at, bar, named }
-import ../testing/steps { Pointer, open_with, resize_board }
+import ../testing/steps { Pointer, download_plan, open_with, resize_board }
 
 with test_tabs
 
@@ -105,4 +105,26 @@ test "a size that's too small for the tools, or out of range, changes nothing" {
   tab = open_with([at(bar(20, 400), 2, 1)])
   resize_board(tab, "24", rows: each("12", "49", ""))
   expect tab.is_visible("24 × 24 in") and tab.is_disabled("Undo")
+}
+
+test "a size for which no layout is found says so, and leaves nothing to undo" {
+  tab = open_tab("/")
+  before = download_plan(tab)
+  resize_board(tab, "12", rows: "12")
+  expect tab.is_visible("No way was found to fit these tools on 12 × 12 inches.")
+  tab.press("escape")
+  expect download_plan(tab) == before and tab.is_disabled("Undo")
+}
+
+test "when Tidy finds no tidier layout, it says so, moves nothing and adds nothing to undo" {
+  set_time_limit(120s)
+  tab = open_tab("/")
+  resize_board(tab, "28", rows: "24")
+  resized = tools(tab)
+  tab.click("Add Tire lever")
+  tab.click("Tidy by job")
+  expect tab.is_visible("No tidier layout was found, so nothing has moved.")
+  expect tools(tab) == resized + ["Tire lever at H8, I8"]
+  tab.click("Undo")
+  expect tools(tab) == resized and resized.size == 20 and tab.is_visible("28 × 24 in")
 }

@@ -3,8 +3,10 @@ import ../geometry/point { point }
 import ../geometry/polygon
 import ../rules/design { Design }
 import ../testing/models { walk_to_metal }
-import ../testing/readings { stored_plan, tools }
-import ../testing/samples { at, bar, bar_design, frame_design, from_catalog, hung, named }
+import ../testing/readings { lowest_corner, stored_plan, tools }
+import ../testing/samples {
+  at, bar, bar_design, example_hammer, frame_design, from_catalog, hung, named,
+}
 import ../testing/shapes { box, corners }
 import ../testing/steps { Pointer, click_sheet, open_with, resize_board, tracer_name_field }
 
@@ -295,6 +297,21 @@ test "a corner can be dragged or removed, and an interrupted drag is forgotten" 
   expect tab.value("Length in mm") == "200"
   tab.click("Remove corner")
   expect tab.count(css(".corner")) == 3
+}
+
+test "in the tracer, Delete and Ctrl+Z act on the corners, and never on the board" {
+  set_time_limit(120s)
+  tab = open_tab("/")
+  tab.click("Add Hex key")
+  before = tools(tab)
+  tab.press_in(example_hammer, "enter")
+  for step in ["Edit outline", "1. Trace the outline"] { tab.click(step) }
+  expect tab.count(css(".corner")) == 54 and before.size == 21
+  Pointer.mouse.press_at(tab, css(".drop-zone"), lowest_corner(tab))
+  for (key, count) in [("delete", 53), ("ctrl+z", 54), ("ctrl+z", 54), ("delete", 54)] {
+    tab.press(key)
+    expect tab.count(css(".corner")) == count and tools(tab) == before
+  }
 }
 
 // Takes the keyboard's pen across and down by whole squares.
