@@ -1,6 +1,8 @@
 // The rules' answers, in a mechanic's words.
 import ./board { Board, Refusal }
+import ./panel { Columns, Hole, Rows }
 import ./place { Place }
+import ./refit { NoRoom }
 
 pub fn reason(board: Board, place: Place, refusal: Refusal) -> Text {
   name = place.tool.design.name
@@ -19,14 +21,43 @@ pub fn reason(board: Board, place: Place, refusal: Refusal) -> Text {
   }
 }
 
+// Why a tool wasn't given another hook or outline. `place` has the changed tool in its old hole.
+pub fn edit_refusal(board: Board, id: Int, place: Place) -> Text {
+  name = place.tool.design.name
+  if board.pinned.has(id) and board.refusal(id, place) is some(refusal) {
+    why = reason(board, place, refusal)
+    "{name} is pinned where that wouldn't fit, so it wasn't changed. {why}"
+  } else {
+    "There's no room for {name} like that, so it wasn't changed."
+  }
+}
+
+// Why the board wasn't resized, when the pinned tool in this place couldn't have stayed.
+pub fn size_refusal(place: Place, columns: Columns, rows: Rows) -> Text {
+  (name, at) = (place.tool.design.name, holes(place))
+  "{name} is pinned at {at}, where it wouldn't fit on {columns} × {rows} inches."
+}
+
+// Why the fixtures weren't changed.
+pub fn fixture_refusal(refused: NoRoom) -> Text {
+  (name, at) = (refused.place.tool.design.name, holes(refused.place))
+  if refused.is_pinned {
+    "{name} is pinned at {at}, and would have to move, so nothing has changed."
+  } else {
+    "No room was found for {name}, which is at {at}, so nothing has changed."
+  }
+}
+
 fn name_of(board: Board, id: Int) -> Text { board.places[id].tool.design.name }
 
 pub fn holes(place: Place) -> Text {
   // A dragged tool is named by its holes too, and may be anywhere.
   claim never panics except ["deep recursion"]
 
-  place.pegs().map(peg => peg.label()).join(", ")
+  listed(place.pegs())
 }
+
+pub fn listed(pegs: [Hole]) -> Text { pegs.map(peg => peg.label()).join(", ") }
 
 pub fn move(from: Place, to: Place) -> Text {
   "{from.tool.design.name} moved from {holes(from)} to {holes(to)}."

@@ -262,16 +262,7 @@ pub fn remove(id: Int) {
 pub fn replace_tool(id: Int, tool: Frozen<Tool>) -> ignorable Bool {
   before = @board.places[id]
   place = search.nearest_place(@board, id, tool, before.hole) else {
-    name = tool.design.name
-    in_place = Place { tool, hole: before.hole }
-    if @board.pinned.has(id) and @board.refusal(id, in_place) is some(refusal) {
-      toasts.show(
-        "{name} is pinned where that wouldn't fit, so it wasn't changed. {wording.reason(@board, in_place, refusal)}"
-      )
-    } else {
-      toasts.show("There's no room for {name} like that, so it wasn't changed.")
-    }
-
+    toasts.show(wording.edit_refusal(@board, id, Place { tool, hole: before.hole }))
     return false
   }
 
@@ -321,8 +312,7 @@ pub fn toggle_hole(hole: Hole) {
 // Returns false if the size wasn't changed.
 pub fn resize(columns: Columns, rows: Rows) -> Bool {
   if @board.pinned_misfit(@board.panel.resized(columns, rows)) is some(place) {
-    (name, holes) = (place.tool.design.name, wording.holes(place))
-    toasts.show("{name} is pinned at {holes}, where it wouldn't fit on {columns} × {rows} inches.")
+    toasts.show(wording.size_refusal(place, columns, rows))
     return false
   }
 

@@ -61,13 +61,7 @@ pub view FixtureForm(subject: Subject, on.close) {
     }
 
     is_done = workshop.put_fixture(@index, fixture) catch refused {
-      (tool, holes) = (refused.place.tool.design.name, wording.holes(refused.place))
-      @refusal = if refused.is_pinned {
-        "{tool} is pinned at {holes}, and would have to move, so nothing has changed."
-      } else {
-        "No room was found for {tool}, which is at {holes}, so nothing has changed."
-      }
-
+      @refusal = wording.fixture_refusal(refused)
       return
     }
 

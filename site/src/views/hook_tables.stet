@@ -4,6 +4,7 @@ import csv
 import fields
 import extra/data_table { Query, column }
 import ../rules/hook_list
+import ../rules/wording
 import ../state/workshop
 
 data PurchaseRow is fields.Fields { hook: Text, per_board: Int, total: Int }
@@ -14,7 +15,7 @@ live purchase_rows = hook_list.purchases(workshop.plan).map(line => {
 })
 
 live fitting_rows = hook_list.fittings(workshop.board).map(line => {
-  holes = line.holes.map(hole => hole.label()).join(", ")
+  holes = wording.listed(line.holes)
   FittingRow { id: line.id, holes, tool: line.tool, job: line.job.label, hook: line.hook.label }
 })
 

@@ -2,6 +2,7 @@
 import icons { Icon }
 import ../rules/hook_list
 import ../rules/plan { Benches }
+import ../rules/wording
 import ../state/workshop
 import ./board_map { BoardMap }
 import ./fixture_table { FixtureTable }
@@ -71,7 +72,7 @@ view Dropping() {
     </p>
     <ul>
       for line in @lines key line.id {
-        <li>"{line.tool} at {line.holes.map(hole => hole.label()).join(", ")}"</li>
+        <li>"{line.tool} at {wording.listed(line.holes)}"</li>
       }
     </ul>
   </div>
