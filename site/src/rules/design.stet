@@ -30,9 +30,14 @@ pub data Design is Json {
 }
 
 // Lengths are in millimeters.
-pub const shortest = 20.0
-pub const longest = 800.0
-pub const most_corners = 500
+const shortest = 20
+const longest = 800
+pub const length_range = "{shortest} to {longest} mm"
+
+// A `where` can't take its message from a constant, so a test compares this one with the range.
+pub type Length = Int where shortest <= it <= longest, "A tool has to be 20 to 800 mm long."
+
+const most_corners = 500
 const least_area = 50.0
 const least_arm = 3.0
 
@@ -43,8 +48,8 @@ const furthest_mark = 15.0
 // Why a design can't be hung.
 pub table Flaw     | advice: Str {
   too_few_corners  | "An outline or a cut-out needs at least three corners."
-  too_many_corners | "A tool can have up to 500 corners."
-  wrong_size       | "A tool has to be 20 to 800 mm long."
+  too_many_corners | "A tool can have up to {most_corners} corners."
+  wrong_size       | "A tool has to be {length_range} long."
   tangled          | "The lines cross each other. Move or remove a corner to untangle them."
   stray_cutout     | "Each cut-out has to be inside the outline, and apart from the others."
   too_thin         | "This outline is too thin to have a balance point."
@@ -56,7 +61,7 @@ pub table Flaw     | advice: Str {
 pub fn weigh(outline: [Point], cutouts: [List<Point>]) -> Mass fails Flaw {
   if outline.size < 3 or cutouts.any(cutout => cutout.size < 3) { fail Flaw.too_few_corners }
   if outline.size + cutouts.sum(cutout => cutout.size) > most_corners { fail Flaw.too_many_corners }
-  if not outline.all(is_on_paper) or not (shortest <= polygon.span(outline).round() <= longest) {
+  if not outline.all(is_on_paper) or length_of(polygon.span(outline)) is none {
     fail Flaw.wrong_size
   }
 
@@ -73,6 +78,9 @@ pub fn weigh(outline: [Point], cutouts: [List<Point>]) -> Mass fails Flaw {
   if mass.area < least_area { fail Flaw.too_thin }
   mass
 }
+
+// A measurement to the nearest millimeter, if a tool may be that long.
+pub fn length_of(measured: F64) -> Length? { Length.of(try measured.round().to_int()) }
 
 // Checks the whole design, and weighs it.
 pub fn Design.checked_mass(self) -> Mass fails Flaw {

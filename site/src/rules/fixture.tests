@@ -1,7 +1,7 @@
 import ../geometry/point { point }
 import ../testing/samples { at, bar, bar_design, board_with, cabinet, hung, long_bar, socket, torx }
 import ./board { Board }
-import ./design { Design }
+import ./design { Design, Flaw, Length }
 import ./panel { Hole, Panel }
 import ./place { Place }
 import ./search
@@ -80,4 +80,16 @@ test "a fixture can't be put on a tool by changing the panel" {
   board.hang(1, at(bar(20, 100), 12, 7))
   expect not board.change_panel(Panel { ..board.panel, fixtures: [cabinet, socket] })
   expect board.change_panel(Panel { ..board.panel, fixtures: [cabinet] })
+}
+
+fn message_of<T: Json + Owned>(refused: Str) -> Text {
+  _ = json.decode<T>(refused) catch problem { return "{problem}" }
+  panic("{refused} was accepted")
+}
+
+test "a type's own message gives the same range as the advice that's made from its limits" {
+  expect message_of<Name>(`""`).ends_with(name_rule)
+  expect message_of<Position>("9999").ends_with(position_rule)
+  expect message_of<Span>("0").ends_with(span_rule)
+  expect message_of<Length>("0").ends_with(Flaw.wrong_size.advice)
 }

@@ -1,17 +1,17 @@
 // The dialog in which a fixture is added or changed. It stays open if the change is refused.
 import widgets/dialog
-import ../rules/fixture { Fixture, Name, Position, Span }
+import ../rules/fixture { Fixture, Name, Position, Span, name_rule, position_rule, span_rule }
 import ../rules/wording
 import ../state/workshop
 
 pub type Subject = new | existing(index: Size, fixture: Fixture)
 
 table Field | label: Str     | advice: Str {
-  title     | "Name"         | "The name must have 1 to 40 characters."
-  left      | "Left in mm"   | "Left must be a whole number from -1000 to 3000."
-  top       | "Top in mm"    | "Top must be a whole number from -1000 to 3000."
-  width     | "Width in mm"  | "Width must be a whole number from 1 to 4000."
-  height    | "Height in mm" | "Height must be a whole number from 1 to 4000."
+  title     | "Name"         | "The name {name_rule}."
+  left      | "Left in mm"   | "Left {position_rule}."
+  top       | "Top in mm"    | "Top {position_rule}."
+  width     | "Width in mm"  | "Width {span_rule}."
+  height    | "Height in mm" | "Height {span_rule}."
 }
 
 // What's typed in each field, in their order.

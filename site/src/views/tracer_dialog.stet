@@ -10,8 +10,6 @@ import ../state/tracer { Progress, Step }
 import ./swing_preview { SwingPreview }
 import ./tracing_sheet { TracingSheet }
 
-type Length = Int where 20 <= it <= 800, "A tool has to be 20 to 800 mm long."
-
 action leave() {
   skip if running
 
@@ -164,7 +162,7 @@ view DrawingTools() {
 // only applies the length, and the browser reports that same change again when the focus leaves.
 view LengthField() {
   var is_explained = false
-  live traced = Length.of(tracer.tracing.length().round().to_int_clamped())
+  live traced = design.length_of(tracer.tracing.length())
   live shown = if tracer.needs_length { none } else { @traced }
 
   // The field's own handler doesn't hear an entry that can't be read, which a drag may then
@@ -172,7 +170,7 @@ view LengthField() {
   fn explain_refusal() {
     if @is_explained or Window.find("#tool-length:invalid", "id").is_empty() { return }
     @is_explained = true
-    toasts.show("That length wasn't used. Enter a whole number from 20 to 800 mm.")
+    toasts.show("That length wasn't used. Enter a whole number from {design.length_range}.")
   }
 
   <label class="length" on.input={@is_explained = false} on.change={explain_refusal()}>
