@@ -58,9 +58,9 @@ fn Place.would_hit(self, other: Place, rise: Lift) -> Bool {
   }
 
   offset = @offset_from(other)
-  hook = other.tool.design.hook.body()
-  if not meets(@tool.bounds, rise, offset, other.tool.bounds.joined(hook)) { return false }
+  if not meets(@tool.bounds, rise, offset, other.tool.footprint) { return false }
 
+  hook = other.tool.design.hook.body()
   @tool.cover.any(
     part => meets(part, rise, offset, hook)
       or (meets(part, rise, offset, other.tool.bounds)
@@ -86,8 +86,8 @@ pub fn Place.first_clash(self, fixtures: [Fixture]) -> (Fixture, Clash)? {
   }
 
   // A search asks this of every hole, and most fixtures are nowhere near.
-  (reach, offset) = (@tool.bounds.joined(@tool.design.hook.body()), @offset_from_corner())
-  if not fixtures.any(it => meets(reach, @tool.lift, offset, it.area())) { return none }
+  offset = @offset_from_corner()
+  if not fixtures.any(it => meets(@tool.footprint, @tool.lift, offset, it.area())) { return none }
 
   if fixtures.first_where(it => @clashes(it, :tool)) is some(found) { return (found, :tool) }
   if fixtures.first_where(it => @clashes(it, :hook)) is some(found) { return (found, :hook) }

@@ -52,12 +52,11 @@ fn cut(from: Int, to: Int, longest: Int) -> List<Stretch> {
 pub fn paper_for(tool: Tool) -> Rect {
   claim result.encloses(tool.bounds) and result.encloses(tool.design.hook.body())
 
-  taken = tool.bounds.joined(tool.design.hook.body())
   Rect {
-    left: taken.left - border,
-    top: taken.top - border,
-    right: taken.right + border,
-    bottom: taken.bottom + border,
+    left: tool.footprint.left - border,
+    top: tool.footprint.top - border,
+    right: tool.footprint.right + border,
+    bottom: tool.footprint.bottom + border,
   }
 }
 

@@ -20,7 +20,9 @@ pub type Tool {
   pub readonly balance_depth: F64,
   pub readonly swing_seconds: F64,
   pub readonly cover: List<Rect>,
+  // The box round the tool alone, and the one that takes in its hook too.
   pub readonly bounds: Rect,
+  pub readonly footprint: Rect,
   // How far it has to rise before it can be drawn away from the board.
   pub readonly lift: Lift,
   // Whether its mark holds. If not, the real tool would drop from where it's shown.
@@ -29,6 +31,7 @@ pub type Tool {
   // The rules see only the cover, which takes in the whole outline as it hangs.
   claim covers(@cover, hanging(@design.outline, @design.mark, @angle))
   claim every part in @cover { @bounds.encloses(part) }
+  claim @footprint.encloses(@bounds) and @footprint.encloses(@design.hook.body())
   // It rises clear of the hook's lip, and right out of a ring.
   claim @lift >= @design.hook.lip + spare_lift
   claim if @design.hook == :ring { @lift >= @bounds.bottom + spare_lift }
@@ -55,6 +58,7 @@ pub fn Tool.new(design: Design) -> Tool fails Flaw {
     swing_seconds: mass.swing_period(design.mark),
     cover: parts,
     bounds,
+    footprint: bounds.joined(design.hook.body()),
     lift: to_clear + spare_lift,
     is_held: has_metal_to_rest_on(design, angle),
   }

@@ -73,9 +73,8 @@ fn area_around(board: Board, ids: [Int]) -> Extent {
   var corners = List<Point>()
   for id in ids {
     place = board.places[id]
-    taken = place.tool.bounds.joined(place.tool.design.hook.body())
-    corner = place.seat() + taken.corner()
-    corners.extend([corner - 9.0, corner + taken.size() + 9.0])
+    corner = place.seat() + place.tool.footprint.corner()
+    corners.extend([corner - 9.0, corner + place.tool.footprint.size() + 9.0])
   }
 
   limit = board.panel.size() - 2.0

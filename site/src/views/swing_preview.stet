@@ -4,10 +4,9 @@ import ./hook_picture { HookTip, HookWire }
 import ./tool_picture { PlumbLine, ToolPicture, pair }
 
 pub view SwingPreview(tool: Frozen<Tool>, is_still: Bool) {
-  live taken = tool.bounds.joined(tool.design.hook.body())
-  live margin = @taken.size().length() * 0.08
-  live corner = @taken.corner() - @margin
-  live size = @taken.size() + 2.0 * @margin
+  live margin = tool.footprint.size().length() * 0.08
+  live corner = tool.footprint.corner() - @margin
+  live size = tool.footprint.size() + 2.0 * @margin
 
   <svg role="img" aria-label="How it hangs" viewBox="{@corner.x} {@corner.y} {@size.x} {@size.y}">
     <HookWire hook={tool.design.hook}/>
