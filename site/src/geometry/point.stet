@@ -20,5 +20,10 @@ pub fn Point.rotated(self, degrees: F64) -> Point {
   point(@x * cosine - @y * sine, @x * sine + @y * cosine)
 }
 
+// The nearest point of the upright box that has these corners.
+pub fn Point.clamped(self, low: Point, high: Point) -> Point {
+  point(@x.clamp(low.x, high.x), @y.clamp(low.y, high.y))
+}
+
 expect point(1.0, 0.0).rotated(90.0).distance_to(point(0.0, 1.0)) < 0.000001
 expect point(1.0, 1.0).distance_to(point(4.0, 5.0)) == 5.0

@@ -11,6 +11,13 @@ pub data Extent { low: Point, high: Point }
 pub fn Extent.size(self) -> Point { @high - @low }
 pub fn Extent.middle(self) -> Point { (@low + @high) / 2.0 }
 
+pub fn Extent.encloses(self, inner: Extent) -> Bool {
+  @low.x <= inner.low.x
+    and inner.high.x <= @high.x
+    and @low.y <= inner.low.y
+    and inner.high.y <= @high.y
+}
+
 // Whether a point is within ten meters of the origin each way, which is as far as the rules
 // measure.
 pub fn is_in_range(spot: Point) -> Bool {

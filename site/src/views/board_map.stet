@@ -2,10 +2,11 @@
 import ../geometry/rect { millimeters }
 import ../rules/board { Board }
 import ../rules/panel { Hole }
-import ./fixture_picture { FixtureNames, FixtureShapes }
+import ./fixture_names { FixtureNames }
+import ./fixture_picture { FixtureShapes }
+import ./framing { view_box }
 import ./hook_picture { peg_spots }
 import ./lettering { fitted_width }
-import ./panel_picture { view_box }
 import ./tool_picture { pair, path_of }
 
 const label_size = 19.0

@@ -9,16 +9,17 @@ import ../rules/place { Place }
 import ../rules/wording
 import ../state/drag
 import ../state/workshop
-import ./fixture_picture { FixtureNames }
+import ./fixture_names { FixtureNames }
+import ./framing { view_box }
 import ./hanging_tool { HangingTool }
 import ./lift_path { LiftPath }
-import ./panel_picture { JobAreas, PanelPicture, view_box }
+import ./panel_picture { JobAreas, PanelPicture }
 import ./pins { Pins }
 import ./tool_picture { pair }
 import ./toolbar
 
 live board = workshop.board
-live margin = fixture_picture.margin(@board.panel)
+live margin = framing.margin(@board.panel)
 live framed_size = @board.panel.size() + 2.0 * @margin
 
 // A tool hears a press first, and then the board, which knows where it was.

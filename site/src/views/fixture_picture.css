@@ -3,15 +3,3 @@
 .fixture { stroke: #7d786c; stroke-width: 1.5 }
 .cut { stroke-dasharray: 6 4 }
 .in-the-way { stroke: #ff5d5d; stroke-width: 5 }
-
-.fixture-name {
-  fill: #22201b;
-  font-weight: 700;
-  text-anchor: middle;
-  dominant-baseline: central;
-  stroke: #f1eee6;
-  stroke-width: 5;
-  stroke-linejoin: round;
-  paint-order: stroke;
-  pointer-events: none;
-}

@@ -1,4 +1,6 @@
 import test_tabs { BrowserTab, css }
+import ../geometry/point { point }
+import ../geometry/polygon { Extent }
 import ../testing/readings { is_drawn_at, listed_fixtures, measured, stored_plan, tools }
 import ../testing/samples { at, cabinet, long_bar, socket }
 import ../testing/steps { open_with, resize_board }
@@ -16,7 +18,7 @@ test "a fixture is drawn to scale with its name, as far as the picture goes" {
 
   names = measured(tab, "#board", ".fixture-name")
   expect tab.texts(css(".fixture-name")) == ["Socket", "Cabinet"]
-  expect encloses(shapes[1], names[0]) and names[1].middle().distance_to(point(610.0, -36.0)) < 3.0
+  expect shapes[1].encloses(names[0]) and names[1].middle().distance_to(point(610.0, -36.0)) < 3.0
 }
 
 test "a fixture that's far off has a named mark at the nearest edge" {
@@ -43,7 +45,7 @@ test "names stay in the picture and clear of each other, though their fixtures o
   boxes = tab.bounding_boxes(css(".fixture-name"))
   expect every i in 0..10 { not boxes[..i].any(other => other.overlaps(boxes[i])) }
   picture = Extent { low: point(-49.0, -49.0), high: point(1268.2, 658.6) }
-  expect measured(tab, "#board", ".fixture-name").all(name => encloses(picture, name))
+  expect measured(tab, "#board", ".fixture-name").all(name => picture.encloses(name))
 }
 
 test "a drag is exact with or without a band round the frame, and shows what's in the way" {

@@ -6,16 +6,8 @@ import ../rules/design { Job }
 import ../rules/fixture { Fixture }
 import ../rules/groups
 import ../rules/panel { Hole, Panel, row_label }
-import ./fixture_picture { FixtureShapes, margin }
-
-// The frame has the rows' letters and the columns' numbers on it. This is in millimeters.
-pub const frame = 24.0
-
-pub fn view_box(panel: Panel) -> Text {
-  reach = margin(panel)
-  size = panel.size() + 2.0 * reach
-  "{-reach} {-reach} {size.x} {size.y}"
-}
+import ./fixture_picture { FixtureShapes }
+import ./framing { frame }
 
 pub view PanelPicture(panel: Panel, in_the_way: Fixture?) {
   live size = panel.size()
@@ -77,6 +69,5 @@ fn area_around(board: Board, ids: [Int]) -> Extent {
     corners.extend([corner - 9.0, corner + place.tool.footprint.size() + 9.0])
   }
 
-  limit = board.panel.size() - 2.0
-  polygon.extent(corners.map(it => point(it.x.clamp(2.0, limit.x), it.y.clamp(2.0, limit.y))))
+  polygon.extent(corners.map(it => it.clamped(point(2.0, 2.0), board.panel.size() - 2.0)))
 }

@@ -1,4 +1,5 @@
-// Drawings of a tool and its hook. Each is in millimeters, with the hook's seat at the origin.
+// Drawings of a tool and its balance point. Each is in millimeters, with the seat of the tool's
+// hook at the origin.
 import ../geometry/point { Point, point }
 import ../rules/tool { Tool }
 
