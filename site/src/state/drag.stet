@@ -6,15 +6,15 @@ import ../rules/place { Place }
 import ../rules/search
 import ./workshop
 
-// `grip` is where the pointer holds the tool, measured from its seat.
+// `grip` is the spot of the tool that's under the pointer, measured from its seat.
 data Drag { id: Int, pointer_id: Int, grip: Point, hole: Hole, has_moved: Bool = false }
 
 var drag: Drag? = none
 
-pub live is_holding = @drag is not none
+pub live is_under_way = @drag is not none
 
 // The tool that's being dragged, once it has left its holes.
-pub live moving_id: Int? = if @drag is some(held) and held.has_moved { held.id } else { none }
+pub live moving_id: Int? = if @drag is some(drag) and drag.has_moved { drag.id } else { none }
 
 // Where that tool would go if it were dropped now.
 pub live proposal: Place? = proposed_place()
@@ -38,21 +38,21 @@ fn holes_open_to(moving: Int?) -> List<Hole> {
 
 // A second finger can't take a tool while the first one has one.
 pub fn start(id: Int, pointer_id: Int, spot: Point) {
-  if @is_holding { return }
+  if @is_under_way { return }
   place = workshop.board.places.get(id) else return
   workshop.select(id)
   @drag = Drag { id, pointer_id, grip: spot - place.seat(), hole: place.hole }
 }
 
 pub fn follow(pointer_id: Int, spot: Point) {
-  held = @drag else return
-  place = workshop.board.places.get(held.id) else return
-  hole = search.hole_for_seat(place.tool, spot - held.grip)
-  if pointer_id != held.pointer_id or hole == held.hole { return }
-  if workshop.refuse_if_pinned(held.id) {
+  begun = @drag else return
+  place = workshop.board.places.get(begun.id) else return
+  hole = search.hole_for_seat(place.tool, spot - begun.grip)
+  if pointer_id != begun.pointer_id or hole == begun.hole { return }
+  if workshop.refuse_if_pinned(begun.id) {
     cancel()
   } else {
-    @drag = Drag { ..held, hole, has_moved: true }
+    @drag = Drag { ..begun, hole, has_moved: true }
   }
 }
 

@@ -20,7 +20,7 @@ data Original { serial: Serial, tool: Frozen<Tool> }
 
 // A press that's still down, and the tracing as it was before it. It becomes a drag once it has
 // gone further than `slack`, so that a shaky click on a corner doesn't move it.
-data Hold { pointer_id: Int, before: Tracing, start: Point, slack: F64 }
+data Press { pointer_id: Int, before: Tracing, start: Point, slack: F64 }
 
 // The tracer is modal, so a tracing has to be put aside while room is made for it on the board.
 type Presence = closed | open | put_aside
@@ -31,13 +31,13 @@ pub var step = Step.outline
 pub var tracing: Tracing = Tracing {}
 pub var active_corner: CornerId? = none
 var original: Original? = none
-var hold: Hold? = none
+var current_press: Press? = none
 var history = undoing.History<Tracing>.new()
 
 pub live is_open = @presence == :open
 pub live is_put_aside = @presence == :put_aside
 pub live is_editing = @original is not none
-pub live is_holding = @hold is not none
+pub live is_pressing = @current_press is not none
 pub live can_undo = @history.can_undo()
 pub live needs_length = @tracing.needs_length
 
@@ -73,7 +73,7 @@ fn start(id: Int?) {
   @details = first_details()
   @tracing = if @original is some(found) { Tracing.of(found.tool.design) } else { Tracing {} }
   @step = if @is_editing { :mark } else { :outline }
-  (@active_corner, @hold) = (none, none)
+  (@active_corner, @current_press) = (none, none)
   @history.clear()
 }
 
@@ -107,8 +107,8 @@ pub fn go_to(chosen: Step) {
 }
 
 pub fn press(pointer_id: Int, spot: Point, reach: F64) {
-  if @is_holding { return }
-  @hold = Hold { pointer_id, before: @tracing, start: spot, slack: reach / 2.0 }
+  if @is_pressing { return }
+  @current_press = Press { pointer_id, before: @tracing, start: spot, slack: reach / 2.0 }
   match @step {
     :outline => @active_corner = @tracing.press(spot, reach)
     :mark => @tracing.mark = spot
@@ -116,9 +116,9 @@ pub fn press(pointer_id: Int, spot: Point, reach: F64) {
 }
 
 pub fn follow(pointer_id: Int, spot: Point) {
-  edit held = @hold else return
-  if held.pointer_id != pointer_id or spot.distance_to(held.start) < held.slack { return }
-  held.slack = 0.0
+  edit down = @current_press else return
+  if down.pointer_id != pointer_id or spot.distance_to(down.start) < down.slack { return }
+  down.slack = 0.0
   match @step {
     :outline => @tracing.move_corner(@active_corner else return, spot)
     :mark => @tracing.mark = spot
@@ -127,14 +127,14 @@ pub fn follow(pointer_id: Int, spot: Point) {
 
 // A press and all of its dragging are one step to undo.
 pub fn release(pointer_id: Int) {
-  if @hold?.pointer_id != pointer_id { return }
-  before = (@hold.take() else return).before
+  if @current_press?.pointer_id != pointer_id { return }
+  before = (@current_press.take() else return).before
   if before != @tracing { @history.record(before) }
   if @tracing.has_outline() and not before.has_outline() { go_to(:mark) }
 }
 
 pub fn cancel_press() {
-  @tracing = (@hold.take() else return).before
+  @tracing = (@current_press.take() else return).before
   @active_corner = none
 }
 
@@ -147,12 +147,12 @@ pub fn set_length(length: F64) { change(it => it.set_length(length)) }
 pub fn set_photo(file: File) { change(it => it.set_photo(file)) }
 
 fn change(make_change: fn(edit Tracing)) {
-  (@hold, @active_corner) = (none, none)
+  (@current_press, @active_corner) = (none, none)
   @history.change(edit @tracing, it => make_change(edit it))
 }
 
 pub fn undo() {
-  (@hold, @active_corner) = (none, none)
+  (@current_press, @active_corner) = (none, none)
   @history.undo(edit @tracing)
   if @tracing.is_open or not @tracing.has_outline() { @step = :outline }
 }

@@ -42,7 +42,7 @@ fn press(event: PointerEvent) {
   if pressed is some(id) { drag.start(id, event.id, spot_of(event)) }
 
   // Any other press is left to the frame, which pans and zooms.
-  if drag.is_holding { event.stop_propagation() } else { workshop.select(none) }
+  if drag.is_under_way { event.stop_propagation() } else { workshop.select(none) }
 }
 
 // A finger's drag leaves the focus where it was, and the keys would go there and not to the

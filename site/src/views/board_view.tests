@@ -85,7 +85,7 @@ test "on any hook, a tool can be dragged past each edge and corner, and is refus
       tab.point_at(css("#board"), grip.x, grip.y)
       tab.pointer_down()
       tab.point_at(css("#board"), spot.x, spot.y)
-      expect tab.count(css(".tool.held")) == 1 and hint(tab) == "File would hang over the edge."
+      expect tab.count(css(".tool.dragged")) == 1 and hint(tab) == "File would hang over the edge."
       tab.pointer_up()
       expect tools(tab) == before
       wait(1s)

@@ -74,13 +74,13 @@ table Field | label: Str     | allowed: Str | refused: Str {
 }
 
 // What can be done next: a press that's still down, a press, a drag on the picture, or printing.
-type Move = hold(Literal) | press(Literal) | drag(Literal, Point, Point) | print
+type Move = keep_down(Literal) | press(Literal) | drag(Literal, Point, Point) | print
 
 fn moves_from(field: Field) -> List<Move> {
   (on_file, on_awl, lower) = (point(63.5, 130.0), point(215.9, 130.0), point(0.0, 50.8))
   match field {
     :title => [
-      :hold("h1"),
+      :keep_down("h1"),
       :press("button[aria-label=Deselect]"),
       :press("button[aria-label=Undo]"),
       :drag("#board", on_file, on_file + lower),
@@ -89,13 +89,13 @@ fn moves_from(field: Field) -> List<Move> {
       :print,
     ]
     :length => [
-      :hold("dialog h2"),
+      :keep_down("dialog h2"),
       :press("dialog .primary"),
       :press("dialog .tools > :last-child"),
       :drag("#tracing", point(5.0, 20.0), point(15.0, 25.0)),
       :print,
     ]
-    :benches => [:hold("h1"), :press("button[aria-label=Undo]"), :print]
+    :benches => [:keep_down("h1"), :press("button[aria-label=Undo]"), :print]
   }
 }
 
@@ -109,8 +109,8 @@ fn type_in(field: Field, text: Str?, browser: Str) -> BrowserTab {
 
 fn Move.make(self, tab: BrowserTab, pointer: Pointer) {
   match self {
-    :hold(selector) if pointer == :finger => tab.finger_down(css(selector), 5.0, 5.0)
-    :hold(selector) => {
+    :keep_down(selector) if pointer == :finger => tab.finger_down(css(selector), 5.0, 5.0)
+    :keep_down(selector) => {
       tab.hover(css(selector))
       tab.pointer_down()
     }
@@ -155,7 +155,7 @@ test "an entry that isn't allowed changes nothing, and a number's refusal gives 
     each((Field.length, some("20 to 800 mm")), (:benches, some("or equal to 1")), (:title, none))
   move = match each(moves_from(field).filter(it => it is not :press(_))) {
     // The reason may wait until the press is over.
-    :hold(selector) => Move.press(selector)
+    :keep_down(selector) => Move.press(selector)
     other => other
   }
 

@@ -1,6 +1,6 @@
 .tool { cursor: grab; outline: none; pointer-events: none; transition: transform 0.35s ease-in-out }
 .tool.pinned { cursor: pointer }
-.tool.held { transition-duration: 0.05s }
+.tool.dragged { transition-duration: 0.05s }
 
 /* A thin tool is easier to catch with some room around it. */
 .handle { fill: transparent; stroke: transparent; stroke-width: 14; pointer-events: all }

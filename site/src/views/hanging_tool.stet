@@ -57,7 +57,7 @@ pub view HangingTool(id: Int, place: Place, is_in_the_way: Bool, on.press) {
     class="tool"
     class.in-the-way={is_in_the_way}
     class.pinned={@is_pinned}
-    class.held={drag.moving_id == id}
+    class.dragged={drag.moving_id == id}
     role="button"
     tabindex="0"
     aria-label="{@tool.design.name} at {wording.holes(place)}"

@@ -40,7 +40,7 @@ pub fn press(event: KeyEvent) {
 }
 
 fn back_out() {
-  if drag.is_holding {
+  if drag.is_under_way {
     drag.cancel()
   } else if toolbar.is_blocking_holes {
     toolbar.stop_blocking_holes()

@@ -190,7 +190,7 @@ view LengthField() {
 view Preview(progress: Progress) {
   <figure class="preview">
     if progress is :ready(held) {
-      <div><SwingPreview tool={held.tool} is_still={tracer.is_holding}/></div>
+      <div><SwingPreview tool={held.tool} is_still={tracer.is_pressing}/></div>
       <figcaption>"Swing to rest: {wording.swing(held.tool.angle)}"</figcaption>
     } else {
       <p>"It will swing here, once it has an outline and a spot to hang by."</p>
