@@ -125,6 +125,13 @@ pub fn Board.hang(edit self, id: Int, place: Place) fails Refusal {
   @places[id] = place
 }
 
+// For a place that's known to be allowed, such as one that a search has found.
+pub fn Board.hang_allowed(edit self, id: Int, place: Place) {
+  proved require @allows(id, place)
+
+  @hang(id, place) catch _ { panic("the place is proved to be allowed") }
+}
+
 pub fn Board.take_down(edit self, id: Int) {
   claim not @places.has(id) and identical(@panel, old @panel)
   claim every other_id: Int {

@@ -94,7 +94,7 @@ fn rehang(edit board: Board, before: Board, id: Int) -> Bool {
   was = before.places[id]
   place = search.nearest_place(board, id, was.tool, was.hole) else return false
   spec emptier = board
-  board.hang(id, place) catch _ { panic("the search gives only allowed places") }
+  board.hang_allowed(id, place)
 
   // One more tool opens no hole to the others, so they're still as near as they can be.
   prove every other_id, other in emptier.places {

@@ -124,10 +124,7 @@ fn drawn_to_pins(laid_out: Board) -> Board {
     for id in laid_out.places.keys() {
       invariant is_grown_from(board, laid_out) and has_tools_of(board, laid_out)
 
-      board.hang(id, groups.place_by_pins(board, id) else continue) catch _ {
-        panic("the search gives only allowed places")
-      }
-
+      board.hang_allowed(id, groups.place_by_pins(board, id) else continue)
       may_move = true
     }
   }
@@ -159,9 +156,7 @@ fn gathered(pinned: Board, tools: Tools, approach: Approach) -> Board? {
   var board = copy pinned
   for id in tallest_first(tools) {
     if pinned.places.has(id) or groups.ids_for(pinned, tools[id].design.job).is_empty() { continue }
-    board.hang(id, try groups.place_with_job(board, id, tools[id], approach: approach)) catch _ {
-      panic("the search gives only allowed places")
-    }
+    board.hang_allowed(id, try groups.place_with_job(board, id, tools[id], approach: approach))
   }
 
   board
@@ -250,10 +245,7 @@ fn grant(edit board: Board, wish: Wish, tools: Tools) -> Bool {
     none => groups.place_with_job(board, wish.id, tool)
   }
 
-  board.hang(wish.id, found else return false) catch _ {
-    panic("the search gives only allowed places")
-  }
-
+  board.hang_allowed(wish.id, found else return false)
   true
 }
 
