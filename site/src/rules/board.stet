@@ -67,6 +67,10 @@ pub spec fn Board.keeps_pins_of(self, before: Board) -> Bool {
   }
 }
 
+pub spec fn Board.keeps_panel_and_pins_of(self, before: Board) -> Bool {
+  identical(@panel, before.panel) and @keeps_pins_of(before)
+}
+
 spec fn can_be_neighbors(a: Place, b: Place) -> Bool {
   (every peg in a.pegs() { not b.pegs().has(peg) })
     and not a.is_blocked_by(b)

@@ -97,6 +97,8 @@ pub fn place_by_pins(board: Board, id: Int) -> Place? {
 }
 
 fn nearest_beside(board: Board, id: Int, tool: Frozen<Tool>, group: [Place], aim: Point) -> Place? {
+  claim if result is some(found) { identical(found.tool, tool) and board.allows(id, found) }
+
   allowed = search.open_holes(board, id, tool).map(hole => Place { tool, hole })
   allowed.filter(place => is_beside(place, group)).min_by(place => place.middle().distance_to(aim))
 }

@@ -3,8 +3,9 @@ import ./board { Board }
 import ./catalog
 import ./design { Design }
 import ./panel { Hole, Panel }
-import ./tidy { Tools }
+import ./tidy
 import ./tool { Tool }
+import ./tool_set { Tools }
 
 pub type Benches = Int where 1 <= it <= 99, "There can be 1 to 99 benches."
 

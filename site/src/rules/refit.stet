@@ -4,7 +4,7 @@ import ./fixture { Fixture }
 import ./panel { Hole, Panel }
 import ./place { Place }
 import ./search
-import ./tidy { has_tools_of }
+import ./tool_set { has_tools_of }
 
 // `place` is where the tool that couldn't be rehung is now.
 pub data NoRoom { place: Place, is_pinned: Bool = false }

@@ -1,10 +1,13 @@
 import random
+import ../geometry/rect { millimeters }
 import ../testing/samples { at, bar, bin, board_of, cabinet, hung, rack, socket, torx, with_pins }
 import ./catalog
+import ./design { Job }
 import ./fixture { Fixture }
 import ./panel { Hole }
 import ./plan { example }
 import ./refit { with_fixtures }
+import ./tool { Tool }
 
 fn numbered(tools: [Frozen<Tool>]) -> Tools {
   var found = Tools()
