@@ -4,6 +4,7 @@ import ../rules/board { Refusal }
 import ../rules/panel { Hole }
 import ../rules/place { Place }
 import ../rules/search
+import ./commands
 import ./workshop
 
 // `grip` is the spot of the tool that's under the pointer, measured from its seat.
@@ -49,7 +50,7 @@ pub fn follow(pointer_id: Int, spot: Point) {
   place = workshop.board.places.get(begun.id) else return
   hole = search.hole_for_seat(place.tool, spot - begun.grip)
   if pointer_id != begun.pointer_id or hole == begun.hole { return }
-  if workshop.refuse_if_pinned(begun.id) {
+  if commands.refuse_if_pinned(begun.id) {
     cancel()
   } else {
     @drag = Drag { ..begun, hole, has_moved: true }
@@ -58,7 +59,7 @@ pub fn follow(pointer_id: Int, spot: Point) {
 
 pub fn drop(pointer_id: Int) {
   if @drag?.pointer_id != pointer_id { return }
-  if @moving_id is some(id) and @proposal is some(place) { workshop.hang(id, place) }
+  if @moving_id is some(id) and @proposal is some(place) { commands.hang(id, place) }
   cancel()
 }
 

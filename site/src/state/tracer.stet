@@ -6,6 +6,7 @@ import ../rules/design { Flaw, Grip, Job }
 import ../rules/hook { Hook }
 import ../rules/tool { Held, Tool }
 import ../rules/tracing as tracings { CornerId, Tracing }
+import ./commands
 import ./workshop { Serial }
 
 pub table Step | label: Str {
@@ -177,8 +178,8 @@ pub fn progress() -> Progress {
 // The tracer stays open if there's no room, so that the work isn't lost.
 pub fn hang(held: Held) {
   is_hung = match @edited_id {
-    some(id) => workshop.replace_tool(id, held.tool)
-    none => workshop.add(held.tool)
+    some(id) => commands.replace_tool(id, held.tool)
+    none => commands.add(held.tool)
   }
 
   if is_hung { close() }

@@ -7,6 +7,7 @@ import ../rules/fixture { Fixture }
 import ../rules/panel { nearest_hole }
 import ../rules/place { Place }
 import ../rules/wording
+import ../state/commands
 import ../state/drag
 import ../state/workshop
 import ./fixture_names { FixtureNames }
@@ -34,7 +35,7 @@ fn press(event: PointerEvent) {
   if event.button != 0 { return }
   drop_focus()
   if toolbar.is_blocking_holes {
-    workshop.toggle_hole(nearest_hole(spot_of(event)))
+    commands.toggle_hole(nearest_hole(spot_of(event)))
     event.stop_propagation()
     return
   }

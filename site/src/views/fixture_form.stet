@@ -2,6 +2,7 @@
 import widgets/dialog
 import ../rules/fixture { Fixture, Name, Position, Span, name_rule, position_rule, span_rule }
 import ../rules/wording
+import ../state/commands
 import ../state/workshop
 
 pub type Subject = new | existing(index: Size, fixture: Fixture)
@@ -60,7 +61,7 @@ pub view FixtureForm(subject: Subject, on.close) {
       return
     }
 
-    is_done = workshop.put_fixture(@index, fixture) catch refused {
+    is_done = commands.put_fixture(@index, fixture) catch refused {
       @refusal = wording.fixture_refusal(refused)
       return
     }

@@ -1,5 +1,6 @@
 // The fixtures, each of which can be changed or removed.
 import icons { Icon }
+import ../state/commands
 import ../state/workshop
 import ./fixture_form { FixtureForm, Subject }
 
@@ -42,7 +43,7 @@ pub view FixtureList() {
             data-tip="Remove"
             on.click={
               Window.focus("add-fixture")
-              workshop.remove_fixture(index)
+              commands.remove_fixture(index)
             }
           >
             <Icon name={icons.trash_2}/>

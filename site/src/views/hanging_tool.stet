@@ -2,6 +2,7 @@
 import ../geometry/rect { millimeters }
 import ../rules/place { Place }
 import ../rules/wording
+import ../state/commands
 import ../state/drag
 import ../state/workshop
 import ./hook_picture { HookTip, HookWire }
@@ -43,9 +44,9 @@ pub view HangingTool(id: Int, place: Place, is_in_the_way: Bool, on.press) {
     if event.key is "Enter" | " " {
       workshop.select(id)
     } else if event.key is "Delete" | "Backspace" {
-      workshop.remove(target else return)
+      commands.remove(target else return)
     } else {
-      workshop.step(target else return, keys.arrow_of(event) else return)
+      commands.step(target else return, keys.arrow_of(event) else return)
     }
 
     event.prevent_default()

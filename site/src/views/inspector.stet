@@ -5,6 +5,7 @@ import ../rules/design { Job }
 import ../rules/hook { Hook }
 import ../rules/place { Place }
 import ../rules/wording
+import ../state/commands
 import ../state/tracer
 import ../state/workshop
 import ./hanging_tool
@@ -12,7 +13,7 @@ import ./hole_form { HoleForm }
 import ./tool_picture { Thumbnail }
 
 fn rename(id: Int, typed: Str) {
-  if not typed.is_blank() { workshop.amend(id, it => it.name = typed.trim()) }
+  if not typed.is_blank() { commands.amend(id, it => it.name = typed.trim()) }
 }
 
 pub view Inspector(id: Int, place: Place) {
@@ -21,7 +22,7 @@ pub view Inspector(id: Int, place: Place) {
 
   <header>
     <h2>{@tool.design.name}</h2>
-    <button class="small pin" on.click={workshop.set_pinned(id, not @is_pinned)}>
+    <button class="small pin" on.click={commands.set_pinned(id, not @is_pinned)}>
       <Icon name={if @is_pinned { icons.pin_off } else { icons.pin }}/>
       if @is_pinned { "Unpin" } else { "Pin" }
     </button>
@@ -53,7 +54,7 @@ pub view Inspector(id: Int, place: Place) {
   if workshop.strays.has(id) {
     <div class="apart">
       <p>"It hangs apart from the other {@tool.design.job.label} tools."</p>
-      <button class="small" on.click={workshop.bring_to_job(id)}>"Move it to them"</button>
+      <button class="small" on.click={commands.bring_to_job(id)}>"Move it to them"</button>
     </div>
   }
   <label>
@@ -63,13 +64,13 @@ pub view Inspector(id: Int, place: Place) {
   <div class="pair">
     <label>
       "Job"
-      <select value={@tool.design.job} on.change={workshop.amend(id, it => it.job = value)}>
+      <select value={@tool.design.job} on.change={commands.amend(id, it => it.job = value)}>
         for job in Job.all { <option value={job.name}>{job.label}</option> }
       </select>
     </label>
     <label>
       "Hook"
-      <select value={@tool.design.hook} on.change={workshop.amend(id, it => it.hook = value)}>
+      <select value={@tool.design.hook} on.change={commands.amend(id, it => it.hook = value)}>
         for hook in Hook.all { <option value={hook.name}>{hook.label}</option> }
       </select>
     </label>
@@ -77,10 +78,10 @@ pub view Inspector(id: Int, place: Place) {
   <HoleForm
     label="Move to hole"
     button="Move"
-    on.choose={workshop.hang(id, Place { tool: @tool, hole: value })}
+    on.choose={commands.hang(id, Place { tool: @tool, hole: value })}
   />
   <div class="pair">
-    <button on.click={workshop.add(@tool)}><Icon name={icons.copy_plus}/>"Duplicate"</button>
-    <button on.click={workshop.remove(id)}><Icon name={icons.trash_2}/>"Remove"</button>
+    <button on.click={commands.add(@tool)}><Icon name={icons.copy_plus}/>"Duplicate"</button>
+    <button on.click={commands.remove(id)}><Icon name={icons.trash_2}/>"Remove"</button>
   </div>
 }

@@ -1,13 +1,14 @@
 // The keyboard's shortcuts.
 import widgets/shortcuts { Command }
 import ../rules/search { Direction }
+import ../state/commands
 import ../state/drag
 import ../state/workshop
 import ./toolbar
 
 type Shortcut = undo | redo | step(Direction) | remove | back_out
 
-const commands: List<Command<Shortcut>> = [
+const page_commands: List<Command<Shortcut>> = [
   Command { id: :undo, label: "Undo", keys: "mod+z" },
   Command { id: :redo, label: "Redo", keys: "mod+shift+z" },
   Command { id: :redo, label: "Redo", keys: "mod+y" },
@@ -24,7 +25,11 @@ const tool_commands: List<Command<Shortcut>> = [
   Command { id: :remove, label: "Remove", keys: "backspace" },
 ]
 
-live available = if workshop.selected is none { commands } else { commands + tool_commands }
+live available = if workshop.selected is none {
+  page_commands
+} else {
+  page_commands + tool_commands
+}
 
 var listener = shortcuts.Listener()
 
@@ -33,8 +38,8 @@ pub fn press(event: KeyEvent) {
   match shortcut {
     :undo => workshop.undo()
     :redo => workshop.redo()
-    :step(direction) => workshop.step(workshop.selected else return, direction)
-    :remove => workshop.remove(workshop.selected else return)
+    :step(direction) => commands.step(workshop.selected else return, direction)
+    :remove => commands.remove(workshop.selected else return)
     :back_out => back_out()
   }
 }

@@ -1,6 +1,7 @@
 // The tools that can be added with one click.
 import icons { Icon }
 import ../rules/plan
+import ../state/commands
 import ../state/tracer
 import ../state/workshop
 import ./tool_picture { Thumbnail }
@@ -19,7 +20,7 @@ pub view Shelf() {
         <button
           class="plain choice"
           aria-label="Add {tool.design.name}"
-          on.click={workshop.add(tool)}
+          on.click={commands.add(tool)}
         >
           <span class="drawing"><Thumbnail tool={tool}/></span>
           {tool.design.name}

@@ -2,6 +2,7 @@
 import icons { Icon }
 import widgets/menus
 import ../rules/panel { Columns, Rows }
+import ../state/commands
 import ../state/workshop
 import ./hole_form { HoleForm }
 
@@ -17,7 +18,7 @@ pub view Toolbar() {
     <button
       class="primary small"
       disabled={workshop.board.places.is_empty()}
-      on.click={workshop.tidy_by_job()}
+      on.click={commands.tidy_by_job()}
     >
       <Icon name={icons.wand_sparkles}/>
       "Tidy by job"
@@ -49,7 +50,7 @@ pub view Toolbar() {
       <HoleForm
         label="Hole to block or free"
         button="Apply"
-        on.choose={workshop.toggle_hole(value)}
+        on.choose={commands.toggle_hole(value)}
       />
     }
   </div>
@@ -60,7 +61,7 @@ view SizeForm() {
   var rows: Rows? = workshop.board.panel.rows
 
   fn apply() {
-    if workshop.resize(@columns else return, @rows else return) { menus.close_popover() }
+    if commands.resize(@columns else return, @rows else return) { menus.close_popover() }
   }
 
   <form on.submit={apply()}>
