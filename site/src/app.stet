@@ -5,6 +5,7 @@ import widgets/dialog
 import widgets/tabs
 import widgets/toasts
 import widgets/tooltips
+import ./state/browser_copy
 import ./state/drag
 import ./state/tracer
 import ./state/unread
@@ -44,7 +45,7 @@ task show_printout_to_print {
 }
 
 task keep_unsaved_work {
-  run while tracer.has_work or workshop.is_unsaved
+  run while tracer.has_work or browser_copy.is_unsaved
 
   await router.ask_before_leaving("Leave, and lose what hasn't been saved?")
 }

@@ -166,6 +166,42 @@ test "however storage fills up and other tabs save, a change is saved or the pag
   }
 }
 
+// Each case gives a state, what's then written from elsewhere, how many tools are shown after that,
+// and whether Undo still works.
+test "a tab takes a newer plan, keeps its own over damage, and is reset by erasure unless unsaved" {
+  set_time_limit(120s)
+  (newer, damage) = (plan_text([]), Text("damaged again"))
+  (before, text, count, can_undo) = each<(State, Text?, Int, Bool)>(
+    (:in_step, newer, 0, false),
+    (:in_step, damage, 2, true),
+    (:in_step, none, 20, false),
+    (:damaged, newer, 0, false),
+    (:damaged, damage, 2, true),
+    (:damaged, none, 20, false),
+    (:unsaved, newer, 0, false),
+    (:unsaved, damage, 2, true),
+    (:unsaved, none, 2, true),
+  )
+
+  tab = open_with([named("File", 2, 1)])
+  tab.set_storage_full(before == :unsaved)
+  tab.click("Add Tire lever")
+  tab.set_storage_full(false)
+  if before == :damaged { tab.store(:local, "plan", "damaged") }
+  tab.store(:local, "plan", text)
+  expect tools(tab).size == count and tab.is_enabled("Undo") == can_undo
+}
+
+test "a write beside the browser's copy leaves Undo alone, but one that mends the copy ends it" {
+  tab = open_with([named("File", 2, 1)])
+  tab.click("Add Tire lever")
+  saved = tab.stored(:local, "plan")
+  tab.store(:local, "plan.unread", "older")
+  expect tab.is_enabled("Undo")
+  for text in [some(Text("damaged")), saved] { tab.store(:local, "plan", text) }
+  expect tools(tab).size == 2 and tab.is_disabled("Undo")
+}
+
 test "the browser asks before a reload takes a change that couldn't be saved" {
   tab = open_with([named("File", 2, 1)])
   tab.set_storage_full(true)

@@ -6,17 +6,10 @@ import ../rules/board { Board }
 import ../rules/fixture { Fixture }
 import ../rules/groups
 import ../rules/matching
-import ../rules/plan as plans { Benches, Plan }
+import ../rules/plan { Benches, Plan }
 import ../rules/refit { Move }
-import ../rules/saving { SavedPlan }
-import ./unread
-
-live stored = storage.slot(
-  "plan",
-  saving.save(plans.example()),
-  from_text: saving.read_checked,
-  on.outside_change: follow_other_tab(),
-)
+import ../rules/saving
+import ./browser_copy
 
 // An id means a tool only on one board: it's used again, and reading a plan numbers the tools
 // afresh. So whatever has to remember a tool keeps its serial, which this tab never gives another.
@@ -32,7 +25,6 @@ var history = undoing.History<Version>.new(max_steps: 200)
 pub live plan: Plan = @current.plan
 pub live can_undo = @history.can_undo()
 pub live can_redo = @history.can_redo()
-pub live is_unsaved = @stored.has_failed
 pub live board: Board = @plan.board
 pub live fixtures: List<Fixture> = @board.panel.fixtures
 pub live strays = groups.strays(@board)
@@ -78,7 +70,7 @@ pub fn redo() {
 }
 
 fn first_version() -> Version {
-  first = restored_plan()
+  first = browser_copy.restored()
   serials = Map.of(first.board.places.keys(), id => (id, Serial { number: id }))
   Version { plan: first, serials }
 }
@@ -101,83 +93,30 @@ fn matched(other: Plan) -> Version {
   numbered(other, id => serial_of(try former_ids.get(id)))
 }
 
-// A tab that was frozen may have missed another's save. It then takes that plan, and returns false.
+// Returns false if another tab's change came first, and then shows that tab's plan.
 fn store(wanted: Plan) -> Bool {
   dismiss_moves()
-  (seen, changed) = (copy @stored.value, saving.save(wanted))
+  seen = saving.save(@plan)
 
-  // It may have missed damage too, which this save would hide.
+  // A tab that was frozen may have missed another's save, or damage that this save would hide.
   catch_up()
-  if @stored.has_failed and @stored.value == seen {
-    save_again(changed)
-    return true
-  }
-
-  is_stored = @stored.change(newest => {
-    is_seen = newest == seen
-    if is_seen { newest = changed }
-    is_seen
-  })
-
-  catch_up()
-
-  if not is_stored {
-    follow_other_tab()
-    toasts.show("Another tab had changed the plan, so that wasn't done. Here it is now.")
-  }
-
-  is_stored
+  if browser_copy.replace(seen, saving.save(wanted)) { return true }
+  follow_other_tab()
+  toasts.show("Another tab had changed the plan, so that wasn't done. Here it is now.")
+  false
 }
 
-// After a failure, `change` won't save over a copy that has since been damaged or erased. The slot
-// gives its notice only once, and that may have been dismissed.
-fn save_again(changed: SavedPlan) {
-  @stored.set(changed)
-  catch_up()
-  if @stored.has_failed {
-    toasts.show("That change couldn't be saved on this device either.")
-  }
-}
-
-fn restored_plan() -> Plan {
-  saving.restore(@stored.value) catch _ { panic("the slot holds only plans that keep the rules") }
-}
-
-// The last text that was seen in the browser's copy, apart from any that was damaged.
-var known_text: Text? = none
-
-// Once a save has failed, the slot no longer reads the browser's copy, so that's done here.
 fn catch_up() {
-  @stored.read_again()
-  text = Storage.get(:local, "plan")
-  var is_damaged = @stored.is_unreadable and not @stored.has_failed
-  if @stored.has_failed and text != @known_text and text is some(other) {
-    if saving.read_checked(other) is some(newer) { give_way_to(newer) } else { is_damaged = true }
-  }
-
-  if not is_damaged { @known_text = text }
-  unread.refresh(if is_damaged { text } else { none })
+  if browser_copy.catch_up() { follow_other_tab() }
 }
 
 task catch_up_at_start { catch_up() }
 
-live other_tabs = storage.watch("plan", on.outside_change: catch_up())
-
-// Saving the newer plan as it is brings the slot back into step. The message stays, since the
-// person is probably in the other tab.
-fn give_way_to(newer: SavedPlan) {
-  @stored.set(newer)
-  follow_other_tab()
-  toasts.show(
-    "Another tab has saved the plan, so this tab's unsaved changes were lost.",
-    kind: :warning,
-    duration: 0s,
-  )
-}
+live other_tabs = storage.watch(browser_copy.key, on.outside_change: catch_up())
 
 // Undo would erase the other tab's work.
 fn follow_other_tab() {
-  @current = matched(restored_plan())
+  @current = matched(browser_copy.restored())
   @history.clear()
   dismiss_moves()
   select(none)
