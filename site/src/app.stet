@@ -7,9 +7,9 @@ import widgets/toasts
 import widgets/tooltips
 import ./state/browser_copy
 import ./state/drag
+import ./state/selection
 import ./state/tracer
 import ./state/unread
-import ./state/workshop
 import ./views/entries
 import ./views/keys
 import ./views/moves_notice { MovesNotice }
@@ -29,7 +29,7 @@ var screen = Screen.board
 // A tool that's out of sight shouldn't stay selected, where Delete would remove it.
 fn show(chosen: Screen) {
   drag.cancel()
-  workshop.select(none)
+  selection.clear()
   @screen = chosen
 }
 

@@ -1,18 +1,40 @@
-// Each way of changing the board. A change that the rules refuse says why, and changes nothing.
+// Each way of changing the plan. A change that the rules refuse says why, and changes nothing.
 import widgets/toasts
+import ../rules/board { Board }
 import ../rules/design { Design }
 import ../rules/fixture { Fixture }
 import ../rules/groups
 import ../rules/panel { Columns, Hole, Rows }
 import ../rules/place { Place }
+import ../rules/plan { Benches, Plan }
 import ../rules/refit { NoRoom }
 import ../rules/search { Direction }
 import ../rules/tidy
 import ../rules/tool { Tool }
 import ../rules/wording
-import ./workshop { commit_board }
+import ./history
+import ./moves
+import ./selection
+import ./serials
+import ./workshop
 
-live board = workshop.board
+live board: Board = workshop.board
+
+fn commit_plan(changed: Plan) -> ignorable Bool {
+  history.commit(serials.changed(workshop.version, changed))
+}
+
+fn commit_board(changed: Board) -> ignorable Bool {
+  commit_plan(Plan { board: changed, benches: workshop.plan.benches })
+}
+
+// Puts another plan in place of this one. Returns false if another tab's change came first.
+pub fn open(other: Plan) -> Bool {
+  selection.clear()
+  history.commit(serials.matched(workshop.version, other))
+}
+
+pub fn set_benches(benches: Benches) { commit_plan(Plan { board: @board, benches }) }
 
 // Hangs a new tool with the others for its job. Returns false if there's no room.
 pub fn add(tool: Frozen<Tool>) -> ignorable Bool {
@@ -34,7 +56,7 @@ pub fn hang(id: Int, place: Place) -> ignorable Bool {
   }
 
   if not commit_board(changed) { return false }
-  workshop.select(id)
+  selection.select(id)
   true
 }
 
@@ -65,7 +87,7 @@ pub fn remove(id: Int) {
   var changed = copy @board
   changed.take_down(id)
   commit_board(changed)
-  workshop.select(none)
+  selection.clear()
 }
 
 // Changes a tool's outline, hook, name or job. If it then doesn't fit where it was, it moves as
@@ -156,6 +178,6 @@ fn set_fixtures(wanted: [Fixture]) -> Bool fails NoRoom {
   changed = refit.with_fixtures(@board, wanted)
   moved = refit.moves(@board, changed)
   if not commit_board(changed) { return false }
-  if not moved.is_empty() { workshop.show_moves(moved) }
+  if not moved.is_empty() { moves.report(moved) }
   true
 }

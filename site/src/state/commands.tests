@@ -5,7 +5,6 @@ import random
 import test_tabs { BrowserTab, css }
 import ../rules/design { Job }
 import ../rules/hook { Hook }
-import ../rules/plan { Benches }
 import ../rules/saving
 import ../testing/models { walk_to_metal }
 import ../testing/readings { nth_tool, printed_drops, stored_plan, tools, would_drop }

@@ -5,6 +5,7 @@ import ../rules/panel { Hole }
 import ../rules/place { Place }
 import ../rules/search
 import ./commands
+import ./selection
 import ./workshop
 
 // `grip` is the spot of the tool that's under the pointer, measured from its seat.
@@ -41,7 +42,7 @@ fn holes_open_to(moving: Int?) -> List<Hole> {
 pub fn start(id: Int, pointer_id: Int, spot: Point) {
   if @is_under_way { return }
   place = workshop.board.places.get(id) else return
-  workshop.select(id)
+  selection.select(id)
   @drag = Drag { id, pointer_id, grip: spot - place.seat(), hole: place.hole }
 }
 

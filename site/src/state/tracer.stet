@@ -7,7 +7,8 @@ import ../rules/hook { Hook }
 import ../rules/tool { Held, Tool }
 import ../rules/tracing as tracings { CornerId, Tracing }
 import ./commands
-import ./workshop { Serial }
+import ./serials { Serial }
+import ./workshop
 
 pub table Step | label: Str {
   outline      | "1. Trace the outline"
@@ -50,7 +51,7 @@ pub live lost_name: Text? = if @edited_id is none { @original?.tool.design.name 
 
 fn find_original() -> Int? {
   edited = try @original
-  id = try workshop.id_of(edited.serial)
+  id = try workshop.version.id_of(edited.serial)
   if workshop.board.places[id].tool == edited.tool { id } else { none }
 }
 
@@ -81,7 +82,7 @@ fn start(id: Int?) {
 fn original_of(id: Int?) -> Original? {
   found = try id
   Original {
-    serial: try workshop.serial_of(found),
+    serial: try workshop.version.serial_of(found),
     tool: (try workshop.board.places.get(found)).tool,
   }
 }

@@ -9,6 +9,7 @@ import ../rules/place { Place }
 import ../rules/wording
 import ../state/commands
 import ../state/drag
+import ../state/selection
 import ../state/workshop
 import ./fixture_names { FixtureNames }
 import ./framing { view_box }
@@ -43,7 +44,7 @@ fn press(event: PointerEvent) {
   if pressed is some(id) { drag.start(id, event.id, spot_of(event)) }
 
   // Any other press is left to the frame, which pans and zooms.
-  if drag.is_under_way { event.stop_propagation() } else { workshop.select(none) }
+  if drag.is_under_way { event.stop_propagation() } else { selection.clear() }
 }
 
 // A finger's drag leaves the focus where it was, and the keys would go there and not to the
@@ -94,7 +95,7 @@ pub view BoardView() {
         />
         <LiftPaths/>
         // With this key the focus stays with its tool, whatever its id becomes.
-        for id in @board.places.keys().sorted() key workshop.serial_of(id) {
+        for id in @board.places.keys().sorted() key workshop.version.serial_of(id) {
           <HangingTool
             id={id}
             place={shown_place(id)}
@@ -114,7 +115,7 @@ pub view BoardView() {
 view LiftPaths() {
   for id in @board.places.keys().sorted() {
     place = shown_place(id)
-    if workshop.selected == id {
+    if selection.id == id {
       <LiftPath place={place} is_refused={drag.refusal is not none}/>
     } else if drag.proposal is some(proposal) and place.is_blocked_by(proposal) {
       <LiftPath place={place} is_refused={true}/>

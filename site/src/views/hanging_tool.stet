@@ -4,6 +4,7 @@ import ../rules/place { Place }
 import ../rules/wording
 import ../state/commands
 import ../state/drag
+import ../state/selection
 import ../state/workshop
 import ./hook_picture { HookTip, HookWire }
 import ./keys
@@ -40,9 +41,9 @@ pub view HangingTool(id: Int, place: Place, is_in_the_way: Bool, on.press) {
   live outline = path_of(@tool.silhouette()[..1])
 
   fn press_key(event: KeyEvent) {
-    target = if @is_focused_by_press { workshop.selected } else { some(id) }
+    target = if @is_focused_by_press { selection.id } else { some(id) }
     if event.key is "Enter" | " " {
-      workshop.select(id)
+      selection.select(id)
     } else if event.key is "Delete" | "Backspace" {
       commands.remove(target else return)
     } else {
@@ -63,7 +64,7 @@ pub view HangingTool(id: Int, place: Place, is_in_the_way: Bool, on.press) {
     tabindex="0"
     aria-label="{@tool.design.name} at {wording.holes(place)}"
     aria-description={description(@is_pinned, @tool.is_held)}
-    aria-pressed={workshop.selected == id}
+    aria-pressed={selection.id == id}
     transform="translate({pair(place.seat())})"
     on.pointerdown={on.press()}
     on.mousedown={@is_focused_by_press = true}
@@ -81,7 +82,7 @@ pub view HangingTool(id: Int, place: Place, is_in_the_way: Bool, on.press) {
       <g class.lifting={@lifted_id == id} style.--lift="{-millimeters(@tool.lift)}px">
         <path class="halo" d={@outline}/>
         <ToolPicture tool={@tool}/>
-        if workshop.selected == id { <PlumbLine depth={@tool.balance_depth} radius={6.0}/> }
+        if selection.id == id { <PlumbLine depth={@tool.balance_depth} radius={6.0}/> }
       </g>
     </g>
     <HookTip hook={@tool.design.hook}/>

@@ -6,6 +6,7 @@ import ../rules/hook { Hook }
 import ../rules/place { Place }
 import ../rules/wording
 import ../state/commands
+import ../state/selection
 import ../state/tracer
 import ../state/workshop
 import ./hanging_tool
@@ -26,7 +27,7 @@ pub view Inspector(id: Int, place: Place) {
       <Icon name={if @is_pinned { icons.pin_off } else { icons.pin }}/>
       if @is_pinned { "Unpin" } else { "Pin" }
     </button>
-    <button class="ghost icon small" aria-label="Deselect" on.click={workshop.select(none)}>
+    <button class="ghost icon small" aria-label="Deselect" on.click={selection.clear()}>
       <Icon name={icons.x}/>
     </button>
   </header>

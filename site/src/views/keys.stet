@@ -3,7 +3,8 @@ import widgets/shortcuts { Command }
 import ../rules/search { Direction }
 import ../state/commands
 import ../state/drag
-import ../state/workshop
+import ../state/history
+import ../state/selection
 import ./toolbar
 
 type Shortcut = undo | redo | step(Direction) | remove | back_out
@@ -25,21 +26,17 @@ const tool_commands: List<Command<Shortcut>> = [
   Command { id: :remove, label: "Remove", keys: "backspace" },
 ]
 
-live available = if workshop.selected is none {
-  page_commands
-} else {
-  page_commands + tool_commands
-}
+live available = if selection.id is none { page_commands } else { page_commands + tool_commands }
 
 var listener = shortcuts.Listener()
 
 pub fn press(event: KeyEvent) {
   shortcut = @listener.press(event, @available) else return
   match shortcut {
-    :undo => workshop.undo()
-    :redo => workshop.redo()
-    :step(direction) => commands.step(workshop.selected else return, direction)
-    :remove => commands.remove(workshop.selected else return)
+    :undo => history.undo()
+    :redo => history.redo()
+    :step(direction) => commands.step(selection.id else return, direction)
+    :remove => commands.remove(selection.id else return)
     :back_out => back_out()
   }
 }
@@ -50,7 +47,7 @@ fn back_out() {
   } else if toolbar.is_blocking_holes {
     toolbar.stop_blocking_holes()
   } else {
-    workshop.select(none)
+    selection.clear()
   }
 }
 

@@ -1,6 +1,7 @@
 // The board as a whole, job by job. It's shown while no tool is selected.
 import ../rules/design { Job }
 import ../rules/groups
+import ../state/selection
 import ../state/workshop
 
 pub view Overview() {
@@ -38,7 +39,7 @@ view JobRow(job: Job, ids: List<Int>) {
           class.stray={workshop.strays.has(id)}
           on.click={
             Window.focus("tool-{id}")
-            workshop.select(id)
+            selection.select(id)
           }
         >
           {place.tool.design.name}

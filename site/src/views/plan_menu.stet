@@ -7,6 +7,8 @@ import widgets/toasts
 import ../rules/board { Board }
 import ../rules/plan { Plan }
 import ../rules/saving
+import ../state/commands
+import ../state/history
 import ../state/workshop
 
 action open_file(file: File) {
@@ -23,7 +25,7 @@ action open_file(file: File) {
 }
 
 fn replace_plan(other: Plan, news: Str) {
-  if workshop.open(other) { toasts.show("{news} Undo brings back what you had.") }
+  if commands.open(other) { toasts.show("{news} Undo brings back what you had.") }
 }
 
 fn clear_board() {
@@ -36,8 +38,8 @@ pub view PlanMenu() {
     class="ghost icon"
     aria-label="Undo"
     data-tip="Undo"
-    disabled={not workshop.can_undo}
-    on.click={workshop.undo()}
+    disabled={not history.can_undo}
+    on.click={history.undo()}
   >
     <Icon name={icons.undo_2}/>
   </button>
@@ -45,8 +47,8 @@ pub view PlanMenu() {
     class="ghost icon"
     aria-label="Redo"
     data-tip="Redo"
-    disabled={not workshop.can_redo}
-    on.click={workshop.redo()}
+    disabled={not history.can_redo}
+    on.click={history.redo()}
   >
     <Icon name={icons.redo_2}/>
   </button>

@@ -1,4 +1,5 @@
 // The screen on which the board is laid out.
+import ../state/selection
 import ../state/workshop
 import ./board_view { BoardView }
 import ./fixture_list { FixtureList }
@@ -16,7 +17,7 @@ pub view Planner() {
     </div>
     <div class="beside">
       <aside class="card stack">
-        if workshop.selected is some(id) and workshop.board.places.get(id) is some(place) {
+        if selection.id is some(id) and workshop.board.places.get(id) is some(place) {
           <Inspector key={id} id={id} place={place}/>
         } else {
           <Overview/>

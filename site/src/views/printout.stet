@@ -3,6 +3,7 @@ import icons { Icon }
 import ../rules/hook_list
 import ../rules/plan { Benches }
 import ../rules/wording
+import ../state/commands
 import ../state/workshop
 import ./board_map { BoardMap }
 import ./fixture_table { FixtureTable }
@@ -27,7 +28,7 @@ pub view Printout() {
         min="1"
         max="99"
         value={workshop.plan.benches}
-        on.change={workshop.set_benches(value)}
+        on.change={commands.set_benches(value)}
       />
     </label>
     <button class="ghost end" aria-label="Hook list as CSV" on.click={hook_tables.download_csv()}>
