@@ -1,5 +1,4 @@
 // The board with its tools, and a line below it that says what a drop would do.
-import browser
 import extra/zoomable { Zoomable }
 import ../geometry/point { Point, point }
 import ../rules/board as boards
@@ -14,6 +13,7 @@ import ../state/workshop
 import ./fixture_names { FixtureNames }
 import ./framing { view_box }
 import ./hanging_tool { HangingTool }
+import ./keys
 import ./lift_path { LiftPath }
 import ./panel_picture { JobAreas, PanelPicture }
 import ./pins { Pins }
@@ -34,7 +34,7 @@ fn spot_of(event: PointerEvent) -> Point {
 fn press(event: PointerEvent) {
   pressed = @pressed_id.take()
   if event.button != 0 { return }
-  drop_focus()
+  keys.drop_focus()
   if toolbar.is_blocking_holes {
     commands.toggle_hole(nearest_hole(spot_of(event)))
     event.stop_propagation()
@@ -45,19 +45,6 @@ fn press(event: PointerEvent) {
 
   // Any other press is left to the frame, which pans and zooms.
   if drag.is_under_way { event.stop_propagation() } else { selection.clear() }
-}
-
-// A finger's drag leaves the focus where it was, and the keys would go there and not to the
-// selected tool. So a press takes it from a tool, and one on the board takes it from anything.
-fn drop_focus() {
-  if document.active_element is some(focused) { focused.blur() }
-}
-
-task drop_a_tools_focus_at_each_press {
-  loop {
-    await Window.wait_for_press_outside(".tool:focus")
-    if not Window.find(".tool:focus", "id").is_empty() { drop_focus() }
-  }
 }
 
 fn shown_place(id: Int) -> Place {

@@ -2,7 +2,6 @@
 import ../geometry/rect { millimeters }
 import ../rules/place { Place }
 import ../rules/wording
-import ../state/commands
 import ../state/drag
 import ../state/selection
 import ../state/workshop
@@ -34,25 +33,10 @@ table description(is_pinned: Bool, is_held: Bool) -> Str? {
 }
 
 pub view HangingTool(id: Int, place: Place, is_in_the_way: Bool, on.press) {
-  // A click or a tap gives it the focus too, but the keys are then for the selected tool.
-  var is_focused_by_press = false
+  live focus = keys.tool_focus(id)
   live tool = place.tool
   live is_pinned = workshop.board.pinned.has(id)
   live outline = path_of(@tool.silhouette()[..1])
-
-  fn press_key(event: KeyEvent) {
-    target = if @is_focused_by_press { selection.id } else { some(id) }
-    if event.key is "Enter" | " " {
-      selection.select(id)
-    } else if event.key is "Delete" | "Backspace" {
-      commands.remove(target else return)
-    } else {
-      commands.step(target else return, keys.arrow_of(event) else return)
-    }
-
-    event.prevent_default()
-    event.stop_propagation()
-  }
 
   <g
     id="tool-{id}"
@@ -67,9 +51,9 @@ pub view HangingTool(id: Int, place: Place, is_in_the_way: Bool, on.press) {
     aria-pressed={selection.id == id}
     transform="translate({pair(place.seat())})"
     on.pointerdown={on.press()}
-    on.mousedown={@is_focused_by_press = true}
-    on.blur={@is_focused_by_press = false}
-    on.keydown={press_key(event)}
+    on.mousedown={@focus.note_press()}
+    on.blur={@focus.note_blur()}
+    on.keydown={@focus.press_key(event)}
   >
     <path class="handle" d={@outline}/>
     <HookWire hook={@tool.design.hook}/>

@@ -21,6 +21,16 @@ test "an arrow with Alt, Ctrl or Command is the browser's, and moves nothing" {
   expect tab.is_disabled("Undo")
 }
 
+test "a tool that has the focus takes its keys with Shift, and the page takes them only alone" {
+  (key, expected) = each(("shift+down", "File at C3, D3"), ("shift+delete", ""))
+  tab = open_with([named("File", 2, 1)])
+  tab.press_in("File at B3, C3", "enter")
+  tab.press_in("Duplicate", key)
+  expect tools(tab) == ["File at B3, C3"]
+  tab.press_in("File at B3, C3", key)
+  expect tools(tab).join("") == expected
+}
+
 test "the arrow keys move a tool that has just been added, unless a field has them" {
   tab = open_with([named("File", 0, 1)])
   tab.click("File")
@@ -146,6 +156,14 @@ test "a tool that's reached with Tab takes the keys, though another is selected"
   each(Pointer.all).press_at(tab, css("#board"), on_file)
   for key in ["tab", "down", "shift+tab", "delete"] { tab.press(key) }
   expect tools(tab) == ["Awl at C9, D9", "Punch at B15, C15"]
+}
+
+test "a tool that was clicked, removed and brought back takes the keys when it's next focused" {
+  tab = open_three()
+  Pointer.mouse.press_at(tab, css("#board"), on_file)
+  for key in ["delete", "ctrl+z"] { tab.press(key) }
+  tab.press_in("File at B3, C3", "down")
+  expect tools(tab)[0] == "File at C3, D3"
 }
 
 test "the focus stays with its tool when another tab removes an earlier one" {
