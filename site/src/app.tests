@@ -1,5 +1,6 @@
 import test_tabs { css, open_tab }
-import ./testing/steps { tracer_name_field }
+import ./testing/readings { tools }
+import ./testing/steps { enter, tracer_name_field }
 
 with test_tabs
 
@@ -7,6 +8,37 @@ test "a first visit shows the whole catalog on a board, by job" {
   tab = open_tab("/")
   expect tab.count(css(".tool")) == 20
   expect tab.texts(css(".area")) == ["Flats", "Wheels", "Drivetrain", "Brakes", "General"]
+}
+
+test "README.md's first board goes from empty to the printed hook list, just as it's shown there" {
+  set_time_limit(120s)
+  tab = open_tab("/")
+  for step in ["More", "Clear the board"] { tab.click(step) }
+  for name in ["Hammer", "Screwdriver", "Tire lever", "Torx driver"] { tab.click("Add {name}") }
+  tab.click("Tidy by job")
+  expect tools(tab) == [
+    "Hammer at G8, G9, H8, H9",
+    "Screwdriver at G12, H12",
+    "Tire lever at G42, H42",
+    "Torx driver at L26, L27",
+  ]
+
+  enter(tab, "Move to hole", "R12")
+  expect tab.is_visible("Not moved. Lifting Torx driver off would knock Screwdriver.")
+  enter(tab, "Move to hole", "R14")
+  tab.click("Printout")
+  enter(tab, "Benches", "3")
+  expect tab.is_visible("Full-size silhouettes, on 3 sheets")
+  tab.set_printing(true)
+  expect tab.texts(css("#purchases tr"))
+    == ["Hook Each board For 3 benches", "Angled peg 2 6", "Heavy hook 1 3", "Ring holder 1 3"]
+  expect tab.texts(css("#fittings tr")) == [
+    "Holes Tool Job Hook",
+    "G8, G9, H8, H9 Hammer General Heavy hook",
+    "G12, H12 Screwdriver General Angled peg",
+    "G42, H42 Tire lever Flats Angled peg",
+    "R14, R15 Torx driver Brakes Ring holder",
+  ]
 }
 
 test "a click on the shelf hangs another tool" {

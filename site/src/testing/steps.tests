@@ -74,6 +74,11 @@ pub fn Pointer.press(self, tab: BrowserTab, target: Str) {
   if self == :mouse { tab.click(target) } else { tab.tap(target) }
 }
 
+pub fn enter(tab: BrowserTab, field: Str, typed: Str) {
+  tab.type(field, typed)
+  tab.press("enter")
+}
+
 // Clicks each of these spots on the tracing sheet.
 pub fn click_sheet(tab: BrowserTab, spots: [(Int, Int)]) {
   for spot in corners(spots) { Pointer.mouse.press_at(tab, css("#tracing"), spot) }
