@@ -9,7 +9,7 @@ import ../rules/saving
 import ../testing/models { walk_to_metal }
 import ../testing/readings { nth_tool, printed_drops, stored_plan, tools, would_drop }
 import ../testing/samples { at, cabinet, frame_design, from_catalog, hung, socket }
-import ../testing/steps { add_fixture, open_with }
+import ../testing/steps { add_fixture, enter, open_with }
 
 with test_tabs
 
@@ -77,8 +77,7 @@ fn take_step(tab: BrowserTab, edit model: Model, step: Step) {
     }
     :rename(choice) => {
       index = pick(tab, edit model, choice)
-      tab.type("Name", "Tool {choice}")
-      tab.press("enter")
+      enter(tab, "Name", "Tool {choice}")
       model.designs[index].name = "Tool {choice}"
     }
     :set_job(choice, job) => {
@@ -102,8 +101,7 @@ fn take_step(tab: BrowserTab, edit model: Model, step: Step) {
     :set_benches(benches) => {
       tab.click("Printout")
       if not model.designs.is_empty() {
-        tab.type("Benches", "{benches}")
-        tab.press("enter")
+        enter(tab, "Benches", "{benches}")
         model.benches = benches
       }
 

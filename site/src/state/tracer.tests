@@ -5,7 +5,7 @@ import ../rules/plan
 import ../rules/saving
 import ../testing/readings { nth_tool, stored_plan, tools }
 import ../testing/samples { example_hammer, example_pump, named }
-import ../testing/steps { open_plan_file, open_with, tracer_name_field }
+import ../testing/steps { enter, open_plan_file, open_with, tracer_name_field }
 
 with test_tabs
 
@@ -19,8 +19,7 @@ fn begin_edit(tab: BrowserTab, label: Str, name: Str) {
 
 fn set_benches(tab: BrowserTab, benches: Int) {
   tab.click("Printout")
-  tab.type("Benches", "{benches}")
-  tab.press("enter")
+  enter(tab, "Benches", "{benches}")
   tab.click("Board")
 }
 
@@ -114,10 +113,7 @@ fn Change.make(self, tab: BrowserTab, index: Int) {
   match @kind {
     :duplicate => tab.click("Duplicate")
     :remove => tab.click("Remove")
-    :rename => {
-      tab.type("Name", "{tab.value("Name")}s")
-      tab.press("enter")
-    }
+    :rename => { enter(tab, "Name", "{tab.value("Name")}s") }
     :move_down => tab.press("down")
     :tidy => tab.click("Tidy by job")
     :open_again => { open_plan_file(tab, saving.to_text(stored_plan(tab))) }

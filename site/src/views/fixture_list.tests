@@ -3,8 +3,8 @@ import ../rules/fixture { Fixture }
 import ../testing/readings { listed_fixtures, stored_plan, told_moves, tools }
 import ../testing/samples { bin, cabinet, named, rack, socket }
 import ../testing/steps {
-  add_fixture, download_plan, entries_of, fill_fixture_form, fixture_form_entries, open_plan_file,
-  open_with, plan_text,
+  add_fixture, download_plan, enter, entries_of, fill_fixture_form, fixture_form_entries,
+  open_plan_file, open_with, plan_text,
 }
 
 with test_tabs
@@ -162,8 +162,7 @@ test "a keyboard is enough for fixtures, and the form's keys don't reach the sel
   expect stored_fixtures(tab) == [socket] and tab.is_focused("Add a fixture")
 
   for key in ["tab", "enter"] { tab.press(key) }
-  tab.type("Width in mm", "72")
-  tab.press("enter")
+  enter(tab, "Width in mm", "72")
   expect stored_fixtures(tab) == [Fixture { ..socket, width: 72 }]
   for key in ["enter", "escape", "tab", "enter"] { tab.press(key) }
   expect stored_fixtures(tab) == [] and tab.is_focused("Add a fixture")

@@ -5,7 +5,7 @@ import ../rules/fixture { Fixture }
 import ../rules/panel { Hole }
 import ../testing/readings { printed_drops, tools, would_drop }
 import ../testing/samples { at, bar, bar_design, frame_design, from_catalog, hung, named }
-import ../testing/steps { add_fixture, click_sheet, open_with }
+import ../testing/steps { add_fixture, click_sheet, enter, open_with }
 
 with test_tabs
 
@@ -33,10 +33,8 @@ test "the lift is acted out once" {
 test "a tool can be renamed, but not to nothing" {
   tab = open_with([named("File", 2, 1)])
   tab.click("File")
-  tab.type("Name", " Rasp ")
-  tab.press("enter")
-  tab.type("Name", "  ")
-  tab.press("enter")
+  enter(tab, "Name", " Rasp ")
+  enter(tab, "Name", "  ")
   expect tools(tab) == ["Rasp at B3, C3"] and tab.value("Name") == "Rasp"
 }
 
@@ -61,11 +59,9 @@ test "the keyboard can reach a place that's in no straight line, and learn why o
   grid = List.filled_by(24 * 24, i => Hole { column: i % 24, row: i / 24 })
   tab = open_with([named("File", 2, 1)], blocked: grid.filter(hole => not free.has(hole)))
   tab.press_in("File at B3, C3", "enter")
-  tab.type("Move to hole", "K10")
-  tab.press("enter")
+  enter(tab, "Move to hole", "K10")
   expect tab.is_visible("Not moved. Hole L10 is blocked.")
-  tab.type("Move to hole", "J10")
-  tab.press("enter")
+  enter(tab, "Move to hole", "J10")
   expect tools(tab) == ["File at J10, K10"]
 }
 
@@ -92,8 +88,7 @@ test "a tool that hangs apart from its job is pointed out, and can be moved back
 test "a tool that has no room nearer to its job stays where it is, and the page says so" {
   tab = open_tab("/")
   for step in ["More", "Clear the board", "Add Hammer"] { tab.click(step) }
-  tab.type("Move to hole", "B3")
-  tab.press("enter")
+  enter(tab, "Move to hole", "B3")
   add_fixture(tab, Fixture { name: "Wall", left: 150, top: 0, width: 300, height: 610 })
   tab.click("Add Hacksaw")
   apart: List<Text> = ["Hammer at B3, B4, C3, C4", "Hacksaw at B20, B21, C20, C21"]

@@ -8,7 +8,8 @@ import ../testing/samples {
   at, bar, cabinet, example_hammer, frame_design, from_catalog, hung, named,
 }
 import ../testing/steps {
-  add_fixture, click_sheet, download_plan, open_plan_file, open_with, pin, plan_text, resize_board,
+  add_fixture, click_sheet, download_plan, enter, open_plan_file, open_with, pin, plan_text,
+  resize_board,
 }
 
 with test_tabs
@@ -79,10 +80,7 @@ test "a drag, an arrow key and a typed hole each say that it's pinned, and add n
     }
     "arrow on the tool" => tab.press_in(example_hammer, "down")
     "arrow on the button" => tab.press_in("Unpin", "down")
-    else => {
-      tab.type("Move to hole", "C19")
-      tab.press("enter")
-    }
+    else => { enter(tab, "Move to hole", "C19") }
   }
 
   expect tab.is_visible("Not moved. Hammer is pinned.")

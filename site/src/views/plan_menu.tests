@@ -4,7 +4,7 @@ import ../rules/panel { Hole }
 import ../rules/saving
 import ../testing/readings { stored_plan, tools, unread_reasons }
 import ../testing/samples { cabinet, named, socket }
-import ../testing/steps { download_plan, open_plan_file, open_with }
+import ../testing/steps { download_plan, enter, open_plan_file, open_with }
 
 with test_tabs
 
@@ -46,8 +46,7 @@ test "adding, removing and clearing keep the blocked holes and the number of ben
 test "clearing the board and blocking a hole keep the fixtures, and the example has none" {
   tab = open_with([named("File", 2, 1)], columns: 48, fixtures: [socket, cabinet])
   for step in ["More", "Clear the board", "Block holes"] { tab.click(step) }
-  tab.type("Hole to block or free", "J14")
-  tab.press("enter")
+  enter(tab, "Hole to block or free", "J14")
   panel = stored_plan(tab).board.panel
   expect tools(tab) == [] and panel.blocked.size == 1 and panel.fixtures == [socket, cabinet]
   for step in ["More", "Go back to the example"] { tab.click(step) }

@@ -4,7 +4,7 @@ import ../rules/design { Design }
 import ../rules/fixture { Fixture }
 import ../testing/readings { is_drawn_at, measured, shown, tools }
 import ../testing/samples { at, bar, bar_design, bin, cabinet, frame_design, hung, named, socket }
-import ../testing/steps { add_fixture, open_with }
+import ../testing/steps { add_fixture, enter, open_with }
 
 with test_tabs
 
@@ -33,10 +33,8 @@ test "the hook list has each hook, in reading order" {
 
 test "the hooks to buy are counted for every bench" {
   tab = open_printout()
-  tab.type("Benches", "7")
-  tab.press("enter")
-  tab.type("Benches", "0")
-  tab.press("enter")
+  enter(tab, "Benches", "7")
+  enter(tab, "Benches", "0")
   expect tab.texts(css("#purchases tr"))
     == ["Hook Each board For 7 benches", "Angled peg 2 14", "Heavy hook 1 7", "Ring holder 1 7"]
 }

@@ -3,7 +3,7 @@ import ../geometry/point { point }
 import ../rules/panel { Hole, Panel }
 import ../testing/readings { stored_plan, tools }
 import ../testing/samples { at, bar, named }
-import ../testing/steps { Pointer, download_plan, open_with, resize_board }
+import ../testing/steps { Pointer, download_plan, enter, open_with, resize_board }
 
 with test_tabs
 
@@ -50,8 +50,7 @@ test "a hole can be blocked and freed with only a keyboard" {
   tab = open_with([named("File", 2, 1)])
   tab.press_in("Block holes", "enter")
   for typed in ["A24", "C3", " x1 ", "B5", "b5", "Y1", "5B"] {
-    tab.type("Hole to block or free", typed)
-    tab.press("enter")
+    enter(tab, "Hole to block or free", typed)
   }
 
   expect stored_plan(tab).board.panel.blocked

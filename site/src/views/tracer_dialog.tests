@@ -8,7 +8,7 @@ import ../testing/samples {
   at, bar, bar_design, example_hammer, frame_design, from_catalog, hung, named,
 }
 import ../testing/shapes { box, corners }
-import ../testing/steps { Pointer, click_sheet, open_with, resize_board, tracer_name_field }
+import ../testing/steps { Pointer, click_sheet, enter, open_with, resize_board, tracer_name_field }
 
 with test_tabs
 
@@ -53,8 +53,7 @@ test "a cut-out shifts the balance, and keeps its place when the tool is measure
   expect tab.is_visible("Swing to rest: 7° counterclockwise")
   expect tab.attribute(css("#tracing .arm"), "d") == "M180,115 174.3,160"
 
-  tab.type("Length in mm", "300")
-  tab.press("enter")
+  enter(tab, "Length in mm", "300")
   tab.click("Hang it")
   expect tab.texts(css(".facts dd"))[1..3] == ["7° counterclockwise", "68 mm below the hook"]
   expect tab.attribute(css("#board .steel"), "d")
@@ -135,8 +134,7 @@ test "a tool is hung only if its mark is on the metal, or up to 8 mm under it" {
   expect tab.is_enabled("Hang it") == holds and (shown_advice(tab) == drop_advice) == not holds
 
   // Enter in a field is another way to hang it. Either way, the mark stays where it was put.
-  tab.type(tracer_name_field(), "Edited")
-  tab.press("enter")
+  enter(tab, tracer_name_field(), "Edited")
   expect stored_plan(tab).board.places[1].tool.design
     == if holds { Design { ..drawn, name: "Edited" } } else { drawn }
 }
@@ -151,8 +149,7 @@ test "a longer length widens the gap above the mark, which then has to be moved"
   expect tab.is_enabled("Hang it")
 
   // That's twice the size, so the gap goes from 7 mm to 14.
-  tab.type("Length in mm", "538")
-  tab.press("enter")
+  enter(tab, "Length in mm", "538")
   expect tab.is_disabled("Hang it") and shown_advice(tab) == drop_advice
   click_sheet(tab, [(300, 65)])
   tab.click("Hang it")
@@ -188,8 +185,7 @@ test "a tool that's traced from a photo has to be measured" {
   tab.drop_files(css(".drop-zone"), ["tool.svg"])
   click_sheet(tab, plate + [(120, 115)])
   expect tab.is_disabled("Hang it") and tab.value("Length in mm") == ""
-  tab.type("Length in mm", "80")
-  tab.press("enter")
+  enter(tab, "Length in mm", "80")
   tab.click("Hang it")
   expect tab.texts(css(".facts dd"))[2] == "30 mm below the hook"
 }
@@ -203,8 +199,7 @@ test "a second photo doesn't take on the scale of the first" {
   tab = open_tracer()
   add_photo(tab, "blurred.svg")
   click_sheet(tab, plate + [(120, 115)])
-  tab.type("Length in mm", "80")
-  tab.press("enter")
+  enter(tab, "Length in mm", "80")
   add_photo(tab, "closer.svg")
   expect tab.is_disabled("Hang it") and tab.value("Length in mm") == ""
 }
@@ -223,10 +218,7 @@ test "in any order, a tool over a photo can be hung only if it was measured over
     step = each(Scaling.all)
     match step {
       :photo => add_photo(tab, "{i}.svg")
-      :measure => {
-        tab.type("Length in mm", "{150 + i}")
-        tab.press("enter")
-      }
+      :measure => { enter(tab, "Length in mm", "{150 + i}") }
       :step_back => if not done.is_empty() { tab.click("Step back") }
     }
 
@@ -274,8 +266,7 @@ test "a length that's entered is one step to take back" {
 
   // Rounding makes some of these come out a hair off, so applying one twice would be a second step.
   for length in 70..80 {
-    tab.type("Length in mm", "{length}")
-    tab.press("enter")
+    enter(tab, "Length in mm", "{length}")
     tab.click("Step back")
     expect tab.value("Length in mm") == "190" and stored_plan(tab).board.places.is_empty()
   }
@@ -418,10 +409,7 @@ test "every way out of the tracer asks first, just when something would be lost"
     :name => tab.type(tracer_name_field(), "Rasp")
     :job => tab.type(css("dialog .pair > :first-child select"), "Brakes")
     :hook => tab.type(css("dialog .pair > :last-child select"), "J hook")
-    :length => {
-      tab.type("Length in mm", "300")
-      tab.press("enter")
-    }
+    :length => { enter(tab, "Length in mm", "300") }
     :photo => add_photo(tab, "file.svg")
   }
 
@@ -461,8 +449,7 @@ test "moving a tool's mark changes that tool, as one step to undo" {
 test "a tool that's too large for the board isn't lost" {
   tab = open_tracer()
   click_sheet(tab, plate + [(120, 115)])
-  tab.type("Length in mm", "800")
-  tab.press("enter")
+  enter(tab, "Length in mm", "800")
   tab.click("Hang it")
   expect tab.is_visible("There's no room for Traced tool. Tidy the board, or make it larger.")
   expect tab.is_enabled("Hang it")
