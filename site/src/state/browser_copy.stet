@@ -10,8 +10,8 @@ pub const key = "plan"
 // Its value is this tab's plan, even while the copy is damaged or a change is unsaved.
 live slot = storage.slot(key, saving.save(plan.example()), from_text: saving.read_checked)
 
-// How the copy stands to this tab's plan. `catch_up` says what another tab's doings mean in each
-// state, and `replace` what a change here does.
+// The states that the copy can be in, as this tab sees it. `catch_up` says what a write from
+// elsewhere does in each, and `replace` what a change here does.
 type State =
   // The copy is this tab's plan. If there's no copy, that's the example.
   | in_step
@@ -69,7 +69,9 @@ fn read_afresh() -> Finding {
 // After a failed save the slot no longer reads the copy, and saving the newer plan as it is brings
 // it back into step. Unsaved changes give way only to a plan, and not to damage or an erasure.
 fn give_way_to(text: Text?) -> Finding {
-  @slot.set(saving.read_checked(text else return :nothing_new) else return :damage)
+  written = text else return :nothing_new
+  newer = saving.read_checked(written) else return :damage
+  @slot.set(newer)
 
   // The message stays, since the person is probably in the other tab.
   toasts.show(

@@ -3,7 +3,6 @@ import icons { Icon }
 import ../rules/plan
 import ../state/commands
 import ../state/tracer
-import ../state/workshop
 import ./tool_picture { Thumbnail }
 
 var tools = plan.catalog_tools()
